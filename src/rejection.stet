@@ -1,0 +1,19 @@
+// Why a request was rejected. A rejected request changes nothing.
+
+pub type Rejection =
+  | unknown  // There's no such command.
+  | malformed(expected: Text)
+  | missing(what: Text)  // There's no such thing, or it's someone else's.
+  | exists
+  | forbidden
+
+// Returns a word for programs, followed by an explanation for people.
+pub fn Rejection.explain(self) -> Text {
+  match self {
+    :unknown => "unknown there's no such command"
+    :malformed(expected) => "malformed expected {expected}"
+    :missing(what) => "missing there's no {what}"
+    :exists => "exists that name is taken"
+    :forbidden => "forbidden that isn't yours to do"
+  }
+}
