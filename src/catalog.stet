@@ -3,10 +3,18 @@
 import server/store
 import ./names { Name }
 import ./rejection { Rejection }
+import ./territories { Territory, world_name }
+
+const max_depth = 16
 
 pub data Listed {}
 
-pub type Catalog { pub readonly titles: store.Table<Name, Listed> = store.Table() }
+pub type Catalog {
+  pub readonly titles: store.Table<Name, Listed> = store.Table(),
+  pub readonly languages: store.Table<Name, Listed> = store.Table(),
+  pub readonly territories: store.Table<Name, Territory> = store.Table(),  // All but the world.
+}
+
 pub Catalog is store.Tables
 
 pub fn Catalog.new() -> Catalog { Catalog {} }
@@ -14,4 +22,20 @@ pub fn Catalog.new() -> Catalog { Catalog {} }
 pub fn Catalog.add_title(edit self, name: Name) {
   if @titles.has(name) { fail Rejection.exists }
   @titles.insert(name, Listed {})
+}
+
+pub fn Catalog.add_language(edit self, name: Name) {
+  if @languages.has(name) { fail Rejection.exists }
+  @languages.insert(name, Listed {})
+}
+
+pub fn Catalog.add_territory(edit self, name: Name, parent: Territory) {
+  if name == world_name or @territories.has(name) { fail Rejection.exists }
+  if parent.path.size >= max_depth { fail Rejection.limit("territories nest {max_depth} deep") }
+  @territories.insert(name, Territory { path: parent.path + [name] })
+}
+
+pub fn Catalog.territory(self, name: Name) -> Territory {
+  if name == world_name { return Territory { path: [] } }
+  @territories.get(name) else fail Rejection.missing("territory {name}")
 }

@@ -10,6 +10,8 @@ pub fn run(edit state: State, party: Party, command: Command) -> Text {
 
   match command {
     :add_title(name) => state.catalog.add_title(name)
+    :add_language(name) => state.catalog.add_language(name)
+    :add_territory(name, parent) => state.catalog.add_territory(name, parent)
   }
 
   "OK"
@@ -17,6 +19,6 @@ pub fn run(edit state: State, party: Party, command: Command) -> Text {
 
 fn is_for_agents(command: Command) -> Bool {
   match command {
-    :add_title(_) => true
+    :add_title(_) | :add_language(_) | :add_territory(_, _) => true
   }
 }

@@ -8,6 +8,11 @@ const page_size = 100
 pub fn run(state: State, query: Query) -> Text {
   lines: List<Text> = match query {
     :titles(after) => state.catalog.titles.all().after(after).limit(page_size).keys()
+    :languages(after) => state.catalog.languages.all().after(after).limit(page_size).keys()
+    :territories(after) => {
+      page = state.catalog.territories.all().after(after).limit(page_size).values()
+      page.map(territory => "{territory.name()} {territory.parent_name()}")
+    }
   }
 
   (["OK {lines.size}"] + lines).join("\n")

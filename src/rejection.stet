@@ -6,6 +6,7 @@ pub type Rejection =
   | missing(what: Text)  // There's no such thing, or it's someone else's.
   | exists
   | forbidden
+  | limit(rule: Text)
 
 // Returns a word for programs, followed by an explanation for people.
 pub fn Rejection.explain(self) -> Text {
@@ -15,5 +16,6 @@ pub fn Rejection.explain(self) -> Text {
     :missing(what) => "missing there's no {what}"
     :exists => "exists that name is taken"
     :forbidden => "forbidden that isn't yours to do"
+    :limit(rule) => "limit {rule} at most"
   }
 }

@@ -56,7 +56,7 @@ fn reply_to(line: Str, party: Party) -> Text {
 }
 
 fn carry_out(line: Str, party: Party) -> Text {
-  match protocol.parse(line) {
+  match protocol.parse(line, database.state().catalog) {
     :query(query) => queries.run(database.state(), query)
     :command(command) =>
       database.change(rules.no_caller(), (state, _) => commands.run(edit state, party, command))

@@ -1,0 +1,34 @@
+import ./desk { Desk }
+
+test "territories nest, and each name is defined once" {
+  var desk = Desk.new()
+  expect desk.send("agent", "TERRITORY corsica france") == "OK"
+  expect desk.send("ash", "TERRITORIES")
+    == "OK 6\ncorsica france\neurope world\nfrance europe\nitaly europe\nspain europe\nusa world"
+
+  expect desk.send("agent", "TERRITORY peru america") == "ERR missing there's no territory america"
+  for line in ["TERRITORY france usa", "TERRITORY world usa", "LANGUAGE en", "TITLE dune"] {
+    expect desk.send("agent", line) == "ERR exists that name is taken"
+  }
+}
+
+test "only agents define things" {
+  var desk = Desk.new()
+  line = each("TITLE kim", "LANGUAGE de", "TERRITORY peru world")
+  expect desk.send("ash", line) == "ERR forbidden that isn't yours to do"
+}
+
+test "territories nest only so deep" {
+  var desk = Desk.new()
+  desk.must("agent", "TERRITORY t1 world")
+  for depth in 2..=16 { desk.must("agent", "TERRITORY t{depth} t{depth - 1}") }
+  expect desk.send("agent", "TERRITORY t17 t16") == "ERR limit territories nest 16 deep at most"
+}
+
+test "a long listing comes in pages" {
+  var desk = Desk.new()
+  for n in 100..200 { desk.must("agent", "LANGUAGE x{n}") }
+  first_page = desk.send("ash", "LANGUAGES")
+  expect first_page.starts_with("OK 100\nen\nes\nfr\nx100\n") and first_page.ends_with("\nx196")
+  expect desk.send("ash", "LANGUAGES x196") == "OK 3\nx197\nx198\nx199"
+}

@@ -1,0 +1,44 @@
+// Runs requests on a plain State, with no server.
+import ./commands
+import ./names { Name, Party }
+import ./protocol
+import ./queries
+import ./state { State }
+
+pub data Desk { state: State = State {} }
+
+// Returns a desk whose catalog has a little of everything.
+pub fn Desk.new() -> Desk {
+  var desk = Desk {}
+  for title in ["dune", "emma"] { desk.must("agent", "TITLE {title}") }
+  for language in ["en", "fr", "es"] { desk.must("agent", "LANGUAGE {language}") }
+  for nesting in ["europe world", "usa world", "france europe", "spain europe", "italy europe"] {
+    desk.must("agent", "TERRITORY {nesting}")
+  }
+
+  desk
+}
+
+pub fn party(who: Str) -> Party {
+  if who == "agent" { :agency } else { :publisher(Name.of(who) else panic("not a name")) }
+}
+
+// Returns the reply. As in the store, a rejected command's edits are discarded.
+pub fn Desk.send(edit self, who: Str, line: Str) -> Text {
+  var draft = copy @state
+  reply = carry_out(edit draft, party(who), line) catch reason { return "ERR {reason.explain()}" }
+  @state = draft
+  reply
+}
+
+pub fn Desk.must(edit self, who: Str, line: Str) {
+  reply = @send(who, line)
+  expect reply.first_bytes(2) == "OK"
+}
+
+fn carry_out(edit draft: State, caller: Party, line: Str) -> Text {
+  match protocol.parse(line, draft.catalog) {
+    :query(query) => queries.run(draft, query)
+    :command(command) => commands.run(edit draft, caller, command)
+  }
+}

@@ -1,0 +1,60 @@
+// Territories, and the areas that deals make of them.
+import ./names { Name }
+
+// A territory is known by its path down from the world, as in ["europe", "france"]. The world's own
+// path is empty.
+pub data Territory { path: List<Name> }
+
+// A territory minus some that lie inside it.
+pub data Region { territory: Territory, except: List<Territory> }
+
+// All that's in any of its regions.
+pub data Area { regions: List<Region> }
+
+pub const world_name = "world"
+
+pub fn Territory.name(self) -> Text { @path.last() else world_name }
+
+pub fn Territory.parent_name(self) -> Text { @path.get(@path.size - 2) else world_name }
+
+// A territory contains itself.
+pub fn Territory.contains(self, other: Territory) -> Bool {
+  @path.size <= other.path.size and every i in 0..@path.size { @path[i] == other.path[i] }
+}
+
+// A place is any territory, even one that hasn't been defined yet. It stands for the land that's
+// inside that territory and not inside a smaller one.
+pub fn Region.covers(self, place: Territory) -> Bool {
+  @territory.contains(place) and not @except.any(hole => hole.contains(place))
+}
+
+pub fn Area.covers(self, place: Territory) -> Bool { @regions.any(region => region.covers(place)) }
+
+// Two territories are either nested or apart. So if two regions share anything, they share the top
+// of the inner one.
+fn Region.shared_place(self, other: Region) -> Territory? {
+  claim if result is some(place) { @covers(place) and other.covers(place) }
+  claim if result is none {
+    every place: Territory { not (@covers(place) and other.covers(place)) }
+  }
+
+  is_inner = @territory.path.size >= other.territory.path.size
+  inner = if is_inner { @territory } else { other.territory }
+  if @covers(inner) and other.covers(inner) { inner } else { none }
+}
+
+// Returns a place that both areas cover, if there is one.
+pub fn Area.shared_place(self, other: Area) -> Territory? {
+  claim if result is some(place) { @covers(place) and other.covers(place) }
+  claim if result is none {
+    every place: Territory { not (@covers(place) and other.covers(place)) }
+  }
+
+  for mine in @regions {
+    for theirs in other.regions {
+      if mine.shared_place(theirs) is some(place) { return place }
+    }
+  }
+
+  none
+}
