@@ -3,6 +3,7 @@
 import server/store
 import ./names { Name }
 import ./rejection { Rejection }
+import ./rights { all_languages_name }
 import ./territories { Territory, world_name }
 
 const max_depth = 16
@@ -25,7 +26,7 @@ pub fn Catalog.add_title(edit self, name: Name) {
 }
 
 pub fn Catalog.add_language(edit self, name: Name) {
-  if @languages.has(name) { fail Rejection.exists }
+  if name == all_languages_name or @languages.has(name) { fail Rejection.exists }
   @languages.insert(name, Listed {})
 }
 
@@ -33,6 +34,10 @@ pub fn Catalog.add_territory(edit self, name: Name, parent: Territory) {
   if name == world_name or @territories.has(name) { fail Rejection.exists }
   if parent.path.size >= max_depth { fail Rejection.limit("territories nest {max_depth} deep") }
   @territories.insert(name, Territory { path: parent.path + [name] })
+}
+
+pub fn Catalog.language(self, name: Name) -> Name {
+  if @languages.has(name) { name } else { fail Rejection.missing("language {name}") }
 }
 
 pub fn Catalog.territory(self, name: Name) -> Territory {

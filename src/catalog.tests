@@ -7,7 +7,13 @@ test "territories nest, and each name is defined once" {
     == "OK 6\ncorsica france\neurope world\nfrance europe\nitaly europe\nspain europe\nusa world"
 
   expect desk.send("agent", "TERRITORY peru america") == "ERR missing there's no territory america"
-  for line in ["TERRITORY france usa", "TERRITORY world usa", "LANGUAGE en", "TITLE dune"] {
+  for line in [
+    "TERRITORY france usa",
+    "TERRITORY world usa",
+    "LANGUAGE en",
+    "LANGUAGE all",
+    "TITLE dune",
+  ] {
     expect desk.send("agent", line) == "ERR exists that name is taken"
   }
 }

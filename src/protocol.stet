@@ -2,6 +2,7 @@
 import ./catalog { Catalog }
 import ./names { Name }
 import ./rejection { Rejection }
+import ./syntax { parse_name }
 import ./territories { Territory }
 
 pub type Request = query(Query) | command(Command)
@@ -38,8 +39,4 @@ table usage(command: Str) -> Str? {
   "TERRITORY"                              => "name parent"
   "TITLES" or "LANGUAGES" or "TERRITORIES" => "[after]"
   else                                     => none
-}
-
-fn parse_name(word: Str) -> Name {
-  Name.of(word) else fail Rejection.malformed("a name of 1 to 64 of a-z, 0-9 and _")
 }

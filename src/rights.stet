@@ -1,0 +1,59 @@
+// The rights in a title that a deal covers, and whether two deals' rights overlap.
+import time { Date }
+import ./names { Name }
+import ./territories { Area, Territory }
+
+// `all` includes the languages that are defined later.
+pub type Languages = all | only(List<Name>)
+
+// Both days are included.
+pub data Term { first: Date, last: Date } where first <= last
+
+pub data Rights { area: Area, languages: Languages, term: Term }
+
+// The smallest thing that can be sold: one place and one language, for one day.
+pub data Use { place: Territory, language: Name, day: Date }
+
+// This is what rights mean. The claims about overlaps all rest on it.
+pub spec fn Rights.cover(self, use: Use) -> Bool {
+  @area.covers(use.place) and @languages.has(use.language) and @term.first <= use.day <= @term.last
+}
+
+pub spec fn Rights.overlap(self, other: Rights) -> Bool {
+  any use: Use { @cover(use) and other.cover(use) }
+}
+
+pub fn Languages.has(self, language: Name) -> Bool {
+  match self {
+    :all => true
+    :only(names) => names.has(language)
+  }
+}
+
+// This is how a request says `Languages.all`, so no language has this name.
+pub const all_languages_name = "all"
+
+fn Languages.shared_language(self, other: Languages) -> Name? {
+  claim if result is some(language) { @has(language) and other.has(language) }
+  claim if result is none {
+    every language: Name { not (@has(language) and other.has(language)) }
+  }
+
+  match (self, other) {
+    (:all, :all) => all_languages_name
+    (:only(names), _) => names.first_where(name => other.has(name))
+    (:all, :only(names)) => names.first()
+  }
+}
+
+// Returns a use that both cover, if there is one.
+pub fn Rights.shared_use(self, other: Rights) -> Use? {
+  // **Overlap.** It takes territory, language and term all at once, and none is missed.
+  claim if result is some(use) { @cover(use) and other.cover(use) }
+  claim (result is not none) == @overlap(other)
+
+  day = if @term.first < other.term.first { other.term.first } else { @term.first }
+  if day > @term.last or day > other.term.last { return none }
+  language = try @languages.shared_language(other.languages)
+  Use { place: try @area.shared_place(other.area), language, day }
+}

@@ -1,0 +1,104 @@
+// How terms are written on the wire, in both directions:
+//
+//     exclusive europe-france-spain,usa en,fr 2027-01-01 2031-12-31 50000
+import time { Date }
+import ./catalog { Catalog }
+import ./names { Name }
+import ./rejection { Rejection }
+import ./rights { Languages, Rights, Term, all_languages_name }
+import ./terms { Kind, Price, Terms }
+import ./territories { Area, Region }
+
+pub const terms_usage = "kind territories languages first-day last-day price"
+
+// Comparing two areas takes time in proportion to the product of their sizes.
+const max_area_names = 256
+
+// ## Reading
+
+pub fn parse_name(word: Str) -> Name {
+  Name.of(word) else fail Rejection.malformed("a name of 1 to 64 of a-z, 0-9 and _")
+}
+
+pub fn parse_terms(words: [Str], known: Catalog) -> Terms {
+  [kind, area, languages, first, last, price] = words else fail Rejection.malformed(terms_usage)
+  Terms {
+    kind: parse_kind(kind),
+    rights: Rights {
+      area: parse_area(area, known),
+      languages: parse_languages(languages, known),
+      term: parse_term(first, last),
+    },
+    price: parse_price(price),
+  }
+}
+
+fn parse_kind(word: Str) -> Kind {
+  Kind.from_name(word) else fail Rejection.malformed("exclusive or nonexclusive")
+}
+
+fn parse_area(word: Str, known: Catalog) -> Area {
+  if word.count(",") + word.count("-") >= max_area_names {
+    fail Rejection.limit("a deal names {max_area_names} territories")
+  }
+
+  Area { regions: word.split(',').list().map(region => parse_region(region, known)) }
+}
+
+fn parse_region(word: Str, known: Catalog) -> Region {
+  named = word.split('-').list().map(name => known.territory(parse_name(name)))
+  territory = named[0]
+  except = copy named[1..]
+
+  // Leaving out anything else would leave out nothing or everything, which must be a slip.
+  for hole in except {
+    if hole == territory or not territory.contains(hole) {
+      fail Rejection.malformed("a territory inside {territory.name()}, and not {hole.name()}")
+    }
+  }
+
+  Region { territory, except }
+}
+
+fn parse_languages(word: Str, known: Catalog) -> Languages {
+  if word == all_languages_name { return :all }
+  :only(word.split(',').list().map(name => known.language(parse_name(name))))
+}
+
+fn parse_term(first_word: Str, last_word: Str) -> Term {
+  first = parse_date(first_word)
+  last = parse_date(last_word)
+  if last < first {
+    fail Rejection.malformed("a term that doesn't end before it starts")
+  }
+
+  Term { first, last }
+}
+
+fn parse_date(word: Str) -> Date {
+  Date.parse(word) else fail Rejection.malformed("a date such as 2027-12-31")
+}
+
+fn parse_price(word: Str) -> Price {
+  word.parse_digits(10) else fail Rejection.malformed("a price in digits")
+}
+
+// ## Writing
+
+pub fn format_terms(given: Terms) -> Text {
+  Rights { area, languages, term, .. } = given.rights
+  scope =
+    "{area.regions.map(region => format_region(region)).join(",")} {format_languages(languages)}"
+  "{given.kind.name} {scope} {term.first} {term.last} {given.price}"
+}
+
+fn format_region(region: Region) -> Text {
+  region.territory.name() + region.except.map(hole => "-{hole.name()}").join("")
+}
+
+fn format_languages(languages: Languages) -> Text {
+  match languages {
+    :all => all_languages_name
+    :only(listed) => listed.join(",")
+  }
+}

@@ -1,0 +1,62 @@
+import ./desk { Desk }
+
+fn read(text: Str) -> Terms { parse_terms(text.words().list(), Desk.new().state.catalog) }
+
+fn complaint(text: Str) -> Text {
+  _ = read(text) catch reason { return reason.explain() }
+  "none"
+}
+
+// Returns what two sets of rights share. Each is written as territories, languages and a term.
+fn shared(a: Str, b: Str) -> Text {
+  use = read("exclusive {a} 0").rights.shared_use(read("exclusive {b} 0").rights)
+    else return "nothing"
+  "{use.place.name()} {use.language} {use.day}"
+}
+
+test "terms are written as they were read" {
+  text = each(
+    "exclusive europe-france-spain,usa en,fr 2027-01-01 2031-12-31 50000",
+    "nonexclusive world all 2027-01-01 2027-01-01 0",
+  )
+  expect format_terms(read(text)) == text
+}
+
+test "terms that make no sense are refused" {
+  (text, expected) = each(
+    ("sole usa en 2027-01-01 2027-12-31 1", "malformed expected exclusive"),
+    ("exclusive peru en 2027-01-01 2027-12-31 1", "missing there's no territory peru"),
+    ("exclusive usa, en 2027-01-01 2027-12-31 1", "malformed expected a name"),
+    ("exclusive -usa en 2027-01-01 2027-12-31 1", "malformed expected a name"),
+    ("exclusive europe-usa en 2027-01-01 2027-12-31 1", "malformed expected a territory inside"),
+    ("exclusive usa-usa en 2027-01-01 2027-12-31 1", "malformed expected a territory inside"),
+    ("exclusive usa english 2027-01-01 2027-12-31 1", "missing there's no language english"),
+    ("exclusive usa en 2027-02-30 2027-12-31 1", "malformed expected a date"),
+    ("exclusive usa en 2027-01-02 2027-01-01 1", "malformed expected a term"),
+    ("exclusive usa en 2027-01-01 2027-12-31 -1", "malformed expected a price"),
+    ("exclusive usa en 2027-01-01 2027-12-31 9223372036854775808", "malformed expected a price"),
+    ("exclusive usa en 2027-01-01 2027-12-31", "malformed expected kind"),
+  )
+  expect complaint(text).first_bytes(expected.size) == expected
+}
+
+test "a deal names only so many territories" {
+  expect complaint("exclusive usa{",usa".repeat(255)} en 2027-01-01 2027-12-31 1") == "none"
+  expect complaint("exclusive usa{",usa".repeat(256)} en 2027-01-01 2027-12-31 1")
+    == "limit a deal names 256 territories at most"
+}
+
+test "rights overlap only where territory, language and term all do" {
+  sold = "europe-spain en,fr 2027-01-01 2029-12-31"
+  expect shared(sold, "france,usa es,fr 2029-12-31 9999-12-31") == "france fr 2029-12-31"
+  expect shared(sold, "world all 2020-01-01 2027-01-01") == "europe en 2027-01-01"
+  expect shared(sold, "spain,usa fr 2027-01-01 2029-12-31") == "nothing"
+  expect shared(sold, "france es 2027-01-01 2029-12-31") == "nothing"
+  expect shared(sold, "france fr 2030-01-01 2030-12-31") == "nothing"
+}
+
+test "a territory can be put back into a region that was left out" {
+  sold = "world-europe,france en 2027-01-01 2027-12-31"
+  expect shared(sold, "europe en 2027-01-01 2027-12-31") == "france en 2027-01-01"
+  expect shared(sold, "spain en 2027-01-01 2027-12-31") == "nothing"
+}
