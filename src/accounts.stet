@@ -27,3 +27,8 @@ pub fn Accounts.identify(self, socket: net.Conn, token: Str) -> Party? {
 
   if auth_throttle.verify_token_text(socket, token, @agents) is :valid(_) { :agency } else { none }
 }
+
+// Returns the publishers that a party may name, so that a publisher can't probe for its rivals.
+pub fn Accounts.publishers_known_to(self, party: Party) -> List<Text> {
+  if party is :publisher(name) { [name] } else { @publishers.names() }
+}

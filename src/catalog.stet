@@ -36,6 +36,10 @@ pub fn Catalog.add_territory(edit self, name: Name, parent: Territory) {
   @territories.insert(name, Territory { path: parent.path + [name] })
 }
 
+pub fn Catalog.title(self, name: Name) -> Name {
+  if @titles.has(name) { name } else { fail Rejection.missing("title {name}") }
+}
+
 pub fn Catalog.language(self, name: Name) -> Name {
   if @languages.has(name) { name } else { fail Rejection.missing("language {name}") }
 }

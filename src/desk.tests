@@ -5,7 +5,9 @@ import ./protocol
 import ./queries
 import ./state { State }
 
-pub data Desk { state: State = State {} }
+pub const publishers: List<Text> = ["ash", "birch", "cedar", "dell"]
+
+pub data Desk { state: State = State {}, now: Moment = Moment.epoch() }
 
 // Returns a desk whose catalog has a little of everything.
 pub fn Desk.new() -> Desk {
@@ -26,7 +28,10 @@ pub fn party(who: Str) -> Party {
 // Returns the reply. As in the store, a rejected command's edits are discarded.
 pub fn Desk.send(edit self, who: Str, line: Str) -> Text {
   var draft = copy @state
-  reply = carry_out(edit draft, party(who), line) catch reason { return "ERR {reason.explain()}" }
+  reply = carry_out(edit draft, party(who), line, @now) catch reason {
+    return "ERR {reason.explain()}"
+  }
+
   @state = draft
   reply
 }
@@ -36,9 +41,9 @@ pub fn Desk.must(edit self, who: Str, line: Str) {
   expect reply.first_bytes(2) == "OK"
 }
 
-fn carry_out(edit draft: State, caller: Party, line: Str) -> Text {
-  match protocol.parse(line, draft.catalog) {
-    :query(query) => queries.run(draft, query)
-    :command(command) => commands.run(edit draft, caller, command)
+fn carry_out(edit draft: State, caller: Party, line: Str, now: Moment) -> Text {
+  match protocol.parse(line, draft.catalog, publishers) {
+    :query(query) => queries.run(draft, caller, query)
+    :command(command) => commands.run(edit draft, caller, command, now)
   }
 }

@@ -49,6 +49,18 @@ test "a client that doesn't identify itself is cut off, and its later lines aren
   })
 }
 
+test "a publisher can't tell a rival's name from one that doesn't exist" {
+  with_server(() => {
+    sign_in("agent")
+    sign_in("ash")
+    expect send("agent", "TITLE dune") == "OK"
+    for name in ["birch", "nobody"] {
+      expect send("ash", "OFFER dune {name} 1h exclusive world all 2027-01-01 2027-12-31 5")
+        == "ERR missing there's no publisher {name}"
+    }
+  })
+}
+
 test "a bad request is explained, and only one that's too long ends the connection" {
   with_server(() => {
     sign_in("agent")

@@ -10,3 +10,11 @@ fn is_name(text: Str) -> Bool {
 
 // Every agent acts for the agency, so one can finish what another began.
 pub type Party = agency | publisher(Name)
+
+// What a party's rows are stored under. No publisher's name can be the agency's key.
+pub fn Party.key(self) -> Text {
+  if self is :publisher(name) { name } else { "*" }
+}
+
+// Offers are numbered from 1.
+pub type Id = distinct Int

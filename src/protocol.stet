@@ -1,42 +1,93 @@
 // Parses a line into a request. README.md lists the commands.
 import ./catalog { Catalog }
-import ./names { Name }
+import ./names { Id, Name }
+import ./offers { Subject }
 import ./rejection { Rejection }
-import ./syntax { parse_name }
+import ./syntax { parse_id, parse_name, parse_period, parse_terms, terms_usage }
+import ./terms { Period, Terms }
 import ./territories { Territory }
 
 pub type Request = query(Query) | command(Command)
 
 // A listing starts after the given key, or from the top if there isn't one.
-pub type Query = titles(after: Text) | languages(after: Text) | territories(after: Text)
+pub type Query =
+  | titles(after: Text)
+  | languages(after: Text)
+  | territories(after: Text)
+  | offers(after: Id)
+  | show(Id)
+
+pub data Bid { terms: Terms, open_for: Period }
 
 pub type Command =
   | add_title(Name)
   | add_language(Name)
   | add_territory(name: Name, parent: Territory)
+  | offer(subject: Subject, bid: Bid)
+  | counter(offer: Id, bid: Bid)
+  | decline(offer: Id)
+  | withdraw(offer: Id)
+
+pub fn Command.is_for_agents(self) -> Bool {
+  match self {
+    :add_title(_) | :add_language(_) | :add_territory(_, _) => true
+    :offer(_, _) | :counter(_, _) | :decline(_) | :withdraw(_) => false
+  }
+}
 
 // Names are looked up as they're read. The catalog only grows, so what's found in it here still
-// holds when the command runs.
-pub fn parse(line: Str, known: Catalog) -> Request {
-  match line.words().list()[..] {
+// holds when the command runs. `publishers` are those that the caller may name.
+pub fn parse(line: Str, known: Catalog, publishers: [Text]) -> Request {
+  words = line.words().list()
+  match words[..] {
     ["TITLE", name] => :command(:add_title(parse_name(name)))
     ["LANGUAGE", name] => :command(:add_language(parse_name(name)))
     ["TERRITORY", name, parent] =>
       :command(:add_territory(parse_name(name), known.territory(parse_name(parent))))
+    ["OFFER", title, publisher, _, ..] => {
+      subject = Subject {
+        title: known.title(parse_name(title)),
+        publisher: parse_publisher(publisher, publishers),
+      }
+
+      :command(:offer(subject, parse_bid(words[3..], known)))
+    }
+    ["COUNTER", id, _, ..] => :command(:counter(parse_id(id), parse_bid(words[2..], known)))
+    ["DECLINE", id] => :command(:decline(parse_id(id)))
+    ["WITHDRAW", id] => :command(:withdraw(parse_id(id)))
     ["TITLES"] => :query(:titles(""))
     ["TITLES", after] => :query(:titles(after))
     ["LANGUAGES"] => :query(:languages(""))
     ["LANGUAGES", after] => :query(:languages(after))
     ["TERRITORIES"] => :query(:territories(""))
     ["TERRITORIES", after] => :query(:territories(after))
+    ["OFFERS"] => :query(:offers(Id(0)))
+    ["OFFERS", after] => :query(:offers(parse_id(after)))
+    ["SHOW", id] => :query(:show(parse_id(id)))
     [word, ..] if usage(word) is some(arguments) => fail Rejection.malformed("{word} {arguments}")
     else => fail Rejection.unknown
   }
 }
 
-table usage(command: Str) -> Str? {
-  "TITLE" or "LANGUAGE"                    => "name"
-  "TERRITORY"                              => "name parent"
-  "TITLES" or "LANGUAGES" or "TERRITORIES" => "[after]"
-  else                                     => none
+fn usage(command: Str) -> Text? {
+  match command {
+    "TITLE" | "LANGUAGE" => "name"
+    "TERRITORY" => "name parent"
+    "OFFER" => "title publisher open-for {terms_usage}"
+    "COUNTER" => "id open-for {terms_usage}"
+    "DECLINE" | "WITHDRAW" | "SHOW" => "id"
+    "TITLES" | "LANGUAGES" | "TERRITORIES" | "OFFERS" => "[after]"
+    else => none
+  }
+}
+
+fn parse_bid(words: [Str], known: Catalog) -> Bid {
+  require not words.is_empty()
+
+  Bid { open_for: parse_period(words[0]), terms: parse_terms(words[1..], known) }
+}
+
+fn parse_publisher(word: Str, publishers: [Text]) -> Name {
+  name = parse_name(word)
+  if publishers.has(name) { name } else { fail Rejection.missing("publisher {name}") }
 }

@@ -1,11 +1,13 @@
 // The commands that only read.
+import ./names { Party }
 import ./protocol { Query }
 import ./state { State }
+import ./views
 
 const page_size = 100
 
 // Returns the reply, which is a count and then that many lines.
-pub fn run(state: State, query: Query) -> Text {
+pub fn run(state: State, party: Party, query: Query) -> Text {
   lines: List<Text> = match query {
     :titles(after) => state.catalog.titles.all().after(after).limit(page_size).keys()
     :languages(after) => state.catalog.languages.all().after(after).limit(page_size).keys()
@@ -13,6 +15,11 @@ pub fn run(state: State, query: Query) -> Text {
       page = state.catalog.territories.all().after(after).limit(page_size).values()
       page.map(territory => "{territory.name()} {territory.parent_name()}")
     }
+    :offers(after) => {
+      open = state.offers.rows.all_with_key(it => it.open_for, party.key())
+      open.after(after).limit(page_size).to_list().map(((id, offer)) => views.offer_line(id, offer))
+    }
+    :show(id) => [views.offer_line(id, state.offers.seen_by(party, id))]
   }
 
   (["OK {lines.size}"] + lines).join("\n")

@@ -6,6 +6,7 @@ pub type Rejection =
   | missing(what: Text)  // There's no such thing, or it's someone else's.
   | exists
   | forbidden
+  | closed(status: Text)  // The offer is no longer open.
   | limit(rule: Text)
 
 // Returns a word for programs, followed by an explanation for people.
@@ -16,6 +17,7 @@ pub fn Rejection.explain(self) -> Text {
     :missing(what) => "missing there's no {what}"
     :exists => "exists that name is taken"
     :forbidden => "forbidden that isn't yours to do"
+    :closed(status) => "closed {status}"
     :limit(rule) => "limit {rule} at most"
   }
 }

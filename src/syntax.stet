@@ -3,10 +3,10 @@
 //     exclusive europe-france-spain,usa en,fr 2027-01-01 2031-12-31 50000
 import time { Date }
 import ./catalog { Catalog }
-import ./names { Name }
+import ./names { Id, Name }
 import ./rejection { Rejection }
 import ./rights { Languages, Rights, Term, all_languages_name }
-import ./terms { Kind, Price, Terms }
+import ./terms { Kind, Period, Price, Terms }
 import ./territories { Area, Region }
 
 pub const terms_usage = "kind territories languages first-day last-day price"
@@ -18,6 +18,18 @@ const max_area_names = 256
 
 pub fn parse_name(word: Str) -> Name {
   Name.of(word) else fail Rejection.malformed("a name of 1 to 64 of a-z, 0-9 and _")
+}
+
+pub fn parse_id(word: Str) -> Id {
+  Id(word.parse_digits(10) else fail Rejection.malformed("an id in digits"))
+}
+
+pub fn parse_period(word: Str) -> Period {
+  if time.parse_duration(word) is some(length) and Period.of(length) is some(period) {
+    return period
+  }
+
+  fail Rejection.malformed("a period such as 48h or 30d, from 1s to 100y")
 }
 
 pub fn parse_terms(words: [Str], known: Catalog) -> Terms {

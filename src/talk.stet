@@ -22,6 +22,8 @@ pub const options: listener.Options = listener.Options {
   limits: tasks.Limits { cpu: :per_slice(10s), memory: 16 << 20 },
 }
 
+data Caller { party: Party, publishers: List<Text> }
+
 pub fn handle_connection(edit connection: listener.Connection, accounts: Accounts) {
   connection.mark_idle()
   hello = connection.read_line(max_line_size).utf8_lossy()
@@ -31,19 +33,19 @@ pub fn handle_connection(edit connection: listener.Connection, accounts: Account
     else return connection.send("ERR denied that token isn't accepted\n")
 
   connection.send(if party is :publisher(name) { "OK publisher {name}\n" } else { "OK agent\n" })
-  serve_party(edit connection, party)
+  serve_party(edit connection, Caller { party, publishers: accounts.publishers_known_to(party) })
 }
 
-fn serve_party(edit connection: listener.Connection, party: Party) {
+fn serve_party(edit connection: listener.Connection, caller: Caller) {
   loop {
     connection.mark_idle()
     line = connection.read_line(max_line_size)
-    connection.send("{reply_to(line.utf8_lossy(), party)}\n")
+    connection.send("{reply_to(line.utf8_lossy(), caller)}\n")
   }
 }
 
-fn reply_to(line: Str, party: Party) -> Text {
-  carry_out(line, party) catch e {
+fn reply_to(line: Str, caller: Caller) -> Text {
+  carry_out(line, caller) catch e {
     match e {
       Rejection(reason) => "ERR {reason.explain()}"
       error.Error(failure) => {
@@ -55,11 +57,13 @@ fn reply_to(line: Str, party: Party) -> Text {
   }
 }
 
-fn carry_out(line: Str, party: Party) -> Text {
-  match protocol.parse(line, database.state().catalog) {
-    :query(query) => queries.run(database.state(), query)
-    :command(command) =>
-      database.change(rules.no_caller(), (state, _) => commands.run(edit state, party, command))
+fn carry_out(line: Str, caller: Caller) -> Text {
+  match protocol.parse(line, database.state().catalog, caller.publishers) {
+    :query(query) => queries.run(database.state(), caller.party, query)
+    :command(command) => database.change(
+      rules.no_caller(),
+      (state, tx) => commands.run(edit state, caller.party, command, tx.now),
+    )
   }
 }
 

@@ -7,3 +7,6 @@ pub type Kind = exclusive | nonexclusive
 pub type Price = Int where it >= 0
 
 pub data Terms { kind: Kind, rights: Rights, price: Price }
+
+// How long something stays open. The limit, of 100 years, keeps every deadline printable.
+pub type Period = Duration where 1s <= it <= 876_000h

@@ -1,0 +1,107 @@
+// Offers, and who may answer them. Each is between the agency and one publisher. A counteroffer is
+// a new offer with a new id, so an id always stands for the same terms.
+import server/store
+import ./names { Id, Name, Party }
+import ./rejection { Rejection }
+import ./terms { Terms }
+
+// Offers are kept for good, so this stops one publisher from filling the store.
+const max_offers_per_title = 1_000
+
+pub type Status = open | countered | accepted | declined | withdrawn | expired
+
+pub table Answer | outcome: Status {
+  counter        | :countered
+  accept         | :accepted
+  decline        | :declined
+  withdraw       | :withdrawn
+}
+
+// What a chain of offers and counteroffers is about.
+pub data Subject { title: Name, publisher: Name }
+
+pub data Offer {
+  subject: Subject,
+  is_from_agency: Bool,
+  terms: Terms,
+  expires: Moment,
+  status: Status = :open,
+}
+
+pub fn Offer.sender(self) -> Party {
+  if @is_from_agency { :agency } else { :publisher(@subject.publisher) }
+}
+
+pub fn Offer.recipient(self) -> Party {
+  if @is_from_agency { :publisher(@subject.publisher) } else { :agency }
+}
+
+pub fn Subject.involves(self, party: Party) -> Bool {
+  party is :agency or party == :publisher(@publisher)
+}
+
+pub data OfferIndexes { open_for: store.Index<Text>, made_by: store.Index<(Text, Text)> }
+
+pub OfferIndexes is store.Indexes<Id, Offer> {
+  fn add_keys(edit self, _id: Id, offer: Offer) {
+    @made_by.add((offer.sender().key(), offer.subject.title))
+    if offer.status is :open {
+      @open_for.add(offer.sender().key())
+      @open_for.add(offer.recipient().key())
+    }
+  }
+}
+
+pub type Offers {
+  pub readonly rows: store.Table<Id, Offer, store.InMemory, OfferIndexes> = store.Table(),
+}
+
+pub Offers is store.Tables
+
+pub fn Offers.new() -> Offers { Offers {} }
+
+// Someone else's offer is reported just as one that doesn't exist.
+pub fn Offers.seen_by(self, party: Party, id: Id) -> Offer {
+  claim if succeeds { @rows.row(id) == result and result.subject.involves(party) }
+
+  if @rows.get(id) is some(offer) and offer.subject.involves(party) { return offer }
+  fail Rejection.missing("offer {id}")
+}
+
+pub fn Offers.add(edit self, by: Party, subject: Subject, offered: Terms, expires: Moment) -> Id {
+  if not subject.involves(by) { fail Rejection.forbidden }
+
+  made = @rows.count_by(it => it.made_by, (by.key(), subject.title))
+  if by is not :agency and made >= max_offers_per_title {
+    fail Rejection.limit("a publisher makes {max_offers_per_title} offers on a title")
+  }
+
+  id = Id(@rows.size() + 1)
+  @rows.insert(id, Offer { subject, is_from_agency: by is :agency, terms: offered, expires })
+  id
+}
+
+// Closes an offer, and returns it as it now is.
+pub fn Offers.answer(edit self, by: Party, id: Id, answer: Answer, now: Moment) -> Offer {
+  // **Answers.** An offer can be answered exactly while it's open and in time. Only its sender can
+  // withdraw it, and only its recipient can do anything else.
+  claim succeeds
+    == ((old @rows).row(id) is some(offer)
+      and offer.status is :open
+      and now < offer.expires
+      and by == if answer is :withdraw { offer.sender() } else { offer.recipient() })
+  claim if succeeds {
+    (old @rows).row(id) is some(offer)
+      and result == Offer { ..offer, status: answer.outcome }
+      and @rows.row(id) == result
+  }
+
+  var offer = @seen_by(by, id)
+  if offer.status is not :open { fail Rejection.closed(offer.status.name) }
+  if now >= offer.expires { fail Rejection.closed(Status.expired.name) }
+  if (by == offer.sender()) != (answer is :withdraw) { fail Rejection.forbidden }
+
+  offer.status = answer.outcome
+  @rows.put(id, offer)
+  offer
+}

@@ -1,0 +1,64 @@
+import ./desk { Desk }
+
+const usa = "exclusive usa en 2027-01-01 2027-12-31"
+
+test "a counteroffer closes the offer, and goes the other way" {
+  var desk = Desk.new()
+  expect desk.send("ash", "OFFER dune ash 1h {usa} 100") == "OK 1"
+  expect desk.send("agent", "COUNTER 1 2d {usa} 150") == "OK 2"
+  expect desk.send("ash", "OFFERS")
+    == "OK 1\noffer 2 open to ash until 1970-01-03T00:00:00.000Z dune {usa} 150"
+  expect desk.send("agent", "SHOW 1")
+    == "OK 1\noffer 1 countered from ash until 1970-01-01T01:00:00.000Z dune {usa} 100"
+  expect desk.send("agent", "DECLINE 1") == "ERR closed countered"
+}
+
+test "only the recipient answers an offer, and only the sender withdraws it" {
+  var desk = Desk.new()
+  desk.must("agent", "OFFER dune ash 1h {usa} 100")
+  forbidden = "ERR forbidden that isn't yours to do"
+  expect desk.send("agent", "DECLINE 1") == forbidden
+  expect desk.send("agent", "COUNTER 1 1h {usa} 90") == forbidden
+  expect desk.send("ash", "WITHDRAW 1") == forbidden
+  expect desk.send("birch", "OFFER dune ash 1h {usa} 1") == forbidden
+
+  expect desk.send("agent", "WITHDRAW 1") == "OK"
+  expect desk.send("ash", "DECLINE 1") == "ERR closed withdrawn"
+}
+
+test "a rival can't see or touch an offer" {
+  var desk = Desk.new()
+  desk.must("ash", "OFFER dune ash 1h {usa} 100")
+  expect desk.send("birch", "OFFERS") == "OK 0"
+  for line in ["SHOW 1", "DECLINE 1", "WITHDRAW 1", "COUNTER 1 1h {usa} 1"] {
+    expect desk.send("birch", line) == "ERR missing there's no offer 1"
+  }
+}
+
+test "an offer can be answered up to its deadline, and not at it" {
+  var desk = Desk.new()
+  for _ in 0..2 { desk.must("ash", "OFFER dune ash 1h {usa} 100") }
+  desk.now += 1h - 1ms
+  expect desk.send("agent", "DECLINE 1") == "OK"
+  desk.now += 1ms
+  expect desk.send("agent", "DECLINE 2") == "ERR closed expired"
+}
+
+test "an offer stays open from a second to a hundred years" {
+  var desk = Desk.new()
+  for period in ["1s", "100y"] { desk.must("ash", "OFFER dune ash {period} {usa} 1") }
+  for period in ["999ms", "-1h", "101y", "soon"] {
+    expect desk.send("ash", "OFFER dune ash {period} {usa} 1").starts_with("ERR malformed")
+  }
+}
+
+test "a publisher's quota is for one title, and a counteroffer over it leaves the offer open" {
+  var desk = Desk.new()
+  for _ in 0..max_offers_per_title { desk.must("ash", "OFFER dune ash 1h {usa} 1") }
+  expect desk.send("agent", "OFFER dune ash 1h {usa} 2") == "OK 1001"
+  expect desk.send("ash", "COUNTER 1001 1h {usa} 1")
+    == "ERR limit a publisher makes 1000 offers on a title at most"
+  desk.must("ash", "DECLINE 1001")
+  desk.must("ash", "OFFER emma ash 1h {usa} 1")
+  desk.must("birch", "OFFER dune birch 1h {usa} 1")
+}

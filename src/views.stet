@@ -1,0 +1,13 @@
+// The lines that describe an offer, in replies and in notices.
+import time
+import ./names { Id }
+import ./offers { Offer }
+import ./syntax { format_terms }
+
+pub fn offer_status(id: Id, offer: Offer) -> Text { "offer {id} {offer.status.name}" }
+
+pub fn offer_line(id: Id, offer: Offer) -> Text {
+  direction = if offer.is_from_agency { "to" } else { "from" }
+  what = "{offer.subject.title} {format_terms(offer.terms)}"
+  "{offer_status(id, offer)} {direction} {offer.subject.publisher} until {time.format_ms(offer.expires)} {what}"
+}
