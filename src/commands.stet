@@ -1,7 +1,7 @@
 // The commands that write. Each edits a draft of the State, which is discarded if it's rejected.
-import ./names { Id, Party }
-import ./offers { Answer, Subject }
-import ./protocol { Bid, Command }
+import ./names { Party }
+import ./negotiation
+import ./protocol { Command }
 import ./rejection { Rejection }
 import ./state { State }
 
@@ -13,18 +13,12 @@ pub fn run(edit state: State, party: Party, command: Command, now: Moment) -> Te
     :add_title(name) => state.catalog.add_title(name)
     :add_language(name) => state.catalog.add_language(name)
     :add_territory(name, parent) => state.catalog.add_territory(name, parent)
-    :offer(subject, bid) => return "OK {make_offer(edit state, party, subject, bid, now)}"
-    :counter(id, bid) => {
-      countered = state.offers.answer(party, id, :counter, now)
-      return "OK {make_offer(edit state, party, countered.subject, bid, now)}"
-    }
-    :decline(id) => _ = state.offers.answer(party, id, :decline, now)
-    :withdraw(id) => _ = state.offers.answer(party, id, :withdraw, now)
+    :offer(subject, bid) =>
+      return "OK {negotiation.make_offer(edit state, party, subject, bid, now)}"
+    :counter(id, bid) => return "OK {negotiation.counter(edit state, party, id, bid, now)}"
+    :decline(id) => _ = negotiation.answer_offer(edit state, party, id, :decline, now)
+    :withdraw(id) => _ = negotiation.answer_offer(edit state, party, id, :withdraw, now)
   }
 
   "OK"
-}
-
-fn make_offer(edit state: State, party: Party, subject: Subject, bid: Bid, now: Moment) -> Id {
-  state.offers.add(party, subject, bid.terms, now + bid.open_for)
 }

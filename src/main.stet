@@ -9,6 +9,7 @@ import tasks
 import server/listener
 import server/saved_state
 import ./accounts { Accounts }
+import ./deadlines
 import ./state { database }
 import ./talk
 
@@ -24,6 +25,7 @@ fn run_listener(address: net.Address, known: Accounts) {
     port => Console.line("listening on {address.line_with_port(port)}"),
     connection => talk.handle_connection(edit connection, known),
     talk.send_goodbye,
+    background: deadlines.enforce,
   )
   if not has_listened { tasks.quit(1) }
 }

@@ -1,5 +1,7 @@
 // These tests run the real main on a simulated network, disk and clock.
-import server/scenarios { checkpoint, power_loss, send_sigterm, set_disk_fault, start, write_bytes }
+import server/scenarios {
+  checkpoint, move_clock, power_loss, send_sigterm, set_disk_fault, start, wait, write_bytes,
+}
 
 with scenarios
 
@@ -21,8 +23,21 @@ fn send(connection: Str, line: Str) -> Text {
   write_bytes(connection, "{line}\n", 10s).bytes().utf8_lossy().trim_end()
 }
 
+fn receive(connection: Str) -> Text {
+  write_bytes(connection, "", 1s).bytes().utf8_lossy().trim_end()
+}
+
 // Opens a connection that's named after the party.
 fn sign_in(name: Str) { expect send(name, "HELLO {token(name)}").starts_with("OK") }
+
+const world = "exclusive world all 2027-01-01 2027-12-31"
+
+// Signs in an agent and these publishers, and adds a title.
+fn set_up(names: [Str]) {
+  sign_in("agent")
+  for name in names { sign_in(name) }
+  expect send("agent", "TITLE dune") == "OK"
+}
 
 test "a token says who is calling" {
   with_server(() => {
@@ -38,7 +53,7 @@ test "a client that doesn't identify itself is cut off, and its later lines aren
   with_server(() => {
     (first_line, expected) = each(
       ("HELLO guess", "ERR denied that token isn't accepted\n"),
-      ("TITLES", "ERR malformed expected HELLO token\n"),
+      ("TITLES", "ERR malformed expected HELLO token [last-notice]\n"),
     )
     reply = write_bytes("a", "{first_line}\nHELLO {token("agent")}\nTITLE dune\n", 1s)
     expect reply.bytes() == expected.bytes
@@ -51,11 +66,9 @@ test "a client that doesn't identify itself is cut off, and its later lines aren
 
 test "a publisher can't tell a rival's name from one that doesn't exist" {
   with_server(() => {
-    sign_in("agent")
-    sign_in("ash")
-    expect send("agent", "TITLE dune") == "OK"
+    set_up(["ash"])
     for name in ["birch", "nobody"] {
-      expect send("ash", "OFFER dune {name} 1h exclusive world all 2027-01-01 2027-12-31 5")
+      expect send("ash", "OFFER dune {name} 1h {world} 5")
         == "ERR missing there's no publisher {name}"
     }
   })
@@ -93,5 +106,37 @@ test "a shutdown doesn't wait for an idle client" {
     send_sigterm()
     expect since.exit_codes() == [0]
     expect checkpoint().at - since.at < 1000
+  })
+}
+
+test "both sides hear of an offer and of its expiry, and a rival hears nothing" {
+  with_server(() => {
+    set_up(["ash", "birch"])
+    expect send("ash", "OFFER dune ash 1h {world} 5").starts_with("OK 1\n* 1 offer 1 open from ash")
+    expect receive("agent").ends_with(" dune {world} 5")
+
+    wait(59m)
+    expect receive("ash") == ""
+    wait(1m)
+    for name in ["agent", "ash"] { expect receive(name) == "* 2 offer 1 expired" }
+    expect receive("birch") == ""
+
+    move_clock(-2h)
+    expect send("agent", "DECLINE 1") == "ERR closed expired"
+  })
+}
+
+test "a client that reconnects gets just the notices that it missed" {
+  with_server(() => {
+    set_up([])
+    _ = send("agent", "OFFER dune ash 1h {world} 5")
+    _ = send("agent", "WITHDRAW 1")
+    power_loss()
+    start([])
+
+    expect send("a", "HELLO {token("ash")}").lines().size == 3
+    expect send("b", "HELLO {token("ash")} 1") == "OK publisher ash\n* 2 offer 1 withdrawn"
+    expect send("c", "HELLO {token("ash")} 2") == "OK publisher ash"
+    expect send("d", "HELLO {token("ash")} 3") == "ERR missing there's no notice 3"
   })
 }

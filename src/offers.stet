@@ -40,7 +40,11 @@ pub fn Subject.involves(self, party: Party) -> Bool {
   party is :agency or party == :publisher(@publisher)
 }
 
-pub data OfferIndexes { open_for: store.Index<Text>, made_by: store.Index<(Text, Text)> }
+pub data OfferIndexes {
+  open_for: store.Index<Text>,
+  made_by: store.Index<(Text, Text)>,
+  expires: store.Due,
+}
 
 pub OfferIndexes is store.Indexes<Id, Offer> {
   fn add_keys(edit self, _id: Id, offer: Offer) {
@@ -48,6 +52,7 @@ pub OfferIndexes is store.Indexes<Id, Offer> {
     if offer.status is :open {
       @open_for.add(offer.sender().key())
       @open_for.add(offer.recipient().key())
+      @expires.add(offer.expires)
     }
   }
 }
@@ -102,6 +107,15 @@ pub fn Offers.answer(edit self, by: Party, id: Id, answer: Answer, now: Moment) 
   if (by == offer.sender()) != (answer is :withdraw) { fail Rejection.forbidden }
 
   offer.status = answer.outcome
+  @rows.put(id, offer)
+  offer
+}
+
+// Closes an offer if its time is up, and then returns it.
+pub fn Offers.expire(edit self, id: Id, now: Moment) -> Offer? {
+  var offer = try @rows.get(id)
+  if offer.status is not :open or now < offer.expires { return none }
+  offer.status = :expired
   @rows.put(id, offer)
   offer
 }

@@ -1,10 +1,10 @@
 // Parses a line into a request. README.md lists the commands.
 import ./catalog { Catalog }
 import ./names { Id, Name }
+import ./negotiation { Bid }
 import ./offers { Subject }
 import ./rejection { Rejection }
 import ./syntax { parse_id, parse_name, parse_period, parse_terms, terms_usage }
-import ./terms { Period, Terms }
 import ./territories { Territory }
 
 pub type Request = query(Query) | command(Command)
@@ -16,8 +16,6 @@ pub type Query =
   | territories(after: Text)
   | offers(after: Id)
   | show(Id)
-
-pub data Bid { terms: Terms, open_for: Period }
 
 pub type Command =
   | add_title(Name)
@@ -32,6 +30,17 @@ pub fn Command.is_for_agents(self) -> Bool {
   match self {
     :add_title(_) | :add_language(_) | :add_territory(_, _) => true
     :offer(_, _) | :counter(_, _) | :decline(_) | :withdraw(_) => false
+  }
+}
+
+// A connection's first line. The client has already had its notices up to `last_notice`.
+pub data Hello { token: Text, last_notice: Int }
+
+pub fn parse_hello(line: Str) -> Hello? {
+  match line.words().list()[..] {
+    ["HELLO", token] => Hello { token, last_notice: 0 }
+    ["HELLO", token, number] => Hello { token, last_notice: try number.parse_digits(10) }
+    else => none
   }
 }
 

@@ -2,9 +2,15 @@
 import server/saved_state
 import server/store
 import ./catalog { Catalog }
+import ./notices { Notices }
 import ./offers { Offers }
 
-pub data State { catalog: Catalog = Catalog.new(), offers: Offers = Offers.new() }
+pub data State {
+  catalog: Catalog = Catalog.new(),
+  offers: Offers = Offers.new(),
+  notices: Notices = Notices.new(),
+}
+
 pub State is store.Tables
 
 pub const database = saved_state.Database<State>.new()

@@ -26,20 +26,37 @@ data Caller { party: Party, publishers: List<Text> }
 
 pub fn handle_connection(edit connection: listener.Connection, accounts: Accounts) {
   connection.mark_idle()
-  hello = connection.read_line(max_line_size).utf8_lossy()
-  ["HELLO", token] =
-    hello.words().list()[..] else return connection.send("ERR malformed expected HELLO token\n")
-  party = accounts.identify(connection.socket, token)
+  hello = protocol.parse_hello(connection.read_line(max_line_size).utf8_lossy())
+    else return connection.send("ERR malformed expected HELLO token [last-notice]\n")
+  party = accounts.identify(connection.socket, hello.token)
     else return connection.send("ERR denied that token isn't accepted\n")
 
+  // A client that's ahead of the server, as after a restore, would silently miss its next notices.
+  if hello.last_notice > database.state().notices.count(party) {
+    return connection.send("ERR missing there's no notice {hello.last_notice}\n")
+  }
+
   connection.send(if party is :publisher(name) { "OK publisher {name}\n" } else { "OK agent\n" })
-  serve_party(edit connection, Caller { party, publishers: accounts.publishers_known_to(party) })
+  connection.idle_timeout = forever  // It may only listen. TCP keepalive drops a dead client.
+  caller = Caller { party, publishers: accounts.publishers_known_to(party) }
+  serve_caller(edit connection, caller, hello.last_notice)
 }
 
-fn serve_party(edit connection: listener.Connection, caller: Caller) {
+// Only this task writes to the socket, so a notice never lands inside a reply.
+fn serve_caller(edit connection: listener.Connection, caller: Caller, last_notice: Int) {
+  var next = last_notice + 1
   loop {
+    while database.state().notices.get(caller.party, next) is some(notice) {
+      connection.send("* {next} {notice}\n")
+      next += 1
+    }
+
+    news = database.watch(state => state.notices.get(caller.party, next) is not none) catch _ {
+      fail listener.EndReason.aborted
+    }
+
     connection.mark_idle()
-    line = connection.read_line(max_line_size)
+    line = connection.read_line_or(max_line_size, news.key, () => news.is_due()) else continue
     connection.send("{reply_to(line.utf8_lossy(), caller)}\n")
   }
 }

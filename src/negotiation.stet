@@ -1,0 +1,37 @@
+// The steps of a negotiation. Each changes the offers and tells the parties, in one change.
+import ./names { Id, Party }
+import ./offers { Answer, Offer, Subject }
+import ./state { State }
+import ./terms { Period, Terms }
+import ./views
+
+pub data Bid { terms: Terms, open_for: Period }
+
+// ## Offers
+
+pub fn make_offer(edit state: State, by: Party, subject: Subject, bid: Bid, now: Moment) -> Id {
+  id = state.offers.add(by, subject, bid.terms, now + bid.open_for)
+  tell_both(edit state, subject, views.offer_line(id, state.offers.seen_by(by, id)))
+  id
+}
+
+pub fn counter(edit state: State, by: Party, id: Id, bid: Bid, now: Moment) -> Id {
+  countered = answer_offer(edit state, by, id, :counter, now)
+  make_offer(edit state, by, countered.subject, bid, now)
+}
+
+pub fn answer_offer(edit state: State, by: Party, id: Id, answer: Answer, now: Moment) -> Offer {
+  offer = state.offers.answer(by, id, answer, now)
+  tell_both(edit state, offer.subject, views.offer_status(id, offer))
+  offer
+}
+
+pub fn expire_offer(edit state: State, id: Id, now: Moment) {
+  offer = state.offers.expire(id, now) else return
+  tell_both(edit state, offer.subject, views.offer_status(id, offer))
+}
+
+fn tell_both(edit state: State, subject: Subject, line: Str) {
+  state.notices.tell(:agency, line)
+  state.notices.tell(:publisher(subject.publisher), line)
+}
