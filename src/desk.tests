@@ -47,3 +47,9 @@ fn carry_out(edit draft: State, caller: Party, line: Str, now: Moment) -> Text {
     :command(command) => commands.run(edit draft, caller, command, now)
   }
 }
+
+// Has an agent make an offer to the buyer, who accepts it. Returns the reply to that.
+pub fn Desk.agree(edit self, buyer: Str, terms: Str, title: Str = "dune") -> Text {
+  offered = @send("agent", "OFFER {title} {buyer} 1h {terms}")
+  @send(buyer, "ACCEPT {offered.strip_prefix("OK ") else return offered}")
+}

@@ -1,11 +1,12 @@
 // These tests run the real main on a simulated network, disk and clock.
+import tasks
 import server/scenarios {
   checkpoint, move_clock, power_loss, send_sigterm, set_disk_fault, start, wait, write_bytes,
 }
 
 with scenarios
 
-const publishers = ["ash", "birch", "cedar", "dell"]
+const publishers: [Str] = ["ash", "birch", "cedar", "dell"]
 
 fn token(name: Str) -> Text { "{name}-0123456789abcdef" }
 
@@ -138,5 +139,44 @@ test "a client that reconnects gets just the notices that it missed" {
     expect send("b", "HELLO {token("ash")} 1") == "OK publisher ash\n* 2 offer 1 withdrawn"
     expect send("c", "HELLO {token("ash")} 2") == "OK publisher ash"
     expect send("d", "HELLO {token("ash")} 3") == "ERR missing there's no notice 3"
+  })
+}
+
+// Returns the first word or two of a reply, without the notices around it.
+fn outcome(received: Str) -> Text {
+  reply = received.lines().first_where(line => not line.starts_with("* ")) else return "no reply"
+  reply.words().list().first_items(2).join(" ")
+}
+
+test "when buyers accept overlapping offers at once, exactly one gets the rights" {
+  with_server(() => {
+    set_up(publishers)
+    for name in publishers { _ = send("agent", "OFFER dune {name} 1h {world} 5") }
+    for name in publishers { _ = receive(name) }
+
+    replies = simulate(only: [], () => {
+      tasks.map_index(publishers.size, i => outcome(send(publishers[i], "ACCEPT {i + 1}")))
+    })
+
+    expect replies.sorted() == ["ERR conflict", "ERR conflict", "ERR conflict", "OK"]
+    expect outcome(send("agent", "DEALS")) == "OK 1"
+  })
+}
+
+test "when an offer is accepted and countered at once, just one of those happens" {
+  with_server(() => {
+    set_up(["ash"])
+    expect send("other agent", "HELLO {token("agent")}") == "OK agent"
+    _ = send("ash", "OFFER dune ash 1h {world} 5")
+    for name in ["agent", "other agent"] { _ = receive(name) }
+
+    replies = simulate(
+      only: [],
+      () => tasks.all(
+        () => outcome(send("agent", "ACCEPT 1")),
+        () => outcome(send("other agent", "COUNTER 1 1h {world} 6")),
+      ),
+    )
+    expect replies is ("OK", "ERR closed") | ("ERR closed", "OK 2")
   })
 }

@@ -1,4 +1,6 @@
-// The steps of a negotiation. Each changes the offers and tells the parties, in one change.
+// The steps of a negotiation. Each changes the offers or the deals, and tells the parties, in one
+// change.
+import ./deals { Deal }
 import ./names { Id, Party }
 import ./offers { Answer, Offer, Subject }
 import ./state { State }
@@ -34,4 +36,26 @@ pub fn expire_offer(edit state: State, id: Id, now: Moment) {
 fn tell_both(edit state: State, subject: Subject, line: Str) {
   state.notices.tell(:agency, line)
   state.notices.tell(:publisher(subject.publisher), line)
+}
+
+// ## Deals
+
+pub fn accept(edit state: State, by: Party, id: Id, now: Moment) {
+  // **Acceptance.** Only its recipient accepts an offer, while it's open and in time, and the deal
+  // is for just what was offered.
+  claim if succeeds {
+    (old state).offers.rows.row(id) is some(offer)
+      and offer.status is :open
+      and now < offer.expires
+      and by == offer.recipient()
+      and state.register.rows.row(id) is some(deal)
+      and deal.title == offer.subject.title
+      and deal.buyer == offer.subject.publisher
+      and deal.terms == offer.terms
+  }
+
+  offer = answer_offer(edit state, by, id, :accept, now)
+  deal = Deal.new(offer.subject.title, offer.subject.publisher, offer.terms)
+  state.register.add(id, deal)
+  tell_both(edit state, offer.subject, views.deal_line(id, deal))
 }

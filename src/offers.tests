@@ -10,6 +10,7 @@ test "a counteroffer closes the offer, and goes the other way" {
     == "OK 1\noffer 2 open to ash until 1970-01-03T00:00:00.000Z dune {usa} 150"
   expect desk.send("agent", "SHOW 1")
     == "OK 1\noffer 1 countered from ash until 1970-01-01T01:00:00.000Z dune {usa} 100"
+  expect desk.send("agent", "ACCEPT 1") == "ERR closed countered"
   expect desk.send("agent", "DECLINE 1") == "ERR closed countered"
 }
 
@@ -17,6 +18,7 @@ test "only the recipient answers an offer, and only the sender withdraws it" {
   var desk = Desk.new()
   desk.must("agent", "OFFER dune ash 1h {usa} 100")
   forbidden = "ERR forbidden that isn't yours to do"
+  expect desk.send("agent", "ACCEPT 1") == forbidden
   expect desk.send("agent", "DECLINE 1") == forbidden
   expect desk.send("agent", "COUNTER 1 1h {usa} 90") == forbidden
   expect desk.send("ash", "WITHDRAW 1") == forbidden
@@ -30,7 +32,7 @@ test "a rival can't see or touch an offer" {
   var desk = Desk.new()
   desk.must("ash", "OFFER dune ash 1h {usa} 100")
   expect desk.send("birch", "OFFERS") == "OK 0"
-  for line in ["SHOW 1", "DECLINE 1", "WITHDRAW 1", "COUNTER 1 1h {usa} 1"] {
+  for line in ["SHOW 1", "ACCEPT 1", "DECLINE 1", "WITHDRAW 1", "COUNTER 1 1h {usa} 1"] {
     expect desk.send("birch", line) == "ERR missing there's no offer 1"
   }
 }
@@ -41,6 +43,7 @@ test "an offer can be answered up to its deadline, and not at it" {
   desk.now += 1h - 1ms
   expect desk.send("agent", "DECLINE 1") == "OK"
   desk.now += 1ms
+  expect desk.send("agent", "ACCEPT 2") == "ERR closed expired"
   expect desk.send("agent", "DECLINE 2") == "ERR closed expired"
 }
 

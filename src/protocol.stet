@@ -15,6 +15,7 @@ pub type Query =
   | languages(after: Text)
   | territories(after: Text)
   | offers(after: Id)
+  | deals(after: Id)
   | show(Id)
 
 pub type Command =
@@ -23,13 +24,14 @@ pub type Command =
   | add_territory(name: Name, parent: Territory)
   | offer(subject: Subject, bid: Bid)
   | counter(offer: Id, bid: Bid)
+  | accept(offer: Id)
   | decline(offer: Id)
   | withdraw(offer: Id)
 
 pub fn Command.is_for_agents(self) -> Bool {
   match self {
     :add_title(_) | :add_language(_) | :add_territory(_, _) => true
-    :offer(_, _) | :counter(_, _) | :decline(_) | :withdraw(_) => false
+    :offer(_, _) | :counter(_, _) | :accept(_) | :decline(_) | :withdraw(_) => false
   }
 }
 
@@ -62,6 +64,7 @@ pub fn parse(line: Str, known: Catalog, publishers: [Text]) -> Request {
       :command(:offer(subject, parse_bid(words[3..], known)))
     }
     ["COUNTER", id, _, ..] => :command(:counter(parse_id(id), parse_bid(words[2..], known)))
+    ["ACCEPT", id] => :command(:accept(parse_id(id)))
     ["DECLINE", id] => :command(:decline(parse_id(id)))
     ["WITHDRAW", id] => :command(:withdraw(parse_id(id)))
     ["TITLES"] => :query(:titles(""))
@@ -72,6 +75,8 @@ pub fn parse(line: Str, known: Catalog, publishers: [Text]) -> Request {
     ["TERRITORIES", after] => :query(:territories(after))
     ["OFFERS"] => :query(:offers(Id(0)))
     ["OFFERS", after] => :query(:offers(parse_id(after)))
+    ["DEALS"] => :query(:deals(Id(0)))
+    ["DEALS", after] => :query(:deals(parse_id(after)))
     ["SHOW", id] => :query(:show(parse_id(id)))
     [word, ..] if usage(word) is some(arguments) => fail Rejection.malformed("{word} {arguments}")
     else => fail Rejection.unknown
@@ -84,8 +89,8 @@ fn usage(command: Str) -> Text? {
     "TERRITORY" => "name parent"
     "OFFER" => "title publisher open-for {terms_usage}"
     "COUNTER" => "id open-for {terms_usage}"
-    "DECLINE" | "WITHDRAW" | "SHOW" => "id"
-    "TITLES" | "LANGUAGES" | "TERRITORIES" | "OFFERS" => "[after]"
+    "ACCEPT" | "DECLINE" | "WITHDRAW" | "SHOW" => "id"
+    "TITLES" | "LANGUAGES" | "TERRITORIES" | "OFFERS" | "DEALS" => "[after]"
     else => none
   }
 }

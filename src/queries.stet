@@ -19,6 +19,10 @@ pub fn run(state: State, party: Party, query: Query) -> Text {
       open = state.offers.rows.all_with_key(it => it.open_for, party.key())
       open.after(after).limit(page_size).to_list().map(((id, offer)) => views.offer_line(id, offer))
     }
+    :deals(after) => {
+      listed = state.register.rows.all_with_key(it => it.listed_for, party.key())
+      listed.after(after).limit(page_size).to_list().map(((id, deal)) => views.deal_line(id, deal))
+    }
     :show(id) => [views.offer_line(id, state.offers.seen_by(party, id))]
   }
 

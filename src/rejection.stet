@@ -1,4 +1,6 @@
 // Why a request was rejected. A rejected request changes nothing.
+import ./names { Id }
+import ./rights { Use }
 
 pub type Rejection =
   | unknown  // There's no such command.
@@ -7,6 +9,7 @@ pub type Rejection =
   | exists
   | forbidden
   | closed(status: Text)  // The offer is no longer open.
+  | conflict(deal: Id, shared: Use)
   | limit(rule: Text)
 
 // Returns a word for programs, followed by an explanation for people.
@@ -18,6 +21,8 @@ pub fn Rejection.explain(self) -> Text {
     :exists => "exists that name is taken"
     :forbidden => "forbidden that isn't yours to do"
     :closed(status) => "closed {status}"
+    :conflict(id, use) =>
+      "conflict deal {id} covers {use.place.name()} in {use.language} on {use.day}"
     :limit(rule) => "limit {rule} at most"
   }
 }

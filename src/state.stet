@@ -4,10 +4,12 @@ import server/store
 import ./catalog { Catalog }
 import ./notices { Notices }
 import ./offers { Offers }
+import ./register { Register }
 
 pub data State {
   catalog: Catalog = Catalog.new(),
   offers: Offers = Offers.new(),
+  register: Register = Register.new(),
   notices: Notices = Notices.new(),
 }
 
@@ -22,5 +24,13 @@ pub State is saved_state.Stored {
       after.offers.rows.all_old_rows(before.offers.rows, offer => offer.status is :open)
     kept_offers = tx.keeps_rule("a closed offer never changes", only_open_offers)
     proved require kept_offers
+
+    grants_are_final = after.register.rows.all_old_rows(before.register.rows, _ => false)
+    tx.guard_rule("a grant never changes", grants_are_final)
+
+    // **No conflicts.** Whatever the change, no two deals conflict after it.
+    if not tx.skips_proof {
+      proved require if before.register.is_sound() { after.register.is_sound() }
+    }
   }
 }
