@@ -180,3 +180,19 @@ test "when an offer is accepted and countered at once, just one of those happens
     expect replies is ("OK", "ERR closed") | ("ERR closed", "OK 2")
   })
 }
+
+test "an option lapses by itself, and setting the clock back doesn't revive it" {
+  with_server(() => {
+    set_up(["ash", "birch"])
+    _ = send("agent", "OFFER dune ash 1h option:2h world all 2027-01-01 2027-12-31 5")
+    _ = send("agent", "OFFER dune birch 1d {world} 5")
+    for name in ["ash", "birch"] { _ = receive(name) }
+    expect outcome(send("ash", "ACCEPT 1")) == "OK"
+    expect outcome(send("birch", "ACCEPT 2")) == "ERR conflict"
+
+    wait(2h)
+    expect receive("ash").starts_with("* 4 deal 1 lapsed")
+    move_clock(-2h)
+    expect outcome(send("birch", "ACCEPT 2")) == "OK"
+  })
+}

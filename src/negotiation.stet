@@ -1,7 +1,7 @@
 // The steps of a negotiation. Each changes the offers or the deals, and tells the parties, in one
 // change.
 import ./deals { Deal }
-import ./names { Id, Party }
+import ./names { Id, Name, Party }
 import ./offers { Answer, Offer, Subject }
 import ./state { State }
 import ./terms { Period, Terms }
@@ -55,7 +55,30 @@ pub fn accept(edit state: State, by: Party, id: Id, now: Moment) {
   }
 
   offer = answer_offer(edit state, by, id, :accept, now)
-  deal = Deal.new(offer.subject.title, offer.subject.publisher, offer.terms)
+  catch_up(edit state, offer.subject.title, now)
+  deal = Deal.new(offer.subject.title, offer.subject.publisher, offer.terms, now)
   state.register.add(id, deal)
-  tell_both(edit state, offer.subject, views.deal_line(id, deal))
+  announce(edit state, id, deal)
+}
+
+pub fn release(edit state: State, by: Party, id: Id, now: Moment) {
+  catch_up(edit state, state.register.seen_by(by, id).title, now)
+  deal = state.register.release(by, id)
+  announce(edit state, id, deal)
+}
+
+pub fn meet_deadline(edit state: State, id: Id, now: Moment) {
+  deal = state.register.meet_deadline(id, now) else return
+  announce(edit state, id, deal)
+}
+
+// The timers may be behind, so a command first meets the deadlines that have passed on its title.
+fn catch_up(edit state: State, title: Name, now: Moment) {
+  for id in state.register.due_on(title, now) { meet_deadline(edit state, id, now) }
+}
+
+fn announce(edit state: State, id: Id, deal: Deal) {
+  line = views.deal_line(id, deal)
+  state.notices.tell(:agency, line)
+  state.notices.tell(:publisher(deal.buyer), line)
 }

@@ -27,11 +27,13 @@ pub type Command =
   | accept(offer: Id)
   | decline(offer: Id)
   | withdraw(offer: Id)
+  | release(deal: Id)
 
 pub fn Command.is_for_agents(self) -> Bool {
   match self {
     :add_title(_) | :add_language(_) | :add_territory(_, _) => true
     :offer(_, _) | :counter(_, _) | :accept(_) | :decline(_) | :withdraw(_) => false
+    :release(_) => false
   }
 }
 
@@ -67,6 +69,7 @@ pub fn parse(line: Str, known: Catalog, publishers: [Text]) -> Request {
     ["ACCEPT", id] => :command(:accept(parse_id(id)))
     ["DECLINE", id] => :command(:decline(parse_id(id)))
     ["WITHDRAW", id] => :command(:withdraw(parse_id(id)))
+    ["RELEASE", id] => :command(:release(parse_id(id)))
     ["TITLES"] => :query(:titles(""))
     ["TITLES", after] => :query(:titles(after))
     ["LANGUAGES"] => :query(:languages(""))
@@ -89,7 +92,7 @@ fn usage(command: Str) -> Text? {
     "TERRITORY" => "name parent"
     "OFFER" => "title publisher open-for {terms_usage}"
     "COUNTER" => "id open-for {terms_usage}"
-    "ACCEPT" | "DECLINE" | "WITHDRAW" | "SHOW" => "id"
+    "ACCEPT" | "DECLINE" | "WITHDRAW" | "RELEASE" | "SHOW" => "id"
     "TITLES" | "LANGUAGES" | "TERRITORIES" | "OFFERS" | "DEALS" => "[after]"
     else => none
   }

@@ -2,15 +2,20 @@
 // conflicts with another.
 import server/store
 import ./deals { Deal }
-import ./names { Id, Party }
+import ./names { Id, Name, Party }
 import ./rejection { Rejection }
 import ./rights { Use }
 
-pub data DealIndexes { binding_on: store.Index<Text>, listed_for: store.Index<Text> }
+pub data DealIndexes {
+  binding_on: store.Index<Text>,
+  listed_for: store.Index<Text>,
+  deadline: store.Due,
+}
 
 pub DealIndexes is store.Indexes<Id, Deal> {
   fn add_keys(edit self, _id: Id, deal: Deal) {
-    @binding_on.add(deal.title)
+    @deadline.add(deal.deadline())
+    if deal.is_binding() { @binding_on.add(deal.title) }
     @listed_for.add(Party.agency.key())
     @listed_for.add(Party.publisher(deal.buyer).key())
   }
@@ -24,10 +29,30 @@ pub Register is store.Tables
 
 pub fn Register.new() -> Register { Register {} }
 
+// Someone else's deal is reported just as one that doesn't exist.
+pub fn Register.seen_by(self, party: Party, id: Id) -> Deal {
+  if @rows.get(id) is some(deal) and (party is :agency or party == :publisher(deal.buyer)) {
+    return deal
+  }
+
+  fail Rejection.missing("deal {id}")
+}
+
+pub fn Register.due_on(self, title: Name, now: Moment) -> List<Id> {
+  var due = List<Id>()
+  for row in @rows.all_with_key(it => it.binding_on, title) {
+    if row.value().is_due(now) { due.push(row.key()) }
+  }
+
+  due
+}
+
 // ## Conflicts
 
 spec fn blocks(existing: Deal, newcomer: Deal) -> Bool {
-  existing.title == newcomer.title
+  existing.is_binding()
+    and newcomer.is_binding()
+    and existing.title == newcomer.title
     and existing.terms.rights.overlap(newcomer.terms.rights)
     and not existing.makes_room_for(newcomer)
 }
@@ -48,13 +73,30 @@ pub proof fn nothing_is_sold_twice(register: Register, a: Id, b: Id, use: Use) {
   require register.is_sound() and a != b
 
   claim if register.rows.row(a) is some(mine) and register.rows.row(b) is some(other) {
-    if mine.terms.kind is :exclusive and mine.title == other.title {
-      not (mine.terms.rights.cover(use) and other.terms.rights.cover(use))
+    if mine.stage is :granted and mine.terms.kind is :exclusive and other.stage is :granted {
+      not both_cover(mine, other, use)
     }
   }
 }
 
+// **Options reserve.** No rival has a grant or an option on anything that a live option covers.
+pub proof fn options_keep_rivals_out(register: Register, a: Id, b: Id, use: Use) {
+  require register.is_sound()
+
+  claim if register.rows.row(a) is some(mine) and register.rows.row(b) is some(other) {
+    if mine.stage is :reserved(_) and other.stage is :granted | :reserved(_) {
+      other.buyer == mine.buyer or not both_cover(mine, other, use)
+    }
+  }
+}
+
+spec fn both_cover(a: Deal, b: Deal, use: Use) -> Bool {
+  a.title == b.title and a.terms.rights.cover(use) and b.terms.rights.cover(use)
+}
+
 fn Register.check_room_for(self, id: Id, newcomer: Deal) {
+  require newcomer.is_binding()
+
   // **Conflicts.** A deal is refused exactly when another one blocks it.
   claim succeeds == every other: Id {
     if other != id and @rows.row(other) is some(existing) { not blocks(existing, newcomer) }
@@ -64,7 +106,7 @@ fn Register.check_room_for(self, id: Id, newcomer: Deal) {
     existing = row.value()
     if row.key() == id or existing.makes_room_for(newcomer) { continue }
     if existing.terms.rights.shared_use(newcomer.terms.rights) is some(use) {
-      fail Rejection.conflict(row.key(), use)
+      fail Rejection.conflict(row.key(), existing.stage.word(), use)
     }
   }
 }
@@ -72,8 +114,29 @@ fn Register.check_room_for(self, id: Id, newcomer: Deal) {
 // ## Changes
 
 pub fn Register.add(edit self, id: Id, deal: Deal) {
+  require deal.is_binding()
   claim if (old self).is_sound() { @is_sound() }
 
   @check_room_for(id, deal)
   @rows.insert(id, deal)
+}
+
+// Moves a deal on if its deadline has passed, and then returns it.
+pub fn Register.meet_deadline(edit self, id: Id, now: Moment) -> Deal? {
+  claim if (old self).is_sound() { @is_sound() }
+
+  var deal = try @rows.get(id)
+  if not deal.is_due(now) { return none }
+  deal.meet_deadline(now)
+  @rows.put(id, deal)
+  deal
+}
+
+pub fn Register.release(edit self, by: Party, id: Id) -> Deal {
+  claim if (old self).is_sound() { @is_sound() }
+
+  var deal = @seen_by(by, id)
+  deal.release(by)
+  @rows.put(id, deal)
+  deal
 }

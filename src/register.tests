@@ -6,7 +6,7 @@ test "an accepted offer is a grant, which only its parties see" {
   var desk = Desk.new()
   expect desk.agree("ash", "exclusive usa en {year} 100") == "OK"
   for who in ["agent", "ash"] {
-    expect desk.send(who, "DEALS") == "OK 1\ndeal 1 granted ash dune exclusive usa en {year} 100"
+    expect desk.send(who, "DEALS") == "OK 1\ndeal 1 granted ash - dune exclusive usa en {year} 100"
   }
 
   expect desk.send("birch", "DEALS") == "OK 0"
@@ -23,7 +23,7 @@ test "only two non-exclusive grants may overlap, even for one buyer" {
   if first == "nonexclusive" and second == "nonexclusive" {
     expect reply == "OK"
   } else {
-    expect reply == "ERR conflict deal 1 covers france in fr on 2027-12-31"
+    expect reply == "ERR conflict deal 1 is granted and covers france in fr on 2027-12-31"
     expect desk.send("agent", "SHOW 2").starts_with("OK 1\noffer 2 open")
   }
 }
@@ -43,5 +43,40 @@ test "a grant covers the territories and languages that are defined after it" {
   desk.must("agent", "TERRITORY malta europe")
   desk.must("agent", "LANGUAGE mt")
   expect desk.agree("birch", "exclusive malta mt {year} 1")
-    == "ERR conflict deal 1 covers malta in mt on 2027-01-01"
+    == "ERR conflict deal 1 is granted and covers malta in mt on 2027-01-01"
+}
+
+test "an option keeps rivals out up to its deadline, and not at it" {
+  var desk = Desk.new()
+  expect desk.agree("ash", "option:30d europe en {year} 1") == "OK"
+  rival_terms = "{each("exclusive", "nonexclusive", "option:1d")} france en {year} 1"
+
+  desk.now += 720h - 1ms
+  expect desk.agree("birch", rival_terms)
+    == "ERR conflict deal 1 is reserved and covers france in en on 2027-01-01"
+
+  desk.now += 1ms
+  expect desk.send("birch", "ACCEPT 2") == "OK"
+  expect desk.send("ash", "DEALS").starts_with("OK 1\ndeal 1 lapsed ash - dune option:30d")
+}
+
+test "an option's holder can buy the rights or extend it, but nobody can reserve what's granted" {
+  var desk = Desk.new()
+  expect desk.agree("ash", "option:30d europe en {year} 1") == "OK"
+  expect desk.agree("ash", "option:60d europe en {year} 1") == "OK"
+  expect desk.agree("ash", "exclusive france en {year} 1") == "OK"
+
+  desk.now += 2400h
+  expect desk.agree("birch", "option:1d france en {year} 1").starts_with("ERR conflict deal 3")
+}
+
+test "only its holder can release an option, and a grant can't be released" {
+  var desk = Desk.new()
+  expect desk.agree("ash", "option:30d usa en {year} 1") == "OK"
+  expect desk.send("agent", "RELEASE 1") == "ERR forbidden that isn't yours to do"
+  expect desk.send("birch", "RELEASE 1") == "ERR missing there's no deal 1"
+  expect desk.send("ash", "RELEASE 1") == "OK"
+
+  expect desk.agree("birch", "exclusive usa en {year} 1") == "OK"
+  expect desk.send("birch", "RELEASE 2") == "ERR closed granted"
 }

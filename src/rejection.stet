@@ -8,8 +8,8 @@ pub type Rejection =
   | missing(what: Text)  // There's no such thing, or it's someone else's.
   | exists
   | forbidden
-  | closed(status: Text)  // The offer is no longer open.
-  | conflict(deal: Id, shared: Use)
+  | closed(status: Text)  // The offer or the deal is past that.
+  | conflict(deal: Id, stage: Text, shared: Use)
   | limit(rule: Text)
 
 // Returns a word for programs, followed by an explanation for people.
@@ -21,8 +21,8 @@ pub fn Rejection.explain(self) -> Text {
     :exists => "exists that name is taken"
     :forbidden => "forbidden that isn't yours to do"
     :closed(status) => "closed {status}"
-    :conflict(id, use) =>
-      "conflict deal {id} covers {use.place.name()} in {use.language} on {use.day}"
+    :conflict(id, stage, use) =>
+      "conflict deal {id} is {stage} and covers {use.place.name()} in {use.language} on {use.day}"
     :limit(rule) => "limit {rule} at most"
   }
 }

@@ -25,7 +25,8 @@ pub State is saved_state.Stored {
     kept_offers = tx.keeps_rule("a closed offer never changes", only_open_offers)
     proved require kept_offers
 
-    grants_are_final = after.register.rows.all_old_rows(before.register.rows, _ => false)
+    grants_are_final =
+      after.register.rows.all_old_rows(before.register.rows, deal => deal.stage is not :granted)
     tx.guard_rule("a grant never changes", grants_are_final)
 
     // **No conflicts.** Whatever the change, no two deals conflict after it.

@@ -46,7 +46,12 @@ pub fn parse_terms(words: [Str], known: Catalog) -> Terms {
 }
 
 fn parse_kind(word: Str) -> Kind {
-  Kind.from_name(word) else fail Rejection.malformed("exclusive or nonexclusive")
+  match word.cut(':') {
+    ("exclusive", none) => :exclusive
+    ("nonexclusive", none) => :nonexclusive
+    ("option", some(length)) => :option(parse_period(length))
+    else => fail Rejection.malformed("exclusive, nonexclusive or option:period")
+  }
 }
 
 fn parse_area(word: Str, known: Catalog) -> Area {
@@ -101,7 +106,20 @@ pub fn format_terms(given: Terms) -> Text {
   Rights { area, languages, term, .. } = given.rights
   scope =
     "{area.regions.map(region => format_region(region)).join(",")} {format_languages(languages)}"
-  "{given.kind.name} {scope} {term.first} {term.last} {given.price}"
+  "{format_kind(given.kind)} {scope} {term.first} {term.last} {given.price}"
+}
+
+pub fn format_period(period: Period) -> Text {
+  days = period.seconds() / 86_400
+  if period == 24h * days { "{days}d" } else { time.format_duration(period) }
+}
+
+fn format_kind(kind: Kind) -> Text {
+  match kind {
+    :exclusive => "exclusive"
+    :nonexclusive => "nonexclusive"
+    :option(length) => "option:{format_period(length)}"
+  }
 }
 
 fn format_region(region: Region) -> Text {

@@ -18,6 +18,8 @@ test "terms are written as they were read" {
   text = each(
     "exclusive europe-france-spain,usa en,fr 2027-01-01 2031-12-31 50000",
     "nonexclusive world all 2027-01-01 2027-01-01 0",
+    "option:30d usa en 2027-01-01 2027-12-31 7",
+    "option:1h30m0s usa en 2027-01-01 2027-12-31 7",
   )
   expect format_terms(read(text)) == text
 }

@@ -1,7 +1,8 @@
 // What the two sides bargain over.
 import ./rights { Rights }
 
-pub type Kind = exclusive | nonexclusive
+// An option's time starts when it goes to its buyer.
+pub type Kind = exclusive | nonexclusive | option(length: Period)
 
 // A whole number, in whatever unit the agency works in. The server only passes it on.
 pub type Price = Int where it >= 0

@@ -10,9 +10,10 @@ pub fn offer_status(id: Id, offer: Offer) -> Text { "offer {id} {offer.status.na
 pub fn offer_line(id: Id, offer: Offer) -> Text {
   direction = if offer.is_from_agency { "to" } else { "from" }
   what = "{offer.subject.title} {format_terms(offer.terms)}"
-  "{offer_status(id, offer)} {direction} {offer.subject.publisher} until {time.format_ms(offer.expires)} {what}"
+  "{offer_status(id, offer)} {direction} {offer.subject.publisher} {time.format_ms(offer.expires)} {what}"
 }
 
 pub fn deal_line(id: Id, deal: Deal) -> Text {
-  "deal {id} granted {deal.buyer} {deal.title} {format_terms(deal.terms)}"
+  until = if deal.deadline() is some(deadline) { time.format_ms(deadline) } else { "-" }
+  "deal {id} {deal.stage.word()} {deal.buyer} {until} {deal.title} {format_terms(deal.terms)}"
 }
