@@ -13,6 +13,7 @@ pub fn run(edit state: State, party: Party, command: Command, now: Moment) -> Te
     :add_title(name) => state.catalog.add_title(name)
     :add_language(name) => state.catalog.add_language(name)
     :add_territory(name, parent) => state.catalog.add_territory(name, parent)
+    :set_holders(title, holders) => state.refusals.set(title, holders)
     :offer(subject, bid) =>
       return "OK {negotiation.make_offer(edit state, party, subject, bid, now)}"
     :counter(id, bid) => return "OK {negotiation.counter(edit state, party, id, bid, now)}"

@@ -3,6 +3,7 @@ import ./catalog { Catalog }
 import ./names { Id, Name }
 import ./negotiation { Bid }
 import ./offers { Subject }
+import ./refusals { Holder }
 import ./rejection { Rejection }
 import ./syntax { parse_id, parse_name, parse_period, parse_terms, terms_usage }
 import ./territories { Territory }
@@ -14,6 +15,7 @@ pub type Query =
   | titles(after: Text)
   | languages(after: Text)
   | territories(after: Text)
+  | holders(title: Name)
   | offers(after: Id)
   | deals(after: Id)
   | show(Id)
@@ -22,6 +24,7 @@ pub type Command =
   | add_title(Name)
   | add_language(Name)
   | add_territory(name: Name, parent: Territory)
+  | set_holders(title: Name, holders: List<Holder>)
   | offer(subject: Subject, bid: Bid)
   | counter(offer: Id, bid: Bid)
   | accept(offer: Id)
@@ -31,7 +34,7 @@ pub type Command =
 
 pub fn Command.is_for_agents(self) -> Bool {
   match self {
-    :add_title(_) | :add_language(_) | :add_territory(_, _) => true
+    :add_title(_) | :add_language(_) | :add_territory(_, _) | :set_holders(_, _) => true
     :offer(_, _) | :counter(_, _) | :accept(_) | :decline(_) | :withdraw(_) => false
     :release(_) => false
   }
@@ -57,6 +60,11 @@ pub fn parse(line: Str, known: Catalog, publishers: [Text]) -> Request {
     ["LANGUAGE", name] => :command(:add_language(parse_name(name)))
     ["TERRITORY", name, parent] =>
       :command(:add_territory(parse_name(name), known.territory(parse_name(parent))))
+    ["REFUSAL", title, "none"] => :command(:set_holders(known.title(parse_name(title)), []))
+    ["REFUSAL", title, _, ..] => {
+      holders = words[2..].map(word => parse_holder(word, publishers))
+      :command(:set_holders(known.title(parse_name(title)), holders))
+    }
     ["OFFER", title, publisher, _, ..] => {
       subject = Subject {
         title: known.title(parse_name(title)),
@@ -76,6 +84,7 @@ pub fn parse(line: Str, known: Catalog, publishers: [Text]) -> Request {
     ["LANGUAGES", after] => :query(:languages(after))
     ["TERRITORIES"] => :query(:territories(""))
     ["TERRITORIES", after] => :query(:territories(after))
+    ["HOLDERS", title] => :query(:holders(known.title(parse_name(title))))
     ["OFFERS"] => :query(:offers(Id(0)))
     ["OFFERS", after] => :query(:offers(parse_id(after)))
     ["DEALS"] => :query(:deals(Id(0)))
@@ -90,6 +99,8 @@ fn usage(command: Str) -> Text? {
   match command {
     "TITLE" | "LANGUAGE" => "name"
     "TERRITORY" => "name parent"
+    "REFUSAL" => "title publisher:period ..., or REFUSAL title none"
+    "HOLDERS" => "title"
     "OFFER" => "title publisher open-for {terms_usage}"
     "COUNTER" => "id open-for {terms_usage}"
     "ACCEPT" | "DECLINE" | "WITHDRAW" | "RELEASE" | "SHOW" => "id"
@@ -102,6 +113,11 @@ fn parse_bid(words: [Str], known: Catalog) -> Bid {
   require not words.is_empty()
 
   Bid { open_for: parse_period(words[0]), terms: parse_terms(words[1..], known) }
+}
+
+fn parse_holder(word: Str, publishers: [Text]) -> Holder {
+  (name, some(window)) = word.cut(':') else fail Rejection.malformed("publisher:period")
+  Holder { name: parse_publisher(name, publishers), window: parse_period(window) }
 }
 
 fn parse_publisher(word: Str, publishers: [Text]) -> Name {

@@ -1,7 +1,9 @@
 // The commands that only read.
 import ./names { Party }
 import ./protocol { Query }
+import ./rejection { Rejection }
 import ./state { State }
+import ./syntax { format_period }
 import ./views
 
 const page_size = 100
@@ -14,6 +16,10 @@ pub fn run(state: State, party: Party, query: Query) -> Text {
     :territories(after) => {
       page = state.catalog.territories.all().after(after).limit(page_size).values()
       page.map(territory => "{territory.name()} {territory.parent_name()}")
+    }
+    :holders(title) => {
+      if party is not :agency { fail Rejection.forbidden }
+      state.refusals.holders(title).map(holder => "{holder.name}:{format_period(holder.window)}")
     }
     :offers(after) => {
       open = state.offers.rows.all_with_key(it => it.open_for, party.key())

@@ -4,10 +4,12 @@ import server/store
 import ./catalog { Catalog }
 import ./notices { Notices }
 import ./offers { Offers }
+import ./refusals { Refusals }
 import ./register { Register }
 
 pub data State {
   catalog: Catalog = Catalog.new(),
+  refusals: Refusals = Refusals.new(),
   offers: Offers = Offers.new(),
   register: Register = Register.new(),
   notices: Notices = Notices.new(),
