@@ -20,7 +20,7 @@ pub fn run(edit state: State, party: Party, command: Command, now: Moment) -> Te
     :accept(id) => negotiation.accept(edit state, party, id, now)
     :decline(id) => _ = negotiation.answer_offer(edit state, party, id, :decline, now)
     :withdraw(id) => _ = negotiation.answer_offer(edit state, party, id, :withdraw, now)
-    :release(id) => negotiation.release(edit state, party, id, now)
+    :respond(id, response) => negotiation.respond(edit state, party, id, response, now)
   }
 
   "OK"

@@ -1,11 +1,16 @@
 // One agreed deal, and the stages that it goes through. Its id is that of the accepted offer.
+//
+// A deal is put to a line of publishers: the holders of first refusal, and behind them the buyer.
+// It stops at the first holder who matches it, or else reaches the buyer.
 import server/store
 import ./names { Name, Party }
+import ./refusals { Holder }
 import ./rejection { Rejection }
 import ./terms { Terms }
 
 // The passing of a deadline is saved as a new stage, so setting the clock back revives nothing.
 pub type Stage =
+  | asking(until: Moment)  // It's a holder's turn to match or pass.
   | granted
   | reserved(until: Moment)  // It's a live option.
   | lapsed
@@ -13,6 +18,7 @@ pub type Stage =
 
 pub fn Stage.word(self) -> Str {
   match self {
+    :asking(_) => "asking"
     :granted => "granted"
     :reserved(_) => "reserved"
     :lapsed => "lapsed"
@@ -24,44 +30,157 @@ pub type Deal {
   pub readonly title: Name,
   pub readonly buyer: Name,
   pub readonly terms: Terms,
+  pub readonly holders: List<Holder>,
+  pub readonly turns_over: Size,  // How many holders have passed or run out of time.
   pub readonly stage: Stage,
 }
-  where (stage is not :granted or terms.kind is not :option(_))
+  where turns_over <= holders.size
+    and (stage is not :asking(_) or turns_over < holders.size)
+    and (stage is not :granted or terms.kind is not :option(_))
     and (stage is not :reserved(_) or terms.kind is :option(_))
+  // A holder is never asked about one deal and left with another.
+  claim every method {
+    @title == old @title
+      and @buyer == old @buyer
+      and @terms == old @terms
+      and @holders == old @holders
+  }
 
 pub Deal is store.Row, Equal
 
-pub fn Deal.new(title: Name, buyer: Name, agreed: Terms, now: Moment) -> Deal {
-  Deal { title, buyer, terms: agreed, stage: settled_stage(agreed, now) }
+// `ranking` is all of the title's holders, in order of priority.
+pub fn Deal.new(title: Name, buyer: Name, agreed: Terms, ranking: [Holder], now: Moment) -> Deal {
+  claim result.title == title and result.buyer == buyer and result.terms == agreed
+  claim result.begins_round(ranking, now)
+
+  ahead = ranking[..(ranking.find_where(holder => holder.name == buyer) else ranking.size)]
+  stage = stage_for(ahead.first(), agreed, now)
+  Deal { title, buyer, terms: agreed, holders: ahead, turns_over: 0, stage }
 }
 
-fn settled_stage(agreed: Terms, now: Moment) -> Stage {
-  if agreed.kind is :option(length) { :reserved(now + length) } else { :granted }
+// ## Where it stands
+
+// The holder who is being asked, or else the publisher that the deal went to.
+pub fn Deal.front(self) -> Name { @holders.get(@turns_over)?.name else @buyer }
+
+// Whose rights these are. While the holders are being asked, the buyer still expects them.
+pub fn Deal.licensee(self) -> Name {
+  if @stage is :asking(_) { @buyer } else { @front() }
+}
+
+// A holder doesn't learn of a deal before its turn.
+pub fn Deal.concerns(self, party: Party) -> Bool {
+  :publisher(name) = party else return true
+  name == @buyer or @holders.first_items(@turns_over + 1).any(holder => holder.name == name)
 }
 
 pub fn Deal.deadline(self) -> Moment? {
-  if @stage is :reserved(until) { until } else { none }
+  if @stage is :asking(until) | :reserved(until) { until } else { none }
 }
 
 pub fn Deal.is_due(self, now: Moment) -> Bool { @deadline() is some(until) and until <= now }
 
-pub fn Deal.is_binding(self) -> Bool { @stage is :granted | :reserved(_) }
+pub fn Deal.is_binding(self) -> Bool { @stage is :asking(_) | :granted | :reserved(_) }
 
-// Returns whether `newcomer` may have rights that this deal has too.
+// Returns whether `newcomer` may have rights that this deal has too. An option makes no room until
+// its holders have been asked, since it may yet go to one of them.
 pub fn Deal.makes_room_for(self, newcomer: Deal) -> Bool {
   are_both_shared = @terms.kind is :nonexclusive and newcomer.terms.kind is :nonexclusive
-  is_own_option = @stage is :reserved(_) and @buyer == newcomer.buyer
+  is_own_option = @stage is :reserved(_) and @licensee() == newcomer.licensee()
   are_both_shared or is_own_option
 }
 
-pub fn Deal.meet_deadline(edit self, now: Moment) {
-  require @is_due(now)
+// ## What the claims mean
 
-  @stage = :lapsed
+// The line has every holder who outranks the buyer, in order, and the first one's turn starts now.
+pub spec fn Deal.begins_round(self, ranking: [Holder], now: Moment) -> Bool {
+  @holders.size <= ranking.size
+    and @holders == ranking[..@holders.size]
+    and (every holder in @holders { holder.name != @buyer })
+    and (@holders.size == ranking.size or ranking[@holders.size].name == @buyer)
+    and @begins_turn(0, now)
+}
+
+// That holder has its whole window from now. If there's no such holder, the buyer gets the deal.
+pub spec fn Deal.begins_turn(self, turn: Int, now: Moment) -> Bool {
+  @turns_over == turn
+    and if turn < @holders.size {
+      @stage is :asking(until) and until == now + @holders[turn].window
+    } else {
+      @goes_to(@buyer, now)
+    }
+}
+
+pub spec fn Deal.goes_to(self, name: Name, now: Moment) -> Bool {
+  @licensee() == name
+    and if @terms.kind is :option(length) {
+      @stage is :reserved(until) and until == now + length
+    } else {
+      @stage is :granted
+    }
+}
+
+pub spec fn Deal.is_turn_of(self, party: Party, now: Moment) -> Bool {
+  @stage is :asking(until) and now < until and party == :publisher(@holders[@turns_over].name)
+}
+
+// ## Changes
+
+pub fn Deal.match_terms(edit self, by: Party, now: Moment) {
+  // **Matching.** A holder can match exactly during its own turn, and then the deal is its own.
+  claim succeeds == (old self).is_turn_of(by, now)
+  claim if succeeds { by is :publisher(name) and @goes_to(name, now) }
+
+  @check_turn(by, now)
+  @stage = stage_for(none, @terms, now)
+}
+
+pub fn Deal.pass(edit self, by: Party, now: Moment) {
+  // **Passing.** Only a holder can give up its turn, and then the very next one is asked.
+  claim succeeds == (old self).is_turn_of(by, now)
+  claim if succeeds { @begins_turn(old @turns_over + 1, now) }
+
+  @check_turn(by, now)
+  self = @after_turn(now)
+}
+
+// Returns whether there was a deadline to meet.
+pub fn Deal.meet_deadline(edit self, now: Moment) -> Bool {
+  // **Deadlines.** Nothing ends early, and however late this runs, it ends just one turn.
+  claim match old @stage {
+    :asking(until) if until <= now => result and @begins_turn(old @turns_over + 1, now)
+    :reserved(until) if until <= now => result and @stage is :lapsed
+    else => not result and self == old self
+  }
+
+  if not @is_due(now) { return false }
+  if @stage is :asking(_) { self = @after_turn(now) } else { @stage = :lapsed }
+  true
 }
 
 pub fn Deal.release(edit self, by: Party) {
+  claim succeeds == (old @stage is :reserved(_) and by == :publisher(old @licensee()))
+
   if @stage is not :reserved(_) { fail Rejection.closed(@stage.word()) }
-  if by != :publisher(@buyer) { fail Rejection.forbidden }
+  if by != :publisher(@licensee()) { fail Rejection.forbidden }
   @stage = :released
+}
+
+fn Deal.check_turn(self, by: Party, now: Moment) {
+  if @stage is not :asking(_) or @is_due(now) or by != :publisher(@front()) {
+    fail Rejection.out_of_turn
+  }
+}
+
+fn Deal.after_turn(take self, now: Moment) -> Deal {
+  require @stage is :asking(_)
+
+  turns_over = @turns_over + 1
+  Deal { ..self, turns_over, stage: stage_for(@holders.get(turns_over), @terms, now) }
+}
+
+// Asks the holder, or settles the deal if there's nobody to ask.
+fn stage_for(next: Holder?, agreed: Terms, now: Moment) -> Stage {
+  if next is some(holder) { return :asking(now + holder.window) }
+  if agreed.kind is :option(length) { :reserved(now + length) } else { :granted }
 }

@@ -53,3 +53,14 @@ pub fn Desk.agree(edit self, buyer: Str, terms: Str, title: Str = "dune") -> Tex
   offered = @send("agent", "OFFER {title} {buyer} 1h {terms}")
   @send(buyer, "ACCEPT {offered.strip_prefix("OK ") else return offered}")
 }
+
+// Returns the status in each notice that a party has had about a deal.
+pub fn Desk.heard(self, who: Str, deal: Int) -> List<Text> {
+  var statuses = List<Text>()
+  for number in 1..=@state.notices.count(party(who)) {
+    line = @state.notices.get(party(who), number) else panic("a notice is missing")
+    if line.strip_prefix("deal {deal} ") is some(rest) { statuses.push(rest.cut(' ').0) }
+  }
+
+  statuses
+}

@@ -52,24 +52,35 @@ pub fn accept(edit state: State, by: Party, id: Id, now: Moment) {
       and deal.title == offer.subject.title
       and deal.buyer == offer.subject.publisher
       and deal.terms == offer.terms
+      and deal.begins_round((old state).refusals.holders(deal.title), now)
   }
 
   offer = answer_offer(edit state, by, id, :accept, now)
-  catch_up(edit state, offer.subject.title, now)
-  deal = Deal.new(offer.subject.title, offer.subject.publisher, offer.terms, now)
+  Subject { title, publisher } = offer.subject
+  catch_up(edit state, title, now)
+  deal = Deal.new(title, publisher, offer.terms, state.refusals.holders(title), now)
   state.register.add(id, deal)
-  announce(edit state, id, deal)
+  announce(edit state, id, none, deal)
 }
 
-pub fn release(edit state: State, by: Party, id: Id, now: Moment) {
+pub type Response = match_terms | pass | release
+
+pub fn respond(edit state: State, by: Party, id: Id, response: Response, now: Moment) {
   catch_up(edit state, state.register.seen_by(by, id).title, now)
-  deal = state.register.release(by, id)
-  announce(edit state, id, deal)
+  before = state.register.seen_by(by, id)
+  after = match response {
+    :match_terms => state.register.match_terms(by, id, now)
+    :pass => state.register.pass(by, id, now)
+    :release => state.register.release(by, id)
+  }
+
+  announce(edit state, id, before, after)
 }
 
 pub fn meet_deadline(edit state: State, id: Id, now: Moment) {
-  deal = state.register.meet_deadline(id, now) else return
-  announce(edit state, id, deal)
+  before = state.register.rows.get(id)
+  after = state.register.meet_deadline(id, now) else return
+  announce(edit state, id, before, after)
 }
 
 // The timers may be behind, so a command first meets the deadlines that have passed on its title.
@@ -77,8 +88,17 @@ fn catch_up(edit state: State, title: Name, now: Moment) {
   for id in state.register.due_on(title, now) { meet_deadline(edit state, id, now) }
 }
 
-fn announce(edit state: State, id: Id, deal: Deal) {
-  line = views.deal_line(id, deal)
-  state.notices.tell(:agency, line)
-  state.notices.tell(:publisher(deal.buyer), line)
+// Tells each party for whom the deal looks different now. This is also how a holder is asked.
+fn announce(edit state: State, id: Id, before: Deal?, after: Deal) {
+  var parties: List<Party> = [:agency, :publisher(after.buyer)]
+  if before is some(earlier) { parties.push_unique(:publisher(earlier.front())) }
+  parties.push_unique(:publisher(after.front()))
+
+  for party in parties {
+    if before is some(earlier) and views.standing(earlier, party) == views.standing(after, party) {
+      continue
+    }
+
+    state.notices.tell(party, views.deal_line(id, after, party))
+  }
 }

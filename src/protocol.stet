@@ -1,7 +1,7 @@
 // Parses a line into a request. README.md lists the commands.
 import ./catalog { Catalog }
 import ./names { Id, Name }
-import ./negotiation { Bid }
+import ./negotiation { Bid, Response }
 import ./offers { Subject }
 import ./refusals { Holder }
 import ./rejection { Rejection }
@@ -30,13 +30,13 @@ pub type Command =
   | accept(offer: Id)
   | decline(offer: Id)
   | withdraw(offer: Id)
-  | release(deal: Id)
+  | respond(deal: Id, response: Response)
 
 pub fn Command.is_for_agents(self) -> Bool {
   match self {
     :add_title(_) | :add_language(_) | :add_territory(_, _) | :set_holders(_, _) => true
     :offer(_, _) | :counter(_, _) | :accept(_) | :decline(_) | :withdraw(_) => false
-    :release(_) => false
+    :respond(_, _) => false
   }
 }
 
@@ -77,7 +77,9 @@ pub fn parse(line: Str, known: Catalog, publishers: [Text]) -> Request {
     ["ACCEPT", id] => :command(:accept(parse_id(id)))
     ["DECLINE", id] => :command(:decline(parse_id(id)))
     ["WITHDRAW", id] => :command(:withdraw(parse_id(id)))
-    ["RELEASE", id] => :command(:release(parse_id(id)))
+    ["MATCH", id] => :command(:respond(parse_id(id), :match_terms))
+    ["PASS", id] => :command(:respond(parse_id(id), :pass))
+    ["RELEASE", id] => :command(:respond(parse_id(id), :release))
     ["TITLES"] => :query(:titles(""))
     ["TITLES", after] => :query(:titles(after))
     ["LANGUAGES"] => :query(:languages(""))
@@ -103,7 +105,7 @@ fn usage(command: Str) -> Text? {
     "HOLDERS" => "title"
     "OFFER" => "title publisher open-for {terms_usage}"
     "COUNTER" => "id open-for {terms_usage}"
-    "ACCEPT" | "DECLINE" | "WITHDRAW" | "RELEASE" | "SHOW" => "id"
+    "ACCEPT" | "DECLINE" | "WITHDRAW" | "MATCH" | "PASS" | "RELEASE" | "SHOW" => "id"
     "TITLES" | "LANGUAGES" | "TERRITORIES" | "OFFERS" | "DEALS" => "[after]"
     else => none
   }

@@ -27,7 +27,10 @@ pub fn run(state: State, party: Party, query: Query) -> Text {
     }
     :deals(after) => {
       listed = state.register.rows.all_with_key(it => it.listed_for, party.key())
-      listed.after(after).limit(page_size).to_list().map(((id, deal)) => views.deal_line(id, deal))
+      listed.after(after)
+        .limit(page_size)
+        .to_list()
+        .map(((id, deal)) => views.deal_line(id, deal, party))
     }
     :show(id) => [views.offer_line(id, state.offers.seen_by(party, id))]
   }

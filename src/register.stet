@@ -18,6 +18,7 @@ pub DealIndexes is store.Indexes<Id, Deal> {
     if deal.is_binding() { @binding_on.add(deal.title) }
     @listed_for.add(Party.agency.key())
     @listed_for.add(Party.publisher(deal.buyer).key())
+    if deal.front() != deal.buyer { @listed_for.add(Party.publisher(deal.front()).key()) }
   }
 }
 
@@ -31,10 +32,7 @@ pub fn Register.new() -> Register { Register {} }
 
 // Someone else's deal is reported just as one that doesn't exist.
 pub fn Register.seen_by(self, party: Party, id: Id) -> Deal {
-  if @rows.get(id) is some(deal) and (party is :agency or party == :publisher(deal.buyer)) {
-    return deal
-  }
-
+  if @rows.get(id) is some(deal) and deal.concerns(party) { return deal }
   fail Rejection.missing("deal {id}")
 }
 
@@ -85,7 +83,7 @@ pub proof fn options_keep_rivals_out(register: Register, a: Id, b: Id, use: Use)
 
   claim if register.rows.row(a) is some(mine) and register.rows.row(b) is some(other) {
     if mine.stage is :reserved(_) and other.stage is :granted | :reserved(_) {
-      other.buyer == mine.buyer or not both_cover(mine, other, use)
+      other.front() == mine.front() or not both_cover(mine, other, use)
     }
   }
 }
@@ -126,8 +124,27 @@ pub fn Register.meet_deadline(edit self, id: Id, now: Moment) -> Deal? {
   claim if (old self).is_sound() { @is_sound() }
 
   var deal = try @rows.get(id)
-  if not deal.is_due(now) { return none }
-  deal.meet_deadline(now)
+  if not deal.meet_deadline(now) { return none }
+  @rows.put(id, deal)
+  deal
+}
+
+// The buyer's own option makes no room for a holder, so the deal is checked again.
+pub fn Register.match_terms(edit self, by: Party, id: Id, now: Moment) -> Deal {
+  claim if (old self).is_sound() { @is_sound() }
+
+  var deal = @seen_by(by, id)
+  deal.match_terms(by, now)
+  @check_room_for(id, deal)
+  @rows.put(id, deal)
+  deal
+}
+
+pub fn Register.pass(edit self, by: Party, id: Id, now: Moment) -> Deal {
+  claim if (old self).is_sound() { @is_sound() }
+
+  var deal = @seen_by(by, id)
+  deal.pass(by, now)
   @rows.put(id, deal)
   deal
 }

@@ -9,6 +9,7 @@ pub type Rejection =
   | exists
   | forbidden
   | closed(status: Text)  // The offer or the deal is past that.
+  | out_of_turn
   | conflict(deal: Id, stage: Text, shared: Use)
   | limit(rule: Text)
 
@@ -21,6 +22,7 @@ pub fn Rejection.explain(self) -> Text {
     :exists => "exists that name is taken"
     :forbidden => "forbidden that isn't yours to do"
     :closed(status) => "closed {status}"
+    :out_of_turn => "turn it isn't your turn"
     :conflict(id, stage, use) =>
       "conflict deal {id} is {stage} and covers {use.place.name()} in {use.language} on {use.day}"
     :limit(rule) => "limit {rule} at most"

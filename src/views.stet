@@ -1,7 +1,7 @@
 // The lines that describe an offer or a deal, in replies and in notices.
 import time
 import ./deals { Deal }
-import ./names { Id }
+import ./names { Id, Party }
 import ./offers { Offer }
 import ./syntax { format_terms }
 
@@ -13,7 +13,17 @@ pub fn offer_line(id: Id, offer: Offer) -> Text {
   "{offer_status(id, offer)} {direction} {offer.subject.publisher} {time.format_ms(offer.expires)} {what}"
 }
 
-pub fn deal_line(id: Id, deal: Deal) -> Text {
-  until = if deal.deadline() is some(deadline) { time.format_ms(deadline) } else { "-" }
-  "deal {id} {deal.stage.word()} {deal.buyer} {until} {deal.title} {format_terms(deal.terms)}"
+pub fn deal_line(id: Id, deal: Deal, viewer: Party) -> Text {
+  "deal {id} {standing(deal, viewer)} {deal.title} {format_terms(deal.terms)}"
+}
+
+// Returns a status, a publisher and a deadline. A publisher is never shown another's name.
+pub fn standing(deal: Deal, viewer: Party) -> Text {
+  if viewer is :agency or viewer == :publisher(deal.front()) {
+    until = if deal.deadline() is some(deadline) { time.format_ms(deadline) } else { "-" }
+    return "{deal.stage.word()} {deal.front()} {until}"
+  }
+
+  if viewer != :publisher(deal.buyer) { return "passed - -" }
+  if deal.stage is :asking(_) { "waiting - -" } else { "lost - -" }
 }

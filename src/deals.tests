@@ -1,0 +1,99 @@
+import ./desk { Desk }
+import ./names { Id }
+import ./negotiation
+
+const usa = "usa en 2027-01-01 2027-12-31"
+const out_of_turn = "ERR turn it isn't your turn"
+
+fn desk_with_holders() -> Desk {
+  var desk = Desk.new()
+  desk.must("agent", "REFUSAL dune birch:1h cedar:2h")
+  desk
+}
+
+test "the holders are asked in order, and the buyer gets a deal that they all pass" {
+  var desk = desk_with_holders()
+  expect desk.agree("ash", "exclusive {usa} 100") == "OK"
+  expect desk.send("birch", "DEALS")
+    == "OK 1\ndeal 1 asking birch 1970-01-01T01:00:00.000Z dune exclusive {usa} 100"
+  expect desk.send("ash", "DEALS") == "OK 1\ndeal 1 waiting - - dune exclusive {usa} 100"
+  expect desk.send("cedar", "MATCH 1") == "ERR missing there's no deal 1"
+  for who in ["ash", "agent"] { expect desk.send(who, "PASS 1") == out_of_turn }
+  expect desk.heard("cedar", 1) == []
+
+  desk.must("birch", "PASS 1")
+  expect desk.send("birch", "MATCH 1") == out_of_turn
+  desk.must("cedar", "PASS 1")
+  expect desk.heard("ash", 1) == ["waiting", "granted"]
+  expect desk.heard("agent", 1) == ["asking", "asking", "granted"]
+  for holder in ["birch", "cedar"] { expect desk.heard(holder, 1) == ["asking", "passed"] }
+}
+
+test "a holder who matches gets the deal, and those behind it are never asked" {
+  var desk = desk_with_holders()
+  expect desk.agree("ash", "exclusive {usa} 100") == "OK"
+  desk.must("birch", "MATCH 1")
+  expect desk.send("birch", "DEALS") == "OK 1\ndeal 1 granted birch - dune exclusive {usa} 100"
+  expect desk.heard("ash", 1) == ["waiting", "lost"]
+  expect desk.heard("cedar", 1) == []
+}
+
+test "a turn ends at its deadline, and the next one is whole however late it starts" {
+  var desk = desk_with_holders()
+  expect desk.agree("ash", "exclusive {usa} 100") == "OK"
+  desk.now += 1h
+  expect desk.send("birch", "MATCH 1") == out_of_turn
+
+  desk.now += 1000h
+  negotiation.meet_deadline(edit desk.state, Id(1), desk.now)
+  desk.now += 2h - 1ms
+  expect desk.send("cedar", "MATCH 1") == "OK"
+}
+
+test "a buyer who holds first refusal waits only for the holders ahead of it" {
+  var desk = desk_with_holders()
+  expect desk.agree("birch", "nonexclusive {usa} 1") == "OK"
+  expect desk.heard("birch", 1) == ["granted"]
+
+  expect desk.agree("cedar", "nonexclusive {usa} 1") == "OK"
+  desk.must("birch", "PASS 2")
+  expect desk.heard("cedar", 2) == ["waiting", "granted"]
+}
+
+test "a deal holds its rights against everyone while the holders are asked" {
+  var desk = desk_with_holders()
+  expect desk.agree("ash", "{each("exclusive", "option:9d")} {usa} 1") == "OK"
+  expect desk.agree(each("ash", "birch", "dell"), "exclusive {usa} 2")
+    == "ERR conflict deal 1 is asking and covers usa in en on 2027-01-01"
+}
+
+test "a deal keeps the holders that it was agreed with" {
+  var desk = desk_with_holders()
+  expect desk.agree("ash", "exclusive {usa} 1") == "OK"
+  desk.must("agent", "REFUSAL dune dell:1h")
+  desk.must("birch", "PASS 1")
+  expect desk.heard("cedar", 1) == ["asking"]
+  expect desk.heard("dell", 1) == []
+}
+
+test "the holders are asked about an option and again about its grant, but it keeps them out" {
+  var desk = desk_with_holders()
+  expect desk.agree("ash", "option:30m {usa} 1") == "OK"
+  desk.now += 59m
+  for holder in ["birch", "cedar"] { desk.must(holder, "PASS 1") }
+
+  expect desk.agree("ash", "exclusive {usa} 100") == "OK"
+  desk.now += 30m - 1ms
+  expect desk.send("birch", "MATCH 2").starts_with("ERR conflict deal 1 is reserved")
+  desk.now += 1ms
+  expect desk.send("birch", "MATCH 2") == "OK"
+}
+
+test "a holder who matches an option has the option" {
+  var desk = desk_with_holders()
+  expect desk.agree("ash", "option:9d {usa} 1") == "OK"
+  desk.must("birch", "MATCH 1")
+  expect desk.send("ash", "RELEASE 1") == "ERR forbidden that isn't yours to do"
+  expect desk.agree("ash", "exclusive {usa} 1").starts_with("ERR conflict deal 1 is reserved")
+  expect desk.agree("birch", "exclusive {usa} 1") == "OK"
+}
