@@ -17,6 +17,7 @@ pub fn run(edit state: State, party: Party, command: Command, now: Moment) -> Te
     :offer(subject, bid) =>
       return "OK {negotiation.make_offer(edit state, party, subject, bid, now)}"
     :counter(id, bid) => return "OK {negotiation.counter(edit state, party, id, bid, now)}"
+    :amend(id, bid) => return "OK {negotiation.amend(edit state, party, id, bid, now)}"
     :accept(id) => negotiation.accept(edit state, party, id, now)
     :decline(id) => _ = negotiation.answer_offer(edit state, party, id, :decline, now)
     :withdraw(id) => _ = negotiation.answer_offer(edit state, party, id, :withdraw, now)

@@ -15,6 +15,7 @@ pub type Stage =
   | reserved(until: Moment)  // It's a live option.
   | lapsed
   | released
+  | replaced  // It was amended while its holders were being asked.
 
 pub fn Stage.word(self) -> Str {
   match self {
@@ -23,6 +24,7 @@ pub fn Stage.word(self) -> Str {
     :reserved(_) => "reserved"
     :lapsed => "lapsed"
     :released => "released"
+    :replaced => "replaced"
   }
 }
 
@@ -164,6 +166,18 @@ pub fn Deal.release(edit self, by: Party) {
   if @stage is not :reserved(_) { fail Rejection.closed(@stage.word()) }
   if by != :publisher(@licensee()) { fail Rejection.forbidden }
   @stage = :released
+}
+
+pub fn Deal.check_amendable(self) {
+  if @stage is not :asking(_) { fail Rejection.closed(@stage.word()) }
+}
+
+pub fn Deal.mark_replaced(edit self) {
+  claim succeeds == (old @stage is :asking(_))
+  claim if succeeds { @stage is :replaced }
+
+  @check_amendable()
+  @stage = :replaced
 }
 
 fn Deal.check_turn(self, by: Party, now: Moment) {

@@ -97,3 +97,39 @@ test "a holder who matches an option has the option" {
   expect desk.agree("ash", "exclusive {usa} 1").starts_with("ERR conflict deal 1 is reserved")
   expect desk.agree("birch", "exclusive {usa} 1") == "OK"
 }
+
+test "changing a deal means asking every holder again, and the old terms can't be matched" {
+  var desk = desk_with_holders()
+  expect desk.agree("ash", "exclusive {usa} 100") == "OK"
+  desk.must("birch", "PASS 1")
+  expect desk.send("ash", "AMEND 1 1h exclusive {usa} 80") == "OK 2"
+  expect desk.send("agent", "COUNTER 2 1h exclusive {usa} 90") == "OK 3"
+  expect desk.send("ash", "OFFERS").ends_with(" amends:1 dune exclusive {usa} 90")
+  desk.must("ash", "ACCEPT 3")
+
+  expect desk.heard("cedar", 1) == ["asking", "replaced"]
+  expect desk.send("cedar", "MATCH 1") == out_of_turn
+  expect desk.send("cedar", "MATCH 3") == "ERR missing there's no deal 3"
+  desk.must("birch", "MATCH 3")
+  expect desk.send("birch", "DEALS") == "OK 1\ndeal 3 granted birch - dune exclusive {usa} 90"
+}
+
+test "one side can't stop a holder from matching by offering a change" {
+  var desk = desk_with_holders()
+  expect desk.agree("ash", "exclusive {usa} 100") == "OK"
+  expect desk.send("birch", "AMEND 1 1h exclusive {usa} 1")
+    == "ERR forbidden that isn't yours to do"
+  desk.must("ash", "AMEND 1 1h exclusive {usa} 200")
+  desk.must("birch", "MATCH 1")
+  expect desk.send("agent", "ACCEPT 2") == "ERR closed granted"
+  expect desk.send("agent", "AMEND 1 1h exclusive {usa} 300") == "ERR closed granted"
+}
+
+test "a change that conflicts leaves the deal and its round as they were" {
+  var desk = desk_with_holders()
+  expect desk.agree("birch", "exclusive france en 2027-01-01 2027-12-31 1") == "OK"
+  expect desk.agree("ash", "exclusive {usa} 100") == "OK"
+  desk.must("ash", "AMEND 2 1h exclusive world en 2027-01-01 2027-12-31 200")
+  expect desk.send("agent", "ACCEPT 3").starts_with("ERR conflict deal 1 is granted")
+  expect desk.send("birch", "MATCH 2") == "OK"
+}

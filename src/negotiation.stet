@@ -22,6 +22,14 @@ pub fn counter(edit state: State, by: Party, id: Id, bid: Bid, now: Moment) -> I
   make_offer(edit state, by, countered.subject, bid, now)
 }
 
+// Offers new terms for a deal. The deal and its round carry on until the other side accepts.
+pub fn amend(edit state: State, by: Party, id: Id, bid: Bid, now: Moment) -> Id {
+  deal = up_to_date(edit state, by, id, now)
+  deal.check_amendable()
+  subject = Subject { title: deal.title, publisher: deal.buyer, amends: id }
+  make_offer(edit state, by, subject, bid, now)
+}
+
 pub fn answer_offer(edit state: State, by: Party, id: Id, answer: Answer, now: Moment) -> Offer {
   offer = state.offers.answer(by, id, answer, now)
   tell_both(edit state, offer.subject, views.offer_status(id, offer))
@@ -55,9 +63,20 @@ pub fn accept(edit state: State, by: Party, id: Id, now: Moment) {
       and deal.begins_round((old state).refusals.holders(deal.title), now)
   }
 
+  // **Amendments.** The deal that it changes is over, so nobody can match the old terms.
+  claim if succeeds and (old state).offers.rows.row(id)?.subject.amends is some(amended) {
+    state.register.rows.row(amended) is some(deal) and deal.stage is :replaced
+  }
+
   offer = answer_offer(edit state, by, id, :accept, now)
-  Subject { title, publisher } = offer.subject
+  Subject { title, publisher, amends } = offer.subject
   catch_up(edit state, title, now)
+  if amends is some(amended) {
+    before = state.register.rows.get(amended)
+    after = state.register.mark_replaced(amended)
+    announce(edit state, amended, before, after)
+  }
+
   deal = Deal.new(title, publisher, offer.terms, state.refusals.holders(title), now)
   state.register.add(id, deal)
   announce(edit state, id, none, deal)
@@ -66,8 +85,7 @@ pub fn accept(edit state: State, by: Party, id: Id, now: Moment) {
 pub type Response = match_terms | pass | release
 
 pub fn respond(edit state: State, by: Party, id: Id, response: Response, now: Moment) {
-  catch_up(edit state, state.register.seen_by(by, id).title, now)
-  before = state.register.seen_by(by, id)
+  before = up_to_date(edit state, by, id, now)
   after = match response {
     :match_terms => state.register.match_terms(by, id, now)
     :pass => state.register.pass(by, id, now)
@@ -81,6 +99,11 @@ pub fn meet_deadline(edit state: State, id: Id, now: Moment) {
   before = state.register.rows.get(id)
   after = state.register.meet_deadline(id, now) else return
   announce(edit state, id, before, after)
+}
+
+fn up_to_date(edit state: State, by: Party, id: Id, now: Moment) -> Deal {
+  catch_up(edit state, state.register.seen_by(by, id).title, now)
+  state.register.seen_by(by, id)
 }
 
 // The timers may be behind, so a command first meets the deadlines that have passed on its title.

@@ -17,8 +17,9 @@ pub table Answer | outcome: Status {
   withdraw       | :withdrawn
 }
 
-// What a chain of offers and counteroffers is about.
-pub data Subject { title: Name, publisher: Name }
+// What a chain of offers and counteroffers is about. If it amends a deal, then accepting any offer
+// in it replaces that deal.
+pub data Subject { title: Name, publisher: Name, amends: Id? = none }
 
 pub data Offer {
   subject: Subject,

@@ -7,9 +7,9 @@ test "a counteroffer closes the offer, and goes the other way" {
   expect desk.send("ash", "OFFER dune ash 1h {usa} 100") == "OK 1"
   expect desk.send("agent", "COUNTER 1 2d {usa} 150") == "OK 2"
   expect desk.send("ash", "OFFERS")
-    == "OK 1\noffer 2 open to ash 1970-01-03T00:00:00.000Z dune {usa} 150"
+    == "OK 1\noffer 2 open to ash 1970-01-03T00:00:00.000Z new dune {usa} 150"
   expect desk.send("agent", "SHOW 1")
-    == "OK 1\noffer 1 countered from ash 1970-01-01T01:00:00.000Z dune {usa} 100"
+    == "OK 1\noffer 1 countered from ash 1970-01-01T01:00:00.000Z new dune {usa} 100"
   expect desk.send("agent", "ACCEPT 1") == "ERR closed countered"
   expect desk.send("agent", "DECLINE 1") == "ERR closed countered"
 }

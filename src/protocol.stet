@@ -30,13 +30,14 @@ pub type Command =
   | accept(offer: Id)
   | decline(offer: Id)
   | withdraw(offer: Id)
+  | amend(deal: Id, bid: Bid)
   | respond(deal: Id, response: Response)
 
 pub fn Command.is_for_agents(self) -> Bool {
   match self {
     :add_title(_) | :add_language(_) | :add_territory(_, _) | :set_holders(_, _) => true
     :offer(_, _) | :counter(_, _) | :accept(_) | :decline(_) | :withdraw(_) => false
-    :respond(_, _) => false
+    :amend(_, _) | :respond(_, _) => false
   }
 }
 
@@ -77,6 +78,7 @@ pub fn parse(line: Str, known: Catalog, publishers: [Text]) -> Request {
     ["ACCEPT", id] => :command(:accept(parse_id(id)))
     ["DECLINE", id] => :command(:decline(parse_id(id)))
     ["WITHDRAW", id] => :command(:withdraw(parse_id(id)))
+    ["AMEND", id, _, ..] => :command(:amend(parse_id(id), parse_bid(words[2..], known)))
     ["MATCH", id] => :command(:respond(parse_id(id), :match_terms))
     ["PASS", id] => :command(:respond(parse_id(id), :pass))
     ["RELEASE", id] => :command(:respond(parse_id(id), :release))
@@ -104,7 +106,7 @@ fn usage(command: Str) -> Text? {
     "REFUSAL" => "title publisher:period ..., or REFUSAL title none"
     "HOLDERS" => "title"
     "OFFER" => "title publisher open-for {terms_usage}"
-    "COUNTER" => "id open-for {terms_usage}"
+    "COUNTER" | "AMEND" => "id open-for {terms_usage}"
     "ACCEPT" | "DECLINE" | "WITHDRAW" | "MATCH" | "PASS" | "RELEASE" | "SHOW" => "id"
     "TITLES" | "LANGUAGES" | "TERRITORIES" | "OFFERS" | "DEALS" => "[after]"
     else => none

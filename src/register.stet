@@ -157,3 +157,12 @@ pub fn Register.release(edit self, by: Party, id: Id) -> Deal {
   @rows.put(id, deal)
   deal
 }
+
+pub fn Register.mark_replaced(edit self, id: Id) -> Deal {
+  claim if (old self).is_sound() { @is_sound() }
+
+  var deal = @seen_by(:agency, id)
+  deal.mark_replaced()
+  @rows.put(id, deal)
+  deal
+}

@@ -9,7 +9,8 @@ pub fn offer_status(id: Id, offer: Offer) -> Text { "offer {id} {offer.status.na
 
 pub fn offer_line(id: Id, offer: Offer) -> Text {
   direction = if offer.is_from_agency { "to" } else { "from" }
-  what = "{offer.subject.title} {format_terms(offer.terms)}"
+  purpose = if offer.subject.amends is some(deal) { "amends:{deal}" } else { "new" }
+  what = "{purpose} {offer.subject.title} {format_terms(offer.terms)}"
   "{offer_status(id, offer)} {direction} {offer.subject.publisher} {time.format_ms(offer.expires)} {what}"
 }
 
@@ -19,6 +20,8 @@ pub fn deal_line(id: Id, deal: Deal, viewer: Party) -> Text {
 
 // Returns a status, a publisher and a deadline. A publisher is never shown another's name.
 pub fn standing(deal: Deal, viewer: Party) -> Text {
+  if deal.stage is :replaced { return "replaced - -" }
+
   if viewer is :agency or viewer == :publisher(deal.front()) {
     until = if deal.deadline() is some(deadline) { time.format_ms(deadline) } else { "-" }
     return "{deal.stage.word()} {deal.front()} {until}"
