@@ -1,0 +1,257 @@
+// Plays random negotiations against a model that's written from the spec and NOTES.md. The model
+// lists every cell that a deal covers, and shares no code with the server.
+import random
+import ./desk { Desk }
+
+// "europe" and "world" in a list of places are what's left of them outside the smaller territories.
+const areas: [(Str, Str)] = [
+  ("france", "france"),
+  ("spain", "spain"),
+  ("usa", "usa"),
+  ("europe", "europe france spain italy"),
+  ("europe-france-spain", "europe italy"),
+  ("world-europe,france", "world usa france"),
+]
+
+const language_sets: [(Str, Str)] = [
+  ("en", "en"),
+  ("fr", "fr"),
+  ("es,fr", "es fr"),
+  ("all", "en fr es"),
+]
+
+const kinds: [Str] = ["exclusive", "exclusive", "nonexclusive", "option:1d"]
+const firms: [Str] = ["ash", "birch", "cedar"]
+const option_hours = 24
+const offer_hours = 6
+const window_hours = 4
+
+data Paper { words: Text, kind: Text, cells: Set<Text> }
+
+data ModelOffer {
+  firm: Text,
+  recipient: Text,
+  paper: Paper,
+  ends: Int,
+  amends: Int?,
+  is_open: Bool = true,
+}
+
+// `line` is who may still get it, in order. It's `asking` while there's a holder ahead of the
+// buyer.
+data ModelDeal { buyer: Text, paper: Paper, line: List<Text>, status: Text = "", ends: Int = 0 }
+
+data Model {
+  hour: Int = 0,
+  holders: List<Text> = [],
+  offers: List<ModelOffer> = [],
+  deals: Map<Int, ModelDeal> = Map(),
+}
+
+fn pick(edit rng: random.Rng, words: [Str]) -> Text { words[rng.below(words.size)] }
+
+fn random_paper(edit rng: random.Rng) -> Paper {
+  kind = pick(edit rng, kinds)
+  (area, places) = areas[rng.below(areas.size)]
+  (languages, tongues) = language_sets[rng.below(language_sets.size)]
+  first = 1 + rng.below(4)
+  last = first + rng.below(2)
+
+  var cells = Set<Text>()
+  for place in places.words() {
+    for tongue in tongues.words() {
+      for day in first..=last { cells.add("{place} {tongue} {day}") }
+    }
+  }
+
+  Paper { words: "{kind} {area} {languages} 2027-01-0{first} 2027-01-0{last} 5", kind, cells }
+}
+
+fn ModelDeal.start_turn(edit self, hour: Int) {
+  is_asking = @line.size > 1
+  @status = if is_asking {
+    "asking"
+  } else if @paper.kind == "option:1d" {
+    "reserved"
+  } else {
+    "granted"
+  }
+
+  @ends = hour + if is_asking { window_hours } else { option_hours }
+}
+
+fn ModelDeal.end_turn(edit self, hour: Int) {
+  _ = @line.remove(0)
+  @start_turn(hour)
+}
+
+fn Model.is_free(self, firm: Str, paper: Paper, ignored: Int?) -> Bool {
+  @deals.all((id, deal) => {
+    ignored == id
+      or deal.status is "lapsed" | "released" | "replaced"
+      or not deal.paper.cells.has_any(paper.cells)
+      or (deal.paper.kind == "nonexclusive" and paper.kind == "nonexclusive")
+      or (deal.status == "reserved" and deal.line[0] == firm)
+  })
+}
+
+fn Model.add_offer(edit self, who: Str, firm: Str, paper: Paper, amends: Int?) -> Bool {
+  if who != "agent" and who != firm { return false }
+  recipient = if who == "agent" { firm } else { "agent" }
+  @offers.push(ModelOffer { firm, recipient, paper, ends: @hour + offer_hours, amends })
+  true
+}
+
+fn Model.answerable(self, who: Str, id: Int) -> ModelOffer? {
+  offer = try @offers.get(id - 1)
+  if offer.is_open and @hour < offer.ends and offer.recipient == who { offer } else { none }
+}
+
+fn Model.counter(edit self, who: Str, id: Int, paper: Paper) -> Bool {
+  offer = @answerable(who, id) else return false
+  @offers[id - 1].is_open = false
+  @add_offer(who, offer.firm, paper, offer.amends)
+}
+
+fn Model.amend(edit self, who: Str, id: Int, paper: Paper) -> Bool {
+  deal = @deals.get(id) else return false
+  deal.status == "asking" and @add_offer(who, deal.buyer, paper, id)
+}
+
+fn Model.accept(edit self, who: Str, id: Int) -> Bool {
+  offer = @answerable(who, id) else return false
+  if not @is_free(offer.firm, offer.paper, offer.amends) { return false }
+  if offer.amends is some(amended) {
+    edit earlier = @deals.get(amended) else panic("no such deal")
+    if earlier.status != "asking" { return false }
+    earlier.status = "replaced"
+  }
+
+  var deal = ModelDeal { buyer: offer.firm, paper: offer.paper, line: [] }
+  for holder in @holders {
+    if holder == offer.firm { break }
+    deal.line.push(holder)
+  }
+
+  deal.line.push(offer.firm)
+  deal.start_turn(@hour)
+  @deals[id] = deal
+  @offers[id - 1].is_open = false
+  true
+}
+
+fn Model.respond(edit self, verb: Str, who: Str, id: Int) -> Bool {
+  var deal = @deals.get(id) else return false
+  if deal.line[0] != who { return false }
+  match (verb, deal.status[..]) {
+    ("PASS", "asking") => deal.end_turn(@hour)
+    ("MATCH", "asking") if @is_free(who, deal.paper, id) => {
+      deal.line.truncate(1)
+      deal.start_turn(@hour)
+    }
+    ("RELEASE", "reserved") => deal.status = "released"
+    else => return false
+  }
+
+  @deals[id] = deal
+  true
+}
+
+fn Model.wait(edit self, hours: Int) {
+  @hour += hours
+  for id in @deals.keys() {
+    edit deal = @deals.get(id) else continue
+    if deal.ends > @hour { continue }
+    if deal.status == "reserved" { deal.status = "lapsed" }
+    if deal.status == "asking" { deal.end_turn(@hour) }
+  }
+}
+
+// Makes one move in both, and returns its verb if it was allowed. Most moves are about a recent id.
+fn play_move(edit rng: random.Rng, edit model: Model, edit real: Desk) -> Text? {
+  verb = pick(edit rng, [
+    "OFFER", "OFFER", "COUNTER", "ACCEPT", "ACCEPT", "ACCEPT",
+    "AMEND", "MATCH", "PASS", "PASS", "RELEASE",
+  ])
+  who = pick(edit rng, ["agent", "ash", "birch", "cedar"])
+  firm = pick(edit rng, firms)
+  paper = random_paper(edit rng)
+  bid = "{offer_hours}h {paper.words}"
+  offer = max(model.offers.size - rng.below(3), 0)
+  deal = model.deals.keys().get(model.deals.size - 1 - rng.below(3)) else 0
+
+  (line, is_allowed) = match verb[..] {
+    "OFFER" => ("OFFER dune {firm} {bid}", model.add_offer(who, firm, paper, none))
+    "COUNTER" => ("COUNTER {offer} {bid}", model.counter(who, offer, paper))
+    "ACCEPT" => ("ACCEPT {offer}", model.accept(who, offer))
+    "AMEND" => ("AMEND {deal} {bid}", model.amend(who, deal, paper))
+    else => ("{verb} {deal}", model.respond(verb, who, deal))
+  }
+
+  reply = real.send(who, line)
+  expect (who, line, reply.starts_with("OK")) == (who, line, is_allowed)
+  if is_allowed {
+    verb
+  } else if reply.starts_with("ERR conflict") {
+    "{verb} conflict"
+  } else {
+    none
+  }
+}
+
+fn change_holders(edit rng: random.Rng, edit model: Model, edit real: Desk) {
+  model.holders = firms.map(firm => "{firm}")
+  rng.shuffle(edit model.holders)
+  model.holders.truncate(1 + rng.below(3))
+  real.must("agent", "REFUSAL dune {model.holders.map(name => "{name}:{window_hours}h").join(" ")}")
+}
+
+fn expect_same_deals(model: Model, edit real: Desk) {
+  listed = real.send("agent", "DEALS")
+  expect listed.lines().size == 1 + model.deals.size
+  for id, deal in model.deals {
+    holder = if deal.status == "replaced" { "-" } else { deal.line[0] }
+    expect listed.contains("deal {id} {deal.status} {holder} ")
+
+    // Whoever is being asked, or has got the deal, has been told so.
+    if deal.status != "replaced" { expect real.heard(holder, id).last() == deal.status }
+  }
+}
+
+fn expect_no_leaks(real: Desk, firm: Str) {
+  for number in 1..=real.state.notices.count(desk.party(firm)) {
+    notice = real.state.notices.get(desk.party(firm), number) else panic("a notice is missing")
+    expect firms.all(rival => rival == firm or not notice.contains(rival))
+  }
+}
+
+test "random negotiations go as the model says" {
+  set_time_limit(120s)
+  var seen = Set<Text>()
+  for seed in 0..40 {
+    var rng = random.new(seed), model = Model {}, real = Desk.new()
+    for move in 0..400 {
+      if move % 100 == 30 { change_holders(edit rng, edit model, edit real) }
+      if rng.below(25) == 0 {
+        hours = 1 + rng.below(6)
+        model.wait(hours)
+        real.now += 1h * hours
+        for id, _ in model.deals { meet_deadline(edit real.state, Id(id), real.now) }
+        expect_same_deals(model, edit real)
+      }
+
+      if play_move(edit rng, edit model, edit real) is some(outcome) {
+        seen.add(outcome)
+        expect_same_deals(model, edit real)
+      }
+    }
+
+    for firm in firms { expect_no_leaks(real, firm) }
+    for _, deal in model.deals { seen.add(deal.status) }
+  }
+
+  // The games reached every move and every stage.
+  expect seen.keys().sorted().join(",")
+    == "ACCEPT,ACCEPT conflict,AMEND,COUNTER,MATCH,MATCH conflict,OFFER,PASS,RELEASE,"
+      + "asking,granted,lapsed,released,replaced,reserved"
+}
