@@ -1,7 +1,8 @@
 // These tests run the real main on a simulated network, disk and clock.
 import tasks
 import server/scenarios {
-  checkpoint, move_clock, power_loss, send_sigterm, set_disk_fault, start, wait, write_bytes,
+  checkpoint, close, move_clock, power_loss, send_sigterm, set_disk_fault, start, wait, write_bytes,
+  write_bytes_until,
 }
 
 with scenarios
@@ -194,5 +195,94 @@ test "an option lapses by itself, and setting the clock back doesn't revive it" 
     expect receive("ash").starts_with("* 4 deal 1 lapsed")
     move_clock(-2h)
     expect outcome(send("birch", "ACCEPT 2")) == "OK"
+  })
+}
+
+// Leaves offer 1 waiting for ash, on a title where birch and then cedar hold first refusal.
+fn set_up_holders() {
+  set_up([])
+  expect send("agent", "REFUSAL dune birch:1h cedar:1h") == "OK"
+  expect outcome(send("agent", "OFFER dune ash 1d {world} 5")) == "OK 1"
+}
+
+// Sends one request on a new connection, and returns the reply among all of the party's notices.
+fn visit(name: Str, line: Str) -> Text {
+  received = write_bytes_until(
+    "visit by {name}",
+    "HELLO {token(name)}\n{line}\n",
+    10s,
+    reply => outcome(reply.bytes().utf8_lossy().cut('\n').1 else "") != "no reply",
+  )
+  close("visit by {name}")
+  received.bytes().utf8_lossy().cut('\n').1 else ""
+}
+
+// Returns the status in each notice that a party has had about deal 1.
+fn heard(name: Str) -> List<Text> {
+  visit(name, "TITLES").lines().filter_map(line => {
+    if line.words().list()[..] is ["*", _, "deal", "1", status, ..] { "{status}" } else { none }
+  })
+}
+
+test "holders who stay silent each get their time, and then the buyer gets the deal" {
+  with_server(() => {
+    set_up_holders()
+    expect outcome(visit("ash", "ACCEPT 1")) == "OK"
+    wait(59m)
+    expect (heard("birch"), heard("cedar")) == (["asking"], [])
+    wait(1h)
+    expect (heard("birch"), heard("cedar")) == (["asking", "passed"], ["asking"])
+    wait(2m)
+    expect heard("ash") == ["waiting", "granted"]
+  })
+}
+
+test "a long outage doesn't use up the time of a holder who hasn't been asked" {
+  with_server(() => {
+    set_up_holders()
+    expect outcome(visit("ash", "ACCEPT 1")) == "OK"
+    power_loss()
+    move_clock(100h)
+    start([])
+
+    wait(59m)
+    expect outcome(visit("cedar", "MATCH 1")) == "OK"
+    expect heard("ash") == ["waiting", "lost"]
+  })
+}
+
+test "when a holder matches just as a change is accepted, only one of them happens" {
+  with_server(() => {
+    set_up_holders()
+    expect outcome(visit("ash", "ACCEPT 1")) == "OK"
+    expect outcome(visit("ash", "AMEND 1 1h {world} 9")) == "OK 2"
+
+    replies = simulate(only: [], () => {
+      tasks.all(() => outcome(visit("birch", "MATCH 1")), () => outcome(visit("agent", "ACCEPT 2")))
+    })
+
+    expect (replies, heard("birch").last()) is (("OK", "ERR closed"), some("granted"))
+      | (("ERR turn", "OK"), some("replaced"))
+  })
+}
+
+// This runs many times, with a crash, a power loss or a bad disk at each write and sync in turn.
+test "whatever fails, a confirmed step is kept, and each holder is asked once and in order" {
+  set_time_limit(120s)
+  with_server(() => {
+    set_up_holders()
+    (accepted, passed) = simulate(() => {
+      (outcome(visit("ash", "ACCEPT 1")), outcome(visit("birch", "PASS 1")))
+    })
+
+    // A step that wasn't confirmed may have been saved, so doing it again may be refused.
+    accepted_again = outcome(visit("ash", "ACCEPT 1"))
+    expect accepted_again == "ERR closed" or (accepted_again == "OK" and accepted != "OK")
+    passed_again = outcome(visit("birch", "PASS 1"))
+    expect passed_again == "ERR turn" or (passed_again == "OK" and passed != "OK")
+
+    expect heard("ash") == ["waiting"]
+    expect heard("birch") == ["asking", "passed"]
+    expect heard("cedar") == ["asking"]
   })
 }
