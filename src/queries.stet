@@ -8,7 +8,8 @@ import ./views
 
 const page_size = 100
 
-// Returns the reply, which is a count and then that many lines.
+// Returns the reply, which is a count and then that many lines. Offers and deals are read in place,
+// since copies of a page of the largest wouldn't fit in a connection's memory.
 pub fn run(state: State, party: Party, query: Query) -> Text {
   lines: List<Text> = match query {
     :titles(after) => state.catalog.titles.all().after(after).limit(page_size).keys()
@@ -23,14 +24,13 @@ pub fn run(state: State, party: Party, query: Query) -> Text {
     }
     :offers(after) => {
       open = state.offers.rows.all_with_key(it => it.open_for, party.key())
-      open.after(after).limit(page_size).to_list().map(((id, offer)) => views.offer_line(id, offer))
+      page = open.after(after).limit(page_size)
+      page.map(row => row.read(offer => views.offer_line(row.key(), offer)))
     }
     :deals(after) => {
       listed = state.register.rows.all_with_key(it => it.listed_for, party.key())
-      listed.after(after)
-        .limit(page_size)
-        .to_list()
-        .map(((id, deal)) => views.deal_line(id, deal, party))
+      page = listed.after(after).limit(page_size)
+      page.map(row => row.read(deal => views.deal_line(row.key(), deal, party)))
     }
     :show(id) => [views.offer_line(id, state.offers.seen_by(party, id))]
   }

@@ -1,0 +1,122 @@
+#!/usr/bin/env python3
+# Runs the built server with many buyers at once, a crowded title, and the largest requests.
+# The test runner sets PROGRAM and PORT.
+import os, socket, subprocess, time
+
+PORT = int(os.environ["PORT"])
+BUYERS = [f"p{n}" for n in range(200)]
+YEAR = "2027-01-01 2027-12-31"
+
+
+def token(name):
+    return f"{name}-0123456789abcdef"
+
+
+class Client:
+    def __init__(self, name):
+        self.socket = socket.create_connection(("127.0.0.1", PORT), timeout=60)
+        self.input = self.socket.makefile()
+        self.notices = 0
+        assert self.ask(f"HELLO {token(name)}").startswith("OK")
+
+    def send(self, line):
+        self.socket.sendall(f"{line}\n".encode())
+
+    def reply(self):
+        while (line := self.input.readline()).startswith("* "):
+            self.notices += 1
+            assert line.split()[1] == str(self.notices), "a notice was lost or repeated"
+        return line.strip()
+
+    def ask(self, line):
+        self.send(line)
+        return self.reply()
+
+    def must(self, line):
+        reply = self.ask(line)
+        assert reply.startswith("OK"), f"{line[:60]} gave {reply!r}"
+        return reply[3:]
+
+    def listing(self, line):
+        return [self.input.readline() for _ in range(int(self.must(line)))]
+
+
+def race_for_one_title(agent):
+    agent.must("TITLE raced")
+    offers = [agent.must(f"OFFER raced {name} 1h exclusive world all {YEAR} 1") for name in BUYERS]
+    buyers = [Client(name) for name in BUYERS]
+    for buyer, offer in zip(buyers, offers):
+        buyer.send(f"ACCEPT {offer}")
+    replies = [buyer.reply() for buyer in buyers]
+    assert replies.count("OK") == 1
+    assert sum(reply.startswith("ERR conflict") for reply in replies) == len(BUYERS) - 1
+
+
+def ask_a_long_line_of_holders(agent):
+    agent.must("TITLE wanted")
+    agent.must("REFUSAL wanted " + " ".join(f"{name}:1h" for name in BUYERS[1:]))
+    deal = agent.must(f"OFFER wanted p0 1h exclusive world all {YEAR} 1")
+    buyer = Client("p0")
+    buyer.must(f"ACCEPT {deal}")
+    for name in BUYERS[1:]:
+        Client(name).must(f"PASS {deal}")
+    assert buyer.listing("DEALS")[-1].startswith(f"deal {deal} granted p0")
+
+
+def crowd_a_title(agent):
+    agent.must("TITLE crowded")
+    buyer = Client("p1")
+    for year in range(2000, 3000):
+        offer = buyer.must(f"OFFER crowded p1 1h exclusive world all {year}-01-01 {year}-12-31 1")
+        agent.must(f"ACCEPT {offer}")
+    assert buyer.ask(f"OFFER crowded p1 1h exclusive world all {YEAR} 1").startswith("ERR limit")
+
+
+# Each offer names the most territories, at the greatest depth, under the longest names.
+def use_the_largest_terms(agent):
+    agent.must("TITLE large")
+    parent = "world"
+    for depth in range(15):
+        agent.must(f"TERRITORY {str(depth).rjust(64, 'x')} {parent}")
+        parent = str(depth).rjust(64, "x")
+    for n in range(512):
+        agent.must(f"TERRITORY t{n} {parent}")
+    west, east = (",".join(f"t{n}" for n in range(start, start + 256)) for start in (0, 256))
+
+    buyer = Client("p2")
+    offers = [buyer.must(f"OFFER large p2 1h nonexclusive {west} all {YEAR} 1") for _ in range(100)]
+    assert len(agent.listing(f"OFFERS {int(offers[0]) - 1}")) == 100
+    for offer in offers:
+        agent.must(f"ACCEPT {offer}")
+    assert len(agent.listing(f"DEALS {int(offers[0]) - 1}")) == 100
+
+    # This misses every one of those, so all of their territories have to be compared.
+    agent.must("ACCEPT " + buyer.must(f"OFFER large p2 1h exclusive {east} all {YEAR} 1"))
+
+
+def replay_every_notice(agent):
+    newcomer = Client("agent")
+    for client in (agent, newcomer):
+        client.listing("TITLES")
+    assert newcomer.notices == agent.notices > 3000
+
+
+settings = {
+    "AGENTS": f"ann:{token('agent')}",
+    "PUBLISHERS": ",".join(f"{name}:{token(name)}" for name in BUYERS),
+    "DATA": "data",
+}
+command = [os.environ["PROGRAM"], "--listen", f"127.0.0.1:{PORT}"]
+server = subprocess.Popen(command, env=os.environ | settings, stdout=subprocess.PIPE)
+try:
+    assert server.stdout.readline().startswith(b"listening")
+    agent = Client("agent")
+    for check in (race_for_one_title, ask_a_long_line_of_holders, crowd_a_title,
+                  use_the_largest_terms, replay_every_notice):
+        start = time.monotonic()
+        check(agent)
+        print(f"{check.__name__}: {time.monotonic() - start:.1f} s")
+    server.terminate()
+    assert server.wait(30) == 0
+finally:
+    server.kill()
