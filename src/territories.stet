@@ -19,7 +19,16 @@ pub fn Territory.parent_name(self) -> Text { @path.get(@path.size - 2) else worl
 
 // A territory contains itself.
 pub fn Territory.contains(self, other: Territory) -> Bool {
-  @path.size <= other.path.size and every i in 0..@path.size { @path[i] == other.path[i] }
+  claim result == (@path.size <= other.path.size and @path == other.path[..@path.size])
+
+  if @path.size > other.path.size { return false }
+
+  // Neighbors differ only at the end of their paths, so look there first.
+  for i in reverse 0..@path.size {
+    if @path[i] != other.path[i] { return false }
+  }
+
+  true
 }
 
 // A place is any territory, even one that hasn't been defined yet. It stands for the land that's
