@@ -1,2 +1,96 @@
 # Territory option negotiation server
-A TCP server where publishers negotiate book rights with a literary agency. It's being built: so far, clients can sign in, and agents can add titles.
+A TCP server where publishers negotiate book rights with a literary agency. The two sides trade offers and counteroffers for grants and options. A deal that conflicts with another is refused, and holders of first refusal are asked in order before a deal goes through. NOTES.md has the rules, and the choices made where SPEC.md is silent.
+
+## Running it
+    stet build
+    AGENTS=ann:agent-0123456789abcdef \
+    PUBLISHERS=ash:ash-0123456789abcdef,birch:birch-0123456789abcdef \
+    DATA=data tmp/main --listen 127.0.0.1:9000
+
+AGENTS and PUBLISHERS list `name:token` pairs, and are read at startup. Use random tokens of 16 bytes or more. All agents act for the agency. There's no TLS, so put a TLS proxy in front of the server on a network that you don't trust.
+
+Connect with any line-based client. Here Ash agrees a deal, and Birch, who holds first refusal, takes it. Notices are left out, except the one that asks Birch.
+
+    agent> HELLO agent-0123456789abcdef
+           OK agent
+    agent> TITLE dune
+           OK
+    agent> LANGUAGE en
+           OK
+    agent> TERRITORY europe world
+           OK
+    agent> TERRITORY france europe
+           OK
+    agent> TERRITORY spain europe
+           OK
+    agent> REFUSAL dune birch:48h
+           OK
+    ash>   HELLO ash-0123456789abcdef
+           OK publisher ash
+    ash>   OFFER dune ash 7d exclusive europe-france-spain en 2027-06-01 2032-05-31 40000
+           OK 1
+    agent> COUNTER 1 7d exclusive europe-france-spain en 2027-06-01 2032-05-31 50000
+           OK 2
+    ash>   ACCEPT 2
+           OK
+    birch> HELLO birch-0123456789abcdef
+           OK publisher birch
+           * 1 deal 2 asking birch 2027-01-08T09:00:00.000Z dune exclusive europe-france-spain en 2027-06-01 2032-05-31 50000
+    birch> MATCH 2
+           OK
+    ash>   OFFER dune ash 7d option:30d world all 2030-01-01 2039-12-31 900
+           OK 3
+    agent> ACCEPT 3
+           ERR conflict deal 2 is granted and covers europe in en on 2030-01-01
+
+## The protocol
+A request is one line of words. Its reply is `OK …` or `ERR word explanation`, and a listing is `OK n` followed by n lines. A write is confirmed only once it's on disk.
+
+| Request | Who | What it does |
+|-|-|-|
+| `HELLO token [last-notice]` | anyone | Has to come first. If it's refused, the connection is closed |
+| `TITLE name`, `LANGUAGE name` | agents | Defines one, for good |
+| `TERRITORY name parent` | agents | The same. Each lies inside one parent, and `world` is the top |
+| `REFUSAL title publisher:period …` | agents | Sets the holders in order of priority, and the time that each gets. `REFUSAL title none` clears them |
+| `OFFER title publisher period TERMS` | either side | Makes an offer that's open for that period, and returns its id. A publisher gives its own name |
+| `COUNTER offer period TERMS` | its recipient | Closes the offer, and makes a new one |
+| `ACCEPT offer`, `DECLINE offer` | its recipient | An accepted offer becomes a deal with the same id |
+| `WITHDRAW offer` | its sender | Closes it |
+| `MATCH deal`, `PASS deal` | the holder being asked | Takes the deal on its terms, or lets it go on |
+| `AMEND deal period TERMS` | agents or the buyer | Offers new terms while the holders are being asked. If those are accepted before the deal is settled, a new deal replaces it, and the asking starts again |
+| `RELEASE deal` | an option's holder | Ends the option early |
+| `TITLES`, `LANGUAGES`, `TERRITORIES`, `OFFERS`, `DEALS` | anyone | Lists up to 100. For more, add the last name or id. A publisher gets only its own open offers and its own deals |
+| `SHOW offer` | either side | Lists one offer, open or not |
+| `HOLDERS title` | agents | Lists the holders |
+
+TERMS is `kind territories languages first-day last-day price`.
+- The kind is `exclusive`, `nonexclusive` or `option:period`. An option's time starts when it goes to its holder, who then buys the rights by an ordinary offer.
+- In the territories, `-` leaves one out and `,` adds another, as in `europe-france-spain,usa` or `world-europe,france`.
+- The languages are a list such as `en,fr`, or `all`.
+- Both days are included, and the price is a whole number in the agency's own unit.
+
+A name is 1 to 64 of `a-z`, `0-9` and `_`. A period is written like `90m`, `48h` or `30d`, and is from a second to 100 years.
+
+### Notices
+Between replies, the server sends `* number …` when one of your offers or deals changes. Notices are saved, and numbered from 1 for each publisher and for the agency. HELLO sends all of those after `last-notice`, which is 0 by default. Notices and listings have these lines:
+
+    offer id open|countered|accepted|declined|withdrawn|expired to|from publisher deadline new|amends:deal title TERMS
+    deal id status publisher deadline title TERMS
+
+The notice that an offer has closed stops after its status. A deal's status is `asking` (that holder is being asked), `granted`, `reserved` (a live option), `lapsed`, `released` or `replaced`. While someone else is being asked or has the deal, its buyer sees `waiting` or `lost`, and a holder whose turn is over sees `passed`. A field that doesn't apply is `-`.
+
+### Rejections and limits
+The word after `ERR` is `unknown`, `malformed`, `denied`, `missing` (or not yours to see), `exists`, `forbidden`, `closed`, `turn`, `conflict`, `limit` or `down`, and then nothing has changed. A conflict names the deal in the way, and a territory, a language and a day that both cover. After `ERR unsure`, or no reply, a write may have been saved, so read your notices or a listing before you repeat it.
+
+A line may have 4,096 bytes, a deal may name 256 territories, territories nest 16 deep, and a publisher may make 1,000 offers on each title. The server sends `BYE …` and closes the connection if a line is too long or it's full. Nothing is ever deleted, and all of the data is held in memory as well as on disk.
+
+## What's proved
+These take the store's tables to work as documented.
+- After any change, no exclusive grant shares a title, a place, a language and a day with another grant, and no live option shares those with a rival's grant or live option. The search for an overlap is exact: it misses none, and invents none.
+- An offer is accepted only by its recipient, while it's open and before its deadline, and the deal has just the offered terms. An offer that has been countered or closed in any other way never changes again.
+- A new deal starts with all the holders who outrank its buyer, in order. Accepting an amendment does that too, and ends the old deal.
+- Each step of a deal is right by itself. A holder can match or pass only in its own turn. A pass or a timeout moves on by exactly one holder, who gets its whole time, and the buyer gets the deal only after the last. No turn times out and no option lapses early. That commands and timers take the right step is only tested.
+
+That a grant is never changed or removed is checked on every change.
+
+The rest is only tested: reading requests and territory names, sign-in, who sees what, that notices are sent and timers fire, simultaneous requests, and recovery from crashes and disk faults. Random negotiations are also compared with a plain model.
