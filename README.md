@@ -85,7 +85,7 @@ The word after `ERR` is `unknown`, `malformed`, `denied`, `missing` (or not your
 A line may have 4,096 bytes, a deal may name 256 territories, territories nest 16 deep, and a publisher may make 1,000 offers on each title. The server sends `BYE …` and closes the connection if a line is too long or it's full. Nothing is ever deleted, and all of the data is held in memory as well as on disk.
 
 ## What's proved
-These take the store's tables to work as documented.
+These take the store's tables to work as documented. They share a few short definitions with the code, which are only tested: what an area or a list of languages covers, who an offer is to, and who has a deal.
 - After any change, no exclusive grant shares a title, a place, a language and a day with another grant, and no live option shares those with a rival's grant or live option. The search for an overlap is exact: it misses none, and invents none.
 - An offer is accepted only by its recipient, while it's open and before its deadline, and the deal has just the offered terms. An offer that has been countered or closed in any other way never changes again.
 - A new deal starts with all the holders who outrank its buyer, in order. Accepting an amendment does that too, and ends the old deal.
