@@ -133,3 +133,54 @@ test "a change that conflicts leaves the deal and its round as they were" {
   expect desk.send("agent", "ACCEPT 3").starts_with("ERR conflict deal 1 is granted")
   expect desk.send("birch", "MATCH 2") == "OK"
 }
+
+// ## Deals that overlap their buyer's option
+
+const term = "2028-01-01 2032-12-31"
+
+// Birch holds first refusal, and has passed on Ash's option on that area, which is deal 1.
+fn desk_with_option(area: Str = "uk") -> Desk {
+  var desk = Desk.new()
+  for nesting in ["uk world", "scotland uk"] { desk.must("agent", "TERRITORY {nesting}") }
+  desk.must("agent", "REFUSAL dune birch:48h")
+  expect desk.accept_from_ash("option:90d {area} en {term}") == "OK"
+  desk.must("birch", "PASS 1")
+  desk
+}
+
+// Has Ash make an offer, which an agent accepts. Returns the reply to that.
+fn Desk.accept_from_ash(edit self, wanted: Str) -> Text {
+  offered = @send("ash", "OFFER dune ash 100d {wanted} 500")
+  @send("agent", "ACCEPT {offered.strip_prefix("OK ") else return offered}")
+}
+
+fn beyond_option(id: Int) -> Text {
+  "ERR conflict deal {id} is the buyer's option and the offer reaches beyond it; "
+    + "the buyer can offer for the rest separately or release the option"
+}
+
+test "an offer that reaches beyond its buyer's option stays open until the option ends" {
+  var desk = desk_with_option()
+  expect desk.accept_from_ash("exclusive world en {term}") == beyond_option(1)
+  expect desk.send("ash", "SHOW 2").starts_with("OK 1\noffer 2 open")
+  expect desk.heard("birch", 2) == []
+
+  desk.now += 24h * 90 - 1ms
+  expect desk.send("agent", "ACCEPT 2") == beyond_option(1)
+  is_released = each(true, false)
+  if is_released { desk.must("ash", "RELEASE 1") } else { desk.now += 1ms }
+  desk.must("agent", "ACCEPT 2")
+  desk.must("birch", "MATCH 2")
+  expect desk.heard("birch", 2) == ["asking", "granted"]
+}
+
+test "a change that reaches beyond the buyer's option leaves the deal and its round as they were" {
+  var desk = desk_with_option()
+  expect desk.accept_from_ash("exclusive usa en {term}") == "OK"
+  desk.now += 1h
+  desk.must("ash", "AMEND 2 1h exclusive usa,uk en {term} 500")
+  expect desk.send("agent", "ACCEPT 3") == beyond_option(1)
+  expect desk.send("birch", "DEALS")
+    == "OK 1\ndeal 2 asking birch 1970-01-03T00:00:00.000Z dune exclusive usa en {term} 500"
+  desk.must("birch", "MATCH 2")
+}
