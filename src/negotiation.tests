@@ -50,8 +50,8 @@ data Model {
 
 fn pick(edit rng: random.Rng, words: [Str]) -> Text { words[rng.below(words.size)] }
 
-fn random_paper(edit rng: random.Rng) -> Paper {
-  kind = pick(edit rng, kinds)
+fn random_paper(edit rng: random.Rng, of_kinds: [Str]) -> Paper {
+  kind = pick(edit rng, of_kinds)
   (area, places) = areas[rng.below(areas.size)]
   (languages, tongues) = language_sets[rng.below(language_sets.size)]
   first = 1 + rng.below(4)
@@ -175,7 +175,7 @@ fn play_move(edit rng: random.Rng, edit model: Model, edit real: Desk) -> Text? 
   ])
   who = pick(edit rng, ["agent", "ash", "birch", "cedar"])
   firm = pick(edit rng, firms)
-  paper = random_paper(edit rng)
+  paper = random_paper(edit rng, kinds)
   bid = "{offer_hours}h {paper.words}"
   offer = max(model.offers.size - rng.below(3), 0)
   deal = model.deals.keys().get(model.deals.size - 1 - rng.below(3)) else 0
@@ -254,4 +254,41 @@ test "random negotiations go as the model says" {
   expect seen.keys().sorted().join(",")
     == "ACCEPT,ACCEPT conflict,AMEND,COUNTER,MATCH,MATCH conflict,OFFER,PASS,RELEASE,"
       + "asking,granted,lapsed,released,replaced,reserved"
+}
+
+// Ash has an option, and tries for the deal. Returns what comes of that when Birch tries to match.
+fn bid_beside_option(option: Paper, deal: Paper, is_amendment: Bool) -> Text {
+  var real = Desk.new()
+  real.must("agent", "REFUSAL dune birch:1h")
+  expect real.agree("ash", option.words) == "OK"
+  real.must("birch", "PASS 1")
+  expect real.agree("ash", "exclusive usa en 2040-01-01 2040-12-31 5") == "OK"
+  real.must("ash", "{if is_amendment { "AMEND 2" } else { "OFFER dune ash" }} 1h {deal.words}")
+
+  if real.send("agent", "ACCEPT 3") != "OK" { return "refused" }
+  if real.send("birch", "MATCH 3") == "OK" { return "matched" }
+  real.must("birch", "PASS 3")
+  "bought"
+}
+
+test "an option keeps a holder from all that it covers, and from nothing else" {
+  set_time_limit(120s)
+  var rng = random.new(1), seen = Set<Text>()
+  for round in 0..1000 {
+    option = random_paper(edit rng, ["option:1d"])
+    deal = random_paper(edit rng, kinds)
+    expected = if option.cells.has_all(deal.cells) {
+      "bought"
+    } else if option.cells.has_any(deal.cells) {
+      "refused"  // Whichever of them got it would wrong the other.
+    } else {
+      "matched"
+    }
+
+    outcome = bid_beside_option(option, deal, is_amendment: round % 2 == 0)
+    expect (option.words, deal.words, outcome) == (option.words, deal.words, expected)
+    seen.add(outcome)
+  }
+
+  expect seen.size == 3
 }

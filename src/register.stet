@@ -109,11 +109,39 @@ fn Register.check_room_for(self, id: Id, newcomer: Deal) {
   }
 }
 
+// ## A buyer's own options
+
+spec fn is_own_option(option: Deal, deal: Deal) -> Bool {
+  option.stage is :reserved(_) and option.title == deal.title and option.front() == deal.buyer
+}
+
+spec fn Register.overlaps_own_option(self, deal: Deal) -> Bool {
+  any id: Id {
+    @rows.row(id) is some(option)
+      and is_own_option(option, deal)
+      and option.terms.rights.overlap(deal.terms.rights)
+  }
+}
+
+spec fn Register.is_inside_own_option(self, deal: Deal) -> Bool {
+  any id: Id {
+    @rows.row(id) is some(option)
+      and is_own_option(option, deal)
+      and deal.terms.rights.lie_inside(option.terms.rights)
+  }
+}
+
 // ## Changes
 
 pub fn Register.add(edit self, id: Id, deal: Deal) {
   require deal.is_binding()
   claim if (old self).is_sound() { @is_sound() }
+
+  // **No way around first refusal.** If an option will keep a new deal's holders out, then all of
+  // the deal is already reserved for its buyer.
+  claim if succeeds and deal.stage is :asking(_) and (old self).overlaps_own_option(deal) {
+    (old self).is_inside_own_option(deal)
+  }
 
   @check_room_for(id, deal)
   @rows.insert(id, deal)
@@ -132,6 +160,16 @@ pub fn Register.meet_deadline(edit self, id: Id, now: Moment) -> Deal? {
 // The buyer's own option makes no room for a holder, so the deal is checked again.
 pub fn Register.match_terms(edit self, by: Party, id: Id, now: Moment) -> Deal {
   claim if (old self).is_sound() { @is_sound() }
+
+  // **A match wins.** Only the buyer's live option can keep a deal from a holder who matches in
+  // turn.
+  claim if (old self).is_sound() and (old @rows).row(id) is some(asked) {
+    if asked.is_turn_of(by, now) and not (old self).overlaps_own_option(asked) { succeeds }
+  }
+
+  claim if succeeds {
+    by is :publisher(name) and @rows.row(id) is some(matched) and matched.goes_to(name, now)
+  }
 
   var deal = @seen_by(by, id)
   deal.match_terms(by, now)

@@ -23,6 +23,13 @@ pub spec fn Rights.overlap(self, other: Rights) -> Bool {
   any use: Use { @cover(use) and other.cover(use) }
 }
 
+// `all` is more than any list of languages, however long.
+pub spec fn Rights.lie_inside(self, outer: Rights) -> Bool {
+  (every use: Use {
+    if @cover(use) { outer.cover(use) }
+  }) and (@languages is not :all or outer.languages is :all)
+}
+
 pub fn Languages.has(self, language: Name) -> Bool {
   match self {
     :all => true
