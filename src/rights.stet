@@ -64,3 +64,33 @@ pub fn Rights.shared_use(self, other: Rights) -> Use? {
   language = try @languages.shared_language(other.languages)
   Use { place: try @area.shared_place(other.area), language, day }
 }
+
+fn Languages.are_among(self, outer: Languages) -> Bool {
+  match self {
+    :all => outer is :all
+    :only(names) => names.all(name => outer.has(name))
+  }
+}
+
+pub fn Rights.are_inside(self, outer: Rights) -> Bool {
+  // **Inside.** It goes by what's covered, however that's written.
+  claim if result { @lie_inside(outer) }
+  claim if @overlap(outer) and @lie_inside(outer) { result }
+
+  // Start from a use that both cover, and vary one part of it at a time.
+  prove if @shared_use(outer) is some(use) and @lie_inside(outer) {
+    outer.cover(Use { ..use, day: @term.first })
+      and outer.cover(Use { ..use, day: @term.last })
+      and (every language: Name {
+        if @languages.has(language) { outer.cover(Use { ..use, language }) }
+      })
+      and (every place: Territory {
+        if @area.covers(place) { outer.cover(Use { ..use, place }) }
+      })
+  }
+
+  outer.term.first <= @term.first
+    and @term.last <= outer.term.last
+    and @languages.are_among(outer.languages)
+    and @area.place_outside(outer.area) is none
+}

@@ -67,3 +67,52 @@ pub fn Area.shared_place(self, other: Area) -> Territory? {
 
   none
 }
+
+// Returns a place that this area covers and `outer` doesn't, if there is one. Going down from the
+// world, the first such place is where one of these regions begins, or one of outer's holes.
+pub fn Area.place_outside(self, outer: Area) -> Territory? {
+  claim if result is some(place) { @covers(place) and not outer.covers(place) }
+  claim if result is none {
+    every place: Territory {
+      if @covers(place) { outer.covers(place) }
+    }
+  }
+
+  for mine in @regions {
+    if mine.covers(mine.territory) and not outer.covers(mine.territory) { return mine.territory }
+  }
+
+  for theirs in outer.regions {
+    for hole in theirs.except {
+      if @covers(hole) and not outer.covers(hole) { return hole }
+    }
+  }
+
+  prove every place: Territory {
+    if @covers(place) { outer.covers(place) }
+  } by {
+    borders_decide(self, outer, place)
+  }
+
+  none
+}
+
+// Any other place is inside `outer` because its parent is.
+proof fn borders_decide(inner: Area, outer: Area, place: Territory) {
+  require every mine in inner.regions {
+    if mine.covers(mine.territory) { outer.covers(mine.territory) }
+  }
+
+  require every theirs in outer.regions {
+    every hole in theirs.except {
+      if inner.covers(hole) { outer.covers(hole) }
+    }
+  }
+
+  claim if inner.covers(place) { outer.covers(place) }
+  decreases place.path.size
+
+  if place.path.size > 0 {
+    borders_decide(inner, outer, Territory { path: place.path[..place.path.size - 1] })
+  }
+}

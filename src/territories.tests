@@ -29,3 +29,24 @@ test "a region is more than the territories that are left out of it" {
   expect shared_name(area("iberia", ["iberia spain"]), area("iberia", ["iberia portugal"]))
     == "iberia"
 }
+
+fn both(a: Area, b: Area) -> Area { Area { regions: a.regions + b.regions } }
+
+fn name_outside(a: Area, b: Area) -> Text? { a.place_outside(b).map(place => place.name()) }
+
+test "an area is inside another by what it covers, however it's written" {
+  rest = area("europe", ["europe spain"])
+  expect name_outside(rest, area("europe")) is none
+  expect name_outside(rest, area("", ["europe spain catalonia"])) is none
+  expect name_outside(area("europe"), both(rest, area("europe spain"))) is none
+  expect name_outside(area("europe"), rest) == "spain"
+  expect name_outside(area("europe spain catalonia"), rest) == "catalonia"
+
+  most_of_spain = area("europe spain", ["europe spain catalonia"])
+  expect name_outside(area("europe"), both(rest, most_of_spain)) == "catalonia"
+}
+
+test "a region isn't inside a list of its territories" {
+  expect name_outside(area("iberia"), both(area("iberia spain"), area("iberia portugal")))
+    == "iberia"
+}
