@@ -82,6 +82,10 @@ The notice that an offer has closed stops after its status. A deal's status is `
 ### Rejections and limits
 The word after `ERR` is `unknown`, `malformed`, `denied`, `missing` (or not yours to see), `exists`, `forbidden`, `closed`, `turn`, `conflict`, `limit` or `down`, and then nothing has changed. A conflict names the deal in the way, and a territory, a language and a day that both cover. After `ERR unsure`, or no reply, a write may have been saved, so read your notices or a listing before you repeat it.
 
+A deal that has a holder to ask, and overlaps a live option of its own buyer, has to lie wholly inside one of that buyer's live options. If it doesn't, and no other deal is in the way, the offer stays open and `ACCEPT` gets:
+
+    ERR conflict deal 1 is the buyer's option and the offer reaches beyond it; the buyer can offer for the rest separately or release the option
+
 A line may have 4,096 bytes, a deal may name 256 territories, territories nest 16 deep, and a publisher may make 1,000 offers on each title. The server sends `BYE …` and closes the connection if a line is too long or it's full. Nothing is ever deleted, and all of the data is held in memory as well as on disk.
 
 ## What's proved
@@ -90,6 +94,8 @@ These take the store's tables to work as documented. They share a few short defi
 - An offer is accepted only by its recipient, while it's open and before its deadline, and the deal has just the offered terms. An offer that has been countered or closed in any other way never changes again.
 - A new deal starts with all the holders who outrank its buyer, in order. Accepting an amendment does that too, and ends the old deal.
 - Each step of a deal is right by itself. A holder can match or pass only in its own turn. A pass or a timeout moves on by exactly one holder, who gets its whole time, and the buyer gets the deal only after the last. No turn times out and no option lapses early. That commands and timers take the right step is only tested.
+- The register of deals gives a deal to a holder who matches in its turn, unless a live option of the buyer's overlaps it. It takes a new deal that has a holder to ask and overlaps such an option only if the deal lies wholly inside one of them. That's about the moment of acceptance: NOTES.md has an open question on what follows if that option ends before a smaller one.
+- The register takes a deal that's inside its buyer's live option, so long as it overlaps no deal but that buyer's own live options.
 
 That a grant is never changed or removed is checked on every change.
 

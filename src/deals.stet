@@ -84,12 +84,15 @@ pub fn Deal.is_due(self, now: Moment) -> Bool { @deadline() is some(until) and u
 
 pub fn Deal.is_binding(self) -> Bool { @stage is :asking(_) | :granted | :reserved(_) }
 
+pub fn Deal.is_reserved_for(self, name: Name) -> Bool {
+  @stage is :reserved(_) and @licensee() == name
+}
+
 // Returns whether `newcomer` may have rights that this deal has too. An option makes no room until
 // its holders have been asked, since it may yet go to one of them.
 pub fn Deal.makes_room_for(self, newcomer: Deal) -> Bool {
   are_both_shared = @terms.kind is :nonexclusive and newcomer.terms.kind is :nonexclusive
-  is_own_option = @stage is :reserved(_) and @licensee() == newcomer.licensee()
-  are_both_shared or is_own_option
+  are_both_shared or @is_reserved_for(newcomer.licensee())
 }
 
 // ## What the claims mean

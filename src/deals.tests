@@ -184,3 +184,106 @@ test "a change that reaches beyond the buyer's option leaves the deal and its ro
     == "OK 1\ndeal 2 asking birch 1970-01-03T00:00:00.000Z dune exclusive usa en {term} 500"
   desk.must("birch", "MATCH 2")
 }
+
+test "a buyer can offer for its option and for the rest separately" {
+  var desk = desk_with_option()
+  for area in ["uk", "world-uk"] {
+    expect desk.accept_from_ash("exclusive {area} en {term}") == "OK"
+  }
+
+  expect desk.send("birch", "MATCH 2")
+    == "ERR conflict deal 1 is reserved and covers uk in en on 2028-01-01"
+  desk.must("birch", "MATCH 3")
+  desk.must("birch", "PASS 2")
+  expect desk.heard("ash", 2) == ["waiting", "granted"]
+}
+
+test "no kind of deal may reach beyond the option, in territory, language or term" {
+  var desk = desk_with_option()
+  wanted = each(
+    "exclusive uk en,fr {term}",
+    "exclusive uk all {term}",
+    "exclusive uk en 2028-01-01 2033-01-01",
+    "exclusive uk en 2027-12-31 2032-12-31",
+    "nonexclusive uk,usa en {term}",
+    "option:30d world en {term}",
+  )
+  expect desk.accept_from_ash(wanted) == beyond_option(1)
+}
+
+test "a deal inside the option is accepted, and the holder is asked" {
+  var desk = desk_with_option()
+  wanted = each(
+    "exclusive uk-scotland,scotland en {term}",
+    "exclusive scotland en 2029-01-01 2029-12-31",
+    "option:30d uk en {term}",
+  )
+  expect desk.accept_from_ash(wanted) == "OK"
+  expect desk.heard("birch", 2) == ["asking"]
+}
+
+test "an option goes by what it covers, however it's written" {
+  (reserved, wanted, expected) = each(
+    ("uk-scotland", "uk", beyond_option(1)),
+    ("uk-scotland,scotland", "uk", "OK"),
+    ("uk,usa", "world", beyond_option(1)),
+    ("uk,usa,europe", "world", beyond_option(1)),
+  )
+  var desk = desk_with_option(reserved)
+  expect desk.accept_from_ash("exclusive {wanted} en {term}") == expected
+}
+
+test "all languages are more than a list of every one that's defined" {
+  var desk = desk_with_option()
+  expect desk.accept_from_ash("option:90d usa en,es,fr {term}") == "OK"
+  desk.must("birch", "PASS 2")
+  expect desk.accept_from_ash("exclusive usa all {term}") == beyond_option(2)
+}
+
+test "a deal with no holder to ask may reach beyond its buyer's option" {
+  var desk = desk_with_option()
+  desk.must("agent", "REFUSAL dune {each("none", "ash:48h birch:48h")}")
+  expect desk.accept_from_ash("exclusive world en {term}") == "OK"
+  expect desk.heard("ash", 2) == ["granted"]
+}
+
+test "two options don't add up to one" {
+  var desk = desk_with_option()
+  expect desk.accept_from_ash("option:90d usa en {term}") == "OK"
+  desk.must("birch", "PASS 2")
+  expect desk.accept_from_ash("exclusive uk,usa en {term}") == beyond_option(1)
+  for area in ["uk", "usa"] {
+    expect desk.accept_from_ash("exclusive {area} en {term}") == "OK"
+  }
+}
+
+test "a conflict with another deal is reported before the buyer's option" {
+  var desk = desk_with_option()
+  expect desk.agree("birch", "exclusive usa en {term} 1") == "OK"
+  expect desk.accept_from_ash("exclusive world en {term}")
+    == "ERR conflict deal 2 is granted and covers usa in en on 2028-01-01"
+}
+
+test "an option that was won by matching limits its holder too, on that title alone" {
+  var desk = desk_with_holders()
+  expect desk.agree("ash", "option:9d usa en {term} 1") == "OK"
+  desk.must("birch", "PASS 1")
+  desk.must("cedar", "MATCH 1")
+  expect desk.agree("cedar", "exclusive world en {term} 1") == beyond_option(1)
+
+  desk.must("agent", "REFUSAL emma birch:1h")
+  expect desk.agree("cedar", "exclusive world en {term} 1", title: "emma") == "OK"
+}
+
+test "a deal need lie inside just one option, and each keeps rivals out for as long as it's live" {
+  var desk = desk_with_option()
+  desk.must("agent", "REFUSAL dune none")
+  expect desk.accept_from_ash("option:90d world en {term}") == "OK"
+  desk.must("agent", "REFUSAL dune birch:48h")
+  expect desk.accept_from_ash("exclusive world en {term}") == "OK"
+
+  // This is the open question in NOTES.md.
+  desk.must("ash", "RELEASE 2")
+  expect desk.send("birch", "MATCH 3")
+    == "ERR conflict deal 1 is reserved and covers uk in en on 2028-01-01"
+}

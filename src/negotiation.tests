@@ -95,6 +95,12 @@ fn Model.is_free(self, firm: Str, paper: Paper, ignored: Int?) -> Bool {
   })
 }
 
+fn Model.reaches_beyond_option(self, firm: Str, paper: Paper) -> Bool {
+  options = @deals.values().filter(deal => deal.status == "reserved" and deal.line[0] == firm)
+  options.any(option => option.paper.cells.has_any(paper.cells))
+    and not options.any(option => option.paper.cells.has_all(paper.cells))
+}
+
 fn Model.add_offer(edit self, who: Str, firm: Str, paper: Paper, amends: Int?) -> Bool {
   if who != "agent" and who != firm { return false }
   recipient = if who == "agent" { firm } else { "agent" }
@@ -121,6 +127,8 @@ fn Model.amend(edit self, who: Str, id: Int, paper: Paper) -> Bool {
 fn Model.accept(edit self, who: Str, id: Int) -> Bool {
   offer = @answerable(who, id) else return false
   if not @is_free(offer.firm, offer.paper, offer.amends) { return false }
+  has_holder_to_ask = @holders.first() is some(first) and first != offer.firm
+  if has_holder_to_ask and @reaches_beyond_option(offer.firm, offer.paper) { return false }
   if offer.amends is some(amended) {
     edit earlier = @deals.get(amended) else panic("no such deal")
     if earlier.status != "asking" { return false }

@@ -131,6 +131,58 @@ spec fn Register.is_inside_own_option(self, deal: Deal) -> Bool {
   }
 }
 
+spec fn Register.overlaps_other_deal(self, deal: Deal) -> Bool {
+  any id: Id {
+    @rows.row(id) is some(other)
+      and other.is_binding()
+      and other.title == deal.title
+      and not is_own_option(other, deal)
+      and other.terms.rights.overlap(deal.terms.rights)
+  }
+}
+
+// A holder can only match a whole deal, so an option on part of it would keep it from the rest too.
+fn Register.check_own_options(self, deal: Deal) {
+  claim succeeds == (not @overlaps_own_option(deal) or @is_inside_own_option(deal))
+
+  overlapped = @find_overlapped_option(deal) else return
+  for row in @rows.all_with_key(it => it.binding_on, deal.title) {
+    invariant every id: Id {
+      if @rows.row(id) is some(seen)
+          and is_own_option(seen, deal)
+          and not _rest.rows_left().has(id) {
+        not deal.terms.rights.lie_inside(seen.terms.rights)
+      }
+    }
+
+    option = row.value()
+    if not option.is_reserved_for(deal.buyer) { continue }
+    if deal.terms.rights.are_inside(option.terms.rights) { return }
+  }
+
+  fail Rejection.beyond_option(overlapped)
+}
+
+fn Register.find_overlapped_option(self, deal: Deal) -> Id? {
+  claim (result is not none) == @overlaps_own_option(deal)
+
+  for row in @rows.all_with_key(it => it.binding_on, deal.title) {
+    invariant every id: Id {
+      if @rows.row(id) is some(seen)
+          and is_own_option(seen, deal)
+          and not _rest.rows_left().has(id) {
+        not seen.terms.rights.overlap(deal.terms.rights)
+      }
+    }
+
+    option = row.value()
+    if not option.is_reserved_for(deal.buyer) { continue }
+    if option.terms.rights.shared_use(deal.terms.rights) is not none { return row.key() }
+  }
+
+  none
+}
+
 // ## Changes
 
 pub fn Register.add(edit self, id: Id, deal: Deal) {
@@ -143,7 +195,13 @@ pub fn Register.add(edit self, id: Id, deal: Deal) {
     (old self).is_inside_own_option(deal)
   }
 
+  // **An option can be used.** A buyer's options never keep it from what's inside one of them.
+  claim if deal.licensee() == deal.buyer and (old self).is_inside_own_option(deal) {
+    succeeds or (old self).overlaps_other_deal(deal)
+  }
+
   @check_room_for(id, deal)
+  if deal.stage is :asking(_) { @check_own_options(deal) }
   @rows.insert(id, deal)
 }
 

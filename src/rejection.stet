@@ -11,6 +11,7 @@ pub type Rejection =
   | closed(status: Text)  // The offer or the deal is past that.
   | out_of_turn
   | conflict(deal: Id, stage: Text, shared: Use)
+  | beyond_option(option: Id)  // The buyer's option would keep holders from more than it covers.
   | limit(rule: Text)
 
 // Returns a word for programs, followed by an explanation for people.
@@ -25,6 +26,9 @@ pub fn Rejection.explain(self) -> Text {
     :out_of_turn => "turn it isn't your turn"
     :conflict(id, stage, use) =>
       "conflict deal {id} is {stage} and covers {use.place.name()} in {use.language} on {use.day}"
+    :beyond_option(id) =>
+      "conflict deal {id} is the buyer's option and the offer reaches beyond it; "
+        + "the buyer can offer for the rest separately or release the option"
     :limit(rule) => "limit {rule} at most"
   }
 }

@@ -94,6 +94,25 @@ def use_the_largest_terms(agent):
     agent.must("ACCEPT " + buyer.must(f"OFFER large p2 1h exclusive {east} all {YEAR} 1"))
 
 
+# One buyer has many options on those territories, each with as many holes as it may have.
+def compare_with_the_largest_options(agent):
+    agent.must("TITLE optioned")
+    buyer = Client("p3")
+
+    def agree(kind, holes):
+        area = "-".join(["world"] + [f"t{n}" for n in range(holes)])
+        offer = agent.must(f"OFFER optioned p3 1h {kind} {area} all {YEAR} 1")
+        return buyer.ask(f"ACCEPT {offer}")
+
+    for _ in range(100):
+        assert agree("option:1d", 255) == "OK"
+    agent.must("REFUSAL optioned p4:1h")
+
+    # This reaches beyond every option, but only at the last hole.
+    assert "reaches beyond" in agree("exclusive", 254)
+    assert agree("exclusive", 255) == "OK"
+
+
 def replay_every_notice(agent):
     newcomer = Client("agent")
     for client in (agent, newcomer):
@@ -112,7 +131,7 @@ try:
     assert server.stdout.readline().startswith(b"listening")
     agent = Client("agent")
     for check in (race_for_one_title, ask_a_long_line_of_holders, crowd_a_title,
-                  use_the_largest_terms, replay_every_notice):
+                  use_the_largest_terms, compare_with_the_largest_options, replay_every_notice):
         start = time.monotonic()
         check(agent)
         print(f"{check.__name__}: {time.monotonic() - start:.1f} s")
