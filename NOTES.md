@@ -26,5 +26,6 @@
 - An exclusive grant can't overlap its own buyer's other grants either.
 - A buyer's option stays live after it buys the rights, until its deadline or its release.
 - An offer reserves nothing, and may be made on rights that are taken. If accepting it is refused for a conflict, it stays open.
+- A holder whose turn is over, and a buyer who lost a deal, get the same refusals about it whatever happens to it later. `RELEASE` is `forbidden` to both, and so is `AMEND` to the holder. The buyer gets `closed lost` for `AMEND`, and for accepting an amendment.
 - A deadline is the first moment that's too late.
 - A term may lie in the past. A grant is never ended or changed.

@@ -80,7 +80,7 @@ Between replies, the server sends `* number …` when one of your offers or deal
 The notice that an offer has closed stops after its status. A deal's status is `asking` (that holder is being asked), `granted`, `reserved` (a live option), `lapsed`, `released` or `replaced`. While someone else is being asked or has the deal, its buyer sees `waiting` or `lost`, and a holder whose turn is over sees `passed`. A field that doesn't apply is `-`.
 
 ### Rejections and limits
-The word after `ERR` is `unknown`, `malformed`, `denied`, `missing` (or not yours to see), `exists`, `forbidden`, `closed`, `turn`, `conflict`, `limit` or `down`, and then nothing has changed. A conflict names the deal in the way, and a territory, a language and a day that both cover. After `ERR unsure`, or no reply, a write may have been saved, so read your notices or a listing before you repeat it.
+The word after `ERR` is `unknown`, `malformed`, `denied`, `missing` (or not yours to see), `exists`, `forbidden`, `closed`, `turn`, `conflict`, `limit` or `down`, and then nothing has changed. `closed` is followed by the status that you're shown for that offer or deal. A conflict names the deal in the way, and a territory, a language and a day that both cover. After `ERR unsure`, or no reply, a write may have been saved, so read your notices or a listing before you repeat it.
 
 A deal that has a holder to ask, and overlaps a live option of its own buyer, has to lie wholly inside one of that buyer's live options. If it doesn't, and no other deal is in the way, the offer stays open and `ACCEPT` gets:
 

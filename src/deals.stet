@@ -28,6 +28,25 @@ pub fn Stage.word(self) -> Str {
   }
 }
 
+// All that one party may know of how a deal stands. Notices, listings and refusals are made from
+// this, and not from the deal's stage.
+pub type Standing =
+  | shown(stage: Stage, publisher: Name)  // For the agency, and whoever is asked or has the deal.
+  | replaced
+  | waiting  // For the buyer, while a holder is being asked.
+  | lost     // For the buyer, once a holder has matched.
+  | passed   // For a holder whose turn is over.
+
+pub fn Standing.word(self) -> Str {
+  match self {
+    :shown(stage, _) => stage.word()
+    :replaced => "replaced"
+    :waiting => "waiting"
+    :lost => "lost"
+    :passed => "passed"
+  }
+}
+
 pub type Deal {
   pub readonly title: Name,
   pub readonly buyer: Name,
@@ -74,6 +93,14 @@ pub fn Deal.licensee(self) -> Name {
 pub fn Deal.concerns(self, party: Party) -> Bool {
   :publisher(name) = party else return true
   name == @buyer or @holders.first_items(@turns_over + 1).any(holder => holder.name == name)
+}
+
+pub fn Deal.standing(self, viewer: Party) -> Standing {
+  is_shown = viewer is :agency or viewer == :publisher(@front())
+  if not is_shown and viewer != :publisher(@buyer) { return :passed }
+  if @stage is :replaced { return :replaced }
+  if is_shown { return :shown(@stage, @front()) }
+  if @stage is :asking(_) { :waiting } else { :lost }
 }
 
 pub fn Deal.deadline(self) -> Moment? {
@@ -166,20 +193,25 @@ pub fn Deal.meet_deadline(edit self, now: Moment) -> Bool {
 pub fn Deal.release(edit self, by: Party) {
   claim succeeds == (old @stage is :reserved(_) and by == :publisher(old @licensee()))
 
-  if @stage is not :reserved(_) { fail Rejection.closed(@stage.word()) }
+  standing = @standing(by)
+  if standing is :passed | :lost { fail Rejection.forbidden }
+  if @stage is not :reserved(_) { fail Rejection.closed(standing.word()) }
   if by != :publisher(@licensee()) { fail Rejection.forbidden }
   @stage = :released
 }
 
-pub fn Deal.check_amendable(self) {
-  if @stage is not :asking(_) { fail Rejection.closed(@stage.word()) }
+pub fn Deal.check_amendable(self, by: Party) {
+  standing = @standing(by)
+  if standing is :passed { fail Rejection.forbidden }
+  if @stage is not :asking(_) { fail Rejection.closed(standing.word()) }
+  if by is :publisher(name) and name != @buyer { fail Rejection.forbidden }
 }
 
-pub fn Deal.mark_replaced(edit self) {
-  claim succeeds == (old @stage is :asking(_))
+pub fn Deal.mark_replaced(edit self, by: Party) {
+  claim succeeds == (old @stage is :asking(_) and (by is :agency or by == :publisher(@buyer)))
   claim if succeeds { @stage is :replaced }
 
-  @check_amendable()
+  @check_amendable(by)
   @stage = :replaced
 }
 

@@ -25,7 +25,7 @@ pub fn counter(edit state: State, by: Party, id: Id, bid: Bid, now: Moment) -> I
 // Offers new terms for a deal. The deal and its round carry on until the other side accepts.
 pub fn amend(edit state: State, by: Party, id: Id, bid: Bid, now: Moment) -> Id {
   deal = up_to_date(edit state, by, id, now)
-  deal.check_amendable()
+  deal.check_amendable(by)
   subject = Subject { title: deal.title, publisher: deal.buyer, amends: id }
   make_offer(edit state, by, subject, bid, now)
 }
@@ -73,7 +73,7 @@ pub fn accept(edit state: State, by: Party, id: Id, now: Moment) {
   catch_up(edit state, title, now)
   if amends is some(amended) {
     before = state.register.rows.get(amended)
-    after = state.register.mark_replaced(amended)
+    after = state.register.mark_replaced(by, amended)
     announce(edit state, amended, before, after)
   }
 
@@ -118,10 +118,7 @@ fn announce(edit state: State, id: Id, before: Deal?, after: Deal) {
   parties.push_unique(:publisher(after.front()))
 
   for party in parties {
-    if before is some(earlier) and views.standing(earlier, party) == views.standing(after, party) {
-      continue
-    }
-
+    if before is some(earlier) and earlier.standing(party) == after.standing(party) { continue }
     state.notices.tell(party, views.deal_line(id, after, party))
   }
 }

@@ -254,11 +254,11 @@ pub fn Register.release(edit self, by: Party, id: Id) -> Deal {
   deal
 }
 
-pub fn Register.mark_replaced(edit self, id: Id) -> Deal {
+pub fn Register.mark_replaced(edit self, by: Party, id: Id) -> Deal {
   claim if (old self).is_sound() { @is_sound() }
 
-  var deal = @seen_by(:agency, id)
-  deal.mark_replaced()
+  var deal = @seen_by(by, id)
+  deal.mark_replaced(by)
   @rows.put(id, deal)
   deal
 }

@@ -1,6 +1,6 @@
 // The lines that describe an offer or a deal, in replies and in notices.
 import time
-import ./deals { Deal }
+import ./deals { Deal, Standing }
 import ./names { Id, Party }
 import ./offers { Offer }
 import ./syntax { format_terms }
@@ -15,18 +15,17 @@ pub fn offer_line(id: Id, offer: Offer) -> Text {
 }
 
 pub fn deal_line(id: Id, deal: Deal, viewer: Party) -> Text {
-  "deal {id} {standing(deal, viewer)} {deal.title} {format_terms(deal.terms)}"
+  "deal {id} {format_standing(deal.standing(viewer))} {deal.title} {format_terms(deal.terms)}"
 }
 
-// Returns a status, a publisher and a deadline. A publisher is never shown another's name.
-pub fn standing(deal: Deal, viewer: Party) -> Text {
-  if deal.stage is :replaced { return "replaced - -" }
-
-  if viewer is :agency or viewer == :publisher(deal.front()) {
-    until = if deal.deadline() is some(deadline) { time.format_ms(deadline) } else { "-" }
-    return "{deal.stage.word()} {deal.front()} {until}"
+// Returns a status, a publisher and a deadline.
+fn format_standing(standing: Standing) -> Text {
+  :shown(stage, publisher) = standing else return "{standing.word()} - -"
+  until = if stage is :asking(deadline) | :reserved(deadline) {
+    time.format_ms(deadline)
+  } else {
+    "-"
   }
 
-  if viewer != :publisher(deal.buyer) { return "passed - -" }
-  if deal.stage is :asking(_) { "waiting - -" } else { "lost - -" }
+  "{stage.word()} {publisher} {until}"
 }
