@@ -31,6 +31,13 @@ pub fn Catalog.add_language(edit self, name: Name) {
 }
 
 pub fn Catalog.add_territory(edit self, name: Name, parent: Territory) {
+  // **Nesting.** A new territory lies just inside its parent, under its own name.
+  claim if succeeds {
+    @territories.row(name) is some(added)
+      and added.lies_in(parent)
+      and added.path == parent.path + [name]
+  }
+
   if name == world_name or @territories.has(name) { fail Rejection.exists }
   if parent.path.size >= max_depth { fail Rejection.limit("territories nest {max_depth} deep") }
   @territories.insert(name, Territory { path: parent.path + [name] })

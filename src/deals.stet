@@ -118,11 +118,34 @@ pub fn Deal.is_reserved_for(self, name: Name) -> Bool {
 // Returns whether `newcomer` may have rights that this deal has too. An option makes no room until
 // its holders have been asked, since it may yet go to one of them.
 pub fn Deal.makes_room_for(self, newcomer: Deal) -> Bool {
+  claim result == @admits(newcomer)
+
   are_both_shared = @terms.kind is :nonexclusive and newcomer.terms.kind is :nonexclusive
   are_both_shared or @is_reserved_for(newcomer.licensee())
 }
 
 // ## What the claims mean
+// These call none of the code, so that a slip in the code can't change what's claimed.
+
+// It's with a holder who is being asked or has matched it, or else with its buyer.
+pub spec fn Deal.is_with(self, name: Name) -> Bool {
+  if @turns_over == @holders.size { name == @buyer } else { name == @holders[@turns_over].name }
+}
+
+pub spec fn Deal.holds_rights(self) -> Bool { @stage is not :lapsed | :released | :replaced }
+
+pub spec fn Deal.is_option_of(self, name: Name) -> Bool {
+  @stage is :reserved(_) and @is_with(name)
+}
+
+// The two may have the same rights if neither is exclusive, or if this is a live option of the
+// newcomer's publisher. That's the newcomer's buyer for as long as its holders are being asked.
+pub spec fn Deal.admits(self, newcomer: Deal) -> Bool {
+  has_matched = newcomer.stage is not :asking(_) and newcomer.turns_over < newcomer.holders.size
+  publisher = if has_matched { newcomer.holders[newcomer.turns_over].name } else { newcomer.buyer }
+  @is_option_of(publisher)
+    or (@terms.kind is :nonexclusive and newcomer.terms.kind is :nonexclusive)
+}
 
 // The line has every holder who outranks the buyer, in order, and the first one's turn starts now.
 pub spec fn Deal.begins_round(self, ranking: [Holder], now: Moment) -> Bool {
@@ -144,7 +167,7 @@ pub spec fn Deal.begins_turn(self, turn: Int, now: Moment) -> Bool {
 }
 
 pub spec fn Deal.goes_to(self, name: Name, now: Moment) -> Bool {
-  @licensee() == name
+  @is_with(name)
     and if @terms.kind is :option(length) {
       @stage is :reserved(until) and until == now + length
     } else {
@@ -191,7 +214,7 @@ pub fn Deal.meet_deadline(edit self, now: Moment) -> Bool {
 }
 
 pub fn Deal.release(edit self, by: Party) {
-  claim succeeds == (old @stage is :reserved(_) and by == :publisher(old @licensee()))
+  claim succeeds == (by is :publisher(name) and (old self).is_option_of(name))
 
   standing = @standing(by)
   if standing is :passed | :lost { fail Rejection.forbidden }

@@ -53,14 +53,13 @@ pub fn accept(edit state: State, by: Party, id: Id, now: Moment) {
   // is for just what was offered.
   claim if succeeds {
     (old state).offers.rows.row(id) is some(offer)
-      and offer.status is :open
-      and now < offer.expires
-      and by == offer.recipient()
+      and offer.is_live(now)
+      and offer.is_to(by)
       and state.register.rows.row(id) is some(deal)
       and deal.title == offer.subject.title
       and deal.buyer == offer.subject.publisher
       and deal.terms == offer.terms
-      and deal.begins_round((old state).refusals.holders(deal.title), now)
+      and deal.begins_round((old state).refusals.ranking(deal.title), now)
   }
 
   // **Amendments.** The deal that it changes is over, so nobody can match the old terms.

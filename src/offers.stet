@@ -41,6 +41,37 @@ pub fn Subject.involves(self, party: Party) -> Bool {
   party is :agency or party == :publisher(@publisher)
 }
 
+// ## What the claims mean
+
+pub spec fn Offer.is_to(self, party: Party) -> Bool {
+  match party {
+    :agency => not @is_from_agency
+    :publisher(name) => @is_from_agency and name == @subject.publisher
+  }
+}
+
+pub spec fn Offer.is_from(self, party: Party) -> Bool {
+  match party {
+    :agency => @is_from_agency
+    :publisher(name) => not @is_from_agency and name == @subject.publisher
+  }
+}
+
+pub spec fn Offer.is_known_to(self, party: Party) -> Bool { @is_to(party) or @is_from(party) }
+
+pub spec fn Offer.is_live(self, now: Moment) -> Bool { @status is :open and now < @expires }
+
+pub spec fn Answer.leaves(self) -> Status {
+  match self {
+    :counter => :countered
+    :accept => :accepted
+    :decline => :declined
+    :withdraw => :withdrawn
+  }
+}
+
+// ## The table
+
 pub data OfferIndexes {
   open_for: store.Index<Text>,
   made_by: store.Index<(Text, Text)>,
@@ -68,7 +99,7 @@ pub fn Offers.new() -> Offers { Offers {} }
 
 // Someone else's offer is reported just as one that doesn't exist.
 pub fn Offers.seen_by(self, party: Party, id: Id) -> Offer {
-  claim if succeeds { @rows.row(id) == result and result.subject.involves(party) }
+  claim if succeeds { @rows.row(id) == result and result.is_known_to(party) }
 
   if @rows.get(id) is some(offer) and offer.subject.involves(party) { return offer }
   fail Rejection.missing("offer {id}")
@@ -93,12 +124,11 @@ pub fn Offers.answer(edit self, by: Party, id: Id, answer: Answer, now: Moment) 
   // withdraw it, and only its recipient can do anything else.
   claim succeeds
     == ((old @rows).row(id) is some(offer)
-      and offer.status is :open
-      and now < offer.expires
-      and by == if answer is :withdraw { offer.sender() } else { offer.recipient() })
+      and offer.is_live(now)
+      and if answer is :withdraw { offer.is_from(by) } else { offer.is_to(by) })
   claim if succeeds {
     (old @rows).row(id) is some(offer)
-      and result == Offer { ..offer, status: answer.outcome }
+      and result == Offer { ..offer, status: answer.leaves() }
       and @rows.row(id) == result
   }
 

@@ -48,11 +48,11 @@ pub fn Register.due_on(self, title: Name, now: Moment) -> List<Id> {
 // ## Conflicts
 
 spec fn blocks(existing: Deal, newcomer: Deal) -> Bool {
-  existing.is_binding()
-    and newcomer.is_binding()
+  existing.holds_rights()
+    and newcomer.holds_rights()
     and existing.title == newcomer.title
     and existing.terms.rights.overlap(newcomer.terms.rights)
-    and not existing.makes_room_for(newcomer)
+    and not existing.admits(newcomer)
 }
 
 // Of any two deals, one could have followed the other. State.rules proves that this always holds.
@@ -78,12 +78,12 @@ pub proof fn nothing_is_sold_twice(register: Register, a: Id, b: Id, use: Use) {
 }
 
 // **Options reserve.** No rival has a grant or an option on anything that a live option covers.
-pub proof fn options_keep_rivals_out(register: Register, a: Id, b: Id, use: Use) {
+pub proof fn options_keep_rivals_out(register: Register, a: Id, b: Id, holder: Name, use: Use) {
   require register.is_sound()
 
   claim if register.rows.row(a) is some(mine) and register.rows.row(b) is some(other) {
-    if mine.stage is :reserved(_) and other.stage is :granted | :reserved(_) {
-      other.front() == mine.front() or not both_cover(mine, other, use)
+    if mine.is_option_of(holder) and other.stage is :granted | :reserved(_) {
+      other.is_with(holder) or not both_cover(mine, other, use)
     }
   }
 }
@@ -112,7 +112,7 @@ fn Register.check_room_for(self, id: Id, newcomer: Deal) {
 // ## A buyer's own options
 
 spec fn is_own_option(option: Deal, deal: Deal) -> Bool {
-  option.stage is :reserved(_) and option.title == deal.title and option.front() == deal.buyer
+  option.title == deal.title and option.is_option_of(deal.buyer)
 }
 
 spec fn Register.overlaps_own_option(self, deal: Deal) -> Bool {
@@ -134,7 +134,7 @@ spec fn Register.is_inside_own_option(self, deal: Deal) -> Bool {
 spec fn Register.overlaps_other_deal(self, deal: Deal) -> Bool {
   any id: Id {
     @rows.row(id) is some(other)
-      and other.is_binding()
+      and other.holds_rights()
       and other.title == deal.title
       and not is_own_option(other, deal)
       and other.terms.rights.overlap(deal.terms.rights)
@@ -196,7 +196,8 @@ pub fn Register.add(edit self, id: Id, deal: Deal) {
   }
 
   // **An option can be used.** A buyer's options never keep it from what's inside one of them.
-  claim if deal.licensee() == deal.buyer and (old self).is_inside_own_option(deal) {
+  claim if (deal.stage is :asking(_) or deal.is_with(deal.buyer))
+      and (old self).is_inside_own_option(deal) {
     succeeds or (old self).overlaps_other_deal(deal)
   }
 

@@ -16,7 +16,17 @@ pub data Use { place: Territory, language: Name, day: Date }
 
 // This is what rights mean. The claims about overlaps all rest on it.
 pub spec fn Rights.cover(self, use: Use) -> Bool {
-  @area.covers(use.place) and @languages.has(use.language) and @term.first <= use.day <= @term.last
+  @area.includes(use.place)
+    and @languages.include(use.language)
+    and @term.first <= use.day <= @term.last
+}
+
+spec fn Languages.include(self, language: Name) -> Bool {
+  if self is :only(names) {
+    any name in names { name == language }
+  } else {
+    true
+  }
 }
 
 pub spec fn Rights.overlap(self, other: Rights) -> Bool {
@@ -31,6 +41,8 @@ pub spec fn Rights.lie_inside(self, outer: Rights) -> Bool {
 }
 
 pub fn Languages.has(self, language: Name) -> Bool {
+  claim result == @include(language)
+
   match self {
     :all => true
     :only(names) => names.has(language)
@@ -41,9 +53,9 @@ pub fn Languages.has(self, language: Name) -> Bool {
 pub const all_languages_name = "all"
 
 fn Languages.shared_language(self, other: Languages) -> Name? {
-  claim if result is some(language) { @has(language) and other.has(language) }
+  claim if result is some(language) { @include(language) and other.include(language) }
   claim if result is none {
-    every language: Name { not (@has(language) and other.has(language)) }
+    every language: Name { not (@include(language) and other.include(language)) }
   }
 
   match (self, other) {
@@ -82,10 +94,10 @@ pub fn Rights.are_inside(self, outer: Rights) -> Bool {
     outer.cover(Use { ..use, day: @term.first })
       and outer.cover(Use { ..use, day: @term.last })
       and (every language: Name {
-        if @languages.has(language) { outer.cover(Use { ..use, language }) }
+        if @languages.include(language) { outer.cover(Use { ..use, language }) }
       })
       and (every place: Territory {
-        if @area.covers(place) { outer.cover(Use { ..use, place }) }
+        if @area.includes(place) { outer.cover(Use { ..use, place }) }
       })
   }
 

@@ -17,9 +17,26 @@ pub fn Territory.name(self) -> Text { @path.last() else world_name }
 
 pub fn Territory.parent_name(self) -> Text { @path.get(@path.size - 2) else world_name }
 
+// ## What the claims mean
+
+// A place is any territory, even one that hasn't been defined yet. It stands for the land that's
+// inside that territory and not inside a smaller one.
+pub spec fn Territory.lies_in(self, outer: Territory) -> Bool { outer.path.is_prefix_of(@path) }
+
+spec fn Region.includes(self, place: Territory) -> Bool {
+  place.lies_in(@territory) and every hole in @except { not place.lies_in(hole) }
+}
+
+pub spec fn Area.includes(self, place: Territory) -> Bool {
+  any region in @regions { region.includes(place) }
+}
+
+// ## Comparing them
+
 // A territory contains itself.
 pub fn Territory.contains(self, other: Territory) -> Bool {
   claim result == (@path.size <= other.path.size and @path == other.path[..@path.size])
+  claim result == other.lies_in(self)
 
   if @path.size > other.path.size { return false }
 
@@ -31,20 +48,24 @@ pub fn Territory.contains(self, other: Territory) -> Bool {
   true
 }
 
-// A place is any territory, even one that hasn't been defined yet. It stands for the land that's
-// inside that territory and not inside a smaller one.
 pub fn Region.covers(self, place: Territory) -> Bool {
+  claim result == @includes(place)
+
   @territory.contains(place) and not @except.any(hole => hole.contains(place))
 }
 
-pub fn Area.covers(self, place: Territory) -> Bool { @regions.any(region => region.covers(place)) }
+pub fn Area.covers(self, place: Territory) -> Bool {
+  claim result == @includes(place)
+
+  @regions.any(region => region.covers(place))
+}
 
 // Two territories are either nested or apart. So if two regions share anything, they share the top
 // of the inner one.
 fn Region.shared_place(self, other: Region) -> Territory? {
-  claim if result is some(place) { @covers(place) and other.covers(place) }
+  claim if result is some(place) { @includes(place) and other.includes(place) }
   claim if result is none {
-    every place: Territory { not (@covers(place) and other.covers(place)) }
+    every place: Territory { not (@includes(place) and other.includes(place)) }
   }
 
   is_inner = @territory.path.size >= other.territory.path.size
@@ -54,9 +75,9 @@ fn Region.shared_place(self, other: Region) -> Territory? {
 
 // Returns a place that both areas cover, if there is one.
 pub fn Area.shared_place(self, other: Area) -> Territory? {
-  claim if result is some(place) { @covers(place) and other.covers(place) }
+  claim if result is some(place) { @includes(place) and other.includes(place) }
   claim if result is none {
-    every place: Territory { not (@covers(place) and other.covers(place)) }
+    every place: Territory { not (@includes(place) and other.includes(place)) }
   }
 
   for mine in @regions {
@@ -71,10 +92,10 @@ pub fn Area.shared_place(self, other: Area) -> Territory? {
 // Returns a place that this area covers and `outer` doesn't, if there is one. Going down from the
 // world, the first such place is where one of these regions begins, or one of outer's holes.
 pub fn Area.place_outside(self, outer: Area) -> Territory? {
-  claim if result is some(place) { @covers(place) and not outer.covers(place) }
+  claim if result is some(place) { @includes(place) and not outer.includes(place) }
   claim if result is none {
     every place: Territory {
-      if @covers(place) { outer.covers(place) }
+      if @includes(place) { outer.includes(place) }
     }
   }
 
@@ -89,7 +110,7 @@ pub fn Area.place_outside(self, outer: Area) -> Territory? {
   }
 
   prove every place: Territory {
-    if @covers(place) { outer.covers(place) }
+    if @includes(place) { outer.includes(place) }
   } by {
     borders_decide(self, outer, place)
   }
@@ -100,16 +121,16 @@ pub fn Area.place_outside(self, outer: Area) -> Territory? {
 // Any other place is inside `outer` because its parent is.
 proof fn borders_decide(inner: Area, outer: Area, place: Territory) {
   require every mine in inner.regions {
-    if mine.covers(mine.territory) { outer.covers(mine.territory) }
+    if mine.includes(mine.territory) { outer.includes(mine.territory) }
   }
 
   require every theirs in outer.regions {
     every hole in theirs.except {
-      if inner.covers(hole) { outer.covers(hole) }
+      if inner.includes(hole) { outer.includes(hole) }
     }
   }
 
-  claim if inner.covers(place) { outer.covers(place) }
+  claim if inner.includes(place) { outer.includes(place) }
   decreases place.path.size
 
   if place.path.size > 0 {
