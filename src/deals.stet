@@ -91,6 +91,8 @@ pub fn Deal.licensee(self) -> Name {
 
 // A holder doesn't learn of a deal before its turn.
 pub fn Deal.concerns(self, party: Party) -> Bool {
+  claim result == @is_known_to(party)
+
   :publisher(name) = party else return true
   name == @buyer or @holders.first_items(@turns_over + 1).any(holder => holder.name == name)
 }
@@ -179,12 +181,53 @@ pub spec fn Deal.is_turn_of(self, party: Party, now: Moment) -> Bool {
   @stage is :asking(until) and now < until and party == :publisher(@holders[@turns_over].name)
 }
 
+// The deal once its holder's turn is over.
+pub spec fn Deal.passed_on(self, now: Moment) -> Deal {
+  turn = @turns_over + 1
+  if turn < @holders.size {
+    Deal { ..self, turns_over: turn, stage: :asking(now + @holders[turn].window) }
+  } else {
+    Deal { ..self, turns_over: @holders.size, stage: @settled_stage(now) }
+  }
+}
+
+pub spec fn Deal.settled_stage(self, now: Moment) -> Stage {
+  if @terms.kind is :option(length) { :reserved(now + length) } else { :granted }
+}
+
+pub spec fn Deal.matched(self, now: Moment) -> Deal { Deal { ..self, stage: @settled_stage(now) } }
+pub spec fn Deal.released(self) -> Deal { Deal { ..self, stage: :released } }
+pub spec fn Deal.replaced(self) -> Deal { Deal { ..self, stage: :replaced } }
+
+// The deal once its deadline has been met, if that has passed.
+pub spec fn Deal.as_of(self, now: Moment) -> Deal {
+  match @stage {
+    :asking(until) if until <= now => @passed_on(now)
+    :reserved(until) if until <= now => Deal { ..self, stage: :lapsed }
+    else => self
+  }
+}
+
+pub spec fn Deal.is_overdue(self, now: Moment) -> Bool {
+  @stage is :asking(until) | :reserved(until) and until <= now
+}
+
+pub spec fn Deal.is_known_to(self, party: Party) -> Bool {
+  :publisher(name) = party else return true
+  name == @buyer or any turn, holder in @holders { turn <= @turns_over and holder.name == name }
+}
+
+pub spec fn Deal.may_be_amended_by(self, party: Party) -> Bool {
+  @stage is :asking(_) and (party is :agency or party == :publisher(@buyer))
+}
+
 // ## Changes
 
 pub fn Deal.match_terms(edit self, by: Party, now: Moment) {
   // **Matching.** A holder can match exactly during its own turn, and then the deal is its own.
   claim succeeds == (old self).is_turn_of(by, now)
   claim if succeeds { by is :publisher(name) and @goes_to(name, now) }
+  claim if succeeds { self == (old self).matched(now) }
 
   @check_turn(by, now)
   @stage = stage_for(none, @terms, now)
@@ -194,6 +237,7 @@ pub fn Deal.pass(edit self, by: Party, now: Moment) {
   // **Passing.** Only a holder can give up its turn, and then the very next one is asked.
   claim succeeds == (old self).is_turn_of(by, now)
   claim if succeeds { @begins_turn(old @turns_over + 1, now) }
+  claim if succeeds { self == (old self).passed_on(now) }
 
   @check_turn(by, now)
   self = @after_turn(now)
@@ -208,6 +252,8 @@ pub fn Deal.meet_deadline(edit self, now: Moment) -> Bool {
     else => not result and self == old self
   }
 
+  claim self == (old self).as_of(now)
+
   if not @is_due(now) { return false }
   if @stage is :asking(_) { self = @after_turn(now) } else { @stage = :lapsed }
   true
@@ -215,6 +261,7 @@ pub fn Deal.meet_deadline(edit self, now: Moment) -> Bool {
 
 pub fn Deal.release(edit self, by: Party) {
   claim succeeds == (by is :publisher(name) and (old self).is_option_of(name))
+  claim if succeeds { self == (old self).released() }
 
   standing = @standing(by)
   if standing is :passed | :lost { fail Rejection.forbidden }
@@ -224,6 +271,8 @@ pub fn Deal.release(edit self, by: Party) {
 }
 
 pub fn Deal.check_amendable(self, by: Party) {
+  claim succeeds == @may_be_amended_by(by)
+
   standing = @standing(by)
   if standing is :passed { fail Rejection.forbidden }
   if @stage is not :asking(_) { fail Rejection.closed(standing.word()) }
@@ -231,8 +280,8 @@ pub fn Deal.check_amendable(self, by: Party) {
 }
 
 pub fn Deal.mark_replaced(edit self, by: Party) {
-  claim succeeds == (old @stage is :asking(_) and (by is :agency or by == :publisher(@buyer)))
-  claim if succeeds { @stage is :replaced }
+  claim succeeds == (old self).may_be_amended_by(by)
+  claim if succeeds { self == (old self).replaced() }
 
   @check_amendable(by)
   @stage = :replaced

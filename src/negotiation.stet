@@ -1,5 +1,7 @@
 // The steps of a negotiation. Each changes the offers or the deals, and tells the parties, in one
 // change.
+part promises
+
 import ./deals { Deal }
 import ./names { Id, Name, Party }
 import ./offers { Answer, Offer, Subject }
@@ -84,6 +86,13 @@ pub fn accept(edit state: State, by: Party, id: Id, now: Moment) {
 pub type Response = match_terms | pass | release
 
 pub fn respond(edit state: State, by: Party, id: Id, response: Response, now: Moment) {
+  // **Responses.** Only the holder in turn matches or passes, and only an option's holder releases
+  // it. Just that step is saved, and a pass or a release is never refused.
+  claim if succeeds { has_responded(state, old state, by, id, response, now) }
+  claim if response is not :match_terms and deal_in(old state, id) is some(saved) {
+    succeeds == may_respond(by, response, saved, now)
+  }
+
   before = up_to_date(edit state, by, id, now)
   after = match response {
     :match_terms => state.register.match_terms(by, id, now)
@@ -95,19 +104,51 @@ pub fn respond(edit state: State, by: Party, id: Id, response: Response, now: Mo
 }
 
 pub fn meet_deadline(edit state: State, id: Id, now: Moment) {
+  // **Timers.** If that deal's deadline has passed, its next step is saved. No other deal changes.
+  claim if deal_in(old state, id) is some(saved) {
+    deal_in(state, id) == saved.as_of(now)
+  } else {
+    deal_in(state, id) is none
+  }
+
+  claim every other: Id {
+    other == id or deal_in(state, other) == deal_in(old state, other)
+  }
+
   before = state.register.rows.get(id)
   after = state.register.meet_deadline(id, now) else return
   announce(edit state, id, before, after)
 }
 
 fn up_to_date(edit state: State, by: Party, id: Id, now: Moment) -> Deal {
+  claim succeeds == (deal_in(old state, id) is some(saved) and saved.is_known_to(by))
+  claim if succeeds {
+    deal_in(old state, id) is some(saved)
+      and result == saved.as_of(now)
+      and has_only_caught_up(state, old state, saved.title, now)
+  }
+
   catch_up(edit state, state.register.seen_by(by, id).title, now)
   state.register.seen_by(by, id)
 }
 
 // The timers may be behind, so a command first meets the deadlines that have passed on its title.
 fn catch_up(edit state: State, title: Name, now: Moment) {
-  for id in state.register.due_on(title, now) { meet_deadline(edit state, id, now) }
+  claim has_only_caught_up(state, old state, title, now)
+
+  due = state.register.due_on(title, now)
+  for at, id in due {
+    invariant every other: Id {
+      deal_in(state, other)
+        == if due[..at].has(other) {
+          caught_up(old state, other, title, now)
+        } else {
+          deal_in(old state, other)
+        }
+    }
+
+    meet_deadline(edit state, id, now)
+  }
 }
 
 // Tells each party for whom the deal looks different now. This is also how a holder is asked.

@@ -32,13 +32,33 @@ pub fn Register.new() -> Register { Register {} }
 
 // Someone else's deal is reported just as one that doesn't exist.
 pub fn Register.seen_by(self, party: Party, id: Id) -> Deal {
+  claim succeeds == (@rows.row(id) is some(deal) and deal.is_known_to(party))
+  claim if succeeds { @rows.row(id) == result }
+
   if @rows.get(id) is some(deal) and deal.concerns(party) { return deal }
   fail Rejection.missing("deal {id}")
 }
 
+spec fn Register.is_overdue_on(self, id: Id, title: Name, now: Moment) -> Bool {
+  @rows.row(id) is some(deal) and deal.title == title and deal.is_overdue(now)
+}
+
 pub fn Register.due_on(self, title: Name, now: Moment) -> List<Id> {
+  claim every id: Id { result.has(id) == @is_overdue_on(id, title, now) }
+  claim every j in 0..result.size {
+    every i in 0..j { result[i] != result[j] }
+  }
+
   var due = List<Id>()
   for row in @rows.all_with_key(it => it.binding_on, title) {
+    invariant every id: Id {
+      due.has(id) == (@is_overdue_on(id, title, now) and not _rest.rows_left().has(id))
+    }
+
+    invariant every j in 0..due.size {
+      every i in 0..j { due[i] != due[j] }
+    }
+
     if row.value().is_due(now) { due.push(row.key()) }
   }
 
@@ -185,9 +205,17 @@ fn Register.find_overlapped_option(self, deal: Deal) -> Id? {
 
 // ## Changes
 
+// This register is `was`, but for that one deal.
+pub spec fn Register.saves(self, was: Register, id: Id, deal: Deal) -> Bool {
+  @rows.row(id) == deal
+    and every other: Id { other == id or @rows.row(other) == was.rows.row(other) }
+}
+
 pub fn Register.add(edit self, id: Id, deal: Deal) {
   require deal.is_binding()
   claim if (old self).is_sound() { @is_sound() }
+
+  claim if succeeds { (old @rows).row(id) is none and @saves(old self, id, deal) }
 
   // **No way around first refusal.** If an option will keep a new deal's holders out, then all of
   // the deal is already reserved for its buyer.
@@ -210,6 +238,12 @@ pub fn Register.add(edit self, id: Id, deal: Deal) {
 pub fn Register.meet_deadline(edit self, id: Id, now: Moment) -> Deal? {
   claim if (old self).is_sound() { @is_sound() }
 
+  claim if (old @rows).row(id) is some(deal) and deal.is_overdue(now) {
+    result == deal.as_of(now) and @saves(old self, id, deal.as_of(now))
+  } else {
+    result is none and identical(self, old self)
+  }
+
   var deal = try @rows.get(id)
   if not deal.meet_deadline(now) { return none }
   @rows.put(id, deal)
@@ -230,6 +264,13 @@ pub fn Register.match_terms(edit self, by: Party, id: Id, now: Moment) -> Deal {
     by is :publisher(name) and @rows.row(id) is some(matched) and matched.goes_to(name, now)
   }
 
+  claim if succeeds {
+    (old @rows).row(id) is some(asked)
+      and asked.is_turn_of(by, now)
+      and result == asked.matched(now)
+      and @saves(old self, id, result)
+  }
+
   var deal = @seen_by(by, id)
   deal.match_terms(by, now)
   @check_room_for(id, deal)
@@ -239,6 +280,12 @@ pub fn Register.match_terms(edit self, by: Party, id: Id, now: Moment) -> Deal {
 
 pub fn Register.pass(edit self, by: Party, id: Id, now: Moment) -> Deal {
   claim if (old self).is_sound() { @is_sound() }
+  claim succeeds == ((old @rows).row(id) is some(asked) and asked.is_turn_of(by, now))
+  claim if succeeds {
+    (old @rows).row(id) is some(asked)
+      and result == asked.passed_on(now)
+      and @saves(old self, id, result)
+  }
 
   var deal = @seen_by(by, id)
   deal.pass(by, now)
@@ -248,6 +295,15 @@ pub fn Register.pass(edit self, by: Party, id: Id, now: Moment) -> Deal {
 
 pub fn Register.release(edit self, by: Party, id: Id) -> Deal {
   claim if (old self).is_sound() { @is_sound() }
+  claim succeeds
+    == ((old @rows).row(id) is some(option)
+      and by is :publisher(name)
+      and option.is_option_of(name))
+  claim if succeeds {
+    (old @rows).row(id) is some(option)
+      and result == option.released()
+      and @saves(old self, id, result)
+  }
 
   var deal = @seen_by(by, id)
   deal.release(by)
@@ -257,6 +313,12 @@ pub fn Register.release(edit self, by: Party, id: Id) -> Deal {
 
 pub fn Register.mark_replaced(edit self, by: Party, id: Id) -> Deal {
   claim if (old self).is_sound() { @is_sound() }
+  claim succeeds == ((old @rows).row(id) is some(amended) and amended.may_be_amended_by(by))
+  claim if succeeds {
+    (old @rows).row(id) is some(amended)
+      and result == amended.replaced()
+      and @saves(old self, id, result)
+  }
 
   var deal = @seen_by(by, id)
   deal.mark_replaced(by)
