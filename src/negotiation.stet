@@ -14,18 +14,38 @@ pub data Bid { terms: Terms, open_for: Period }
 // ## Offers
 
 pub fn make_offer(edit state: State, by: Party, subject: Subject, bid: Bid, now: Moment) -> Id {
+  claim if succeeds {
+    has_offered(state, old state, by, result, subject, bid, now)
+      and keeps_other_offers(state, old state, result)
+  }
+
+  claim succeeds == may_offer(old state, by, subject)
+
   id = state.offers.add(by, subject, bid.terms, now + bid.open_for)
   tell_both(edit state, subject, views.offer_line(id, state.offers.seen_by(by, id)))
   id
 }
 
 pub fn counter(edit state: State, by: Party, id: Id, bid: Bid, now: Moment) -> Id {
+  // **Counteroffers.** One closes the offer that it answers, and goes the other way on the same
+  // subject. Only a publisher's quota refuses one to an open offer.
+  claim if succeeds { has_countered(state, old state, by, id, result, bid, now) }
+  claim if may_answer(old state, by, id, :counter, now) and offer_in(old state, id) is some(offer) {
+    succeeds or state.offers.has_used_quota(by, offer.subject.title)
+  }
+
   countered = answer_offer(edit state, by, id, :counter, now)
   make_offer(edit state, by, countered.subject, bid, now)
 }
 
 // Offers new terms for a deal. The deal and its round carry on until the other side accepts.
 pub fn amend(edit state: State, by: Party, id: Id, bid: Bid, now: Moment) -> Id {
+  claim if succeeds {
+    has_offered_change(state, old state, by, id, result, bid, now)
+  }
+
+  claim succeeds == may_amend(old state, by, id, now)
+
   deal = up_to_date(edit state, by, id, now)
   deal.check_amendable(by)
   subject = Subject { title: deal.title, publisher: deal.buyer, amends: id }
@@ -33,12 +53,29 @@ pub fn amend(edit state: State, by: Party, id: Id, bid: Bid, now: Moment) -> Id 
 }
 
 pub fn answer_offer(edit state: State, by: Party, id: Id, answer: Answer, now: Moment) -> Offer {
+  claim succeeds == may_answer(old state, by, id, answer, now)
+  claim if succeeds {
+    has_answered(state, old state, by, id, answer, now)
+      and keeps_other_offers(state, old state, id)
+      and offer_in(state, id) == result
+  }
+
   offer = state.offers.answer(by, id, answer, now)
   tell_both(edit state, offer.subject, views.offer_status(id, offer))
   offer
 }
 
 pub fn expire_offer(edit state: State, id: Id, now: Moment) {
+  // **Expiry.** An open offer is closed if its time is up, and no other offer changes.
+  claim if offer_in(old state, id) is some(offer)
+      and offer.status is :open
+      and offer.expires <= now {
+    offer_in(state, id) == Offer { ..offer, status: :expired }
+      and keeps_other_offers(state, old state, id)
+  } else {
+    identical(state, old state)
+  }
+
   offer = state.offers.expire(id, now) else return
   tell_both(edit state, offer.subject, views.offer_status(id, offer))
 }

@@ -70,6 +70,16 @@ pub spec fn Answer.leaves(self) -> Status {
   }
 }
 
+pub spec fn Offers.has_used_quota(self, party: Party, title: Name) -> Bool {
+  party is :publisher(name) and @rows.rows_with(it => it.made_by, (name, title)).size() >= 1_000
+}
+
+// This table is `was`, but for that one offer.
+pub spec fn Offers.saves(self, was: Offers, id: Id, offer: Offer) -> Bool {
+  @rows.row(id) == offer
+    and every other: Id { other == id or @rows.row(other) == was.rows.row(other) }
+}
+
 // ## The table
 
 pub data OfferIndexes {
@@ -106,6 +116,21 @@ pub fn Offers.seen_by(self, party: Party, id: Id) -> Offer {
 }
 
 pub fn Offers.add(edit self, by: Party, subject: Subject, offered: Terms, expires: Moment) -> Id {
+  claim if succeeds {
+    (old @rows).row(result) is none
+      and @rows.row(result) is some(made)
+      and @saves(old self, result, made)
+      and made.is_from(by)
+      and made.subject == subject
+      and made.terms == offered
+      and made.expires == expires
+      and made.status is :open
+  }
+
+  claim succeeds
+    == ((by is :agency or by == :publisher(subject.publisher))
+      and not (old self).has_used_quota(by, subject.title))
+
   if not subject.involves(by) { fail Rejection.forbidden }
 
   made = @rows.count_by(it => it.made_by, (by.key(), subject.title))
@@ -129,7 +154,7 @@ pub fn Offers.answer(edit self, by: Party, id: Id, answer: Answer, now: Moment) 
   claim if succeeds {
     (old @rows).row(id) is some(offer)
       and result == Offer { ..offer, status: answer.leaves() }
-      and @rows.row(id) == result
+      and @saves(old self, id, result)
   }
 
   var offer = @seen_by(by, id)
@@ -144,6 +169,13 @@ pub fn Offers.answer(edit self, by: Party, id: Id, answer: Answer, now: Moment) 
 
 // Closes an offer if its time is up, and then returns it.
 pub fn Offers.expire(edit self, id: Id, now: Moment) -> Offer? {
+  claim if (old @rows).row(id) is some(offer) and offer.status is :open and offer.expires <= now {
+    result == Offer { ..offer, status: :expired }
+      and @saves(old self, id, Offer { ..offer, status: :expired })
+  } else {
+    result is none and identical(self, old self)
+  }
+
   var offer = try @rows.get(id)
   if offer.status is not :open or now < offer.expires { return none }
   offer.status = :expired
