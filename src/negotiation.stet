@@ -106,6 +106,11 @@ pub fn accept(edit state: State, by: Party, id: Id, now: Moment) {
     state.register.rows.row(amended) is some(deal) and deal.stage is :replaced
   }
 
+  claim if succeeds { has_accepted(state, old state, by, id, now) }
+
+  // **A valid acceptance goes through,** and no other does.
+  claim succeeds == may_accept(old state, by, id, now)
+
   offer = answer_offer(edit state, by, id, :accept, now)
   Subject { title, publisher, amends } = offer.subject
   catch_up(edit state, title, now)

@@ -121,6 +121,104 @@ pub spec fn has_only_caught_up(state: State, was: State, title: Name, now: Momen
   every id: Id { deal_in(state, id) == caught_up(was, id, title, now) }
 }
 
+// ## Accepting
+
+// Any deal that still holds some of the same rights is in the way, unless neither is exclusive or
+// it's the buyer's own option.
+spec fn is_in_way(other: Deal, offer: Offer) -> Bool {
+  other.holds_rights()
+    and other.title == offer.subject.title
+    and other.terms.rights.overlap(offer.terms.rights)
+    and not (other.terms.kind is :nonexclusive and offer.terms.kind is :nonexclusive)
+    and not other.is_option_of(offer.subject.publisher)
+}
+
+spec fn is_unopposed(state: State, offer: Offer, now: Moment) -> Bool {
+  every id: Id {
+    if deal_in(state, id) is some(other) and offer.subject.amends != id {
+      not is_in_way(other.as_of(now), offer)
+    }
+  }
+}
+
+spec fn is_live_option(saved: Deal, holder: Name, title: Name, now: Moment) -> Bool {
+  saved.title == title and saved.as_of(now).is_option_of(holder)
+}
+
+spec fn overlaps_option(
+  state: State,
+  holder: Name,
+  title: Name,
+  wanted: Terms,
+  now: Moment,
+) -> Bool {
+  any id: Id {
+    deal_in(state, id) is some(option)
+      and is_live_option(option, holder, title, now)
+      and option.terms.rights.overlap(wanted.rights)
+  }
+}
+
+spec fn is_inside_option(
+  state: State,
+  holder: Name,
+  title: Name,
+  wanted: Terms,
+  now: Moment,
+) -> Bool {
+  any id: Id {
+    deal_in(state, id) is some(option)
+      and is_live_option(option, holder, title, now)
+      and wanted.rights.lie_inside(option.terms.rights)
+  }
+}
+
+// The buyer's option would keep a holder from a deal that it covers only part of.
+spec fn shuts_out_holder(state: State, offer: Offer, now: Moment) -> Bool {
+  Subject { title, publisher, .. } = offer.subject
+  state.refusals.ranking(title).first() is some(holder)
+    and holder.name != publisher
+    and overlaps_option(state, publisher, title, offer.terms, now)
+    and not is_inside_option(state, publisher, title, offer.terms, now)
+}
+
+spec fn amends_in_time(state: State, by: Party, offer: Offer, now: Moment) -> Bool {
+  amended = offer.subject.amends else return true
+  caught_up(state, amended, offer.subject.title, now) is some(deal) and deal.may_be_amended_by(by)
+}
+
+pub spec fn may_accept(state: State, by: Party, id: Id, now: Moment) -> Bool {
+  may_answer(state, by, id, :accept, now)
+    and offer_in(state, id) is some(offer)
+    and amends_in_time(state, by, offer, now)
+    and is_unopposed(state, offer, now)
+    and not shuts_out_holder(state, offer, now)
+}
+
+// The offer is closed, and its id is a new deal for just its terms, whose round starts from the
+// top. A deal that it amends is replaced, and the others only met their deadlines.
+pub spec fn has_accepted(state: State, was: State, by: Party, id: Id, now: Moment) -> Bool {
+  offer = offer_in(was, id) else return false
+  Subject { title, publisher, amends } = offer.subject
+  has_answered(state, was, by, id, :accept, now)
+    and keeps_other_offers(state, was, id)
+    and deal_in(was, id) is none
+    and deal_in(state, id) is some(deal)
+    and deal.title == title
+    and deal.buyer == publisher
+    and deal.terms == offer.terms
+    and deal.begins_round(was.refusals.ranking(title), now)
+    and amends_in_time(was, by, offer, now)
+    and every other: Id {
+      if amends == other {
+        caught_up(was, other, title, now) is some(amended)
+          and deal_in(state, other) == amended.replaced()
+      } else {
+        other == id or deal_in(state, other) == caught_up(was, other, title, now)
+      }
+    }
+}
+
 // ## Matching, passing and releasing
 
 pub spec fn may_respond(by: Party, response: Response, saved: Deal, now: Moment) -> Bool {

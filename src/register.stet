@@ -67,7 +67,7 @@ pub fn Register.due_on(self, title: Name, now: Moment) -> List<Id> {
 
 // ## Conflicts
 
-spec fn blocks(existing: Deal, newcomer: Deal) -> Bool {
+pub spec fn blocks(existing: Deal, newcomer: Deal) -> Bool {
   existing.holds_rights()
     and newcomer.holds_rights()
     and existing.title == newcomer.title
@@ -112,13 +112,17 @@ spec fn both_cover(a: Deal, b: Deal, use: Use) -> Bool {
   a.title == b.title and a.terms.rights.cover(use) and b.terms.rights.cover(use)
 }
 
+pub spec fn Register.has_room_for(self, id: Id, newcomer: Deal) -> Bool {
+  every other: Id {
+    if other != id and @rows.row(other) is some(existing) { not blocks(existing, newcomer) }
+  }
+}
+
 fn Register.check_room_for(self, id: Id, newcomer: Deal) {
   require newcomer.is_binding()
 
   // **Conflicts.** A deal is refused exactly when another one blocks it.
-  claim succeeds == every other: Id {
-    if other != id and @rows.row(other) is some(existing) { not blocks(existing, newcomer) }
-  }
+  claim succeeds == @has_room_for(id, newcomer)
 
   for row in @rows.all_with_key(it => it.binding_on, newcomer.title) {
     existing = row.value()
@@ -135,7 +139,7 @@ spec fn is_own_option(option: Deal, deal: Deal) -> Bool {
   option.title == deal.title and option.is_option_of(deal.buyer)
 }
 
-spec fn Register.overlaps_own_option(self, deal: Deal) -> Bool {
+pub spec fn Register.overlaps_own_option(self, deal: Deal) -> Bool {
   any id: Id {
     @rows.row(id) is some(option)
       and is_own_option(option, deal)
@@ -143,7 +147,7 @@ spec fn Register.overlaps_own_option(self, deal: Deal) -> Bool {
   }
 }
 
-spec fn Register.is_inside_own_option(self, deal: Deal) -> Bool {
+pub spec fn Register.is_inside_own_option(self, deal: Deal) -> Bool {
   any id: Id {
     @rows.row(id) is some(option)
       and is_own_option(option, deal)
@@ -216,6 +220,12 @@ pub fn Register.add(edit self, id: Id, deal: Deal) {
   claim if (old self).is_sound() { @is_sound() }
 
   claim if succeeds { (old @rows).row(id) is none and @saves(old self, id, deal) }
+
+  claim succeeds
+    == ((old self).has_room_for(id, deal)
+      and (deal.stage is not :asking(_)
+        or not (old self).overlaps_own_option(deal)
+        or (old self).is_inside_own_option(deal)))
 
   // **No way around first refusal.** If an option will keep a new deal's holders out, then all of
   // the deal is already reserved for its buyer.
