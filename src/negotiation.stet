@@ -111,6 +111,41 @@ pub fn accept(edit state: State, by: Party, id: Id, now: Moment) {
   // **A valid acceptance goes through,** and no other does.
   claim succeeds == may_accept(old state, by, id, now)
 
+  // **An option reserves.** Nobody else gets a deal on any of it.
+  claim if succeeds and offer_in(old state, id) is some(offer) {
+    not overlaps_rival_option(
+      old state,
+      offer.subject.publisher,
+      offer.subject.title,
+      offer.terms,
+      now,
+    )
+  }
+
+  // **An option can be used.** No rival can keep its holder from what's inside it.
+  claim if (old state).register.is_sound()
+      and may_answer(old state, by, id, :accept, now)
+      and offer_in(old state, id) is some(offer)
+      and amends_in_time(old state, by, offer, now)
+      and is_inside_option(
+        old state,
+        offer.subject.publisher,
+        offer.subject.title,
+        offer.terms,
+        now,
+      ) {
+    succeeds or overlaps_own_purchase(old state, offer, now)
+  }
+
+  // **No way around first refusal.** If the buyer's option will keep holders from the new deal, all
+  // of the deal is reserved for the buyer already.
+  claim if succeeds
+      and deal_in(state, id) is some(deal)
+      and deal.stage is :asking(_)
+      and overlaps_option(old state, deal.buyer, deal.title, deal.terms, now) {
+    is_inside_option(old state, deal.buyer, deal.title, deal.terms, now)
+  }
+
   offer = answer_offer(edit state, by, id, :accept, now)
   Subject { title, publisher, amends } = offer.subject
   catch_up(edit state, title, now)
@@ -133,6 +168,21 @@ pub fn respond(edit state: State, by: Party, id: Id, response: Response, now: Mo
   claim if succeeds { has_responded(state, old state, by, id, response, now) }
   claim if response is not :match_terms and deal_in(old state, id) is some(saved) {
     succeeds == may_respond(by, response, saved, now)
+  }
+
+  // **A match wins.** Only the buyer's live option can keep a deal from a holder who matches in
+  // turn.
+  claim if response is :match_terms
+      and (old state).register.is_sound()
+      and deal_in(old state, id) is some(asked)
+      and asked.is_turn_of(by, now) {
+    succeeds or overlaps_option(old state, asked.buyer, asked.title, asked.terms, now)
+  }
+
+  // **An option reserves.** A holder's match takes nothing from anyone else's.
+  claim if succeeds and response is :match_terms and deal_in(old state, id) is some(asked) {
+    by is :publisher(name)
+      and not overlaps_rival_option(old state, name, asked.title, asked.terms, now)
   }
 
   before = up_to_date(edit state, by, id, now)
@@ -177,9 +227,11 @@ fn up_to_date(edit state: State, by: Party, id: Id, now: Moment) -> Deal {
 // The timers may be behind, so a command first meets the deadlines that have passed on its title.
 fn catch_up(edit state: State, title: Name, now: Moment) {
   claim has_only_caught_up(state, old state, title, now)
+  claim if (old state).register.is_sound() { state.register.is_sound() }
 
   due = state.register.due_on(title, now)
   for at, id in due {
+    invariant if (old state).register.is_sound() { state.register.is_sound() }
     invariant every other: Id {
       deal_in(state, other)
         == if due[..at].has(other) {

@@ -219,6 +219,34 @@ pub spec fn has_accepted(state: State, was: State, by: Party, id: Id, now: Momen
     }
 }
 
+// ## Options
+
+spec fn overlaps_rival_option(
+  state: State,
+  taker: Name,
+  title: Name,
+  wanted: Terms,
+  now: Moment,
+) -> Bool {
+  any rival: Name {
+    rival != taker and overlaps_option(state, rival, title, wanted, now)
+  }
+}
+
+// The buyer has bought some of those rights already, or has agreed to and waits on the holders.
+spec fn overlaps_own_purchase(state: State, offer: Offer, now: Moment) -> Bool {
+  any id: Id {
+    deal_in(state, id) is some(saved)
+      and saved.title == offer.subject.title
+      and saved.terms.rights.overlap(offer.terms.rights)
+      and match saved.as_of(now).stage {
+        :asking(_) => saved.buyer == offer.subject.publisher
+        :granted => saved.as_of(now).is_with(offer.subject.publisher)
+        else => false
+      }
+  }
+}
+
 // ## Matching, passing and releasing
 
 pub spec fn may_respond(by: Party, response: Response, saved: Deal, now: Moment) -> Bool {

@@ -281,6 +281,8 @@ pub fn Register.match_terms(edit self, by: Party, id: Id, now: Moment) -> Deal {
       and @saves(old self, id, result)
   }
 
+  claim if succeeds { (old self).has_room_for(id, result) }
+
   var deal = @seen_by(by, id)
   deal.match_terms(by, now)
   @check_room_for(id, deal)
