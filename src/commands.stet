@@ -1,12 +1,50 @@
 // The commands that write. Each edits a draft of the State, which is discarded if it's rejected.
-import ./names { Party }
-import ./negotiation
+import ./names { Id, Name, Party }
+import ./negotiation { deal_in, offer_in }
 import ./protocol { Command }
 import ./rejection { Rejection }
 import ./state { State }
 
 // Returns the reply.
 pub fn run(edit state: State, party: Party, command: Command, now: Moment) -> Text {
+  // **The right step.** Each command does just what it says, for the party who sent it.
+  claim if succeeds {
+    has_carried_out(state, old state, party, command, result, now)
+  }
+
+  claim if is_valid(old state, party, command, now) { succeeds }
+  claim if command is :counter(id, _)
+      and negotiation.may_answer(old state, party, id, :counter, now)
+      and offer_in(old state, id) is some(offer) {
+    succeeds or state.offers.has_used_quota(party, offer.subject.title)
+  }
+
+  // **Nobody is skipped.** Until its time is up, only the holder being asked can end its turn,
+  // unless the deal is replaced by one that asks everyone again.
+  claim every id: Id {
+    if succeeds
+        and deal_in(old state, id) is some(asked)
+        and asked.stage is :asking(until)
+        and now < until
+        and not asked.is_turn_of(party, now) {
+      deal_in(state, id) == asked
+        or (deal_in(state, id) == asked.replaced()
+          and command is :accept(accepted)
+          and offer_in(old state, accepted)?.subject.amends == id)
+    }
+  }
+
+  // **An option lasts.** Until its time is up, only its holder can end it.
+  claim every id: Id, holder: Name {
+    if succeeds
+        and deal_in(old state, id) is some(option)
+        and option.is_option_of(holder)
+        and not option.is_overdue(now)
+        and party != :publisher(holder) {
+      deal_in(state, id) == option
+    }
+  }
+
   if command.is_for_agents() and party is not :agency { fail Rejection.forbidden }
 
   match command {
@@ -25,4 +63,61 @@ pub fn run(edit state: State, party: Party, command: Command, now: Moment) -> Te
   }
 
   "OK"
+}
+
+// ## What the claims mean
+
+spec fn has_carried_out(
+  state: State,
+  was: State,
+  party: Party,
+  command: Command,
+  reply: Str,
+  now: Moment,
+) -> Bool {
+  keeps_deals = identical(state.register, was.register)
+  keeps_offers = identical(state.offers, was.offers)
+  (command is :set_holders(_, _) or identical(state.refusals, was.refusals)) and match command {
+    :add_title(_) | :add_language(_) | :add_territory(_, _) =>
+      party is :agency and keeps_deals and keeps_offers
+    :set_holders(title, holders) =>
+      party is :agency and state.refusals.ranking(title) == holders and keeps_deals and keeps_offers
+    :offer(subject, bid) => keeps_deals and any made: Id {
+      reply == "OK {made}"
+        and negotiation.has_offered(state, was, party, made, subject, bid, now)
+        and negotiation.keeps_other_offers(state, was, made)
+    }
+    :counter(id, bid) => keeps_deals and any made: Id {
+      reply == "OK {made}" and negotiation.has_countered(state, was, party, id, made, bid, now)
+    }
+    :amend(id, bid) => any made: Id {
+      reply == "OK {made}" and negotiation.has_offered_change(state, was, party, id, made, bid, now)
+    }
+    :accept(id) => negotiation.has_accepted(state, was, party, id, now)
+    :decline(id) => keeps_deals
+      and negotiation.has_answered(state, was, party, id, :decline, now)
+      and negotiation.keeps_other_offers(state, was, id)
+    :withdraw(id) => keeps_deals
+      and negotiation.has_answered(state, was, party, id, :withdraw, now)
+      and negotiation.keeps_other_offers(state, was, id)
+    :respond(id, response) =>
+      keeps_offers and negotiation.has_responded(state, was, party, id, response, now)
+  }
+}
+
+// A command that has to go through. COUNTER has a claim of its own, and the agents' are only
+// tested.
+spec fn is_valid(state: State, party: Party, command: Command, now: Moment) -> Bool {
+  match command {
+    :offer(subject, _) => negotiation.may_offer(state, party, subject)
+    :amend(id, _) => negotiation.may_amend(state, party, id, now)
+    :accept(id) => negotiation.may_accept(state, party, id, now)
+    :decline(id) => negotiation.may_answer(state, party, id, :decline, now)
+    :withdraw(id) => negotiation.may_answer(state, party, id, :withdraw, now)
+    :respond(id, :match_terms) => negotiation.may_match(state, party, id, now)
+    :respond(id, response) =>
+      deal_in(state, id) is some(saved) and negotiation.may_respond(party, response, saved, now)
+    :add_title(_) | :add_language(_) | :add_territory(_, _) | :set_holders(_, _) => false
+    :counter(_, _) => false
+  }
 }

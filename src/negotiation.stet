@@ -172,12 +172,7 @@ pub fn respond(edit state: State, by: Party, id: Id, response: Response, now: Mo
 
   // **A match wins.** Only the buyer's live option can keep a deal from a holder who matches in
   // turn.
-  claim if response is :match_terms
-      and (old state).register.is_sound()
-      and deal_in(old state, id) is some(asked)
-      and asked.is_turn_of(by, now) {
-    succeeds or overlaps_option(old state, asked.buyer, asked.title, asked.terms, now)
-  }
+  claim if response is :match_terms and may_match(old state, by, id, now) { succeeds }
 
   // **An option reserves.** A holder's match takes nothing from anyone else's.
   claim if succeeds and response is :match_terms and deal_in(old state, id) is some(asked) {

@@ -256,6 +256,13 @@ pub spec fn may_respond(by: Party, response: Response, saved: Deal, now: Moment)
   }
 }
 
+pub spec fn may_match(state: State, by: Party, id: Id, now: Moment) -> Bool {
+  state.register.is_sound()
+    and deal_in(state, id) is some(asked)
+    and asked.is_turn_of(by, now)
+    and not overlaps_option(state, asked.buyer, asked.title, asked.terms, now)
+}
+
 spec fn after_response(deal: Deal, response: Response, now: Moment) -> Deal {
   match response {
     :match_terms => deal.matched(now)
