@@ -1,6 +1,7 @@
 // The commands that write. Each edits a draft of the State, which is discarded if it's rejected.
 import ./names { Id, Name, Party }
 import ./negotiation { deal_in, offer_in }
+import ./offers { Subject }
 import ./protocol { Command }
 import ./rejection { Rejection }
 import ./state { State }
@@ -17,6 +18,12 @@ pub fn run(edit state: State, party: Party, command: Command, now: Moment) -> Te
       and negotiation.may_answer(old state, party, id, :counter, now)
       and offer_in(old state, id) is some(offer) {
     succeeds or state.offers.has_used_quota(party, offer.subject.title)
+  }
+
+  claim every id: Id {
+    if succeeds and (old state).has_true_amendments() and deal_in(old state, id) is some(earlier) {
+      deal_in(state, id) is some(deal) and deal.follows(earlier, now)
+    }
   }
 
   // **Nobody is skipped.** Until its time is up, only the holder being asked can end its turn,
@@ -52,8 +59,10 @@ pub fn run(edit state: State, party: Party, command: Command, now: Moment) -> Te
     :add_language(name) => state.catalog.add_language(name)
     :add_territory(name, parent) => state.catalog.add_territory(name, parent)
     :set_holders(title, holders) => state.refusals.set(title, holders)
-    :offer(subject, bid) =>
+    :offer(title, publisher, bid) => {
+      subject = Subject { title, publisher }
       return "OK {negotiation.make_offer(edit state, party, subject, bid, now)}"
+    }
     :counter(id, bid) => return "OK {negotiation.counter(edit state, party, id, bid, now)}"
     :amend(id, bid) => return "OK {negotiation.amend(edit state, party, id, bid, now)}"
     :accept(id) => negotiation.accept(edit state, party, id, now)
@@ -82,9 +91,9 @@ spec fn has_carried_out(
       party is :agency and keeps_deals and keeps_offers
     :set_holders(title, holders) =>
       party is :agency and state.refusals.ranking(title) == holders and keeps_deals and keeps_offers
-    :offer(subject, bid) => keeps_deals and any made: Id {
+    :offer(title, publisher, bid) => keeps_deals and any made: Id {
       reply == "OK {made}"
-        and negotiation.has_offered(state, was, party, made, subject, bid, now)
+        and negotiation.has_offered(state, was, party, made, Subject { title, publisher }, bid, now)
         and negotiation.keeps_other_offers(state, was, made)
     }
     :counter(id, bid) => keeps_deals and any made: Id {
@@ -109,7 +118,7 @@ spec fn has_carried_out(
 // tested.
 spec fn is_valid(state: State, party: Party, command: Command, now: Moment) -> Bool {
   match command {
-    :offer(subject, _) => negotiation.may_offer(state, party, subject)
+    :offer(title, publisher, _) => negotiation.may_offer(state, party, Subject { title, publisher })
     :amend(id, _) => negotiation.may_amend(state, party, id, now)
     :accept(id) => negotiation.may_accept(state, party, id, now)
     :decline(id) => negotiation.may_answer(state, party, id, :decline, now)

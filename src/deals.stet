@@ -208,6 +208,17 @@ pub spec fn Deal.as_of(self, now: Moment) -> Deal {
   }
 }
 
+// One change may meet a deadline that has passed, and then take one step from there.
+pub spec fn Deal.follows(self, earlier: Deal, now: Moment) -> Bool {
+  current = earlier.as_of(now)
+  self == earlier or self == current or match current.stage {
+    :asking(_) =>
+      self == current.passed_on(now) or self == current.matched(now) or self == current.replaced()
+    :reserved(_) => self == current.released()
+    else => false
+  }
+}
+
 pub spec fn Deal.is_overdue(self, now: Moment) -> Bool {
   @stage is :asking(until) | :reserved(until) and until <= now
 }

@@ -2,7 +2,6 @@
 import ./catalog { Catalog }
 import ./names { Id, Name }
 import ./negotiation { Bid, Response }
-import ./offers { Subject }
 import ./refusals { Holder }
 import ./rejection { Rejection }
 import ./syntax { parse_id, parse_name, parse_period, parse_terms, terms_usage }
@@ -25,7 +24,7 @@ pub type Command =
   | add_language(Name)
   | add_territory(name: Name, parent: Territory)
   | set_holders(title: Name, holders: List<Holder>)
-  | offer(subject: Subject, bid: Bid)
+  | offer(title: Name, publisher: Name, bid: Bid)
   | counter(offer: Id, bid: Bid)
   | accept(offer: Id)
   | decline(offer: Id)
@@ -36,7 +35,7 @@ pub type Command =
 pub fn Command.is_for_agents(self) -> Bool {
   match self {
     :add_title(_) | :add_language(_) | :add_territory(_, _) | :set_holders(_, _) => true
-    :offer(_, _) | :counter(_, _) | :accept(_) | :decline(_) | :withdraw(_) => false
+    :offer(_, _, _) | :counter(_, _) | :accept(_) | :decline(_) | :withdraw(_) => false
     :amend(_, _) | :respond(_, _) => false
   }
 }
@@ -66,14 +65,13 @@ pub fn parse(line: Str, known: Catalog, publishers: [Text]) -> Request {
       holders = words[2..].map(word => parse_holder(word, publishers))
       :command(:set_holders(known.title(parse_name(title)), holders))
     }
-    ["OFFER", title, publisher, _, ..] => {
-      subject = Subject {
-        title: known.title(parse_name(title)),
-        publisher: parse_publisher(publisher, publishers),
-      }
-
-      :command(:offer(subject, parse_bid(words[3..], known)))
-    }
+    ["OFFER", title, publisher, _, ..] => :command(
+      :offer(
+        known.title(parse_name(title)),
+        parse_publisher(publisher, publishers),
+        parse_bid(words[3..], known),
+      )
+    )
     ["COUNTER", id, _, ..] => :command(:counter(parse_id(id), parse_bid(words[2..], known)))
     ["ACCEPT", id] => :command(:accept(parse_id(id)))
     ["DECLINE", id] => :command(:decline(parse_id(id)))

@@ -2,8 +2,9 @@
 import server/saved_state
 import server/store
 import ./catalog { Catalog }
+import ./names { Id }
 import ./notices { Notices }
-import ./offers { Offers }
+import ./offers { Offer, Offers }
 import ./refusals { Refusals }
 import ./register { Register }
 
@@ -19,6 +20,19 @@ pub State is store.Tables
 
 pub const database = saved_state.Database<State>.new()
 
+// An amendment is on the title of the deal that it changes, and between the same parties.
+pub spec fn State.has_true_amendments(self) -> Bool {
+  every id: Id {
+    if @offers.rows.row(id) is some(offer) and offer.subject.amends is some(amended) {
+      @register.rows.row(amended) is some(deal)
+        and deal.title == offer.subject.title
+        and deal.buyer == offer.subject.publisher
+    }
+  }
+}
+
+pub proof fn starts_with_true_amendments() { claim State {}.has_true_amendments() }
+
 pub State is saved_state.Stored {
   // This runs after every change, and nothing is saved if a rule is broken.
   fn rules(before: State, after: State, edit tx: saved_state.Tx) {
@@ -29,11 +43,43 @@ pub State is saved_state.Stored {
 
     grants_are_final =
       after.register.rows.all_old_rows(before.register.rows, deal => deal.stage is not :granted)
-    tx.guard_rule("a grant never changes", grants_are_final)
+    kept_grants = tx.keeps_rule("a grant never changes", grants_are_final)
+    proved require kept_grants
 
-    // **No conflicts.** Whatever the change, no two deals conflict after it.
     if not tx.skips_proof {
+      // **No conflicts.** Whatever the change, no two deals conflict after it.
       proved require if before.register.is_sound() { after.register.is_sound() }
+
+      // **An id keeps its terms.** Nothing about an offer changes but its status.
+      proved require every id: Id {
+        if before.offers.rows.row(id) is some(offer) {
+          after.offers.rows.row(id) is some(kept) and kept == Offer { ..offer, status: kept.status }
+        }
+      }
+
+      // **Deals come from offers.** A new one is an open offer that was accepted in time, and its
+      // holders are asked from the top.
+      proved require every id: Id {
+        if before.register.rows.row(id) is none and after.register.rows.row(id) is some(deal) {
+          before.offers.rows.row(id) is some(offer)
+            and offer.is_live(tx.now)
+            and after.offers.rows.row(id)?.status == :accepted
+            and deal.title == offer.subject.title
+            and deal.buyer == offer.subject.publisher
+            and deal.terms == offer.terms
+            and deal.begins_round(before.refusals.ranking(deal.title), tx.now)
+        }
+      }
+
+      // **Amendments.** Nobody can replace someone else's deal.
+      proved require if before.has_true_amendments() { after.has_true_amendments() }
+
+      // **One step at a time.** No deal is removed, or moves in any other way.
+      proved require every id: Id {
+        if before.has_true_amendments() and before.register.rows.row(id) is some(earlier) {
+          after.register.rows.row(id) is some(deal) and deal.follows(earlier, tx.now)
+        }
+      }
     }
   }
 }

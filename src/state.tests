@@ -18,3 +18,13 @@ test "a grant can't be dropped, and a closed offer can't be opened again" {
   expect not is_allowed(granted, State { ..copy granted, register: copy offered.register })
   expect not is_allowed(granted, State { ..copy granted, offers: copy offered.offers })
 }
+
+test "a grant can't be given other terms, or another holder" {
+  var real = Desk.new(), forged = Desk.new()
+  expect real.agree("ash", "exclusive usa en 2027-01-01 2027-12-31 1") == "OK"
+  (buyer, last_day) = each(("birch", "2027-12-31"), ("ash", "2027-12-30"))
+  expect forged.agree(buyer, "exclusive usa en 2027-01-01 {last_day} 1") == "OK"
+
+  granted = real.state
+  expect not is_allowed(granted, State { ..copy granted, register: copy forged.state.register })
+}
