@@ -26,6 +26,8 @@ pub fn run(edit state: State, party: Party, command: Command, now: Moment) -> Te
     }
   }
 
+  claim if fails reason { explains(old state, reason, party, command, now) }
+
   // **Nobody is skipped.** Until its time is up, only the holder being asked can end its turn,
   // unless the deal is replaced by one that asks everyone again.
   claim every id: Id {
@@ -128,5 +130,29 @@ spec fn is_valid(state: State, party: Party, command: Command, now: Moment) -> B
       deal_in(state, id) is some(saved) and negotiation.may_respond(party, response, saved, now)
     :add_title(_) | :add_language(_) | :add_territory(_, _) | :set_holders(_, _) => false
     :counter(_, _) => false
+  }
+}
+
+pub spec fn explains(
+  state: State,
+  reason: Rejection,
+  party: Party,
+  command: Command,
+  now: Moment,
+) -> Bool {
+  match command {
+    :add_title(_) | :add_language(_) | :add_territory(_, _) | :set_holders(_, _) =>
+      party is :agency or reason is :forbidden
+    :offer(_, publisher, _) => if party == :publisher(publisher) {
+      reason is :limit(_)
+    } else {
+      reason is :forbidden
+    }
+    :counter(id, _) if negotiation.may_answer(state, party, id, :counter, now) =>
+      reason is :limit(_)
+    :counter(id, _) | :decline(id) | :withdraw(id) => state.offers.explains(reason, party, id, now)
+    :amend(id, _) => negotiation.explains_amendment(state, reason, party, id, now)
+    :accept(id) => negotiation.explains_acceptance(state, reason, party, id, now)
+    :respond(id, response) => negotiation.explains_response(state, reason, party, id, response, now)
   }
 }

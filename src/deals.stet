@@ -232,6 +232,14 @@ pub spec fn Deal.may_be_amended_by(self, party: Party) -> Bool {
   @stage is :asking(_) and (party is :agency or party == :publisher(@buyer))
 }
 
+// A release or an amendment is forbidden if it's the wrong party that asks, and otherwise closed.
+pub spec fn Deal.explains(self, reason: Rejection, by: Party, is_release: Bool) -> Bool {
+  standing = @standing(by)
+  is_forbidden = standing is :passed
+    or if is_release { standing is :lost or @stage is :reserved(_) } else { @stage is :asking(_) }
+  if is_forbidden { reason is :forbidden } else { reason.is_closed(standing.word()) }
+}
+
 // ## Changes
 
 pub fn Deal.match_terms(edit self, by: Party, now: Moment) {

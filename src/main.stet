@@ -10,6 +10,7 @@ import server/listener
 import server/saved_state
 import ./accounts { Accounts }
 import ./deadlines
+import ./privacy
 import ./state { database }
 import ./talk
 

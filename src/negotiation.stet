@@ -5,6 +5,7 @@ part promises
 import ./deals { Deal }
 import ./names { Id, Name, Party }
 import ./offers { Answer, Offer, Subject }
+import ./rejection { Rejection }
 import ./state { State }
 import ./terms { Period, Terms }
 import ./views
@@ -34,6 +35,14 @@ pub fn counter(edit state: State, by: Party, id: Id, bid: Bid, now: Moment) -> I
     succeeds or state.offers.has_used_quota(by, offer.subject.title)
   }
 
+  claim if fails reason {
+    if may_answer(old state, by, id, :counter, now) {
+      reason is :limit(_)
+    } else {
+      (old state).offers.explains(reason, by, id, now)
+    }
+  }
+
   countered = answer_offer(edit state, by, id, :counter, now)
   make_offer(edit state, by, countered.subject, bid, now)
 }
@@ -45,6 +54,7 @@ pub fn amend(edit state: State, by: Party, id: Id, bid: Bid, now: Moment) -> Id 
   }
 
   claim succeeds == may_amend(old state, by, id, now)
+  claim if fails reason { explains_amendment(old state, reason, by, id, now) }
 
   deal = up_to_date(edit state, by, id, now)
   deal.check_amendable(by)
@@ -59,6 +69,8 @@ pub fn answer_offer(edit state: State, by: Party, id: Id, answer: Answer, now: M
       and keeps_other_offers(state, old state, id)
       and offer_in(state, id) == result
   }
+
+  claim if fails reason { (old state).offers.explains(reason, by, id, now) }
 
   offer = state.offers.answer(by, id, answer, now)
   tell_both(edit state, offer.subject, views.offer_status(id, offer))
@@ -146,6 +158,8 @@ pub fn accept(edit state: State, by: Party, id: Id, now: Moment) {
     is_inside_option(old state, deal.buyer, deal.title, deal.terms, now)
   }
 
+  claim if fails reason { explains_acceptance(old state, reason, by, id, now) }
+
   offer = answer_offer(edit state, by, id, :accept, now)
   Subject { title, publisher, amends } = offer.subject
   catch_up(edit state, title, now)
@@ -179,6 +193,8 @@ pub fn respond(edit state: State, by: Party, id: Id, response: Response, now: Mo
     by is :publisher(name)
       and not overlaps_rival_option(old state, name, asked.title, asked.terms, now)
   }
+
+  claim if fails reason { explains_response(old state, reason, by, id, response, now) }
 
   before = up_to_date(edit state, by, id, now)
   after = match response {
@@ -214,6 +230,8 @@ fn up_to_date(edit state: State, by: Party, id: Id, now: Moment) -> Deal {
       and result == saved.as_of(now)
       and has_only_caught_up(state, old state, saved.title, now)
   }
+
+  claim if fails reason { reason.is_missing("deal", id) }
 
   catch_up(edit state, state.register.seen_by(by, id).title, now)
   state.register.seen_by(by, id)

@@ -74,6 +74,16 @@ pub spec fn Offers.has_used_quota(self, party: Party, title: Name) -> Bool {
   party is :publisher(name) and @rows.rows_with(it => it.made_by, (name, title)).size() >= 1_000
 }
 
+// Why an answer to that offer is refused. A stranger learns nothing, not even that it exists.
+pub spec fn Offers.explains(self, reason: Rejection, by: Party, id: Id, now: Moment) -> Bool {
+  if @rows.row(id) is some(offer) and offer.is_known_to(by) {
+    if offer.is_live(now) { return reason is :forbidden }
+    reason.is_closed(if offer.status is :open { "expired" } else { offer.status.name })
+  } else {
+    reason.is_missing("offer", id)
+  }
+}
+
 // This table is `was`, but for that one offer.
 pub spec fn Offers.saves(self, was: Offers, id: Id, offer: Offer) -> Bool {
   @rows.row(id) == offer
@@ -156,6 +166,8 @@ pub fn Offers.answer(edit self, by: Party, id: Id, answer: Answer, now: Moment) 
       and result == Offer { ..offer, status: answer.leaves() }
       and @saves(old self, id, result)
   }
+
+  claim if fails reason { (old self).explains(reason, by, id, now) }
 
   var offer = @seen_by(by, id)
   if offer.status is not :open { fail Rejection.closed(offer.status.name) }

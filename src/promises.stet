@@ -287,3 +287,92 @@ pub spec fn has_responded(
       other == id or deal_in(state, other) == caught_up(was, other, saved.title, now)
     }
 }
+
+// ## Refusals
+// These say what each refusal is made from. privacy.stet goes on to prove that it hides rivals.
+
+pub spec fn known_deal(state: State, party: Party, id: Id) -> Deal? {
+  if deal_in(state, id) is some(deal) and deal.is_known_to(party) { deal } else { none }
+}
+
+// A conflict names a deal that holds rights on that title, its stage, and a use that both cover.
+spec fn explains_conflict(
+  state: State,
+  reason: Rejection,
+  title: Name,
+  wanted: Terms,
+  now: Moment,
+) -> Bool {
+  reason is :conflict(id, word, use)
+    and caught_up(state, id, title, now) is some(other)
+    and other.holds_rights()
+    and other.title == title
+    and word == other.stage.word()
+    and other.terms.rights.cover(use)
+    and wanted.rights.cover(use)
+}
+
+pub spec fn explains_acceptance(
+  state: State,
+  reason: Rejection,
+  by: Party,
+  id: Id,
+  now: Moment,
+) -> Bool {
+  if not may_answer(state, by, id, :accept, now) {
+    return state.offers.explains(reason, by, id, now)
+  }
+
+  offer = offer_in(state, id) else return false
+  Subject { title, publisher, amends } = offer.subject
+  if amends is some(amended) and not amends_in_time(state, by, offer, now) {
+    return if caught_up(state, amended, title, now) is some(deal) and deal.is_known_to(by) {
+      deal.explains(reason, by, is_release: false)
+    } else {
+      reason.is_missing("deal", amended)
+    }
+  }
+
+  if reason is :beyond_option(option) {
+    deal_in(state, option) is some(saved) and is_live_option(saved, publisher, title, now)
+  } else {
+    explains_conflict(state, reason, title, offer.terms, now)
+  }
+}
+
+pub spec fn explains_amendment(
+  state: State,
+  reason: Rejection,
+  by: Party,
+  id: Id,
+  now: Moment,
+) -> Bool {
+  saved = known_deal(state, by, id) else return reason.is_missing("deal", id)
+  deal = saved.as_of(now)
+  if deal.may_be_amended_by(by) {
+    reason is :limit(_)
+  } else {
+    deal.explains(reason, by, is_release: false)
+  }
+}
+
+pub spec fn explains_response(
+  state: State,
+  reason: Rejection,
+  by: Party,
+  id: Id,
+  response: Response,
+  now: Moment,
+) -> Bool {
+  saved = known_deal(state, by, id) else return reason.is_missing("deal", id)
+  if may_respond(by, response, saved, now) {
+    return response is :match_terms
+      and explains_conflict(state, reason, saved.title, saved.terms, now)
+  }
+
+  if response is :release {
+    saved.as_of(now).explains(reason, by, is_release: true)
+  } else {
+    reason is :out_of_turn
+  }
+}

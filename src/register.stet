@@ -118,11 +118,20 @@ pub spec fn Register.has_room_for(self, id: Id, newcomer: Deal) -> Bool {
   }
 }
 
+pub spec fn Register.explains_conflict(self, reason: Rejection, newcomer: Deal) -> Bool {
+  reason is :conflict(id, word, use)
+    and @rows.row(id) is some(existing)
+    and existing.holds_rights()
+    and word == existing.stage.word()
+    and both_cover(existing, newcomer, use)
+}
+
 fn Register.check_room_for(self, id: Id, newcomer: Deal) {
   require newcomer.is_binding()
 
   // **Conflicts.** A deal is refused exactly when another one blocks it.
   claim succeeds == @has_room_for(id, newcomer)
+  claim if fails reason { @explains_conflict(reason, newcomer) }
 
   for row in @rows.all_with_key(it => it.binding_on, newcomer.title) {
     existing = row.value()
@@ -189,6 +198,9 @@ fn Register.check_own_options(self, deal: Deal) {
 
 fn Register.find_overlapped_option(self, deal: Deal) -> Id? {
   claim (result is not none) == @overlaps_own_option(deal)
+  claim if result is some(id) {
+    @rows.row(id) is some(option) and is_own_option(option, deal)
+  }
 
   for row in @rows.all_with_key(it => it.binding_on, deal.title) {
     invariant every id: Id {
@@ -237,6 +249,14 @@ pub fn Register.add(edit self, id: Id, deal: Deal) {
   claim if (deal.stage is :asking(_) or deal.is_with(deal.buyer))
       and (old self).is_inside_own_option(deal) {
     succeeds or (old self).overlaps_other_deal(deal)
+  }
+
+  claim if fails reason {
+    if reason is :beyond_option(other) {
+      (old @rows).row(other) is some(option) and is_own_option(option, deal)
+    } else {
+      (old self).explains_conflict(reason, deal)
+    }
   }
 
   @check_room_for(id, deal)

@@ -14,6 +14,14 @@ pub type Rejection =
   | beyond_option(option: Id)  // The buyer's option would keep holders from more than it covers.
   | limit(rule: Text)
 
+pub spec fn Rejection.is_missing(self, kind: Str, id: Id) -> Bool {
+  self is :missing(what) and what == "{kind} {id}"
+}
+
+pub spec fn Rejection.is_closed(self, status: Str) -> Bool {
+  self is :closed(word) and word == status
+}
+
 // Returns a word for programs, followed by an explanation for people.
 pub fn Rejection.explain(self) -> Text {
   match self {
