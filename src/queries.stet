@@ -1,5 +1,5 @@
 // The commands that only read.
-import ./names { Party }
+import ./names { Id, Party }
 import ./protocol { Query }
 import ./rejection { Rejection }
 import ./state { State }
@@ -8,10 +8,47 @@ import ./views
 
 const page_size = 100
 
-// Returns the reply, which is a count and then that many lines. Offers and deals are read in place,
-// since copies of a page of the largest wouldn't fit in a connection's memory.
+// Returns the reply, which is a count and then that many lines.
 pub fn run(state: State, party: Party, query: Query) -> Text {
-  lines: List<Text> = match query {
+  format_listing(list(state, party, query))
+}
+
+fn format_listing(lines: [Text]) -> Text { (["OK {lines.size}"] + lines).join("\n") }
+
+// Offers and deals are read in place, since copies of a page of the largest wouldn't fit in a
+// connection's memory.
+fn list(state: State, party: Party, query: Query) -> List<Text> {
+  // **Listings.** Each line is of the caller's own offer, or of a deal as the caller may know it.
+  claim if succeeds and query is :offers(_) | :show(_) {
+    every line in result {
+      any id: Id {
+        state.offers.rows.row(id) is some(offer)
+          and offer.is_known_to(party)
+          and line == views.offer_line(id, offer)
+      }
+    }
+  }
+
+  claim if succeeds and query is :deals(_) {
+    every line in result {
+      any id: Id {
+        state.register.rows.row(id) is some(deal)
+          and deal.is_known_to(party)
+          and line == views.deal_line(id, deal, party)
+      }
+    }
+  }
+
+  // Only agents see who holds first refusal, and a rival's offer looks like one that doesn't exist.
+  claim match query {
+    :holders(_) => succeeds == (party is :agency)
+    :show(id) => succeeds == (state.offers.rows.row(id) is some(offer) and offer.is_known_to(party))
+    else => succeeds
+  }
+
+  claim if query is :show(id) and fails reason { reason.is_missing("offer", id) }
+
+  match query {
     :titles(after) => state.catalog.titles.all().after(after).limit(page_size).keys()
     :languages(after) => state.catalog.languages.all().after(after).limit(page_size).keys()
     :territories(after) => {
@@ -34,6 +71,4 @@ pub fn run(state: State, party: Party, query: Query) -> Text {
     }
     :show(id) => [views.offer_line(id, state.offers.seen_by(party, id))]
   }
-
-  (["OK {lines.size}"] + lines).join("\n")
 }
