@@ -26,6 +26,7 @@ pub fn run(edit state: State, party: Party, command: Command, now: Moment) -> Te
     }
   }
 
+  claim state.notices.extends((old state).notices)
   claim if fails reason { explains(old state, reason, party, command, now) }
 
   // **Nobody is skipped.** Until its time is up, only the holder being asked can end its turn,

@@ -10,9 +10,14 @@ import server/listener
 import server/saved_state
 import ./accounts { Accounts }
 import ./deadlines
+import ./negotiation
+import ./notices
 import ./privacy
 import ./state { database }
 import ./talk
+
+// Every notice comes from one of these, whose claims say who gets it and what it shows.
+claim never uses notices.Notices.tell except [negotiation.announce, negotiation.announce_offer]
 
 data Options is cli.Cli {
   listen: net.Address,  // where clients connect

@@ -4,6 +4,7 @@ part promises
 
 import ./deals { Deal }
 import ./names { Id, Name, Party }
+import ./notices { Notices }
 import ./offers { Answer, Offer, Subject }
 import ./rejection { Rejection }
 import ./state { State }
@@ -23,7 +24,7 @@ pub fn make_offer(edit state: State, by: Party, subject: Subject, bid: Bid, now:
   claim succeeds == may_offer(old state, by, subject)
 
   id = state.offers.add(by, subject, bid.terms, now + bid.open_for)
-  tell_both(edit state, subject, views.offer_line(id, state.offers.seen_by(by, id)))
+  announce_offer(edit state, id, state.offers.seen_by(by, id))
   id
 }
 
@@ -73,7 +74,7 @@ pub fn answer_offer(edit state: State, by: Party, id: Id, answer: Answer, now: M
   claim if fails reason { (old state).offers.explains(reason, by, id, now) }
 
   offer = state.offers.answer(by, id, answer, now)
-  tell_both(edit state, offer.subject, views.offer_status(id, offer))
+  announce_offer(edit state, id, offer)
   offer
 }
 
@@ -89,12 +90,27 @@ pub fn expire_offer(edit state: State, id: Id, now: Moment) {
   }
 
   offer = state.offers.expire(id, now) else return
-  tell_both(edit state, offer.subject, views.offer_status(id, offer))
+  announce_offer(edit state, id, offer)
 }
 
-fn tell_both(edit state: State, subject: Subject, line: Str) {
+// Tells both sides. One that has closed needs only its status.
+fn announce_offer(edit state: State, id: Id, offer: Offer) {
+  proved require offer_in(state, id) == offer
+
+  // **Notices of an offer** go only to its two sides.
+  claim before Notices.tell(_, party, line) {
+    offer.is_known_to(party)
+      and (line == views.offer_line(id, offer) or line == views.offer_status(id, offer))
+  }
+
+  line = if offer.status is :open {
+    views.offer_line(id, offer)
+  } else {
+    views.offer_status(id, offer)
+  }
+
   state.notices.tell(:agency, line)
-  state.notices.tell(:publisher(subject.publisher), line)
+  state.notices.tell(:publisher(offer.subject.publisher), line)
 }
 
 // ## Deals
@@ -240,6 +256,7 @@ fn up_to_date(edit state: State, by: Party, id: Id, now: Moment) -> Deal {
 // The timers may be behind, so a command first meets the deadlines that have passed on its title.
 fn catch_up(edit state: State, title: Name, now: Moment) {
   claim has_only_caught_up(state, old state, title, now)
+  claim state.notices.extends((old state).notices)
   claim if (old state).register.is_sound() { state.register.is_sound() }
 
   due = state.register.due_on(title, now)
@@ -260,6 +277,21 @@ fn catch_up(edit state: State, title: Name, now: Moment) {
 
 // Tells each party for whom the deal looks different now. This is also how a holder is asked.
 fn announce(edit state: State, id: Id, before: Deal?, after: Deal) {
+  proved require deal_in(state, id) == after
+  proved require if before is some(earlier) {
+    earlier.buyer == after.buyer
+      and earlier.holders == after.holders
+      and earlier.turns_over <= after.turns_over
+  }
+
+  // **Notices of a deal** show only what that party may know, and none goes to a holder before its
+  // turn.
+  claim before Notices.tell(_, party, line) {
+    after.is_known_to(party) and line == views.deal_line(id, after, party)
+  }
+
+  claim state.notices.extends((old state).notices)
+
   var parties: List<Party> = [:agency, :publisher(after.buyer)]
   if before is some(earlier) { parties.push_unique(:publisher(earlier.front())) }
   parties.push_unique(:publisher(after.front()))

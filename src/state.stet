@@ -46,6 +46,10 @@ pub State is saved_state.Stored {
     kept_grants = tx.keeps_rule("a grant never changes", grants_are_final)
     proved require kept_grants
 
+    kept_notices =
+      tx.keeps_rule("a notice never changes", after.notices.only_adds_to(before.notices))
+    proved require kept_notices
+
     if not tx.skips_proof {
       // **No conflicts.** Whatever the change, no two deals conflict after it.
       proved require if before.register.is_sound() { after.register.is_sound() }

@@ -28,3 +28,13 @@ test "a grant can't be given other terms, or another holder" {
   granted = real.state
   expect not is_allowed(granted, State { ..copy granted, register: copy forged.state.register })
 }
+
+test "a notice can't be taken back" {
+  var real = Desk.new()
+  quiet = copy real.state
+  real.must("ash", "OFFER dune ash 1h exclusive usa en 2027-01-01 2027-12-31 1")
+  offered = real.state
+
+  expect is_allowed(quiet, offered)
+  expect not is_allowed(offered, State { ..copy offered, notices: copy quiet.notices })
+}
