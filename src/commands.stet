@@ -1,6 +1,6 @@
 // The commands that write. Each edits a draft of the State, which is discarded if it's rejected.
 import ./names { Id, Name, Party }
-import ./negotiation { deal_in, offer_in }
+import ./negotiation { deal_in, keeps_holders_told, offer_in }
 import ./offers { Subject }
 import ./protocol { Command }
 import ./rejection { Rejection }
@@ -26,7 +26,6 @@ pub fn run(edit state: State, party: Party, command: Command, now: Moment) -> Te
     }
   }
 
-  claim state.notices.extends((old state).notices)
   claim if fails reason { explains(old state, reason, party, command, now) }
 
   // **Nobody is skipped.** Until its time is up, only the holder being asked can end its turn,
@@ -43,6 +42,9 @@ pub fn run(edit state: State, party: Party, command: Command, now: Moment) -> Te
           and offer_in(old state, accepted)?.subject.amends == id)
     }
   }
+
+  // **Holders are asked.** No turn begins without a notice, saved in the same change.
+  claim if succeeds { keeps_holders_told(state, old state) }
 
   // **An option lasts.** Until its time is up, only its holder can end it.
   claim every id: Id, holder: Name {

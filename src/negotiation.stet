@@ -22,6 +22,7 @@ pub fn make_offer(edit state: State, by: Party, subject: Subject, bid: Bid, now:
   }
 
   claim succeeds == may_offer(old state, by, subject)
+  claim if succeeds { keeps_holders_told(state, old state) }
 
   id = state.offers.add(by, subject, bid.terms, now + bid.open_for)
   announce_offer(edit state, id, state.offers.seen_by(by, id))
@@ -44,6 +45,8 @@ pub fn counter(edit state: State, by: Party, id: Id, bid: Bid, now: Moment) -> I
     }
   }
 
+  claim if succeeds { keeps_holders_told(state, old state) }
+
   countered = answer_offer(edit state, by, id, :counter, now)
   make_offer(edit state, by, countered.subject, bid, now)
 }
@@ -55,6 +58,7 @@ pub fn amend(edit state: State, by: Party, id: Id, bid: Bid, now: Moment) -> Id 
   }
 
   claim succeeds == may_amend(old state, by, id, now)
+  claim if succeeds { keeps_holders_told(state, old state) }
   claim if fails reason { explains_amendment(old state, reason, by, id, now) }
 
   deal = up_to_date(edit state, by, id, now)
@@ -71,6 +75,7 @@ pub fn answer_offer(edit state: State, by: Party, id: Id, answer: Answer, now: M
       and offer_in(state, id) == result
   }
 
+  claim if succeeds { keeps_holders_told(state, old state) }
   claim if fails reason { (old state).offers.explains(reason, by, id, now) }
 
   offer = state.offers.answer(by, id, answer, now)
@@ -89,6 +94,8 @@ pub fn expire_offer(edit state: State, id: Id, now: Moment) {
     identical(state, old state)
   }
 
+  claim keeps_holders_told(state, old state)
+
   offer = state.offers.expire(id, now) else return
   announce_offer(edit state, id, offer)
 }
@@ -102,6 +109,8 @@ fn announce_offer(edit state: State, id: Id, offer: Offer) {
     offer.is_known_to(party)
       and (line == views.offer_line(id, offer) or line == views.offer_status(id, offer))
   }
+
+  claim keeps_holders_told(state, old state)
 
   line = if offer.status is :open {
     views.offer_line(id, offer)
@@ -174,18 +183,30 @@ pub fn accept(edit state: State, by: Party, id: Id, now: Moment) {
     is_inside_option(old state, deal.buyer, deal.title, deal.terms, now)
   }
 
+  claim if succeeds { keeps_holders_told(state, old state) }
   claim if fails reason { explains_acceptance(old state, reason, by, id, now) }
 
   offer = answer_offer(edit state, by, id, :accept, now)
   Subject { title, publisher, amends } = offer.subject
   catch_up(edit state, title, now)
-  if amends is some(amended) {
-    before = state.register.rows.get(amended)
-    after = state.register.mark_replaced(by, amended)
-    announce(edit state, amended, before, after)
-  }
+  if amends is some(amended) { replace_deal(edit state, by, amended) }
 
   deal = Deal.new(title, publisher, offer.terms, state.refusals.holders(title), now)
+  add_deal(edit state, id, deal)
+}
+
+fn replace_deal(edit state: State, by: Party, id: Id) {
+  claim if succeeds { keeps_holders_told(state, old state) }
+
+  before = state.register.rows.get(id)
+  after = state.register.mark_replaced(by, id)
+  announce(edit state, id, before, after)
+}
+
+fn add_deal(edit state: State, id: Id, deal: Deal) {
+  require deal.is_binding()
+  claim if succeeds { keeps_holders_told(state, old state) }
+
   state.register.add(id, deal)
   announce(edit state, id, none, deal)
 }
@@ -210,6 +231,7 @@ pub fn respond(edit state: State, by: Party, id: Id, response: Response, now: Mo
       and not overlaps_rival_option(old state, name, asked.title, asked.terms, now)
   }
 
+  claim if succeeds { keeps_holders_told(state, old state) }
   claim if fails reason { explains_response(old state, reason, by, id, response, now) }
 
   before = up_to_date(edit state, by, id, now)
@@ -234,6 +256,8 @@ pub fn meet_deadline(edit state: State, id: Id, now: Moment) {
     other == id or deal_in(state, other) == deal_in(old state, other)
   }
 
+  claim keeps_holders_told(state, old state)
+
   before = state.register.rows.get(id)
   after = state.register.meet_deadline(id, now) else return
   announce(edit state, id, before, after)
@@ -247,6 +271,7 @@ fn up_to_date(edit state: State, by: Party, id: Id, now: Moment) -> Deal {
       and has_only_caught_up(state, old state, saved.title, now)
   }
 
+  claim if succeeds { keeps_holders_told(state, old state) }
   claim if fails reason { reason.is_missing("deal", id) }
 
   catch_up(edit state, state.register.seen_by(by, id).title, now)
@@ -256,7 +281,7 @@ fn up_to_date(edit state: State, by: Party, id: Id, now: Moment) -> Deal {
 // The timers may be behind, so a command first meets the deadlines that have passed on its title.
 fn catch_up(edit state: State, title: Name, now: Moment) {
   claim has_only_caught_up(state, old state, title, now)
-  claim state.notices.extends((old state).notices)
+  claim keeps_holders_told(state, old state)
   claim if (old state).register.is_sound() { state.register.is_sound() }
 
   due = state.register.due_on(title, now)
@@ -291,6 +316,12 @@ fn announce(edit state: State, id: Id, before: Deal?, after: Deal) {
   }
 
   claim state.notices.extends((old state).notices)
+  claim every name: Name {
+    if after.is_with(name)
+        and before?.standing(:publisher(name)) != after.standing(:publisher(name)) {
+      state.notices.has_told(:publisher(name), views.deal_line(id, after, :publisher(name)))
+    }
+  }
 
   var parties: List<Party> = [:agency, :publisher(after.buyer)]
   if before is some(earlier) { parties.push_unique(:publisher(earlier.front())) }

@@ -288,6 +288,24 @@ pub spec fn has_responded(
     }
 }
 
+// ## Notices
+
+// Whoever is being asked about a deal, or has it, has a notice of how it stands now.
+spec fn has_told_holders(state: State) -> Bool {
+  opaque
+  every id: Id, name: Name {
+    if deal_in(state, id) is some(deal) and deal.is_with(name) {
+      state.notices.has_told(:publisher(name), views.deal_line(id, deal, :publisher(name)))
+    }
+  }
+}
+
+pub spec fn keeps_holders_told(state: State, was: State) -> Bool {
+  state.notices.extends(was.notices) and if has_told_holders(was) { has_told_holders(state) }
+}
+
+pub proof fn starts_with_nobody_to_tell() { claim has_told_holders(State {}) }
+
 // ## Refusals
 // These say what each refusal is made from. privacy.stet goes on to prove that it hides rivals.
 
