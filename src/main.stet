@@ -9,15 +9,31 @@ import tasks
 import server/listener
 import server/saved_state
 import ./accounts { Accounts }
+import ./commands
 import ./deadlines
 import ./negotiation
-import ./notices
+import ./notices { Notices }
+import ./offers { Offers }
 import ./privacy
+import ./queries
+import ./register { Register }
 import ./state { database }
 import ./talk
 
-// Every notice comes from one of these, whose claims say who gets it and what it shows.
-claim never uses notices.Notices.tell except [negotiation.announce, negotiation.announce_offer]
+// The claims on these functions say who may change an offer or a deal, and who is told. Nothing
+// goes around them.
+claim never uses Offers.add except [commands.run]
+claim never uses Offers.answer except [commands.run]
+claim never uses Offers.expire except [negotiation.expire_offer]
+claim never uses Register.add except [commands.run]
+claim never uses Register.match_terms except [commands.run]
+claim never uses Register.pass except [commands.run]
+claim never uses Register.release except [commands.run]
+claim never uses Register.mark_replaced except [commands.run]
+claim never uses Register.meet_deadline except [negotiation.meet_deadline]
+claim never uses Notices.tell except [negotiation.announce, negotiation.announce_offer]
+claim never uses commands.run except [talk.carry_out]
+claim never uses queries.run except [talk.carry_out]
 
 data Options is cli.Cli {
   listen: net.Address,  // where clients connect

@@ -8,6 +8,7 @@ import server/rules
 import ./accounts { Accounts }
 import ./commands
 import ./names { Party }
+import ./notices { Notices }
 import ./protocol
 import ./queries
 import ./rejection { Rejection }
@@ -25,6 +26,20 @@ pub const options: listener.Options = listener.Options {
 data Caller { party: Party, publishers: List<Text> }
 
 pub fn handle_connection(edit connection: listener.Connection, accounts: Accounts) {
+  // **Callers.** A connection acts only for the party that its token named, and gets only that
+  // party's notices.
+  claim before commands.run(_, party, _, _) {
+    any Accounts.identify(_, _, _) returned named { named == party }
+  }
+
+  claim before queries.run(_, party, _) {
+    any Accounts.identify(_, _, _) returned named { named == party }
+  }
+
+  claim before Notices.get(_, party, _) {
+    any Accounts.identify(_, _, _) returned named { named == party }
+  }
+
   connection.mark_idle()
   hello = protocol.parse_hello(connection.read_line(max_line_size).utf8_lossy())
     else return connection.send("ERR malformed expected HELLO token [last-notice]\n")
