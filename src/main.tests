@@ -286,3 +286,71 @@ test "whatever fails, a confirmed step is kept, and each holder is asked once an
     expect heard("cedar") == ["asking"]
   })
 }
+
+test "a match that races the timer either wins, or finds that the next holder has been asked" {
+  with_server(() => {
+    set_up_holders()
+    expect outcome(visit("ash", "ACCEPT 1")) == "OK"
+    sign_in("birch")
+
+    head_start = each(0ms, 1ms, 20ms)
+    (reply, _) = simulate(
+      only: [],
+      () => tasks.all(
+        () => outcome(send("birch", "MATCH 1")),
+        () => {
+          _ = tasks.sleep(head_start)
+          move_clock(1h)
+        },
+      ),
+    )
+
+    wait(5s)
+    expect (reply, heard("birch"), heard("cedar")) is ("OK", ["asking", "granted"], [])
+      | ("ERR turn", ["asking", "passed"], ["asking"])
+  })
+}
+
+test "whatever fails as a turn times out, the next holder is asked once" {
+  set_time_limit(120s)
+  with_server(() => {
+    set_up_holders()
+    expect outcome(visit("ash", "ACCEPT 1")) == "OK"
+    simulate(() => {
+      move_clock(1h)
+      wait(5s)
+    })
+
+    // A timer's step that failed is tried again within a minute.
+    wait(2m)
+    expect heard("birch") == ["asking", "passed"]
+    expect heard("cedar") == ["asking"]
+    expect outcome(visit("cedar", "MATCH 1")) == "OK"
+  })
+}
+
+test "an offer and an option whose time ran out during an outage end once it's over" {
+  with_server(() => {
+    set_up([])
+    _ = send("agent", "OFFER dune ash 1h option:2h world all 2027-01-01 2027-12-31 5")
+    _ = send("agent", "OFFER dune birch 1h {world} 5")
+    expect outcome(visit("ash", "ACCEPT 1")) == "OK"
+    power_loss()
+    move_clock(3h)
+    start([])
+
+    wait(5s)
+    expect heard("ash") == ["reserved", "lapsed"]
+    expect visit("birch", "TITLES").contains("* 2 offer 2 expired\n")
+  })
+}
+
+test "it won't start if a token could stand for two parties" {
+  with_server(() => {
+    send_sigterm()
+    since = checkpoint()
+    other = each("agent", "ash")
+    start(["PUBLISHERS=ash:{token("ash")},birch:{token(other)}"])
+    expect since.exit_codes() == [2]
+  })
+}

@@ -198,6 +198,23 @@ fn play_move(edit rng: random.Rng, edit model: Model, edit real: Desk) -> Text? 
 
   reply = real.send(who, line)
   expect (who, line, reply.starts_with("OK")) == (who, line, is_allowed)
+  if who != "agent" and not is_allowed {
+    expect firms.all(rival => not reply.contains(rival))
+
+    // A deal's status in a refusal is the one in the last notice about it.
+    about = if verb == "ACCEPT" {
+      model.answerable(who, offer)?.amends
+    } else if verb is "AMEND" | "RELEASE" {
+      deal
+    } else {
+      none
+    }
+
+    if about is some(id) and reply.strip_prefix("ERR closed ") is some(status) {
+      expect (line, real.heard(who, id).last()) == (line, some(status))
+    }
+  }
+
   if is_allowed {
     verb
   } else if reply.starts_with("ERR conflict") {

@@ -65,3 +65,15 @@ test "a publisher's quota is for one title, and a counteroffer over it leaves th
   desk.must("ash", "OFFER emma ash 1h {usa} 1")
   desk.must("birch", "OFFER dune birch 1h {usa} 1")
 }
+
+test "a rival's offers take up no room in a page" {
+  var desk = Desk.new()
+  for _ in 0..101 {
+    for name in ["birch", "ash"] { desk.must(name, "OFFER dune {name} 1h {usa} 1") }
+  }
+
+  first_page = desk.send("ash", "OFFERS")
+  expect first_page.starts_with("OK 100\noffer 2 open") and not first_page.contains("birch")
+  expect desk.send("ash", "OFFERS 200")
+    == "OK 1\noffer 202 open from ash 1970-01-01T01:00:00.000Z new dune {usa} 1"
+}
