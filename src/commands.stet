@@ -13,6 +13,11 @@ pub fn run(edit state: State, party: Party, command: Command, now: Moment) -> Te
     has_carried_out(state, old state, party, command, result, now)
   }
 
+  claim if succeeds and command is not :offer(_, _, _) | :counter(_, _) | :amend(_, _) {
+    result == "OK"
+  }
+
+  // **A valid command goes through.**
   claim if is_valid(old state, party, command, now) { succeeds }
   claim if command is :counter(id, _)
       and negotiation.may_answer(old state, party, id, :counter, now)
@@ -20,6 +25,7 @@ pub fn run(edit state: State, party: Party, command: Command, now: Moment) -> Te
     succeeds or state.offers.has_used_quota(party, offer.subject.title)
   }
 
+  // State.rules and privacy.stet build on these two.
   claim every id: Id {
     if succeeds and (old state).has_true_amendments() and deal_in(old state, id) is some(earlier) {
       deal_in(state, id) is some(deal) and deal.follows(earlier, now)

@@ -127,7 +127,8 @@ pub fn Deal.makes_room_for(self, newcomer: Deal) -> Bool {
 }
 
 // ## What the claims mean
-// These call none of the code, so that a slip in the code can't change what's claimed.
+// Apart from `explains`, these call none of the code, so that a slip there can't change what's
+// claimed.
 
 // It's with a holder who is being asked or has matched it, or else with its buyer.
 pub spec fn Deal.is_with(self, name: Name) -> Bool {

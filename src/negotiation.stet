@@ -315,6 +315,9 @@ fn announce(edit state: State, id: Id, before: Deal?, after: Deal) {
     after.is_known_to(party) and line == views.deal_line(id, after, party)
   }
 
+  // A notice that told it nothing new would still let a buyer count the holders.
+  claim before Notices.tell(_, party, _) { before?.standing(party) != after.standing(party) }
+
   claim state.notices.extends((old state).notices)
   claim every name: Name {
     if after.is_with(name)

@@ -30,10 +30,14 @@ pub data Offer {
 }
 
 pub fn Offer.sender(self) -> Party {
+  claim @is_from(result)
+
   if @is_from_agency { :agency } else { :publisher(@subject.publisher) }
 }
 
 pub fn Offer.recipient(self) -> Party {
+  claim @is_to(result)
+
   if @is_from_agency { :publisher(@subject.publisher) } else { :agency }
 }
 

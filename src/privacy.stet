@@ -29,10 +29,11 @@ spec fn look_alike(a: Deal, b: Deal, viewer: Name) -> Bool {
     }
 }
 
-// **Deals.** A line in a notice or a listing shows nothing but that.
+// **Deals.** A notice is sent for nothing but that, and a line shows nothing else.
 pub proof fn line_hides_rivals(id: Id, a: Deal, b: Deal, viewer: Name) {
   require look_alike(a, b, viewer)
 
+  claim a.standing(:publisher(viewer)) == b.standing(:publisher(viewer))
   claim views.deal_line(id, a, :publisher(viewer)) == views.deal_line(id, b, :publisher(viewer))
 }
 

@@ -1,5 +1,5 @@
 // The terms in which negotiation.stet and commands.stet say what each command does. None of this
-// runs, and it calls none of the code.
+// runs. It calls the code only to name the words in a notice or a refusal.
 //
 // The timers may be behind, so what a command may do goes by each deal as it stands at that moment,
 // and not as it was last saved.
