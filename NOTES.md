@@ -2,6 +2,8 @@
 
 ## Open questions about the spec
 - **What should a holder get if the option around a deal ends, and a smaller one is still live?** Ash has options on the world and on the UK, and agrees a deal for the world. If the world option is released or lapses during Birch's turn, the UK option still blocks Birch's match, though it covers only part of the deal. Rules 2 and 8 can't both hold there, and rule 2 is kept. Refusing such a deal until Ash releases the smaller option would close the gap, but a deal inside one of its buyer's options has to be accepted.
+- **May a conflict say how a rival's deal stands?** It gives that deal's id and status, and never a name. So a publisher with an overlapping offer to accept can tell when a deal that it passed on or lost is settled or ends, and a holder whose match is blocked learns which option is the buyer's. The spec leaves the explanation to the builder, so it stays.
+- **Does it matter that ids show how busy the agency is?** Offers are numbered in one sequence, so a publisher can tell from the gaps how many other offers were made, though not by whom or for what.
 
 ## Rules that must always hold
 1. What I bought exclusively isn't granted to anyone again: no other grant shares a territory, a language and a day with mine, even if two of us accept at once.

@@ -89,14 +89,39 @@ A deal that has a holder to ask, and overlaps a live option of its own buyer, ha
 A line may have 4,096 bytes, a deal may name 256 territories, territories nest 16 deep, and a publisher may make 1,000 offers on each title. The server sends `BYE …` and closes the connection if a line is too long or it's full. Nothing is ever deleted, and all of the data is held in memory as well as on disk.
 
 ## What's proved
-These take the store's tables to work as documented. They share a few short definitions with the code, which are only tested: what an area or a list of languages covers, who an offer is to, and who has a deal.
+The proofs start from a request that has been parsed, or a timer that has fired, and end at the change that's handed to the store. They take the store's tables to work as documented, and cover data that was built up from empty by these rules. They say nothing of a request that panics, which saves nothing. The claims define for themselves what rights cover, who an offer is to and who has a deal, and don't call the code for those.
+
+**Rights**
 - After any change, no exclusive grant shares a title, a place, a language and a day with another grant, and no live option shares those with a rival's grant or live option. The search for an overlap is exact: it misses none, and invents none.
-- An offer is accepted only by its recipient, while it's open and before its deadline, and the deal has just the offered terms. An offer that has been countered or closed in any other way never changes again.
-- A new deal starts with all the holders who outrank its buyer, in order. Accepting an amendment does that too, and ends the old deal.
-- Each step of a deal is right by itself. A holder can match or pass only in its own turn. A pass or a timeout moves on by exactly one holder, who gets its whole time, and the buyer gets the deal only after the last. No turn times out and no option lapses early. That commands and timers take the right step is only tested.
-- The register of deals gives a deal to a holder who matches in its turn, unless a live option of the buyer's overlaps it. It takes a new deal that has a holder to ask and overlaps such an option only if the deal lies wholly inside one of them. That's about the moment of acceptance: NOTES.md has an open question on what follows if that option ends before a smaller one.
-- The register takes a deal that's inside its buyer's live option, so long as it overlaps no deal but that buyer's own live options.
+- A grant is never changed or removed. Until an option's time is up, only its holder can end it.
+- No rival can keep a buyer from what's inside its live option. A conflict refuses such an `ACCEPT` only if the buyer has already bought, or agreed to buy, some of the same rights.
 
-That a grant is never changed or removed is checked on every change.
+**Offers**
+- `ACCEPT` succeeds exactly when the caller is the offer's recipient, the offer is open and in time, any deal that it amends is still being put to its holders, no other deal is in the way, and it doesn't reach beyond its buyer's option with a holder to ask. That goes by the time of the request, even if a timer is late.
+- Every deal comes from an offer that was accepted in time, and has just its terms.
+- `COUNTER` closes the offer that it answers, and opens one with the new terms in the other direction. `OFFER`, `AMEND`, `DECLINE` and `WITHDRAW` each do just what the table above says. Only a publisher's quota refuses a valid one. Counting toward the quota is only tested.
+- An offer's terms never change, and nor does anything about one that has closed.
 
-The rest is only tested: reading requests and territory names, sign-in, who sees what, that notices are sent and timers fire, simultaneous requests, and recovery from crashes and disk faults. Random negotiations are also compared with a plain model.
+**First refusal**
+- A new deal starts with all the holders who outrank its buyer, in order. Accepting an amendment does that too, and ends the old deal, which is always the same buyer's.
+- `MATCH`, `PASS`, `RELEASE` and the timers each save the right step for their deal, and otherwise only meet deadlines that have passed. A pass or a timeout moves on by exactly one holder, who gets its whole time, and the buyer gets the deal only after the last.
+- Until a turn's time is up, only its holder or an accepted amendment can end it. A holder's notice is saved in the change that begins its turn, and it gets none about that deal before then.
+- A holder who matches in its turn gets the deal, unless a live option of the buyer's overlaps it. A deal that has a holder to ask and overlaps such an option is accepted only if it lies wholly inside one of them. That's about the moment of acceptance: NOTES.md has an open question on what follows if that option ends before a smaller one.
+
+**Privacy**
+- A connection acts for the party that its token was found to name, and reads only that party's notices. A notice is never changed or removed.
+- An offer is listed, shown or sent in a notice only to its two sides, and a deal only to the agency, its buyer and the holders whose turn has come. Only agents can list the holders.
+- What a publisher is shown of a deal depends only on its id, its title, its terms and that publisher's own part in it, and not on who else is behind it. A holder whose turn is over, or a buyer who lost, is shown nothing of what happens next.
+- A command's refusal depends on no more than that and the publisher's own offers, with two exceptions. One is the quota. The other is a conflict, which gives a deal's id, its status and a use that both cover, or else the id of the buyer's own option.
+- None of that covers how long a reply takes, or what gaps in the ids give away (NOTES.md).
+
+That a closed offer, a grant or a notice never changes is also checked on every change.
+
+## What's only tested
+- Reading requests, looking up territories by name, how a line is worded, and checking tokens.
+- That the agents' valid definitions and rankings are accepted, and that a listing leaves nothing out.
+- That the agency and a waiting or losing buyer get their notices of a deal, that both sides get those of an offer, and that saved notices are delivered.
+- That timers fire, and that a refused command's edits are discarded.
+- Simultaneous requests, and recovery from crashes and disk faults.
+
+Random negotiations are also compared with a plain model.
