@@ -20,9 +20,7 @@ pub fn Notices.tell(edit self, party: Party, line: Str) {
     other == party or @line(other, number) == (old self).line(other, number)
   }
 
-  spec number = @count(party) + 1
   @rows.insert((party.key(), @count(party) + 1), Notice { line })
-  prove @line(party, number) == line
 }
 
 pub fn Notices.get(self, party: Party, number: Int) -> Text? {

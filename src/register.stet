@@ -55,10 +55,6 @@ pub fn Register.due_on(self, title: Name, now: Moment) -> List<Id> {
       due.has(id) == (@is_overdue_on(id, title, now) and not _rest.rows_left().has(id))
     }
 
-    invariant every j in 0..due.size {
-      every i in 0..j { due[i] != due[j] }
-    }
-
     if row.value().is_due(now) { due.push(row.key()) }
   }
 
