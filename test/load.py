@@ -1,44 +1,9 @@
 #!/usr/bin/env python3
 # Runs the built server with many buyers at once, a crowded title, and the largest requests.
-# The test runner sets PROGRAM and PORT.
-import os, socket, subprocess, time
+import time
+from harness import YEAR, Client, serve
 
-PORT = int(os.environ["PORT"])
 BUYERS = [f"p{n}" for n in range(200)]
-YEAR = "2027-01-01 2027-12-31"
-
-
-def token(name):
-    return f"{name}-0123456789abcdef"
-
-
-class Client:
-    def __init__(self, name):
-        self.socket = socket.create_connection(("127.0.0.1", PORT), timeout=60)
-        self.input = self.socket.makefile()
-        self.notices = 0
-        assert self.ask(f"HELLO {token(name)}").startswith("OK")
-
-    def send(self, line):
-        self.socket.sendall(f"{line}\n".encode())
-
-    def reply(self):
-        while (line := self.input.readline()).startswith("* "):
-            self.notices += 1
-            assert line.split()[1] == str(self.notices), "a notice was lost or repeated"
-        return line.strip()
-
-    def ask(self, line):
-        self.send(line)
-        return self.reply()
-
-    def must(self, line):
-        reply = self.ask(line)
-        assert reply.startswith("OK"), f"{line[:60]} gave {reply!r}"
-        return reply[3:]
-
-    def listing(self, line):
-        return [self.input.readline() for _ in range(int(self.must(line)))]
 
 
 def race_for_one_title(agent):
@@ -120,22 +85,10 @@ def replay_every_notice(agent):
     assert newcomer.notices == agent.notices > 3000
 
 
-settings = {
-    "AGENTS": f"ann:{token('agent')}",
-    "PUBLISHERS": ",".join(f"{name}:{token(name)}" for name in BUYERS),
-    "DATA": "data",
-}
-command = [os.environ["PROGRAM"], "--listen", f"127.0.0.1:{PORT}"]
-server = subprocess.Popen(command, env=os.environ | settings, stdout=subprocess.PIPE)
-try:
-    assert server.stdout.readline().startswith(b"listening")
+with serve(BUYERS):
     agent = Client("agent")
     for check in (race_for_one_title, ask_a_long_line_of_holders, crowd_a_title,
                   use_the_largest_terms, compare_with_the_largest_options, replay_every_notice):
         start = time.monotonic()
         check(agent)
         print(f"{check.__name__}: {time.monotonic() - start:.1f} s")
-    server.terminate()
-    assert server.wait(30) == 0
-finally:
-    server.kill()

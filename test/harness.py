@@ -1,0 +1,58 @@
+# Starts the built server, and talks to it, for the scripts beside this file.
+# The test runner sets PROGRAM and PORT.
+import contextlib, os, socket, subprocess, tempfile
+
+PORT = int(os.environ["PORT"])
+YEAR = "2027-01-01 2027-12-31"
+
+
+def token(name):
+    return f"{name}-0123456789abcdef"
+
+
+class Client:
+    def __init__(self, name):
+        self.socket = socket.create_connection(("127.0.0.1", PORT), timeout=60)
+        self.input = self.socket.makefile()
+        self.notices = 0
+        self.must(f"HELLO {token(name)}")
+
+    def send(self, line):
+        self.socket.sendall(f"{line}\n".encode())
+
+    def reply(self):
+        while (line := self.input.readline()).startswith("* "):
+            self.notices += 1
+            assert line.split()[1] == str(self.notices), "a notice was lost or repeated"
+        return line.strip()
+
+    def ask(self, line):
+        self.send(line)
+        return self.reply()
+
+    def must(self, line):
+        reply = self.ask(line)
+        assert reply.startswith("OK"), f"{line[:60]} gave {reply!r}"
+        return reply[3:]
+
+    def listing(self, line):
+        return [self.input.readline() for _ in range(int(self.must(line)))]
+
+
+# Runs a server with no data, which has to shut down cleanly afterward.
+@contextlib.contextmanager
+def serve(publishers):
+    settings = {
+        "AGENTS": f"ann:{token('agent')}",
+        "PUBLISHERS": ",".join(f"{name}:{token(name)}" for name in publishers),
+        "DATA": tempfile.mkdtemp(dir="."),
+    }
+    command = [os.environ["PROGRAM"], "--listen", f"127.0.0.1:{PORT}"]
+    server = subprocess.Popen(command, env=os.environ | settings, stdout=subprocess.PIPE)
+    try:
+        assert server.stdout.readline().startswith(b"listening")
+        yield server
+        server.terminate()
+        assert server.wait(30) == 0
+    finally:
+        server.kill()
