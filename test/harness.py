@@ -1,6 +1,6 @@
 # Starts the built server, and talks to it, for the scripts beside this file.
 # The test runner sets PROGRAM and PORT.
-import contextlib, os, socket, subprocess, tempfile
+import contextlib, os, resource, socket, subprocess, tempfile
 
 PORT = int(os.environ["PORT"])
 YEAR = "2027-01-01 2027-12-31"
@@ -11,11 +11,12 @@ def token(name):
 
 
 class Client:
-    def __init__(self, name):
+    def __init__(self, name, may_be_refused=False):
         self.socket = socket.create_connection(("127.0.0.1", PORT), timeout=60)
         self.input = self.socket.makefile()
         self.notices = 0
-        self.must(f"HELLO {token(name)}")
+        self.greeting = self.ask(f"HELLO {token(name)}")
+        assert may_be_refused or self.greeting.startswith("OK"), f"{name} got {self.greeting!r}"
 
     def send(self, line):
         self.socket.sendall(f"{line}\n".encode())
@@ -41,14 +42,20 @@ class Client:
 
 # Runs a server with no data, which has to shut down cleanly afterward.
 @contextlib.contextmanager
-def serve(publishers):
+def serve(publishers, max_files=None):
+    def limit_files():
+        if max_files:
+            resource.setrlimit(resource.RLIMIT_NOFILE, (max_files, max_files))
+
     settings = {
         "AGENTS": f"ann:{token('agent')}",
         "PUBLISHERS": ",".join(f"{name}:{token(name)}" for name in publishers),
         "DATA": tempfile.mkdtemp(dir="."),
     }
     command = [os.environ["PROGRAM"], "--listen", f"127.0.0.1:{PORT}"]
-    server = subprocess.Popen(command, env=os.environ | settings, stdout=subprocess.PIPE)
+    server = subprocess.Popen(
+        command, env=os.environ | settings, stdout=subprocess.PIPE, preexec_fn=limit_files
+    )
     try:
         assert server.stdout.readline().startswith(b"listening")
         yield server
