@@ -1,4 +1,5 @@
 // These tests run the real main on a simulated network, disk and clock.
+import random
 import tasks
 import server/scenarios {
   checkpoint, close, move_clock, power_loss, send_sigterm, set_disk_fault, start, wait, write_bytes,
@@ -352,5 +353,54 @@ test "it won't start if a token could stand for two parties" {
     other = each("agent", "ash")
     start(["PUBLISHERS=ash:{token("ash")},birch:{token(other)}"])
     expect since.exit_codes() == [2]
+  })
+}
+
+// Signs in on a new connection, and returns whether the server kept it.
+fn is_let_in(connection: Str, name: Str) -> Bool {
+  reply = write_bytes(connection, "HELLO {token(name)}\n", 10s)
+  if reply.is_closed() {
+    expect reply.bytes() == "ERR limit a publisher has 32 connections at most\n".bytes
+    close(connection)
+  }
+
+  not reply.is_closed()
+}
+
+test "a publisher has 32 connections of its own, whoever else is there and however they end" {
+  set_time_limit(120s)
+  with_server(() => {
+    var rng = random.new(1), open = Map<Text, List<Text>>(), refused = Set<Text>()
+    names: [Str] = ["agent", "ash", "birch"]
+    for step in 0..500 {
+      name = names[rng.below(names.size)]
+      edit own = open.get_or_insert(name, [])
+      if own.is_empty() or rng.below(4) > 0 {
+        has_room = name == "agent" or own.size < 32
+        expect (name, own.size, is_let_in("{step}", name)) == (name, own.size, has_room)
+        if has_room { own.push("{step}") } else { refused.add(name) }
+        continue
+      }
+
+      leaving = own.swap_remove(rng.below(own.size))
+      expect send(leaving, "TITLES") == "OK 0"
+      match rng.below(3) {
+        0 => {}
+        1 => _ = write_bytes(leaving, "TITL", 1s)
+        else => expect send(leaving, "x".repeat(5000)).starts_with("BYE")
+      }
+
+      close(leaving)
+      wait(100ms)
+    }
+
+    expect refused.keys().sorted() == ["ash", "birch"]
+  })
+}
+
+test "a publisher that opens many connections at once gets just its 32" {
+  with_server(() => {
+    admitted = simulate(only: [], () => tasks.map_index(40, i => is_let_in("{i}", "ash")))
+    expect admitted.count(it => it) == 32
   })
 }
