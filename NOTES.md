@@ -14,6 +14,7 @@
 6. What the server has confirmed, or told me in a notice, is still true after a crash.
 7. No rival sees my offers, or learns that I'm the one behind a deal.
 8. If I hold first refusal and match in my turn, I get the deal, unless all of it is under the buyer's live option. The exceptions are the open question above, and a saved deal that already reaches beyond its buyer's option, which stays as it is.
+9. No rival can keep me from connecting.
 
 ## Other rules
 - A first refusal covers a whole title, in every territory and language, and for every kind of deal. It isn't used up by passing or matching.

@@ -5,6 +5,7 @@ import net
 import tasks
 import server/listener
 import server/rules
+import server/slots
 import ./accounts { Accounts }
 import ./commands
 import ./names { Party }
@@ -15,6 +16,9 @@ import ./rejection { Rejection }
 import ./state { database }
 
 const max_line_size = 4_096
+
+// Otherwise a buyer could fill the server, and keep a holder out until its turn was over.
+const publisher_connections = slots.Limit { name: "publisher connections", max_per_key: 32 }
 
 pub const options: listener.Options = listener.Options {
   request_read_timeout: 30s,
@@ -51,14 +55,25 @@ pub fn handle_connection(edit connection: listener.Connection, accounts: Account
     return connection.send("ERR missing there's no notice {hello.last_notice}\n")
   }
 
-  connection.send(if party is :publisher(name) { "OK publisher {name}\n" } else { "OK agent\n" })
-  connection.idle_timeout = forever  // It may only listen. TCP keepalive drops a dead client.
   caller = Caller { party, publishers: accounts.publishers_known_to(party) }
-  serve_caller(edit connection, caller, hello.last_notice)
+  :publisher(name) = party else return serve_caller(edit connection, caller, hello.last_notice)
+  served = slots.try_run(publisher_connections, name, () => {
+    serve_caller(edit connection, caller, hello.last_notice)
+  })
+
+  if served is none {
+    refusal = Rejection.limit("a publisher has {publisher_connections.max_per_key} connections")
+    connection.send("ERR {refusal.explain()}\n")
+  }
 }
 
 // Only this task writes to the socket, so a notice never lands inside a reply.
 fn serve_caller(edit connection: listener.Connection, caller: Caller, last_notice: Int) {
+  connection.send(
+    if caller.party is :publisher(name) { "OK publisher {name}\n" } else { "OK agent\n" }
+  )
+  connection.idle_timeout = forever  // It may only listen. TCP keepalive drops a dead client.
+
   var next = last_notice + 1
   loop {
     while database.state().notices.get(caller.party, next) is some(notice) {
