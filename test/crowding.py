@@ -24,7 +24,25 @@ def take_every_connection():
         Client("birch").must(f"MATCH {deal}")
 
 
-for check in (take_every_connection,):
+def fill_memory_with_offers():
+    with serve(PUBLISHERS, memory="512M"):
+        agent, ash = Client("agent"), Client("ash")
+        deal = ask_birch(agent, ash)
+        for line in ["LANGUAGE en", "TERRITORY uk world"] + [f"TITLE t{n}" for n in range(10)]:
+            agent.must(line)
+        agent.close()
+
+        terms = f"exclusive {','.join(['uk'] * 256)} {','.join(['en'] * 1000)} {YEAR} 1"
+        for n in range(10_000):
+            if not ash.ask(f"OFFER t{n % 10} ash 1h {terms}").startswith("OK"):
+                break
+
+        birch = Client("birch")
+        birch.must(f"MATCH {deal}")
+        birch.must(f"OFFER t0 birch 1h {terms}")
+
+
+for check in (take_every_connection, fill_memory_with_offers):
     start = time.monotonic()
     check()
     print(f"{check.__name__}: {time.monotonic() - start:.1f} s")

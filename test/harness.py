@@ -18,6 +18,10 @@ class Client:
         self.greeting = self.ask(f"HELLO {token(name)}")
         assert may_be_refused or self.greeting.startswith("OK"), f"{name} got {self.greeting!r}"
 
+    def close(self):
+        self.input.close()
+        self.socket.close()
+
     def send(self, line):
         self.socket.sendall(f"{line}\n".encode())
 
@@ -42,7 +46,7 @@ class Client:
 
 # Runs a server with no data, which has to shut down cleanly afterward.
 @contextlib.contextmanager
-def serve(publishers, max_files=None):
+def serve(publishers, max_files=None, memory=None):
     def limit_files():
         if max_files:
             resource.setrlimit(resource.RLIMIT_NOFILE, (max_files, max_files))
@@ -52,6 +56,8 @@ def serve(publishers, max_files=None):
         "PUBLISHERS": ",".join(f"{name}:{token(name)}" for name in publishers),
         "DATA": tempfile.mkdtemp(dir="."),
     }
+    if memory:
+        settings["STET_MEMORY"] = memory
     command = [os.environ["PROGRAM"], "--listen", f"127.0.0.1:{PORT}"]
     server = subprocess.Popen(
         command, env=os.environ | settings, stdout=subprocess.PIPE, preexec_fn=limit_files
