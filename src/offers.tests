@@ -77,3 +77,26 @@ test "a rival's offers take up no room in a page" {
   expect desk.send("ash", "OFFERS 200")
     == "OK 1\noffer 202 open from ash 1970-01-01T01:00:00.000Z new dune {usa} 1"
 }
+
+test "a publisher's room is for all titles, and using it up stops only its own new offers" {
+  set_time_limit(120s)
+  var desk = Desk.new()
+  desk.must("agent", "REFUSAL dune birch:1h")
+  expect desk.agree("ash", "{usa} 1") == "OK"
+  desk.must("agent", "TERRITORY t1 world")
+  for depth in 2..=16 { desk.must("agent", "TERRITORY t{depth} t{depth - 1}") }
+
+  // Each counts as 1,000 + 64 * 256 * 17 bytes, so the 358th is the one that reaches 100 MB.
+  largest = "exclusive t16{",t16".repeat(255)} all 2027-01-01 2027-12-31 1"
+  for _ in 0..358 { desk.must("ash", "OFFER emma ash 1h {largest}") }
+  desk.must("ash", "WITHDRAW 2")
+
+  expect desk.send("agent", "OFFER emma ash 1h {usa} 1") == "OK 360"
+  for start in ["OFFER dune ash", "COUNTER 360", "AMEND 1"] {
+    expect desk.send("ash", "{start} 1h {usa} 1")
+      == "ERR limit a publisher's offers take up 100 MB at most"
+  }
+
+  desk.must("ash", "ACCEPT 360")
+  desk.must("birch", "OFFER emma birch 1h {largest}")
+}

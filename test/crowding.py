@@ -1,7 +1,7 @@
 #!/usr/bin/env python3
 # Has a buyer use up all that it can of the built server, while a holder's time to match is running.
-import time
-from harness import YEAR, Client, serve
+import itertools, time
+from harness import YEAR, Client, peak_megabytes, serve
 
 PUBLISHERS = ["ash", "birch"]
 
@@ -24,22 +24,51 @@ def take_every_connection():
         Client("birch").must(f"MATCH {deal}")
 
 
+# Defines `t` as deep as can be, under the longest names.
+def define_deep_territory(agent):
+    parent = "world"
+    for depth in range(16):
+        name = "t" if depth == 15 else str(depth).rjust(64, "x")
+        agent.must(f"TERRITORY {name} {parent}")
+        parent = name
+
+
+def repeat(name, count):
+    return ",".join([name] * count)
+
+
+# Each way to make an offer take up more room, alone and together.
+LARGE_RIGHTS = [
+    f"{repeat('uk', 256)} {repeat('en', 1000)}",
+    f"world {repeat('en', 1300)}",
+    f"{repeat('world', 256)} all",
+    f"{repeat('t', 256)} all",
+    f"world{'-t' * 255} all",
+]
+
+
 def fill_memory_with_offers():
-    with serve(PUBLISHERS, memory="512M"):
-        agent, ash = Client("agent"), Client("ash")
-        deal = ask_birch(agent, ash)
-        for line in ["LANGUAGE en", "TERRITORY uk world"] + [f"TITLE t{n}" for n in range(10)]:
-            agent.must(line)
-        agent.close()
+    for rights in LARGE_RIGHTS:
+        with serve(PUBLISHERS, memory="512M") as server:
+            agent, ash = Client("agent"), Client("ash")
+            deal = ask_birch(agent, ash)
+            define_deep_territory(agent)
+            for line in ["LANGUAGE en", "TERRITORY uk world"] + [f"TITLE t{n}" for n in range(50)]:
+                agent.must(line)
+            agent.close()
 
-        terms = f"exclusive {','.join(['uk'] * 256)} {','.join(['en'] * 1000)} {YEAR} 1"
-        for n in range(10_000):
-            if not ash.ask(f"OFFER t{n % 10} ash 1h {terms}").startswith("OK"):
-                break
+            terms = f"exclusive {rights} {YEAR} 1"
+            for n in itertools.count():
+                start = f"AMEND {deal}" if n % 50 == 0 else f"OFFER t{n % 50} ash"
+                if not (reply := ash.ask(f"{start} 1h {terms}")).startswith("OK"):
+                    break
 
-        birch = Client("birch")
-        birch.must(f"MATCH {deal}")
-        birch.must(f"OFFER t0 birch 1h {terms}")
+            # Ash has run into a limit of its own, and left room for everyone else.
+            birch = Client("birch")
+            birch.must(f"MATCH {deal}")
+            birch.must(f"OFFER t0 birch 1h {terms}")
+            assert reply.startswith("ERR limit"), reply
+            assert peak_megabytes(server) < 256, f"{rights[:20]} took {peak_megabytes(server)} MB"
 
 
 for check in (take_every_connection, fill_memory_with_offers):

@@ -69,3 +69,8 @@ def serve(publishers, max_files=None, memory=None):
         assert server.wait(30) == 0
     finally:
         server.kill()
+
+
+def peak_megabytes(server):
+    with open(f"/proc/{server.pid}/status") as status:
+        return next(int(line.split()[1]) for line in status if line.startswith("VmHWM")) >> 10
