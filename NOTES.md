@@ -14,7 +14,7 @@
 6. What the server has confirmed, or told me in a notice, is still true after a crash.
 7. No rival sees my offers, or learns that I'm the one behind a deal.
 8. If I hold first refusal and match in my turn, I get the deal, unless all of it is under the buyer's live option. The exceptions are the open question above, and a saved deal that already reaches beyond its buyer's option, which stays as it is.
-9. No rival can keep me from connecting.
+9. No rival can keep me from offering or matching by using up the server's connections or its memory.
 
 ## Other rules
 - A first refusal covers a whole title, in every territory and language, and for every kind of deal. It isn't used up by passing or matching.
@@ -30,5 +30,6 @@
 - A buyer's option stays live after it buys the rights, until its deadline or its release.
 - An offer reserves nothing, and may be made on rights that are taken. If accepting it is refused for a conflict, it stays open.
 - A holder whose turn is over, and a buyer who lost a deal, get the same refusals about it whatever happens to it later. `RELEASE` is `forbidden` to both, and so is `AMEND` to the holder. The buyer gets `closed lost` for `AMEND`, and for accepting an amendment.
+- Toward the 100 MB of its sender's quota, an offer counts as 1,000 bytes, and 64 more for each language that it lists, each territory that it names and each territory around that one. The offer that crosses the limit is still made.
 - A deadline is the first moment that's too late.
 - A term may lie in the past. A grant is never ended or changed.

@@ -5,8 +5,9 @@ import ./names { Id, Name, Party }
 import ./rejection { Rejection }
 import ./terms { Terms }
 
-// Offers are kept for good, so this stops one publisher from filling the store.
+// A publisher's quota. Offers are kept for good, so it stops one publisher from filling the store.
 const max_offers_per_title = 1_000
+const max_megabytes = 100
 
 pub type Status = open | countered | accepted | declined | withdrawn | expired
 
@@ -39,6 +40,17 @@ pub fn Offer.recipient(self) -> Party {
   claim @is_to(result)
 
   if @is_from_agency { :publisher(@subject.publisher) } else { :agency }
+}
+
+// Roughly the bytes that it and its notices take up. A territory is stored as its whole path.
+fn Offer.footprint(self) -> Size {
+  rights = @terms.rights
+  var names = if rights.languages is :only(listed) { listed.size } else { 0 }
+  for region in rights.area.regions {
+    names += region.territory.path.size + 1 + region.except.sum(hole => hole.path.size + 1)
+  }
+
+  1_000 + 64 * names
 }
 
 pub fn Subject.involves(self, party: Party) -> Bool {
@@ -75,7 +87,9 @@ pub spec fn Answer.leaves(self) -> Status {
 }
 
 pub spec fn Offers.has_used_quota(self, party: Party, title: Name) -> Bool {
-  party is :publisher(name) and @rows.rows_with(it => it.made_by, (name, title)).size() >= 1_000
+  :publisher(name) = party else return false
+  @rows.rows_with(it => it.made_by, (name, title)).size() >= 1_000
+    or @rows.sum_by(it => it.footprint_of, name) >= 100_000_000
 }
 
 // Why an answer to that offer is refused. A stranger learns nothing, not even that it exists.
@@ -99,12 +113,14 @@ pub spec fn Offers.saves(self, was: Offers, id: Id, offer: Offer) -> Bool {
 pub data OfferIndexes {
   open_for: store.Index<Text>,
   made_by: store.Index<(Text, Text)>,
+  footprint_of: store.Index<Text>,
   expires: store.Due,
 }
 
 pub OfferIndexes is store.Indexes<Id, Offer> {
   fn add_keys(edit self, _id: Id, offer: Offer) {
     @made_by.add((offer.sender().key(), offer.subject.title))
+    @footprint_of.add_amount(offer.sender().key(), offer.footprint())
     if offer.status is :open {
       @open_for.add(offer.sender().key())
       @open_for.add(offer.recipient().key())
@@ -150,6 +166,11 @@ pub fn Offers.add(edit self, by: Party, subject: Subject, offered: Terms, expire
   made = @rows.count_by(it => it.made_by, (by.key(), subject.title))
   if by is not :agency and made >= max_offers_per_title {
     fail Rejection.limit("a publisher makes {max_offers_per_title} offers on a title")
+  }
+
+  used = @rows.sum_by(it => it.footprint_of, by.key())
+  if by is not :agency and used >= max_megabytes * 1_000_000 {
+    fail Rejection.limit("a publisher's offers take up {max_megabytes} MB")
   }
 
   id = Id(@rows.size() + 1)
