@@ -1,5 +1,5 @@
 #!/usr/bin/env python3
-# Has a buyer use up all that it can of the built server, while a holder's time to match is running.
+# Uses up all that it can of the built server, while a holder's time to match is running.
 import itertools, time
 from harness import YEAR, Client, peak_megabytes, serve
 
@@ -71,7 +71,30 @@ def fill_memory_with_offers():
             assert peak_megabytes(server) < 256, f"{rights[:20]} took {peak_megabytes(server)} MB"
 
 
-for check in (take_every_connection, fill_memory_with_offers):
+# The agency has no quota, and nor is there one for all of the publishers together.
+def answer_when_memory_is_full():
+    with serve(PUBLISHERS, memory="256M"):
+        agent, ash, birch = Client("agent"), Client("ash"), Client("birch")
+        agent.must("TITLE dune")
+        agent.must("REFUSAL dune birch:1h")
+        deals = []
+        for year in (2030, 2031):
+            terms = f"option:1h world all {year}-01-01 {year}-12-31 1"
+            deals.append(agent.must(f"OFFER dune ash 1h {terms}"))
+            ash.must(f"ACCEPT {deals[-1]}")
+
+        define_deep_territory(agent)
+        for rights in (f"{repeat('t', 256)} all", "world all"):
+            while (reply := agent.ask(f"OFFER dune ash 1h exclusive {rights} {YEAR} 1"))[:2] == "OK":
+                pass
+            assert reply.startswith("ERR down"), reply
+
+        birch.must(f"MATCH {deals[0]}")
+        birch.must(f"PASS {deals[1]}")
+        ash.must(f"RELEASE {deals[1]}")
+
+
+for check in (take_every_connection, fill_memory_with_offers, answer_when_memory_is_full):
     start = time.monotonic()
     check()
     print(f"{check.__name__}: {time.monotonic() - start:.1f} s")
