@@ -88,7 +88,7 @@ A deal that has a holder to ask, and overlaps a live option of its own buyer, ha
 
 A line may have 4,096 bytes, a deal may name 256 territories, and territories nest 16 deep. A publisher may have 32 connections open, and a further `HELLO` gets `ERR limit`. The server sends `BYE …` and closes the connection if a line is too long or it's full.
 
-Nothing is ever deleted, and all of the data is held in memory as well as on disk. So each publisher has a quota, for good: 1,000 offers on each title, and 100 MB of offers in all, which is about 60,000 ordinary ones. Counteroffers and amendments count. Past its quota, a publisher can still accept the agency's offers, and match. A server with 512 MB of memory has room for any one publisher to use all of its quota.
+Nothing is ever deleted, and all of the data is held in memory as well as on disk. So each publisher has a quota, for good: 1,000 offers on each title, and 100 MB of offers in all, which is about 60,000 ordinary ones. Counteroffers and amendments count. Past its quota, a publisher can still accept the agency's offers, and match. A server with 512 MB of memory has room for any one publisher to use all of its quota. The agency has none. If memory does fill up, `MATCH`, `PASS` and `RELEASE` still work, and other writes get `ERR down`.
 
 ## What's proved
 The proofs start from a request that has been parsed, or a timer that has fired, and end at the change that's handed to the store. They take the store's tables to work as documented, and cover data that was built up from empty by these rules. They say nothing of a request that panics, which saves nothing. The claims define for themselves what rights cover, who an offer is to and who has a deal, and don't call the code for those.
@@ -125,6 +125,6 @@ That a closed offer, a grant or a notice never changes is also checked on every 
 - That the agency and a waiting or losing buyer get their notices of a deal, that both sides get those of an offer, and that saved notices are delivered.
 - That timers fire, and that a refused command's edits are discarded.
 - Simultaneous requests, and recovery from crashes and disk faults.
-- That one publisher can't use up the server's connections or its memory.
+- That one publisher can't use up the server's connections or its memory, and that a holder can answer when memory is full.
 
 Random negotiations are also compared with a plain model.

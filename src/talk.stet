@@ -107,10 +107,11 @@ fn reply_to(line: Str, caller: Caller) -> Text {
 fn carry_out(line: Str, caller: Caller) -> Text {
   match protocol.parse(line, database.state().catalog, caller.publishers) {
     :query(query) => queries.run(database.state(), caller.party, query)
-    :command(command) => database.change(
-      rules.no_caller(),
-      (state, tx) => commands.run(edit state, caller.party, command, tx.now),
-    )
+    :command(command) => database.change(rules.no_caller(), (state, tx) => {
+      // A holder's time runs on while the store is full, so it has to be able to answer.
+      if command is :respond(_, _) { tx.allow_when_full() }
+      commands.run(edit state, caller.party, command, tx.now)
+    })
   }
 }
 
