@@ -1,6 +1,6 @@
 #!/usr/bin/env python3
 # Uses up all that it can of the built server, while a holder's time to match is running.
-import itertools, time
+import itertools, tempfile, time
 from harness import YEAR, Client, peak_megabytes, serve
 
 PUBLISHERS = ["ash", "birch"]
@@ -94,7 +94,29 @@ def answer_when_memory_is_full():
         ash.must(f"RELEASE {deals[1]}")
 
 
-for check in (take_every_connection, fill_memory_with_offers, answer_when_memory_is_full):
+# The timers take a while to work through these, so the command has to end most of them itself.
+def match_behind_overdue_options():
+    data = tempfile.mkdtemp(dir=".")
+    with serve(PUBLISHERS, memory="512M", data=data):
+        agent, ash = Client("agent"), Client("ash")
+        deal = ask_birch(agent, ash)
+        agent.must("REFUSAL dune none")
+        define_deep_territory(agent)
+        for year in range(2030, 2130):
+            terms = f"option:4s {repeat('t', 256)} all {year}-01-01 {year}-12-31 1"
+            agent.must(f"ACCEPT {ash.must(f'OFFER dune ash 1h {terms}')}")
+
+    time.sleep(4)
+    with serve(PUBLISHERS, memory="512M", data=data):
+        Client("birch").must(f"MATCH {deal}")
+
+
+for check in (
+    take_every_connection,
+    fill_memory_with_offers,
+    answer_when_memory_is_full,
+    match_behind_overdue_options,
+):
     start = time.monotonic()
     check()
     print(f"{check.__name__}: {time.monotonic() - start:.1f} s")

@@ -44,9 +44,9 @@ class Client:
         return [self.input.readline() for _ in range(int(self.must(line)))]
 
 
-# Runs a server with no data, which has to shut down cleanly afterward.
+# Runs a server, which has to shut down cleanly afterward. By default it starts with no data.
 @contextlib.contextmanager
-def serve(publishers, max_files=None, memory=None):
+def serve(publishers, max_files=None, memory=None, data=None):
     def limit_files():
         if max_files:
             resource.setrlimit(resource.RLIMIT_NOFILE, (max_files, max_files))
@@ -54,7 +54,7 @@ def serve(publishers, max_files=None, memory=None):
     settings = {
         "AGENTS": f"ann:{token('agent')}",
         "PUBLISHERS": ",".join(f"{name}:{token(name)}" for name in publishers),
-        "DATA": tempfile.mkdtemp(dir="."),
+        "DATA": data or tempfile.mkdtemp(dir="."),
     }
     if memory:
         settings["STET_MEMORY"] = memory
