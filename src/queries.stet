@@ -15,8 +15,7 @@ pub fn run(state: State, party: Party, query: Query) -> Text {
 
 fn format_listing(lines: [Text]) -> Text { (["OK {lines.size}"] + lines).join("\n") }
 
-// Offers and deals are read in place, since copies of a page of the largest wouldn't fit in a
-// connection's memory.
+// Offers and deals are read in place, since copies of a page of the largest take tens of megabytes.
 fn list(state: State, party: Party, query: Query) -> List<Text> {
   // **Listings.** Each line is of the caller's own offer, or of a deal as the caller may know it.
   claim if succeeds and query is :offers(_) | :show(_) {

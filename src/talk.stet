@@ -2,7 +2,6 @@
 // what's on disk.
 import error
 import net
-import tasks
 import server/listener
 import server/rules
 import server/slots
@@ -24,7 +23,6 @@ pub const options: listener.Options = listener.Options {
   request_read_timeout: 30s,
   shutdown_timeout: 4s,
   files_per_connection: 0,
-  limits: tasks.Limits { cpu: :per_slice(10s), memory: 16 << 20 },
 }
 
 data Caller { party: Party, publishers: List<Text> }
