@@ -96,7 +96,7 @@ The proofs start from a request that has been parsed, or a timer that has fired,
 **Rights**
 - After any change, no exclusive grant shares a title, a place, a language and a day with another grant, and no live option shares those with a rival's grant or live option. The search for an overlap is exact: it misses none, and invents none.
 - A grant is never changed or removed. Until an option's time is up, only its holder can end it.
-- No rival can keep a buyer from what's inside its live option. A conflict refuses such an `ACCEPT` only if the buyer has already bought, or agreed to buy, some of the same rights.
+- A conflict refuses `ACCEPT` of what's inside its buyer's live option only if the buyer has already bought, or agreed to buy, some of the same rights. That doesn't promise the buyer the deal: a holder whose turn outlasts the option can still match it (NOTES.md).
 
 **Offers**
 - `ACCEPT` succeeds exactly when the caller is the offer's recipient, the offer is open and in time, any deal that it amends is still being put to its holders, no other deal is in the way, and it doesn't reach beyond its buyer's option with a holder to ask. That goes by the time of the request, even if a timer is late.
