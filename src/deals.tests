@@ -288,6 +288,77 @@ test "a deal need lie inside just one option, and each keeps rivals out for as l
     == "ERR conflict deal 1 is reserved and covers uk in en on 2028-01-01"
 }
 
+// ## Renewing an option
+
+// Birch and then Cedar hold first refusal, and each has 48 hours.
+fn desk_with_two_holders() -> Desk {
+  var desk = Desk.new()
+  for nesting in ["uk world", "scotland uk"] { desk.must("agent", "TERRITORY {nesting}") }
+  desk.must("agent", "REFUSAL dune birch:48h cedar:48h")
+  desk
+}
+
+// They've both passed on Ash's option for English in the UK, which is deal 1.
+fn desk_with_option_for(period: Str) -> Desk {
+  var desk = desk_with_two_holders()
+  expect desk.accept_from_ash("option:{period} uk en {term}") == "OK"
+  for holder in ["birch", "cedar"] { desk.must(holder, "PASS 1") }
+  desk
+}
+
+fn renewal(id: Int) -> Text {
+  "ERR conflict deal {id} is the buyer's option and the offer would renew it; "
+    + "the buyer can release it first"
+}
+
+test "an offer to renew an option stays open until the option ends, and can then be matched" {
+  var desk = desk_with_option_for("90d")
+  expect desk.accept_from_ash("option:3650d uk en {term}") == renewal(1)
+  expect desk.send("ash", "SHOW 2").starts_with("OK 1\noffer 2 open")
+  expect desk.heard("birch", 2) == []
+
+  desk.now += 24h * 90 - 1ms
+  expect desk.send("agent", "ACCEPT 2") == renewal(1)
+  is_released = each(true, false)
+  if is_released { desk.must("ash", "RELEASE 1") } else { desk.now += 1ms }
+  desk.must("agent", "ACCEPT 2")
+  desk.must("birch", "MATCH 2")
+  expect desk.heard("birch", 2) == ["asking", "reserved"]
+}
+
+test "any option inside a live one renews it, however short, and whichever side accepts" {
+  var desk = desk_with_option_for("90d")
+  expect desk.accept_from_ash("option:1d scotland en {term}") == renewal(1)
+  expect desk.agree("ash", "option:1d scotland en {term} 1") == renewal(1)
+  expect desk.accept_from_ash("option:30d world en {term}") == beyond_option(1)
+}
+
+test "an option with no holder to ask may be renewed" {
+  var desk = desk_with_option_for("90d")
+  desk.must("agent", "REFUSAL dune {each("none", "ash:48h birch:48h")}")
+  expect desk.accept_from_ash("option:3650d uk en {term}") == "OK"
+  expect desk.heard("ash", 2) == ["reserved"]
+}
+
+test "a change that would renew an option leaves the deal and its round as they were" {
+  var desk = desk_with_option_for("90d")
+  expect desk.accept_from_ash("exclusive usa en {term}") == "OK"
+  desk.must("ash", "AMEND 2 1h option:30d uk en {term} 500")
+  expect desk.send("agent", "ACCEPT 3") == renewal(1)
+  expect desk.send("birch", "MATCH 2") == "OK"
+}
+
+test "a renewal names the option that it lies inside, unless another deal is in the way" {
+  var desk = desk_with_option_for("90d")
+  desk.must("agent", "REFUSAL dune none")
+  expect desk.accept_from_ash("option:90d world en {term}") == "OK"
+  expect desk.accept_from_ash("exclusive france en {term}") == "OK"
+  desk.must("agent", "REFUSAL dune birch:48h")
+  expect desk.accept_from_ash("option:90d uk,usa en {term}") == renewal(2)
+  expect desk.accept_from_ash("option:90d world en {term}")
+    == "ERR conflict deal 3 is granted and covers france in en on 2028-01-01"
+}
+
 // ## What a refusal gives away
 
 // Returns the refusal that a party gets for each thing that it could ask about deal 1.
