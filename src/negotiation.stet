@@ -174,13 +174,14 @@ pub fn accept(edit state: State, by: Party, id: Id, now: Moment) {
     succeeds or overlaps_own_purchase(old state, offer, now)
   }
 
-  // **No way around first refusal.** If the buyer's option will keep holders from the new deal, all
-  // of the deal is reserved for the buyer already.
+  // **No way around first refusal.** If the buyer's option will keep holders from the new deal,
+  // it's a grant, and all of it is reserved for the buyer already.
   claim if succeeds
       and deal_in(state, id) is some(deal)
       and deal.stage is :asking(_)
       and overlaps_option(old state, deal.buyer, deal.title, deal.terms, now) {
-    is_inside_option(old state, deal.buyer, deal.title, deal.terms, now)
+    deal.terms.kind is not :option(_)
+      and is_inside_option(old state, deal.buyer, deal.title, deal.terms, now)
   }
 
   claim if succeeds { keeps_holders_told(state, old state) }

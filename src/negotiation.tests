@@ -95,10 +95,17 @@ fn Model.is_free(self, firm: Str, paper: Paper, ignored: Int?) -> Bool {
   })
 }
 
+fn Model.options_of(self, firm: Str) -> List<ModelDeal> {
+  @deals.values().filter(deal => deal.status == "reserved" and deal.line[0] == firm)
+}
+
+fn Model.is_inside_option(self, firm: Str, paper: Paper) -> Bool {
+  @options_of(firm).any(option => option.paper.cells.has_all(paper.cells))
+}
+
 fn Model.reaches_beyond_option(self, firm: Str, paper: Paper) -> Bool {
-  options = @deals.values().filter(deal => deal.status == "reserved" and deal.line[0] == firm)
-  options.any(option => option.paper.cells.has_any(paper.cells))
-    and not options.any(option => option.paper.cells.has_all(paper.cells))
+  @options_of(firm).any(option => option.paper.cells.has_any(paper.cells))
+    and not @is_inside_option(firm, paper)
 }
 
 fn Model.add_offer(edit self, who: Str, firm: Str, paper: Paper, amends: Int?) -> Bool {
@@ -129,6 +136,8 @@ fn Model.accept(edit self, who: Str, id: Int) -> Bool {
   if not @is_free(offer.firm, offer.paper, offer.amends) { return false }
   has_holder_to_ask = @holders.first() is some(first) and first != offer.firm
   if has_holder_to_ask and @reaches_beyond_option(offer.firm, offer.paper) { return false }
+  is_inside_option = @is_inside_option(offer.firm, offer.paper)
+  if has_holder_to_ask and is_inside_option and offer.paper.kind == "option:1d" { return false }
   if offer.amends is some(amended) {
     edit earlier = @deals.get(amended) else panic("no such deal")
     if earlier.status != "asking" { return false }
@@ -296,13 +305,13 @@ fn bid_beside_option(option: Paper, deal: Paper, is_amendment: Bool) -> Text {
   "bought"
 }
 
-test "an option keeps a holder from all that it covers, and from nothing else" {
+test "an option keeps a holder from a grant of what it covers, and from nothing else" {
   set_time_limit(120s)
   var rng = random.new(1), seen = Set<Text>()
   for round in 0..1000 {
     option = random_paper(edit rng, ["option:1d"])
     deal = random_paper(edit rng, kinds)
-    expected = if option.cells.has_all(deal.cells) {
+    expected = if option.cells.has_all(deal.cells) and deal.kind != "option:1d" {
       "bought"
     } else if option.cells.has_any(deal.cells) {
       "refused"  // Whichever of them got it would wrong the other.
