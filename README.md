@@ -86,6 +86,10 @@ A deal that has a holder to ask, and overlaps a live option of its own buyer, ha
 
     ERR conflict deal 1 is the buyer's option and the offer reaches beyond it; the buyer can offer for the rest separately or release the option
 
+It also has to be a grant. An option that lies inside the buyer's live one would renew it, whatever its period, and is refused in the same way:
+
+    ERR conflict deal 1 is the buyer's option and the offer would renew it; the buyer can release it first
+
 A line may have 4,096 bytes, a deal may name 256 territories, and territories nest 16 deep. A publisher may have 32 connections open, and a further `HELLO` gets `ERR limit`. The server sends `BYE …` and closes the connection if a line is too long or it's full.
 
 Nothing is ever deleted, and all of the data is held in memory as well as on disk. So each publisher has a quota, for good: 1,000 offers on each title, and 100 MB of offers in all, which is about 60,000 ordinary ones. Counteroffers and amendments count. Past its quota, a publisher can still accept the agency's offers, and match. A server with 512 MB of memory has room for any one publisher to use all of its quota. The agency has none. If memory does fill up, `MATCH`, `PASS` and `RELEASE` still work, and other writes get `ERR down`.
@@ -96,10 +100,10 @@ The proofs start from a request that has been parsed, or a timer that has fired,
 **Rights**
 - After any change, no exclusive grant shares a title, a place, a language and a day with another grant, and no live option shares those with a rival's grant or live option. The search for an overlap is exact: it misses none, and invents none.
 - A grant is never changed or removed. Until an option's time is up, only its holder can end it.
-- A conflict refuses `ACCEPT` of what's inside its buyer's live option only if the buyer has already bought, or agreed to buy, some of the same rights. That doesn't promise the buyer the deal: a holder whose turn outlasts the option can still match it (NOTES.md).
+- A conflict refuses `ACCEPT` of a grant inside its buyer's live option only if the buyer has already bought, or agreed to buy, some of the same rights. That doesn't promise the buyer the deal: a holder whose turn outlasts the option can still match it (NOTES.md).
 
 **Offers**
-- `ACCEPT` succeeds exactly when the caller is the offer's recipient, the offer is open and in time, any deal that it amends is still being put to its holders, no other deal is in the way, and it doesn't reach beyond its buyer's option with a holder to ask. That goes by the time of the request, even if a timer is late.
+- `ACCEPT` succeeds exactly when the caller is the offer's recipient, the offer is open and in time, any deal that it amends is still being put to its holders, no other deal is in the way, and it doesn't reach beyond or renew its buyer's option with a holder to ask. That goes by the time of the request, even if a timer is late.
 - Every deal comes from an offer that was accepted in time, and has just its terms.
 - `COUNTER` closes the offer that it answers, and opens one with the new terms in the other direction. `OFFER`, `AMEND`, `DECLINE` and `WITHDRAW` each do just what the table above says. Only a publisher's quota refuses a valid one. Counting toward the quota is only tested.
 - An offer's terms never change, and nor does anything about one that has closed.
@@ -108,7 +112,7 @@ The proofs start from a request that has been parsed, or a timer that has fired,
 - A new deal starts with all the holders who outrank its buyer, in order. Accepting an amendment does that too, and ends the old deal, which is always the same buyer's.
 - `MATCH`, `PASS`, `RELEASE` and the timers each save the right step for their deal, and otherwise only meet deadlines that have passed. A pass or a timeout moves on by exactly one holder, who gets its whole time, and the buyer gets the deal only after the last.
 - Until a turn's time is up, only its holder or an accepted amendment can end it. A holder's notice is saved in the change that begins its turn, and it gets none about that deal before then.
-- A holder who matches in its turn gets the deal, unless a live option of the buyer's overlaps it. A deal that has a holder to ask and overlaps such an option is accepted only if it lies wholly inside one of them. That's about the moment of acceptance: NOTES.md has an open question on what follows if that option ends before a smaller one.
+- A holder who matches in its turn gets the deal, unless a live option of the buyer's overlaps it. A deal that has a holder to ask and overlaps such an option is accepted only if it's a grant that lies wholly inside one of them. That's about the moment of acceptance: NOTES.md has an open question on what follows if that option ends before a smaller one.
 
 **Privacy**
 - A connection acts for the party that its token was found to name, and reads only that party's notices. A notice is never changed or removed.

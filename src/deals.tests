@@ -211,12 +211,12 @@ test "no kind of deal may reach beyond the option, in territory, language or ter
   expect desk.accept_from_ash(wanted) == beyond_option(1)
 }
 
-test "a deal inside the option is accepted, and the holder is asked" {
+test "a grant inside the option is accepted, and the holder is asked" {
   var desk = desk_with_option()
   wanted = each(
     "exclusive uk-scotland,scotland en {term}",
     "exclusive scotland en 2029-01-01 2029-12-31",
-    "option:30d uk en {term}",
+    "nonexclusive uk en {term}",
   )
   expect desk.accept_from_ash(wanted) == "OK"
   expect desk.heard("birch", 2) == ["asking"]

@@ -159,11 +159,13 @@ pub fn accept(edit state: State, by: Party, id: Id, now: Moment) {
     )
   }
 
-  // **An option can be used.** No rival can keep its holder from what's inside it.
+  // **An option can be used.** No rival can keep its holder from a grant inside it, or from a
+  // renewal that has no holder to ask.
   claim if (old state).register.is_sound()
       and may_answer(old state, by, id, :accept, now)
       and offer_in(old state, id) is some(offer)
       and amends_in_time(old state, by, offer, now)
+      and not (offer.terms.kind is :option(_) and has_holder_to_ask(old state, offer))
       and is_inside_option(
         old state,
         offer.subject.publisher,

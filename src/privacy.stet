@@ -80,6 +80,7 @@ pub fn refusal_hides_rivals(
   in_a = refusal(edit a, viewer, command, now)
   in_b = refusal(edit b, viewer, command, now)
   proof_only(
-    in_a == in_b or in_a is none | some(:conflict(_, _, _) | :beyond_option(_) | :limit(_))
+    in_a == in_b
+      or in_a is none | some(:conflict(_, _, _) | :beyond_option(_) | :renewal(_) | :limit(_))
   )
 }

@@ -173,13 +173,19 @@ spec fn is_inside_option(
   }
 }
 
-// The buyer's option would keep a holder from a deal that it covers only part of.
+spec fn has_holder_to_ask(state: State, offer: Offer) -> Bool {
+  state.refusals.ranking(offer.subject.title).first() is some(holder)
+    and holder.name != offer.subject.publisher
+}
+
+// The buyer's option would keep a holder from a deal that it covers only part of, or from another
+// option.
 spec fn shuts_out_holder(state: State, offer: Offer, now: Moment) -> Bool {
   Subject { title, publisher, .. } = offer.subject
-  state.refusals.ranking(title).first() is some(holder)
-    and holder.name != publisher
+  has_holder_to_ask(state, offer)
     and overlaps_option(state, publisher, title, offer.terms, now)
-    and not is_inside_option(state, publisher, title, offer.terms, now)
+    and (offer.terms.kind is :option(_)
+      or not is_inside_option(state, publisher, title, offer.terms, now))
 }
 
 spec fn amends_in_time(state: State, by: Party, offer: Offer, now: Moment) -> Bool {
@@ -351,10 +357,13 @@ pub spec fn explains_acceptance(
     }
   }
 
-  if reason is :beyond_option(option) {
-    deal_in(state, option) is some(saved) and is_live_option(saved, publisher, title, now)
-  } else {
-    explains_conflict(state, reason, title, offer.terms, now)
+  match reason {
+    :beyond_option(option) =>
+      deal_in(state, option) is some(saved) and is_live_option(saved, publisher, title, now)
+    :renewal(option) => deal_in(state, option) is some(saved)
+      and is_live_option(saved, publisher, title, now)
+      and offer.terms.rights.lie_inside(saved.terms.rights)
+    else => explains_conflict(state, reason, title, offer.terms, now)
   }
 }
 

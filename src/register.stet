@@ -170,9 +170,14 @@ spec fn Register.overlaps_other_deal(self, deal: Deal) -> Bool {
   }
 }
 
-// A holder can only match a whole deal, so an option on part of it would keep it from the rest too.
+// Only a grant inside an option takes nothing more from the holders. They can only match a whole
+// deal, so an option on part of one would keep them from the rest too, and a new option adds time.
+spec fn Register.shuts_out_holders(self, deal: Deal) -> Bool {
+  @overlaps_own_option(deal) and (deal.terms.kind is :option(_) or not @is_inside_own_option(deal))
+}
+
 fn Register.check_own_options(self, deal: Deal) {
-  claim succeeds == (not @overlaps_own_option(deal) or @is_inside_own_option(deal))
+  claim fails == @shuts_out_holders(deal)
 
   overlapped = @find_overlapped_option(deal) else return
   for row in @rows.all_with_key(it => it.binding_on, deal.title) {
@@ -186,7 +191,9 @@ fn Register.check_own_options(self, deal: Deal) {
 
     option = row.value()
     if not option.is_reserved_for(deal.buyer) { continue }
-    if deal.terms.rights.are_inside(option.terms.rights) { return }
+    if not deal.terms.rights.are_inside(option.terms.rights) { continue }
+    if deal.terms.kind is :option(_) { fail Rejection.renewal(row.key()) }
+    return
   }
 
   fail Rejection.beyond_option(overlapped)
@@ -231,27 +238,30 @@ pub fn Register.add(edit self, id: Id, deal: Deal) {
 
   claim succeeds
     == ((old self).has_room_for(id, deal)
-      and (deal.stage is not :asking(_)
-        or not (old self).overlaps_own_option(deal)
-        or (old self).is_inside_own_option(deal)))
+      and not (deal.stage is :asking(_) and (old self).shuts_out_holders(deal)))
 
-  // **No way around first refusal.** If an option will keep a new deal's holders out, then all of
-  // the deal is already reserved for its buyer.
+  // **No way around first refusal.** If an option will keep a new deal's holders out, then it's a
+  // grant, and all of it is already reserved for its buyer.
   claim if succeeds and deal.stage is :asking(_) and (old self).overlaps_own_option(deal) {
-    (old self).is_inside_own_option(deal)
+    deal.terms.kind is not :option(_) and (old self).is_inside_own_option(deal)
   }
 
-  // **An option can be used.** A buyer's options never keep it from what's inside one of them.
-  claim if (deal.stage is :asking(_) or deal.is_with(deal.buyer))
+  // **An option can be used.** A buyer's options never keep it from a grant inside one of them, or
+  // from a renewal that has no holder to ask.
+  claim if ((deal.stage is :asking(_) and deal.terms.kind is not :option(_))
+        or (deal.stage is not :asking(_) and deal.is_with(deal.buyer)))
       and (old self).is_inside_own_option(deal) {
     succeeds or (old self).overlaps_other_deal(deal)
   }
 
   claim if fails reason {
-    if reason is :beyond_option(other) {
-      (old @rows).row(other) is some(option) and is_own_option(option, deal)
-    } else {
-      (old self).explains_conflict(reason, deal)
+    match reason {
+      :beyond_option(other) =>
+        (old @rows).row(other) is some(option) and is_own_option(option, deal)
+      :renewal(other) => (old @rows).row(other) is some(option)
+        and is_own_option(option, deal)
+        and deal.terms.rights.lie_inside(option.terms.rights)
+      else => (old self).explains_conflict(reason, deal)
     }
   }
 

@@ -12,6 +12,7 @@ pub type Rejection =
   | out_of_turn
   | conflict(deal: Id, stage: Text, shared: Use)
   | beyond_option(option: Id)  // The buyer's option would keep holders from more than it covers.
+  | renewal(option: Id)        // It would keep holders from a new option, and so for longer.
   | limit(rule: Text)
 
 pub spec fn Rejection.is_missing(self, kind: Str, id: Id) -> Bool {
@@ -37,6 +38,8 @@ pub fn Rejection.explain(self) -> Text {
     :beyond_option(id) =>
       "conflict deal {id} is the buyer's option and the offer reaches beyond it; "
         + "the buyer can offer for the rest separately or release the option"
+    :renewal(id) => "conflict deal {id} is the buyer's option and the offer would renew it; "
+      + "the buyer can release it first"
     :limit(rule) => "limit {rule} at most"
   }
 }
