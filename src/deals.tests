@@ -359,6 +359,92 @@ test "a renewal names the option that it lies inside, unless another deal is in 
     == "ERR conflict deal 3 is granted and covers france in en on 2028-01-01"
 }
 
+// ## Grants that were agreed under an option
+
+fn under_option(id: Int) -> Text { "ERR conflict deal {id} was agreed under its buyer's option" }
+
+test "a grant that was agreed inside a live option goes to its buyer, however the option ends" {
+  var desk = desk_with_option_for("3s")
+  wanted = each("exclusive uk en", "nonexclusive scotland en")
+  desk.now += 3s - 1ms
+  expect desk.accept_from_ash("{wanted} {term}") == "OK"
+  asked = "OK 1\ndeal 2 asking birch 1970-01-03T00:00:02.999Z dune {wanted} {term} 500"
+  expect desk.send("birch", "MATCH 2") == under_option(2)
+
+  if each(true, false) { desk.must("ash", "RELEASE 1") } else { desk.now += 47h }
+  expect desk.send("birch", "MATCH 2") == under_option(2)
+  expect desk.send("birch", "DEALS") == asked
+  expect desk.send("cedar", "MATCH 2") == "ERR missing there's no deal 2"
+  for who in ["ash", "agent"] { expect desk.send(who, "MATCH 2") == out_of_turn }
+
+  desk.must("birch", "PASS 2")
+  expect desk.send("birch", "MATCH 2") == out_of_turn
+  desk.now += 48h - 1ms
+  expect desk.send("cedar", "MATCH 2") == under_option(2)
+  desk.must("cedar", "PASS 2")
+  expect desk.heard("ash", 2) == ["waiting", "granted"]
+  for holder in ["birch", "cedar"] { expect desk.heard(holder, 2) == ["asking", "passed"] }
+}
+
+test "an offer that's made while the option is live, but accepted after it, can be matched" {
+  var desk = desk_with_option_for("3s")
+  desk.must("ash", "OFFER dune ash 1h exclusive uk en {term} 500")
+  desk.now += 3s
+  desk.must("agent", "ACCEPT 2")
+  expect desk.send("birch", "MATCH 2") == "OK"
+  expect desk.heard("birch", 2) == ["asking", "granted"]
+}
+
+// Ash has agreed a grant inside its option as deal 2, and offer 3 would change the price.
+fn desk_with_amendment() -> Desk {
+  var desk = desk_with_option_for("3s")
+  expect desk.accept_from_ash("exclusive uk en {term}") == "OK"
+  desk.must("ash", "AMEND 2 1h exclusive uk en {term} 400")
+  desk
+}
+
+test "a change that's accepted while the option is live can't be matched either" {
+  var desk = desk_with_amendment()
+  desk.must("agent", "ACCEPT 3")
+  expect desk.send("birch", "MATCH 3") == under_option(3)
+  desk.now += 3s
+  expect desk.send("birch", "MATCH 3") == under_option(3)
+  expect desk.send("birch", "MATCH 2") == out_of_turn
+}
+
+test "a change that's accepted after the option has lapsed can be matched" {
+  var desk = desk_with_amendment()
+  desk.now += 3s
+  desk.must("agent", "ACCEPT 3")
+  expect desk.send("birch", "MATCH 3") == "OK"
+}
+
+test "a change that's declined after the option has lapsed leaves the deal its buyer's" {
+  var desk = desk_with_amendment()
+  desk.now += 3s
+  desk.must("agent", "DECLINE 3")
+  expect desk.send("birch", "MATCH 2") == under_option(2)
+}
+
+test "a grant stays its buyer's when the option around it ends before a smaller one" {
+  var desk = desk_with_two_holders()
+  desk.must("agent", "REFUSAL dune none")
+  for area in ["world", "uk"] {
+    expect desk.accept_from_ash("option:90d {area} en {term}") == "OK"
+  }
+
+  for option in 1..=2 { expect desk.heard("ash", option) == ["reserved"] }
+  desk.must("agent", "REFUSAL dune birch:48h cedar:48h")
+  expect desk.accept_from_ash("exclusive world en {term}") == "OK"
+  for option in 1..=2 {
+    desk.must("ash", "RELEASE {option}")
+    expect desk.send("birch", "MATCH 3") == under_option(3)
+  }
+
+  for holder in ["birch", "cedar"] { desk.must(holder, "PASS 3") }
+  expect desk.heard("ash", 3) == ["waiting", "granted"]
+}
+
 // ## What a refusal gives away
 
 // Returns the refusal that a party gets for each thing that it could ask about deal 1.

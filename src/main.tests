@@ -2,8 +2,8 @@
 import random
 import tasks
 import server/scenarios {
-  checkpoint, close, move_clock, power_loss, send_sigterm, set_disk_fault, start, wait, write_bytes,
-  write_bytes_until,
+  checkpoint, close, kill, move_clock, power_loss, send_sigterm, set_disk_fault, start, wait,
+  write_bytes, write_bytes_until,
 }
 
 with scenarios
@@ -343,6 +343,54 @@ test "an offer and an option whose time ran out during an outage end once it's o
     wait(5s)
     expect heard("ash") == ["reserved", "lapsed"]
     expect visit("birch", "TITLES").contains("* 2 offer 2 expired\n")
+  })
+}
+
+// Ash has an option for an hour, as deal 1, and offer 2 is for what it reserves. Birch and then
+// Cedar hold first refusal.
+fn set_up_option() {
+  set_up([])
+  expect send("agent", "REFUSAL dune birch:48h cedar:48h") == "OK"
+  for terms in ["option:1h world all 2027-01-01 2027-12-31", world] {
+    expect outcome(visit("ash", "OFFER dune ash 1d {terms} 5")).starts_with("OK")
+  }
+
+  expect outcome(visit("agent", "ACCEPT 1")) == "OK"
+  for holder in ["birch", "cedar"] { expect outcome(visit(holder, "PASS 1")) == "OK" }
+}
+
+const under_option = "ERR conflict deal 2 was agreed under its buyer's option\n"
+
+test "a grant that was agreed under an option is still its buyer's after a crash" {
+  with_server(() => {
+    set_up_option()
+    expect outcome(visit("agent", "ACCEPT 2")) == "OK"
+    if each(true, false) { kill() } else { power_loss() }
+    move_clock(2h)
+    start([])
+
+    wait(5s)
+    expect heard("ash") == ["waiting", "reserved", "lapsed"]
+    for holder in ["birch", "cedar"] {
+      expect visit(holder, "MATCH 2").contains(under_option)
+      expect outcome(visit(holder, "PASS 2")) == "OK"
+    }
+
+    expect visit("ash", "DEALS").contains("deal 2 granted ash")
+  })
+}
+
+test "when an option is released just as its grant is accepted, whichever came first decides" {
+  with_server(() => {
+    set_up_option()
+    replies = simulate(only: [], () => {
+      tasks.all(() => outcome(visit("ash", "RELEASE 1")), () => outcome(visit("agent", "ACCEPT 2")))
+    })
+
+    expect replies == ("OK", "OK")
+    before_release = visit("ash", "TITLES").cut_text("deal 1 released").0
+    expected = if before_release.contains("deal 2 waiting") { under_option } else { "\nOK\n" }
+    expect visit("birch", "MATCH 2").contains(expected)
   })
 }
 
