@@ -54,6 +54,9 @@ pub type Deal {
   pub readonly holders: List<Holder>,
   pub readonly turns_over: Size,  // How many holders have passed or run out of time.
   pub readonly stage: Stage,
+  // It lay inside a live option of its buyer's when it was put to the holders, so none can match it.
+  // A deal that was saved without this keeps them out only while an option is live.
+  pub readonly is_under_option: Bool = false,
 }
   where turns_over <= holders.size
     and (stage is not :asking(_) or turns_over < holders.size)
@@ -65,6 +68,7 @@ pub type Deal {
       and @buyer == old @buyer
       and @terms == old @terms
       and @holders == old @holders
+      and @is_under_option == old @is_under_option
   }
 
 pub Deal is store.Row, Equal
@@ -141,6 +145,11 @@ pub spec fn Deal.is_option_of(self, name: Name) -> Bool {
   @stage is :reserved(_) and @is_with(name)
 }
 
+// It has gone to its buyer, or else it has gone to nobody and can't be matched.
+pub spec fn Deal.is_safe_from_holders(self) -> Bool {
+  @turns_over == @holders.size or (@is_under_option and @stage is :asking(_) | :replaced)
+}
+
 // The two may have the same rights if neither is exclusive, or if this is a live option of the
 // newcomer's publisher. That's the newcomer's buyer for as long as its holders are being asked.
 pub spec fn Deal.admits(self, newcomer: Deal) -> Bool {
@@ -213,8 +222,9 @@ pub spec fn Deal.as_of(self, now: Moment) -> Deal {
 pub spec fn Deal.follows(self, earlier: Deal, now: Moment) -> Bool {
   current = earlier.as_of(now)
   self == earlier or self == current or match current.stage {
-    :asking(_) =>
-      self == current.passed_on(now) or self == current.matched(now) or self == current.replaced()
+    :asking(_) => self == current.passed_on(now)
+      or (self == current.matched(now) and not current.is_under_option)
+      or self == current.replaced()
     :reserved(_) => self == current.released()
     else => false
   }

@@ -176,6 +176,13 @@ pub fn accept(edit state: State, by: Party, id: Id, now: Moment) {
     succeeds or overlaps_own_purchase(old state, offer, now)
   }
 
+  // **An option used in time.** What's agreed inside a live option is safe from the holders.
+  claim if succeeds
+      and deal_in(state, id) is some(deal)
+      and overlaps_option(old state, deal.buyer, deal.title, deal.terms, now) {
+    deal.is_safe_from_holders()
+  }
+
   // **No way around first refusal.** If the buyer's option will keep holders from the new deal,
   // it's a grant, and all of it is reserved for the buyer already.
   claim if succeeds

@@ -39,7 +39,14 @@ data ModelOffer {
 
 // `line` is who may still get it, in order. It's `asking` while there's a holder ahead of the
 // buyer.
-data ModelDeal { buyer: Text, paper: Paper, line: List<Text>, status: Text = "", ends: Int = 0 }
+data ModelDeal {
+  buyer: Text,
+  paper: Paper,
+  line: List<Text>,
+  can_be_matched: Bool,
+  status: Text = "",
+  ends: Int = 0,
+}
 
 data Model {
   hour: Int = 0,
@@ -144,7 +151,8 @@ fn Model.accept(edit self, who: Str, id: Int) -> Bool {
     earlier.status = "replaced"
   }
 
-  var deal = ModelDeal { buyer: offer.firm, paper: offer.paper, line: [] }
+  can_be_matched = not is_inside_option
+  var deal = ModelDeal { buyer: offer.firm, paper: offer.paper, line: [], can_be_matched }
   for holder in @holders {
     if holder == offer.firm { break }
     deal.line.push(holder)
@@ -162,7 +170,7 @@ fn Model.respond(edit self, verb: Str, who: Str, id: Int) -> Bool {
   if deal.line[0] != who { return false }
   match (verb, deal.status[..]) {
     ("PASS", "asking") => deal.end_turn(@hour)
-    ("MATCH", "asking") if @is_free(who, deal.paper, id) => {
+    ("MATCH", "asking") if deal.can_be_matched => {
       deal.line.truncate(1)
       deal.start_turn(@hour)
     }
@@ -290,38 +298,51 @@ test "random negotiations go as the model says" {
       + "asking,granted,lapsed,released,replaced,reserved"
 }
 
+// What becomes of the option: it ends before the deal is accepted, or after, or not at all.
+type Ending = released_first | lapsed_first | released_later | lapsed_later | still_live
+
 // Ash has an option, and tries for the deal. Returns what comes of that when Birch tries to match.
-fn bid_beside_option(option: Paper, deal: Paper, is_amendment: Bool) -> Text {
+fn bid_beside_option(option: Paper, deal: Paper, is_amendment: Bool, ending: Ending) -> Text {
   var real = Desk.new()
-  real.must("agent", "REFUSAL dune birch:1h")
+  real.must("agent", "REFUSAL dune birch:2d")
   expect real.agree("ash", option.words) == "OK"
   real.must("birch", "PASS 1")
   expect real.agree("ash", "exclusive usa en 2040-01-01 2040-12-31 5") == "OK"
-  real.must("ash", "{if is_amendment { "AMEND 2" } else { "OFFER dune ash" }} 1h {deal.words}")
+  real.must("ash", "{if is_amendment { "AMEND 2" } else { "OFFER dune ash" }} 2d {deal.words}")
 
+  if ending is :released_first { real.must("ash", "RELEASE 1") }
+  if ending is :lapsed_first { real.now += 1h * option_hours }
   if real.send("agent", "ACCEPT 3") != "OK" { return "refused" }
+  if ending is :released_later { real.must("ash", "RELEASE 1") }
+  if ending is :lapsed_later { real.now += 1h * option_hours }
+
   if real.send("birch", "MATCH 3") == "OK" { return "matched" }
   real.must("birch", "PASS 3")
   "bought"
 }
 
-test "an option keeps a holder from a grant of what it covers, and from nothing else" {
+test "an option keeps a holder from a grant that's agreed inside it in time, and from nothing else" {
   set_time_limit(120s)
   var rng = random.new(1), seen = Set<Text>()
   for round in 0..1000 {
     option = random_paper(edit rng, ["option:1d"])
     deal = random_paper(edit rng, kinds)
-    expected = if option.cells.has_all(deal.cells) and deal.kind != "option:1d" {
-      "bought"
-    } else if option.cells.has_any(deal.cells) {
-      "refused"  // Whichever of them got it would wrong the other.
-    } else {
-      "matched"
-    }
+    for ending in Ending.all {
+      expected = if ending is :released_first | :lapsed_first {
+        "matched"
+      } else if option.cells.has_all(deal.cells) and deal.kind != "option:1d" {
+        "bought"
+      } else if option.cells.has_any(deal.cells) {
+        "refused"  // Whichever of them got it would wrong the other.
+      } else {
+        "matched"
+      }
 
-    outcome = bid_beside_option(option, deal, is_amendment: round % 2 == 0)
-    expect (option.words, deal.words, outcome) == (option.words, deal.words, expected)
-    seen.add(outcome)
+      outcome = bid_beside_option(option, deal, is_amendment: round % 2 == 0, ending)
+      drawn = (option.words, deal.words, ending)
+      expect (drawn, outcome) == (drawn, expected)
+      seen.add(outcome)
+    }
   }
 
   expect seen.size == 3
