@@ -1,21 +1,19 @@
 # Notes
 
 ## Open questions about the spec
-- **Should an option protect a deal that was agreed in time, until the holders have answered?** Ash agrees to buy what its option reserves. Birch can't match while the option is live, but if its turn outlasts the option, it can stay silent until then, and match. So a buyer is only safe if it agrees the deal with all of the holders' time still to run on its option. The spec reserves the rights "until a deadline", so it stays. The alternative is to refuse the match whenever the option was live at acceptance.
 - **Are the limits on a publisher high enough?** The spec gives none. It has 32 connections, and 100 MB of offers for good, since offers are never deleted. A publisher who makes 20 offers a day reaches that in about eight years, and raising it takes a new build.
-- **What should a holder get if the option around a deal ends, and a smaller one is still live?** Ash has options on the world and on the UK, and agrees a deal for the world. If the world option is released or lapses during Birch's turn, the UK option still blocks Birch's match, though it covers only part of the deal. Rules 2 and 8 can't both hold there, and rule 2 is kept. Refusing such a deal until Ash releases the smaller option would close the gap, but a deal inside one of its buyer's options has to be accepted.
 - **May a conflict say how a rival's deal stands?** It gives that deal's id and status, and never a name. So a publisher with an overlapping offer to accept can tell when a deal that it passed on or lost is settled or ends, and a holder whose match is blocked learns which option is the buyer's. The spec leaves the explanation to the builder, so it stays.
 - **Does it matter that ids show how busy the agency is?** Offers are numbered in one sequence, so a publisher can tell from the gaps how many other offers were made, though not by whom or for what.
 
 ## Rules that must always hold
 1. What I bought exclusively isn't granted to anyone again: no other grant shares a territory, a language and a day with mine, even if two of us accept at once.
-2. While my option is live, no rival gets any of the rights that it reserves, and I can still agree a grant of them.
+2. While my option is live, no rival gets any of the rights that it reserves, and I can still agree a grant of them. If I agree one inside it in that time, no rival gets that deal, however long the holders take.
 3. If I hold first refusal, no deal goes to someone behind me until I've passed or my full time has run out, and nobody is asked before their turn.
 4. If a deal is changed, we holders are all asked again from the top, and nobody can match the old terms.
 5. An offer that has expired or been countered can't be accepted, and nobody accepts their own offer or someone else's.
 6. What the server has confirmed, or told me in a notice, is still true after a crash.
 7. No rival sees my offers, or learns that I'm the one behind a deal.
-8. If I hold first refusal and match in my turn, I get the deal, unless all of it is under the buyer's live option. The exceptions are the open question on a smaller option, and a saved deal that already reaches beyond its buyer's option, which stays as it is.
+8. If I hold first refusal and match in my turn, I get the deal, unless it's a grant that was agreed wholly inside its buyer's live option, or a saved deal under the earlier rule below.
 9. No rival can keep me from offering or matching by using up the server's connections or its memory.
 
 ## Other rules
@@ -23,7 +21,9 @@
 - If the buyer holds first refusal too, only the holders ahead of it are asked.
 - A deal keeps the holders that its title had when it was agreed. An amended deal gets the holders of that day.
 - A holder's time runs while it's offline or the server is down, and the question waits in its notices. The next holder's time only starts when that one is asked.
-- A deal that has a holder to ask, and overlaps a live option of its own buyer, is accepted only if it's a grant that lies wholly inside one of the buyer's live options. Its holders are asked, but can't match while the option is live. This goes for amendments too.
+- A deal that has a holder to ask, and overlaps a live option of its own buyer, is accepted only if it's a grant that lies wholly inside one of the buyer's live options. This goes for amendments too.
+- The moment of acceptance decides whether a deal can be matched, and an accepted amendment is judged at its own. So a grant stays its buyer's when the option around it ends, whether or not a smaller option is still live.
+- A deal that an earlier release left waiting in saved data keeps the earlier rule: it can be matched just when no live option of its buyer's overlaps it.
 - "Inside" goes by the territories, languages and days that are covered, however they're written. `all` is more than any list of languages, and two options don't add up to one.
 - A region is more than the territories defined inside it so far. `iberia-spain` and `iberia-portugal` overlap, since Andorra may be added later.
 - A deal that's waiting on first refusal holds its rights against everyone, even its own buyer, since nobody knows yet who will get it.

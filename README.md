@@ -90,6 +90,10 @@ It also has to be a grant. An option that lies inside the buyer's live one would
 
     ERR conflict deal 1 is the buyer's option and the offer would renew it; the buyer can release it first
 
+A grant that lies inside one when it's accepted can never be matched, even if the option then lapses or is released. Its holders are still asked in order, each with its full time, and can pass. `MATCH` from the holder being asked changes nothing, and gets:
+
+    ERR conflict deal 2 was agreed under its buyer's option
+
 A line may have 4,096 bytes, a deal may name 256 territories, and territories nest 16 deep. A publisher may have 32 connections open, and a further `HELLO` gets `ERR limit`. The server sends `BYE …` and closes the connection if a line is too long or it's full.
 
 Nothing is ever deleted, and all of the data is held in memory as well as on disk. So each publisher has a quota, for good: 1,000 offers on each title, and 100 MB of offers in all, which is about 60,000 ordinary ones. Counteroffers and amendments count. Past its quota, a publisher can still accept the agency's offers, and match. A server with 512 MB of memory has room for any one publisher to use all of its quota. The agency has none. If memory does fill up, `MATCH`, `PASS` and `RELEASE` still work, and other writes get `ERR down`.
@@ -100,7 +104,8 @@ The proofs start from a request that has been parsed, or a timer that has fired,
 **Rights**
 - After any change, no exclusive grant shares a title, a place, a language and a day with another grant, and no live option shares those with a rival's grant or live option. The search for an overlap is exact: it misses none, and invents none.
 - A grant is never changed or removed. Until an option's time is up, only its holder can end it.
-- A conflict refuses `ACCEPT` of a grant inside its buyer's live option only if the buyer has already bought, or agreed to buy, some of the same rights. That doesn't promise the buyer the deal: a holder whose turn outlasts the option can still match it (NOTES.md).
+- A conflict refuses `ACCEPT` of a grant inside its buyer's live option only if the buyer has already bought, or agreed to buy, some of the same rights.
+- No holder ever gets a deal that was accepted inside its buyer's live option, however long the holders take and whatever becomes of the option. An accepted amendment is a new deal.
 
 **Offers**
 - `ACCEPT` succeeds exactly when the caller is the offer's recipient, the offer is open and in time, any deal that it amends is still being put to its holders, no other deal is in the way, and it doesn't reach beyond or renew its buyer's option with a holder to ask. That goes by the time of the request, even if a timer is late.
@@ -112,13 +117,13 @@ The proofs start from a request that has been parsed, or a timer that has fired,
 - A new deal starts with all the holders who outrank its buyer, in order. Accepting an amendment does that too, and ends the old deal, which is always the same buyer's.
 - `MATCH`, `PASS`, `RELEASE` and the timers each save the right step for their deal, and otherwise only meet deadlines that have passed. A pass or a timeout moves on by exactly one holder, who gets its whole time, and the buyer gets the deal only after the last.
 - Until a turn's time is up, only its holder or an accepted amendment can end it. A holder's notice is saved in the change that begins its turn, and it gets none about that deal before then.
-- A holder who matches in its turn gets the deal, unless a live option of the buyer's overlaps it. A deal that has a holder to ask and overlaps such an option is accepted only if it's a grant that lies wholly inside one of them. That's about the moment of acceptance: NOTES.md has an open question on what follows if that option ends before a smaller one.
+- A holder who matches in its turn gets the deal, unless it was agreed under the buyer's option, or a live option of the buyer's overlaps it. A deal that has a holder to ask and overlaps such an option is accepted only if it's a grant that lies wholly inside one of them.
 
 **Privacy**
 - A connection acts for the party that its token was found to name, and reads only that party's notices. A notice is never changed or removed.
 - An offer is listed, shown or sent in a notice only to its two sides, and a deal only to the agency, its buyer and the holders whose turn has come. Only agents can list the holders.
 - What a publisher is shown of a deal depends only on its id, its title, its terms and that publisher's own part in it, and not on who else is behind it. A holder whose turn is over, or a buyer who lost, is shown nothing of what happens next.
-- A command's refusal depends on no more than that and the publisher's own offers, with two exceptions. One is the quota. The other is a conflict, which gives a deal's id, its status and a use that both cover, or else the id of the buyer's own option.
+- A command's refusal depends on no more than that and the publisher's own offers, with two exceptions. One is the quota. The other is a conflict, which gives a deal's id, its status and a use that both cover, or the id of the buyer's own option, or tells the holder in turn that its deal was agreed under an option.
 - None of that covers how long a reply takes, or what gaps in the ids give away (NOTES.md).
 
 That a closed offer, a grant or a notice never changes is also checked on every change.

@@ -54,8 +54,8 @@ pub type Deal {
   pub readonly holders: List<Holder>,
   pub readonly turns_over: Size,  // How many holders have passed or run out of time.
   pub readonly stage: Stage,
-  // It lay inside a live option of its buyer's when it was put to the holders, so none can match it.
-  // A deal that was saved without this keeps them out only while an option is live.
+  // It lay inside a live option of its buyer's when it was put to the holders, so none can match
+  // it. A deal that was saved without this keeps them out only while an option is live.
   pub readonly is_under_option: Bool = false,
 }
   where turns_over <= holders.size
@@ -76,12 +76,14 @@ pub Deal is store.Row, Equal
 // `ranking` is all of the title's holders, in order of priority.
 pub fn Deal.new(title: Name, buyer: Name, agreed: Terms, ranking: [Holder], now: Moment) -> Deal {
   claim result.title == title and result.buyer == buyer and result.terms == agreed
-  claim result.begins_round(ranking, now)
+  claim result.begins_round(ranking, now) and not result.is_under_option
 
   ahead = ranking[..(ranking.find_where(holder => holder.name == buyer) else ranking.size)]
   stage = stage_for(ahead.first(), agreed, now)
   Deal { title, buyer, terms: agreed, holders: ahead, turns_over: 0, stage }
 }
+
+pub fn Deal.under_option(take self) -> Deal { Deal { ..self, is_under_option: true } }
 
 // ## Where it stands
 
@@ -228,6 +230,15 @@ pub spec fn Deal.follows(self, earlier: Deal, now: Moment) -> Bool {
     :reserved(_) => self == current.released()
     else => false
   }
+}
+
+// **An option used in time.** No holder gets a deal that was safe from them, however long they take
+// and whatever becomes of the option. State.rules proves that every change `follows`.
+pub proof fn stays_its_buyers(earlier: Deal, later: Deal, now: Moment) {
+  require earlier.is_safe_from_holders() and later.follows(earlier, now)
+
+  claim later.is_safe_from_holders()
+  claim later.stage is :asking(_) | :replaced or later.is_with(earlier.buyer)
 }
 
 pub spec fn Deal.is_overdue(self, now: Moment) -> Bool {

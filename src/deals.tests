@@ -84,9 +84,10 @@ test "the holders are asked about an option and again about its grant, but it ke
 
   expect desk.agree("ash", "exclusive {usa} 100") == "OK"
   desk.now += 30m - 1ms
-  expect desk.send("birch", "MATCH 2").starts_with("ERR conflict deal 1 is reserved")
+  expect desk.send("birch", "MATCH 2") == under_option(2)
+  expect desk.send("ash", "DEALS").starts_with("OK 2\ndeal 1 reserved ash 1970-01-01T01:29:00.000Z")
   desk.now += 1ms
-  expect desk.send("birch", "MATCH 2") == "OK"
+  expect desk.send("birch", "MATCH 2") == under_option(2)
 }
 
 test "a holder who matches an option has the option" {
@@ -191,8 +192,7 @@ test "a buyer can offer for its option and for the rest separately" {
     expect desk.accept_from_ash("exclusive {area} en {term}") == "OK"
   }
 
-  expect desk.send("birch", "MATCH 2")
-    == "ERR conflict deal 1 is reserved and covers uk in en on 2028-01-01"
+  expect desk.send("birch", "MATCH 2") == under_option(2)
   desk.must("birch", "MATCH 3")
   desk.must("birch", "PASS 2")
   expect desk.heard("ash", 2) == ["waiting", "granted"]
@@ -275,17 +275,15 @@ test "an option that was won by matching limits its holder too, on that title al
   expect desk.agree("cedar", "exclusive world en {term} 1", title: "emma") == "OK"
 }
 
-test "a deal need lie inside just one option, and each keeps rivals out for as long as it's live" {
+test "a deal need lie inside just one option, even if it reaches beyond an earlier one" {
   var desk = desk_with_option()
   desk.must("agent", "REFUSAL dune none")
   expect desk.accept_from_ash("option:90d world en {term}") == "OK"
   desk.must("agent", "REFUSAL dune birch:48h")
   expect desk.accept_from_ash("exclusive world en {term}") == "OK"
 
-  // This is the open question in NOTES.md.
   desk.must("ash", "RELEASE 2")
-  expect desk.send("birch", "MATCH 3")
-    == "ERR conflict deal 1 is reserved and covers uk in en on 2028-01-01"
+  expect desk.send("birch", "MATCH 3") == under_option(3)
 }
 
 // ## Renewing an option

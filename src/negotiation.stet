@@ -174,6 +174,8 @@ pub fn accept(edit state: State, by: Party, id: Id, now: Moment) {
         now,
       ) {
     succeeds or overlaps_own_purchase(old state, offer, now)
+  } by {
+    option_leaves_no_rival(old state, id, now)
   }
 
   // **An option used in time.** What's agreed inside a live option is safe from the holders.
@@ -187,8 +189,9 @@ pub fn accept(edit state: State, by: Party, id: Id, now: Moment) {
   // it's a grant, and all of it is reserved for the buyer already.
   claim if succeeds
       and deal_in(state, id) is some(deal)
-      and deal.stage is :asking(_)
-      and overlaps_option(old state, deal.buyer, deal.title, deal.terms, now) {
+      and (deal.is_under_option
+        or (deal.stage is :asking(_)
+          and overlaps_option(old state, deal.buyer, deal.title, deal.terms, now))) {
     deal.terms.kind is not :option(_)
       and is_inside_option(old state, deal.buyer, deal.title, deal.terms, now)
   }
@@ -202,10 +205,34 @@ pub fn accept(edit state: State, by: Party, id: Id, now: Moment) {
   if amends is some(amended) { replace_deal(edit state, by, amended) }
 
   deal = Deal.new(title, publisher, offer.terms, state.refusals.holders(title), now)
+
+  // The register is up to date, so what's true of it is what was true at this moment.
+  prove if deal_in(state, id) is none {
+    state.register.has_room_for(id, deal) == is_unopposed(old state, offer, now)
+  }
+
+  prove state.register.overlaps_own_option(deal)
+    == overlaps_option(old state, publisher, title, offer.terms, now)
+  prove state.register.is_inside_own_option(deal)
+    == is_inside_option(old state, publisher, title, offer.terms, now)
   add_deal(edit state, id, deal)
 }
 
 fn replace_deal(edit state: State, by: Party, id: Id) {
+  claim succeeds == (deal_in(old state, id) is some(amended) and amended.may_be_amended_by(by))
+  claim if succeeds {
+    deal_in(old state, id) is some(amended)
+      and state.register.saves((old state).register, id, amended.replaced())
+  }
+
+  claim if fails reason {
+    if known_deal(old state, by, id) is some(amended) {
+      amended.explains(reason, by, is_release: false)
+    } else {
+      reason.is_missing("deal", id)
+    }
+  }
+
   claim if succeeds { keeps_holders_told(state, old state) }
 
   before = state.register.rows.get(id)
@@ -217,8 +244,8 @@ fn add_deal(edit state: State, id: Id, deal: Deal) {
   require deal.is_binding()
   claim if succeeds { keeps_holders_told(state, old state) }
 
-  state.register.add(id, deal)
-  announce(edit state, id, none, deal)
+  added = state.register.add(id, deal)
+  announce(edit state, id, none, added)
 }
 
 pub type Response = match_terms | pass | release
@@ -231,8 +258,7 @@ pub fn respond(edit state: State, by: Party, id: Id, response: Response, now: Mo
     succeeds == may_respond(by, response, saved, now)
   }
 
-  // **A match wins.** Only the buyer's live option can keep a deal from a holder who matches in
-  // turn.
+  // **A match wins.** Only the buyer's option can keep a deal from a holder who matches in turn.
   claim if response is :match_terms and may_match(old state, by, id, now) { succeeds }
 
   // **An option reserves.** A holder's match takes nothing from anyone else's.

@@ -202,7 +202,8 @@ pub spec fn may_accept(state: State, by: Party, id: Id, now: Moment) -> Bool {
 }
 
 // The offer is closed, and its id is a new deal for just its terms, whose round starts from the
-// top. A deal that it amends is replaced, and the others only met their deadlines.
+// top. It's under its buyer's option just if there are holders to ask and a live one covers it. A
+// deal that it amends is replaced, and the others only met their deadlines.
 pub spec fn has_accepted(state: State, was: State, by: Party, id: Id, now: Moment) -> Bool {
   offer = offer_in(was, id) else return false
   Subject { title, publisher, amends } = offer.subject
@@ -214,6 +215,8 @@ pub spec fn has_accepted(state: State, was: State, by: Party, id: Id, now: Momen
     and deal.buyer == publisher
     and deal.terms == offer.terms
     and deal.begins_round(was.refusals.ranking(title), now)
+    and deal.is_under_option
+      == (deal.stage is :asking(_) and overlaps_option(was, publisher, title, offer.terms, now))
     and amends_in_time(was, by, offer, now)
     and every other: Id {
       if amends == other {
@@ -253,6 +256,15 @@ spec fn overlaps_own_purchase(state: State, offer: Offer, now: Moment) -> Bool {
   }
 }
 
+// No rival has any of what's inside a live option, so only the buyer's own deal can be in the way.
+proof fn option_leaves_no_rival(state: State, id: Id, now: Moment) {
+  claim if state.register.is_sound()
+      and offer_in(state, id) is some(offer)
+      and is_inside_option(state, offer.subject.publisher, offer.subject.title, offer.terms, now) {
+    is_unopposed(state, offer, now) or overlaps_own_purchase(state, offer, now)
+  }
+}
+
 // ## Matching, passing and releasing
 
 pub spec fn may_respond(by: Party, response: Response, saved: Deal, now: Moment) -> Bool {
@@ -266,6 +278,7 @@ pub spec fn may_match(state: State, by: Party, id: Id, now: Moment) -> Bool {
   state.register.is_sound()
     and deal_in(state, id) is some(asked)
     and asked.is_turn_of(by, now)
+    and not asked.is_under_option
     and not overlaps_option(state, asked.buyer, asked.title, asked.terms, now)
 }
 
@@ -288,6 +301,7 @@ pub spec fn has_responded(
 ) -> Bool {
   deal_in(was, id) is some(saved)
     and may_respond(by, response, saved, now)
+    and not (response is :match_terms and saved.is_under_option)
     and deal_in(state, id) == after_response(saved.as_of(now), response, now)
     and every other: Id {
       other == id or deal_in(state, other) == caught_up(was, other, saved.title, now)
@@ -394,7 +408,11 @@ pub spec fn explains_response(
   saved = known_deal(state, by, id) else return reason.is_missing("deal", id)
   if may_respond(by, response, saved, now) {
     return response is :match_terms
-      and explains_conflict(state, reason, saved.title, saved.terms, now)
+      and if saved.is_under_option {
+        reason == :under_option(id)
+      } else {
+        explains_conflict(state, reason, saved.title, saved.terms, now)
+      }
   }
 
   if response is :release {

@@ -176,10 +176,12 @@ spec fn Register.shuts_out_holders(self, deal: Deal) -> Bool {
   @overlaps_own_option(deal) and (deal.terms.kind is :option(_) or not @is_inside_own_option(deal))
 }
 
-fn Register.check_own_options(self, deal: Deal) {
+// Returns whether the deal is a grant inside one of them.
+fn Register.check_own_options(self, deal: Deal) -> Bool {
   claim fails == @shuts_out_holders(deal)
+  claim if succeeds { result == @overlaps_own_option(deal) }
 
-  overlapped = @find_overlapped_option(deal) else return
+  overlapped = @find_overlapped_option(deal) else return false
   for row in @rows.all_with_key(it => it.binding_on, deal.title) {
     invariant every id: Id {
       if @rows.row(id) is some(seen)
@@ -193,7 +195,7 @@ fn Register.check_own_options(self, deal: Deal) {
     if not option.is_reserved_for(deal.buyer) { continue }
     if not deal.terms.rights.are_inside(option.terms.rights) { continue }
     if deal.terms.kind is :option(_) { fail Rejection.renewal(row.key()) }
-    return
+    return true
   }
 
   fail Rejection.beyond_option(overlapped)
@@ -230,11 +232,16 @@ pub spec fn Register.saves(self, was: Register, id: Id, deal: Deal) -> Bool {
     and every other: Id { other == id or @rows.row(other) == was.rows.row(other) }
 }
 
-pub fn Register.add(edit self, id: Id, deal: Deal) {
+// Returns the deal as it's saved.
+pub fn Register.add(edit self, id: Id, deal: Deal) -> Deal {
   require deal.is_binding()
   claim if (old self).is_sound() { @is_sound() }
 
-  claim if succeeds { (old @rows).row(id) is none and @saves(old self, id, deal) }
+  claim if succeeds { (old @rows).row(id) is none and @saves(old self, id, result) }
+  claim if succeeds {
+    is_under_option = deal.stage is :asking(_) and (old self).overlaps_own_option(deal)
+    result == if is_under_option { deal.under_option() } else { deal }
+  }
 
   claim succeeds
     == ((old self).has_room_for(id, deal)
@@ -266,8 +273,10 @@ pub fn Register.add(edit self, id: Id, deal: Deal) {
   }
 
   @check_room_for(id, deal)
-  if deal.stage is :asking(_) { @check_own_options(deal) }
-  @rows.insert(id, deal)
+  is_under_option = deal.stage is :asking(_) and @check_own_options(deal)
+  added = if is_under_option { deal.under_option() } else { deal }
+  @rows.insert(id, added)
+  added
 }
 
 // Moves a deal on if its deadline has passed, and then returns it.
@@ -286,14 +295,16 @@ pub fn Register.meet_deadline(edit self, id: Id, now: Moment) -> Deal? {
   deal
 }
 
-// The buyer's own option makes no room for a holder, so the deal is checked again.
+// A deal that was saved without `is_under_option` may still overlap its buyer's option, which makes
+// no room for a holder. So the deal is checked again.
 pub fn Register.match_terms(edit self, by: Party, id: Id, now: Moment) -> Deal {
   claim if (old self).is_sound() { @is_sound() }
 
-  // **A match wins.** Only the buyer's live option can keep a deal from a holder who matches in
-  // turn.
+  // **A match wins.** Only the buyer's option can keep a deal from a holder who matches in turn.
   claim if (old self).is_sound() and (old @rows).row(id) is some(asked) {
-    if asked.is_turn_of(by, now) and not (old self).overlaps_own_option(asked) { succeeds }
+    if asked.is_turn_of(by, now) and not (old self).overlaps_own_option(asked) {
+      succeeds or asked.is_under_option
+    }
   }
 
   claim if succeeds {
@@ -303,6 +314,7 @@ pub fn Register.match_terms(edit self, by: Party, id: Id, now: Moment) -> Deal {
   claim if succeeds {
     (old @rows).row(id) is some(asked)
       and asked.is_turn_of(by, now)
+      and not asked.is_under_option
       and result == asked.matched(now)
       and @saves(old self, id, result)
   }
@@ -311,6 +323,7 @@ pub fn Register.match_terms(edit self, by: Party, id: Id, now: Moment) -> Deal {
 
   var deal = @seen_by(by, id)
   deal.match_terms(by, now)
+  if deal.is_under_option { fail Rejection.under_option(id) }
   @check_room_for(id, deal)
   @rows.put(id, deal)
   deal

@@ -80,3 +80,21 @@ test "only its holder can release an option, and a grant can't be released" {
   expect desk.agree("birch", "exclusive usa en {year} 1") == "OK"
   expect desk.send("birch", "RELEASE 2") == "ERR closed granted"
 }
+
+test "a deal that was already waiting in saved data can be matched once the option has ended" {
+  var desk = Desk.new()
+  expect desk.agree("ash", "option:1h usa en {year} 1") == "OK"
+  desk.must("agent", "REFUSAL dune birch:48h")
+  desk.must("ash", "OFFER dune ash 1h {each("exclusive", "option:9d")} usa en {year} 1")
+
+  // This is how such a deal is read, since `is_under_option` is left at its default.
+  offer = desk.state.offers.answer(:agency, Id(2), :accept, desk.now)
+  saved = Deal.new("dune", "ash", offer.terms, desk.state.refusals.holders("dune"), desk.now)
+  desk.state.register.rows.insert(Id(2), saved)
+
+  desk.now += 1h - 1ms
+  expect desk.send("birch", "MATCH 2")
+    == "ERR conflict deal 1 is reserved and covers usa in en on 2027-01-01"
+  desk.now += 1ms
+  expect desk.send("birch", "MATCH 2") == "OK"
+}

@@ -12,7 +12,8 @@ pub type Rejection =
   | out_of_turn
   | conflict(deal: Id, stage: Text, shared: Use)
   | beyond_option(option: Id)  // The buyer's option would keep holders from more than it covers.
-  | renewal(option: Id)        // It would keep holders from a new option, and so for longer.
+  | renewal(option: Id)  // It would keep holders from a new option, and so for longer.
+  | under_option(deal: Id)  // It was agreed inside its buyer's live option, so it can't be matched.
   | limit(rule: Text)
 
 pub spec fn Rejection.is_missing(self, kind: Str, id: Id) -> Bool {
@@ -40,6 +41,7 @@ pub fn Rejection.explain(self) -> Text {
         + "the buyer can offer for the rest separately or release the option"
     :renewal(id) => "conflict deal {id} is the buyer's option and the offer would renew it; "
       + "the buyer can release it first"
+    :under_option(id) => "conflict deal {id} was agreed under its buyer's option"
     :limit(rule) => "limit {rule} at most"
   }
 }

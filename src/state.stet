@@ -84,16 +84,6 @@ pub State is saved_state.Stored {
           after.register.rows.row(id) is some(deal) and deal.follows(earlier, tx.now)
         }
       }
-
-      // **An option used in time.** No holder gets a deal that was safe from them, however long
-      // they take and whatever becomes of the option. `accept` claims which deals start out so.
-      proved require every id: Id {
-        if before.has_true_amendments()
-            and before.register.rows.row(id) is some(earlier)
-            and earlier.is_safe_from_holders() {
-          after.register.rows.row(id) is some(deal) and deal.is_safe_from_holders()
-        }
-      }
     }
   }
 }
