@@ -117,7 +117,7 @@ The proofs start from a request that has been parsed, or a timer that has fired,
 - A new deal starts with all the holders who outrank its buyer, in order. Accepting an amendment does that too, and ends the old deal, which is always the same buyer's.
 - `MATCH`, `PASS`, `RELEASE` and the timers each save the right step for their deal, and otherwise only meet deadlines that have passed. A pass or a timeout moves on by exactly one holder, who gets its whole time, and the buyer gets the deal only after the last.
 - Until a turn's time is up, only its holder or an accepted amendment can end it. A holder's notice is saved in the change that begins its turn, and it gets none about that deal before then.
-- A holder who matches in its turn gets the deal, unless it was agreed under the buyer's option, or a live option of the buyer's overlaps it. A deal that has a holder to ask and overlaps such an option is accepted only if it's a grant that lies wholly inside one of them.
+- A holder who matches in its turn gets the deal, unless it's a grant that lay wholly inside a live option of its buyer's when it was accepted. A deal that an earlier release left waiting can be matched whenever no live option of its buyer's overlaps it.
 
 **Privacy**
 - A connection acts for the party that its token was found to name, and reads only that party's notices. A notice is never changed or removed.

@@ -282,6 +282,15 @@ pub spec fn may_match(state: State, by: Party, id: Id, now: Moment) -> Bool {
     and not overlaps_option(state, asked.buyer, asked.title, asked.terms, now)
 }
 
+// **A match wins,** unless the deal was agreed under its buyer's option or comes from saved data.
+pub proof fn holder_in_turn_may_match(state: State, by: Party, id: Id, now: Moment) {
+  require state.register.is_sound() and not state.register.is_held_back(id)
+
+  claim if deal_in(state, id) is some(asked) and asked.is_turn_of(by, now) {
+    asked.is_under_option or may_match(state, by, id, now)
+  }
+}
+
 spec fn after_response(deal: Deal, response: Response, now: Moment) -> Deal {
   match response {
     :match_terms => deal.matched(now)

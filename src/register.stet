@@ -170,6 +170,15 @@ spec fn Register.overlaps_other_deal(self, deal: Deal) -> Bool {
   }
 }
 
+// Its buyer's option keeps the holders from it, though it wasn't agreed under one. State.rules
+// proves that no deal comes to this, so only one that an earlier release saved can be so.
+pub spec fn Register.is_held_back(self, id: Id) -> Bool {
+  @rows.row(id) is some(deal)
+    and deal.stage is :asking(_)
+    and not deal.is_under_option
+    and @overlaps_own_option(deal)
+}
+
 // Only a grant inside an option takes nothing more from the holders. They can only match a whole
 // deal, so an option on part of one would keep them from the rest too, and a new option adds time.
 spec fn Register.shuts_out_holders(self, deal: Deal) -> Bool {

@@ -84,6 +84,13 @@ pub State is saved_state.Stored {
           after.register.rows.row(id) is some(deal) and deal.follows(earlier, tx.now)
         }
       }
+
+      // **No way around first refusal.** No option comes to be in a holder's way.
+      proved require every id: Id {
+        if before.register.is_sound() and after.register.is_held_back(id) {
+          before.register.is_held_back(id)
+        }
+      }
     }
   }
 }
