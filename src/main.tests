@@ -346,6 +346,28 @@ test "an offer and an option whose time ran out during an outage end once it's o
   })
 }
 
+test "an amendment that expires leaves the holders as they were" {
+  with_server(() => {
+    set_up([])
+    for line in ["LANGUAGE en", "TERRITORY uk world", "TERRITORY usa world"] {
+      expect send("agent", line) == "OK"
+    }
+
+    expect send("agent", "REFUSAL dune birch:48h cedar:48h") == "OK"
+    rest = "en 2028-01-01 2032-12-31 5"
+    expect outcome(visit("ash", "OFFER dune ash 1d exclusive usa {rest}")) == "OK 1"
+    expect outcome(visit("agent", "ACCEPT 1")) == "OK"
+    expect outcome(visit("ash", "AMEND 1 1s exclusive usa {rest}0")) == "OK 2"
+    wait(5s)
+    expect receive("agent").ends_with(" offer 2 expired")
+    expect send("agent", "HOLDERS dune") == "OK 2\nbirch:2d\ncedar:2d"
+
+    expect outcome(visit("ash", "OFFER dune ash 1d exclusive uk {rest}")) == "OK 3"
+    expect outcome(visit("agent", "ACCEPT 3")) == "OK"
+    expect visit("birch", "TITLES").contains(" deal 3 asking birch ")
+  })
+}
+
 // Ash has an option for an hour, as deal 1, and offer 2 is for what it reserves. Birch and then
 // Cedar hold first refusal.
 fn set_up_option() {
