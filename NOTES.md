@@ -15,6 +15,7 @@
 7. No rival sees my offers, or learns that I'm the one behind a deal.
 8. If I hold first refusal and match in my turn, I get the deal, unless it's a grant that was agreed wholly inside its buyer's live option, or a saved deal under the earlier rule below.
 9. No rival can keep me from offering or matching by using up the server's connections or its memory.
+10. Only an agent changes who holds first refusal.
 
 ## Other rules
 - A first refusal covers a whole title, in every territory and language, and for every kind of deal. It isn't used up by passing or matching.

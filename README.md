@@ -114,6 +114,7 @@ The proofs start from a request that has been parsed, or a timer that has fired,
 - An offer's terms never change, and nor does anything about one that has closed.
 
 **First refusal**
+- Only an agent's `REFUSAL` changes a title's holders, and it changes just that title's. No timer or other request does, and only timers and requests change anything.
 - A new deal starts with all the holders who outrank its buyer, in order. Accepting an amendment does that too, and ends the old deal, which is always the same buyer's.
 - `MATCH`, `PASS`, `RELEASE` and the timers each save the right step for their deal, and otherwise only meet deadlines that have passed. A pass or a timeout moves on by exactly one holder, who gets its whole time, and the buyer gets the deal only after the last.
 - Until a turn's time is up, only its holder or an accepted amendment can end it. A holder's notice is saved in the change that begins its turn, and it gets none about that deal before then.
@@ -129,7 +130,7 @@ The proofs start from a request that has been parsed, or a timer that has fired,
 That a closed offer, a grant or a notice never changes is also checked on every change.
 
 ## What's only tested
-- Reading requests, looking up territories by name, how a line is worded, and checking tokens.
+- Reading requests (except that only `REFUSAL` is read as setting the holders), looking up territories by name, how a line is worded, and checking tokens.
 - That the agents' valid definitions and rankings are accepted, and that a listing leaves nothing out.
 - That the agency and a waiting or losing buyer get their notices of a deal, that both sides get those of an offer, and that saved notices are delivered.
 - That timers fire, and that a refused command's edits are discarded.

@@ -49,6 +49,9 @@ pub fn run(edit state: State, party: Party, command: Command, now: Moment) -> Te
     }
   }
 
+  // **Holders.** Only an agent's REFUSAL changes who they are.
+  claim keeps_other_holders(state, old state, party, command)
+
   // **Holders are asked.** No turn begins without a notice, saved in the same change.
   claim if succeeds { keeps_holders_told(state, old state) }
 
@@ -122,6 +125,17 @@ spec fn has_carried_out(
       and negotiation.keeps_other_offers(state, was, id)
     :respond(id, response) =>
       keeps_offers and negotiation.has_responded(state, was, party, id, response, now)
+  }
+}
+
+// Each title has the holders that it had, unless this is an agent's REFUSAL for that title.
+pub spec fn keeps_other_holders(state: State, was: State, party: Party, command: Command) -> Bool {
+  every title: Name {
+    state.refusals.ranking(title) == was.refusals.ranking(title)
+      or (party is :agency
+        and command is :set_holders(named, holders)
+        and named == title
+        and state.refusals.ranking(title) == holders)
   }
 }
 

@@ -2,10 +2,13 @@
 import tasks
 import server/jobs
 import ./negotiation
-import ./state { database }
+import ./state { State, database }
 
 // Runs until the server stops.
 pub fn enforce() {
+  // **Holders.** No timer changes who holds first refusal.
+  claim before State.rules(was, state, _) { identical(state.refusals, was.refusals) }
+
   _ = tasks.all(
     () => jobs.when_due(
       database,

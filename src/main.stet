@@ -16,12 +16,13 @@ import ./notices { Notices }
 import ./offers { Offers }
 import ./privacy
 import ./queries
+import ./refusals { Refusals }
 import ./register { Register }
-import ./state { database }
+import ./state { State, database }
 import ./talk
 
-// The claims on these functions say who may change an offer or a deal, and who is told. Nothing
-// goes around them.
+// The claims on these functions say who may change an offer, a deal or the holders, and who is
+// told. Nothing goes around them.
 claim never uses Offers.add except [commands.run]
 claim never uses Offers.answer except [commands.run]
 claim never uses Offers.expire except [negotiation.expire_offer]
@@ -31,9 +32,14 @@ claim never uses Register.pass except [commands.run]
 claim never uses Register.release except [commands.run]
 claim never uses Register.mark_replaced except [commands.run]
 claim never uses Register.meet_deadline except [negotiation.meet_deadline]
+claim never uses Refusals.set except [commands.run]
 claim never uses Notices.tell except [negotiation.announce, negotiation.announce_offer]
-claim never uses commands.run except [talk.carry_out]
+claim never uses commands.run except [talk.save]
+claim never uses talk.save except [talk.carry_out]
 claim never uses queries.run except [talk.carry_out]
+
+// Every change goes through State.rules, so no other function makes one.
+claim never uses State.rules except [talk.save, deadlines.enforce]
 
 data Options is cli.Cli {
   listen: net.Address,  // where clients connect

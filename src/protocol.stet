@@ -54,6 +54,11 @@ pub fn parse_hello(line: Str) -> Hello? {
 // Names are looked up as they're read. The catalog only grows, so what's found in it here still
 // holds when the command runs. `publishers` are those that the caller may name.
 pub fn parse(line: Str, known: Catalog, publishers: [Text]) -> Request {
+  // **Holders.** No other request is read as one to set them.
+  claim if succeeds and result is :command(:set_holders(_, _)) {
+    line.words().list().first() == "REFUSAL"
+  }
+
   words = line.words().list()
   match words[..] {
     ["TITLE", name] => :command(:add_title(parse_name(name)))

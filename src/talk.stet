@@ -9,10 +9,10 @@ import ./accounts { Accounts }
 import ./commands
 import ./names { Party }
 import ./notices { Notices }
-import ./protocol
+import ./protocol { Command }
 import ./queries
 import ./rejection { Rejection }
-import ./state { database }
+import ./state { State, database }
 
 const max_line_size = 4_096
 
@@ -103,14 +103,32 @@ fn reply_to(line: Str, caller: Caller) -> Text {
 }
 
 fn carry_out(line: Str, caller: Caller) -> Text {
+  // **Requests.** No command is run but the one that was sent, for the party who sent it.
+  claim before commands.run(_, party, command, _) {
+    party == caller.party
+      and any protocol.parse(_, _, _) returned request { request == :command(command) }
+  }
+
   match protocol.parse(line, database.state().catalog, caller.publishers) {
     :query(query) => queries.run(database.state(), caller.party, query)
-    :command(command) => database.change(rules.no_caller(), (state, tx) => {
-      // A holder's time runs on while the store is full, so it has to be able to answer.
-      if command is :respond(_, _) { tx.allow_when_full() }
-      commands.run(edit state, caller.party, command, tx.now)
-    })
+    :command(command) => save(caller.party, command)
   }
+}
+
+fn save(party: Party, command: Command) -> Text {
+  // **Holders.** They're saved as they were, or else just as the command left them.
+  claim before State.rules(was, state, _) {
+    identical(state.refusals, was.refusals)
+      or any commands.run(left, _, _, _) returned _ { identical(state.refusals, left.refusals) }
+  }
+
+  database.change(rules.no_caller(), (state, tx) => {
+    claim commands.keeps_other_holders(state, old state, party, command)
+
+    // A holder's time runs on while the store is full, so it has to be able to answer.
+    if command is :respond(_, _) { tx.allow_when_full() }
+    commands.run(edit state, party, command, tx.now)
+  })
 }
 
 pub fn send_goodbye(socket: net.Conn, reason: listener.EndReason) {
