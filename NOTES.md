@@ -1,9 +1,7 @@
 # Notes
 
 ## Open questions about the spec
-- **Are the limits on a publisher high enough?** The spec gives none. It has 32 connections, and 100 MB of offers for good, since offers are never deleted. A publisher who makes 20 offers a day reaches that in about eight years, and raising it takes a new build.
-- **May a conflict say how a rival's deal stands?** It gives that deal's id and status, and never a name. So a publisher with an overlapping offer to accept can tell when a deal that it passed on or lost is settled or ends, and a holder whose match is blocked learns which option is the buyer's. The spec leaves the explanation to the builder, so it stays.
-- **Does it matter that ids show how busy the agency is?** Offers are numbered in one sequence, so a publisher can tell from the gaps how many other offers were made, though not by whom or for what.
+None.
 
 ## Rules that must always hold
 1. What I bought exclusively isn't granted to anyone again: no other grant shares a territory, a language and a day with mine, even if two of us accept at once.
@@ -33,6 +31,9 @@
 - A buyer's option stays live after it buys the rights, until its deadline or its release.
 - An offer reserves nothing, and may be made on rights that are taken. If accepting it is refused for a conflict, it stays open.
 - A holder whose turn is over, and a buyer who lost a deal, get the same refusals about it whatever happens to it later. `RELEASE` is `forbidden` to both, and so is `AMEND` to the holder. The buyer gets `closed lost` for `AMEND`, and for accepting an amendment.
+- A conflict gives the other deal's id and status, and never a name. So a publisher with an overlapping offer to accept can tell when a deal that it passed on or lost is settled or ends.
+- Offers are numbered in one sequence, so a publisher can tell from the gaps how many other offers were made, though not by whom or for what.
+- A publisher has 32 connections, and 100 MB of offers for good, since offers are never deleted.
 - Toward the 100 MB of its sender's quota, an offer counts as 1,000 bytes, and 64 more for each language that it lists, each territory that it names and each territory around that one. The offer that crosses the limit is still made.
 - A deadline is the first moment that's too late.
 - A term may lie in the past. A grant is never ended or changed.

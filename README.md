@@ -69,7 +69,7 @@ TERMS is `kind territories languages first-day last-day price`.
 - The languages are a list such as `en,fr`, or `all`.
 - Both days are included, and the price is a whole number in the agency's own unit.
 
-A name is 1 to 64 of `a-z`, `0-9` and `_`. A period is written like `90m`, `48h` or `30d`, and is from a second to 100 years.
+A name is 1 to 64 of `a-z`, `0-9` and `_`. A period is written like `90m`, `48h` or `30d`, and is from a second to 100 years. **`m` means minutes, and never months,** so `option:6m` lasts six minutes. Write months in days, as in `option:180d`.
 
 ### Notices
 Between replies, the server sends `* number …` when one of your offers or deals changes. Notices are saved, and numbered from 1 for each publisher and for the agency. HELLO sends all of those after `last-notice`, which is 0 by default. Notices and listings have these lines:

@@ -60,6 +60,12 @@ test "an option keeps rivals out up to its deadline, and not at it" {
   expect desk.send("ash", "DEALS").starts_with("OK 1\ndeal 1 lapsed ash - dune option:30d")
 }
 
+test "`m` in a period is minutes" {
+  var desk = Desk.new()
+  expect desk.agree("ash", "option:6m usa en {year} 1") == "OK"
+  expect desk.send("ash", "DEALS").starts_with("OK 1\ndeal 1 reserved ash 1970-01-01T00:06:00.000Z")
+}
+
 test "an option's holder can buy the rights or extend it, but nobody can reserve what's granted" {
   var desk = Desk.new()
   expect desk.agree("ash", "option:30d europe en {year} 1") == "OK"
