@@ -75,7 +75,13 @@ def compare_with_the_largest_options(agent):
 
     # This reaches beyond every option, but only at the last hole.
     assert "reaches beyond" in agree("exclusive", 254)
+    assert "would renew it" in agree("option:1d", 255)
     assert agree("exclusive", 255) == "OK"
+
+    holder = Client("p4")
+    deal = holder.listing("DEALS")[-1].split()[1]
+    refusal = f"ERR conflict deal {deal} was agreed under its buyer's option"
+    assert holder.ask(f"MATCH {deal}") == refusal
 
 
 def replay_every_notice(agent):
