@@ -11,6 +11,7 @@ import ./names { Party }
 import ./notices { Notices }
 import ./protocol { Command }
 import ./queries
+import ./refusals { Refusals }
 import ./rejection { Rejection }
 import ./state { State, database }
 
@@ -116,10 +117,12 @@ fn carry_out(line: Str, caller: Caller) -> Text {
 }
 
 fn save(party: Party, command: Command) -> Text {
-  // **Holders.** They're saved as they were, or else just as the command left them.
+  // **Holders.** They're saved as they were, or else the command set them and they're just as it
+  // left them.
   claim before State.rules(was, state, _) {
     identical(state.refusals, was.refusals)
-      or any commands.run(left, _, _, _) returned _ { identical(state.refusals, left.refusals) }
+      or (Refusals.set called
+        and any commands.run(left, _, _, _) returned _ { identical(state.refusals, left.refusals) })
   }
 
   database.change(rules.no_caller(), (state, tx) => {
