@@ -76,7 +76,7 @@ pub fn refusal_hides_rivals(
   proved require worlds_look_alike(a, b, viewer, now)
     and a.has_true_amendments()
     and b.has_true_amendments()
-  claim result
+  claim result by { cases command }
 
   in_a = refusal(edit a, viewer, command, now)
   in_b = refusal(edit b, viewer, command, now)
