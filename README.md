@@ -105,7 +105,7 @@ The proofs start from a request that has been parsed, or a timer that has fired,
 - After any change, no exclusive grant shares a title, a place, a language and a day with another grant, and no live option shares those with a rival's grant or live option. The search for an overlap is exact: it misses none, and invents none.
 - A grant is never changed or removed. Until an option's time is up, only its holder can end it.
 - A conflict refuses `ACCEPT` of a grant inside its buyer's live option only if the buyer has already bought, or agreed to buy, some of the same rights.
-- No holder ever gets a deal that was accepted inside its buyer's live option, however long the holders take and whatever becomes of the option. An accepted amendment is a new deal.
+- No holder ever gets a deal that was accepted inside its buyer's live option, however long the holders take and whatever becomes of the option. An accepted amendment is a new deal. This leaves out a deal that an earlier release left waiting.
 
 **Offers**
 - `ACCEPT` succeeds exactly when the caller is the offer's recipient, the offer is open and in time, any deal that it amends is still being put to its holders, no other deal is in the way, and it doesn't reach beyond or renew its buyer's option with a holder to ask. That goes by the time of the request, even if a timer is late.
@@ -124,7 +124,7 @@ The proofs start from a request that has been parsed, or a timer that has fired,
 - A connection acts for the party that its token was found to name, and reads only that party's notices. A notice is never changed or removed.
 - An offer is listed, shown or sent in a notice only to its two sides, and a deal only to the agency, its buyer and the holders whose turn has come. Only agents can list the holders.
 - What a publisher is shown of a deal depends only on its id, its title, its terms and that publisher's own part in it, and not on who else is behind it. A holder whose turn is over, or a buyer who lost, is shown nothing of what happens next.
-- A command's refusal depends on no more than that and the publisher's own offers, with two exceptions. One is the quota. The other is a conflict, which gives a deal's id, its status and a use that both cover, or the id of the buyer's own option, or tells the holder in turn that its deal was agreed under an option.
+- A command's refusal depends on no more than that and the publisher's own offers, with two exceptions. One is the quota. The other is a conflict, which gives a deal's id, its status and a use that both cover, or the id of the buyer's own option. To the holder in turn, it may instead say that the deal was agreed under an option.
 - None of that covers how long a reply takes, or what gaps in the ids give away (NOTES.md).
 
 That a closed offer, a grant or a notice never changes is also checked on every change.
