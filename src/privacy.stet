@@ -76,10 +76,18 @@ pub fn refusal_hides_rivals(
   proved require worlds_look_alike(a, b, viewer, now)
     and a.has_true_amendments()
     and b.has_true_amendments()
-  claim result by { cases command }
+  claim result
 
   in_a = refusal(edit a, viewer, command, now)
   in_b = refusal(edit b, viewer, command, now)
+  prove if in_a is some(reason) {
+    commands.explains(old a, reason, :publisher(viewer), command, now)
+  }
+
+  prove if in_b is some(reason) {
+    commands.explains(old b, reason, :publisher(viewer), command, now)
+  }
+
   proof_only(
     in_a == in_b
       or in_a is none
