@@ -3,7 +3,7 @@
 import server/store
 import ./names { Name }
 import ./rejection { Rejection }
-import ./rights { all_languages_name }
+import ./rights { Language, all_languages_name }
 import ./territories { Territory, world_name }
 
 const max_depth = 16
@@ -47,8 +47,9 @@ pub fn Catalog.title(self, name: Name) -> Name {
   if @titles.has(name) { name } else { fail Rejection.missing("title {name}") }
 }
 
-pub fn Catalog.language(self, name: Name) -> Name {
-  if @languages.has(name) { name } else { fail Rejection.missing("language {name}") }
+pub fn Catalog.language(self, name: Name) -> Language {
+  if @languages.has(name) and Language.of(name) is some(language) { return language }
+  fail Rejection.missing("language {name}")
 }
 
 pub fn Catalog.territory(self, name: Name) -> Territory {

@@ -13,11 +13,14 @@ const areas: [(Str, Str)] = [
   ("world-europe,france", "world usa france"),
 ]
 
+// "later" is a language that hasn't been defined yet.
 const language_sets: [(Str, Str)] = [
   ("en", "en"),
   ("fr", "fr"),
   ("es,fr", "es fr"),
-  ("all", "en fr es"),
+  ("all", "en fr es later"),
+  ("all-en", "fr es later"),
+  ("all-es-fr", "en later"),
 ]
 
 const kinds: [Str] = ["exclusive", "exclusive", "nonexclusive", "option:1d"]
@@ -200,7 +203,14 @@ fn play_move(edit rng: random.Rng, edit model: Model, edit real: Desk) -> Text? 
   ])
   who = pick(edit rng, ["agent", "ash", "birch", "cedar"])
   firm = pick(edit rng, firms)
-  paper = random_paper(edit rng, kinds)
+  var paper = random_paper(edit rng, kinds)
+
+  // Chance alone seldom has a firm bid for just what it has reserved.
+  if model.options_of(firm).last() is some(option) and rng.below(2) == 0 {
+    words = option.paper.words.replace(option.paper.kind, paper.kind)
+    paper = Paper { words, kind: paper.kind, cells: option.paper.cells }
+  }
+
   bid = "{offer_hours}h {paper.words}"
   offer = max(model.offers.size - rng.below(3), 0)
   deal = model.deals.keys().get(model.deals.size - 1 - rng.below(3)) else 0

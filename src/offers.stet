@@ -45,7 +45,12 @@ pub fn Offer.recipient(self) -> Party {
 // Roughly the bytes that it and its notices take up. A territory is stored as its whole path.
 fn Offer.footprint(self) -> Size {
   rights = @terms.rights
-  var names = if rights.languages is :only(listed) { listed.size } else { 0 }
+  var names = match rights.languages {
+    :all => 0
+    :only(listed) => listed.size
+    :all_but(left_out) => left_out.size
+  }
+
   for region in rights.area.regions {
     names += region.territory.path.size + 1 + region.except.sum(hole => hole.path.size + 1)
   }

@@ -100,3 +100,10 @@ test "a publisher's room is for all titles, and using it up stops only its own n
   desk.must("ash", "ACCEPT 360")
   desk.must("birch", "OFFER emma birch 1h {largest}")
 }
+
+test "a language that's left out takes up as much of that room as one that's listed" {
+  var desk = Desk.new()
+  languages = each("en,fr,en", "all-en-fr-en")
+  desk.must("ash", "OFFER dune ash 1h exclusive world {languages} 2027-01-01 2027-12-31 1")
+  expect desk.state.offers.rows.sum_by(it => it.footprint_of, "ash") == 1_000 + 64 * (1 + 3)
+}

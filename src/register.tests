@@ -46,6 +46,23 @@ test "a grant covers the territories and languages that are defined after it" {
     == "ERR conflict deal 1 is granted and covers malta in mt on 2027-01-01"
 }
 
+test "a grant of all languages but some leaves just those free, whatever is defined later" {
+  var desk = Desk.new()
+  desk.must("agent", "LANGUAGE de")
+  rest = "2028-01-01 2032-12-31 1"
+  expect desk.agree("ash", "exclusive usa all-en-fr {rest}") == "OK"
+  expect desk.send("ash", "DEALS")
+    == "OK 1\ndeal 1 granted ash - dune exclusive usa all-en-fr {rest}"
+  expect desk.agree("birch", "exclusive usa en {rest}") == "OK"
+  expect desk.heard("birch", 2) == ["granted"]
+
+  desk.must("agent", "LANGUAGE ja")
+  for (wanted, shared) in [("ja", "ja"), ("all-de-en-fr-ja", "all")] {
+    expect desk.agree("birch", "exclusive usa {wanted} {rest}")
+      == "ERR conflict deal 1 is granted and covers usa in {shared} on 2028-01-01"
+  }
+}
+
 test "an option keeps rivals out up to its deadline, and not at it" {
   var desk = Desk.new()
   expect desk.agree("ash", "option:30d europe en {year} 1") == "OK"

@@ -3,8 +3,14 @@ import time { Date }
 import ./names { Name }
 import ./territories { Area, Territory }
 
-// `all` includes the languages that are defined later.
-pub type Languages = all | only(List<Name>)
+// This is how a request says `Languages.all`, so no language has this name. In a Use, it stands for
+// the languages that haven't been defined yet.
+pub const all_languages_name = "all"
+
+pub type Language = Name where it != all_languages_name
+
+// `all` and `all_but` include the languages that are defined later.
+pub type Languages = all | only(List<Name>) | all_but(List<Language>)
 
 // Both days are included.
 pub data Term { first: Date, last: Date } where first <= last
@@ -22,10 +28,10 @@ pub spec fn Rights.cover(self, use: Use) -> Bool {
 }
 
 spec fn Languages.include(self, language: Name) -> Bool {
-  if self is :only(names) {
-    any name in names { name == language }
-  } else {
-    true
+  match self {
+    :all => true
+    :only(names) => any name in names { name == language }
+    :all_but(names) => every name in names { name != language }
   }
 }
 
@@ -33,11 +39,11 @@ pub spec fn Rights.overlap(self, other: Rights) -> Bool {
   any use: Use { @cover(use) and other.cover(use) }
 }
 
-// `all` is more than any list of languages, however long.
+// `all` is more than any list of languages, however long, and whatever is left out of it.
 pub spec fn Rights.lie_inside(self, outer: Rights) -> Bool {
   (every use: Use {
     if @cover(use) { outer.cover(use) }
-  }) and (@languages is not :all or outer.languages is :all)
+  }) and (@languages is :only(_) or outer.languages is not :only(_))
 }
 
 pub fn Languages.has(self, language: Name) -> Bool {
@@ -46,11 +52,9 @@ pub fn Languages.has(self, language: Name) -> Bool {
   match self {
     :all => true
     :only(names) => names.has(language)
+    :all_but(names) => not names.any(name => name == language)
   }
 }
-
-// This is how a request says `Languages.all`, so no language has this name.
-pub const all_languages_name = "all"
 
 fn Languages.shared_language(self, other: Languages) -> Name? {
   claim if result is some(language) { @include(language) and other.include(language) }
@@ -59,9 +63,9 @@ fn Languages.shared_language(self, other: Languages) -> Name? {
   }
 
   match (self, other) {
-    (:all, :all) => all_languages_name
     (:only(names), _) => names.first_where(name => other.has(name))
-    (:all, :only(names)) => names.first()
+    (_, :only(names)) => names.first_where(name => @has(name))
+    (:all | :all_but(_), :all | :all_but(_)) => all_languages_name
   }
 }
 
@@ -78,9 +82,11 @@ pub fn Rights.shared_use(self, other: Rights) -> Use? {
 }
 
 fn Languages.are_among(self, outer: Languages) -> Bool {
-  match self {
-    :all => outer is :all
-    :only(names) => names.all(name => outer.has(name))
+  match (self, outer) {
+    (:only(names), _) => names.all(name => outer.has(name))
+    (_, :only(_)) => false
+    (_, :all) => true
+    (_, :all_but(names)) => not names.any(name => @has(name))
   }
 }
 

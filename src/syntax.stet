@@ -79,6 +79,14 @@ fn parse_region(word: Str, known: Catalog) -> Region {
 
 fn parse_languages(word: Str, known: Catalog) -> Languages {
   if word == all_languages_name { return :all }
+  if word.strip_prefix("{all_languages_name}-") is some(left_out) {
+    if left_out.has(',') {
+      fail Rejection.malformed("all-language-language, with no commas")
+    }
+
+    return :all_but(left_out.split('-').list().map(name => known.language(parse_name(name))))
+  }
+
   :only(word.split(',').list().map(name => known.language(parse_name(name))))
 }
 
@@ -130,5 +138,6 @@ fn format_languages(languages: Languages) -> Text {
   match languages {
     :all => all_languages_name
     :only(listed) => listed.join(",")
+    :all_but(left_out) => "{all_languages_name}-{left_out.join("-")}"
   }
 }

@@ -18,6 +18,7 @@ test "terms are written as they were read" {
   text = each(
     "exclusive europe-france-spain,usa en,fr 2027-01-01 2031-12-31 50000",
     "nonexclusive world all 2027-01-01 2027-01-01 0",
+    "exclusive usa all-fr-en-fr 2027-01-01 2027-12-31 7",
     "option:30d usa en 2027-01-01 2027-12-31 7",
     "option:1h30m0s usa en 2027-01-01 2027-12-31 7",
   )
@@ -33,6 +34,12 @@ test "terms that make no sense are refused" {
     ("exclusive europe-usa en 2027-01-01 2027-12-31 1", "malformed expected a territory inside"),
     ("exclusive usa-usa en 2027-01-01 2027-12-31 1", "malformed expected a territory inside"),
     ("exclusive usa english 2027-01-01 2027-12-31 1", "missing there's no language english"),
+    ("exclusive usa all-xx 2027-01-01 2027-12-31 1", "missing there's no language xx"),
+    ("exclusive usa all-all 2027-01-01 2027-12-31 1", "missing there's no language all"),
+    ("exclusive usa all- 2027-01-01 2027-12-31 1", "malformed expected a name"),
+    ("exclusive usa en-fr 2027-01-01 2027-12-31 1", "malformed expected a name"),
+    ("exclusive usa all-en,fr 2027-01-01 2027-12-31 1", "malformed expected all-language"),
+    ("exclusive usa fr,all-en 2027-01-01 2027-12-31 1", "malformed expected a name"),
     ("exclusive usa en 2027-02-30 2027-12-31 1", "malformed expected a date"),
     ("exclusive usa en 2027-01-02 2027-01-01 1", "malformed expected a term"),
     ("exclusive usa en 2027-01-01 2027-12-31 -1", "malformed expected a price"),
@@ -61,4 +68,33 @@ test "a territory can be put back into a region that was left out" {
   sold = "world-europe,france en 2027-01-01 2027-12-31"
   expect shared(sold, "europe en 2027-01-01 2027-12-31") == "france en 2027-01-01"
   expect shared(sold, "spain en 2027-01-01 2027-12-31") == "nothing"
+}
+
+fn in_usa(languages: Str) -> Text { "usa {languages} 2027-01-01 2027-12-31" }
+
+test "all languages but some overlap any other such form, and a list with one that's left in" {
+  (a, b, expected) = each(
+    ("all-en", "en", "nothing"),
+    ("all-en-fr", "fr,en", "nothing"),
+    ("all-en", "en,fr,es", "usa fr 2027-01-01"),
+    ("all-en", "all", "usa all 2027-01-01"),
+    ("all-en-es", "all-fr", "usa all 2027-01-01"),
+    ("all-en-es-fr", "all-en-es-fr", "usa all 2027-01-01"),
+  )
+  expect shared(in_usa(a), in_usa(b)) == expected
+  expect shared(in_usa(b), in_usa(a)) == expected
+}
+
+test "all languages but some lie inside a form that leaves out fewer, and never inside a list" {
+  (inner, outer, expected) = each(
+    ("all-en", "all", true),
+    ("all-en-fr", "all-fr", true),
+    ("es,fr", "all-en", true),
+    ("all", "all-en", false),
+    ("all-fr", "all-en-fr", false),
+    ("en,fr", "all-en", false),
+    ("all-en", "en,es,fr", false),
+  )
+  (a, b) = (read("exclusive {in_usa(inner)} 0"), read("exclusive {in_usa(outer)} 0"))
+  expect a.rights.are_inside(b.rights) == expected
 }
