@@ -5,7 +5,7 @@ import ./protocol
 import ./queries
 import ./state { State }
 
-pub const publishers: List<Text> = ["ash", "birch", "cedar", "dell"]
+pub const publishers: List<Text> = ["ash", "birch", "cedar", "dale", "dell"]
 
 pub data Desk { state: State = State {}, now: Moment = Moment.epoch() }
 

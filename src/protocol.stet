@@ -4,7 +4,8 @@ import ./names { Id, Name }
 import ./negotiation { Bid, Response }
 import ./refusals { Holder }
 import ./rejection { Rejection }
-import ./syntax { parse_id, parse_name, parse_period, parse_terms, terms_usage }
+import ./rights { whole_title }
+import ./syntax { parse_id, parse_name, parse_period, parse_scope, parse_terms, terms_usage }
 import ./territories { Territory }
 
 pub type Request = query(Query) | command(Command)
@@ -67,7 +68,7 @@ pub fn parse(line: Str, known: Catalog, publishers: [Text]) -> Request {
       :command(:add_territory(parse_name(name), known.territory(parse_name(parent))))
     ["REFUSAL", title, "none"] => :command(:set_holders(known.title(parse_name(title)), []))
     ["REFUSAL", title, _, ..] => {
-      holders = words[2..].map(word => parse_holder(word, publishers))
+      holders = words[2..].map(word => parse_holder(word, known, publishers))
       :command(:set_holders(known.title(parse_name(title)), holders))
     }
     ["OFFER", title, publisher, _, ..] => :command(
@@ -122,9 +123,18 @@ fn parse_bid(words: [Str], known: Catalog) -> Bid {
   Bid { open_for: parse_period(words[0]), terms: parse_terms(words[1..], known) }
 }
 
-fn parse_holder(word: Str, publishers: [Text]) -> Holder {
-  (name, some(window)) = word.cut(':') else fail Rejection.malformed("publisher:period")
-  Holder { name: parse_publisher(name, publishers), window: parse_period(window) }
+fn parse_holder(word: Str, known: Catalog, publishers: [Text]) -> Holder {
+  parts = word.split(':').list()
+  [name, window, ..] = parts[..] else fail Rejection.malformed("publisher:period")
+  Holder {
+    name: parse_publisher(name, publishers),
+    window: parse_period(window),
+    scope: match parts[2..] {
+      [] => whole_title
+      [area, languages] => parse_scope(area, languages, known)
+      else => fail Rejection.malformed("publisher:period:territories:languages")
+    },
+  }
 }
 
 fn parse_publisher(word: Str, publishers: [Text]) -> Name {

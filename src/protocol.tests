@@ -3,6 +3,7 @@ import ./desk { Desk }
 const valid_lines: [Str] = [
   "TERRITORY malta europe",
   "REFUSAL dune birch:1h cedar:2h",
+  "REFUSAL dune birch:1h:europe-france,usa:all-en cedar:2h",
   "OFFER dune ash 1h option:2d europe-france,usa en,fr 2027-01-01 2027-12-31 5",
   "COUNTER 2 1h exclusive usa all 2027-01-01 2027-12-31 5",
   "AMEND 1 1h nonexclusive usa en 2027-01-01 2027-12-31 5",

@@ -3,7 +3,6 @@ import ./names { Id, Party }
 import ./protocol { Query }
 import ./rejection { Rejection }
 import ./state { State }
-import ./syntax { format_period }
 import ./views
 
 const page_size = 100
@@ -56,7 +55,7 @@ fn list(state: State, party: Party, query: Query) -> List<Text> {
     }
     :holders(title) => {
       if party is not :agency { fail Rejection.forbidden }
-      state.refusals.holders(title).map(holder => "{holder.name}:{format_period(holder.window)}")
+      state.refusals.holders(title).map(holder => views.holder_line(holder))
     }
     :offers(after) => {
       open = state.offers.rows.all_with_key(it => it.open_for, party.key())

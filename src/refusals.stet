@@ -2,10 +2,11 @@
 import server/store
 import ./names { Name }
 import ./rejection { Rejection }
+import ./rights { Scope, whole_title }
 import ./terms { Period }
 
 // `window` is how long the holder has to match a deal, from when it's asked.
-pub data Holder { name: Name, window: Period }
+pub data Holder { name: Name, window: Period, scope: Scope = whole_title }
 
 data Ranking { holders: List<Holder> }
 

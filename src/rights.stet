@@ -1,7 +1,7 @@
 // The rights in a title that a deal covers, and whether two deals' rights overlap.
 import time { Date }
 import ./names { Name }
-import ./territories { Area, Territory }
+import ./territories { Area, Region, Territory }
 
 // This is how a request says `Languages.all`, so no language has this name. In a Use, it stands for
 // the languages that haven't been defined yet.
@@ -16,6 +16,14 @@ pub type Languages = all | only(List<Name>) | all_but(List<Language>)
 pub data Term { first: Date, last: Date } where first <= last
 
 pub data Rights { area: Area, languages: Languages, term: Term }
+
+// What a first refusal is on. It covers every day.
+pub data Scope { area: Area, languages: Languages }
+
+pub const whole_title = Scope {
+  area: Area { regions: [Region { territory: Territory { path: [] }, except: [] }] },
+  languages: :all,
+}
 
 // The smallest thing that can be sold: one place and one language, for one day.
 pub data Use { place: Territory, language: Name, day: Date }

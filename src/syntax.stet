@@ -5,7 +5,7 @@ import time { Date }
 import ./catalog { Catalog }
 import ./names { Id, Name }
 import ./rejection { Rejection }
-import ./rights { Languages, Rights, Term, all_languages_name }
+import ./rights { Languages, Rights, Scope, Term, all_languages_name }
 import ./terms { Kind, Period, Price, Terms }
 import ./territories { Area, Region }
 
@@ -43,6 +43,10 @@ pub fn parse_terms(words: [Str], known: Catalog) -> Terms {
     },
     price: parse_price(price),
   }
+}
+
+pub fn parse_scope(area: Str, languages: Str, known: Catalog) -> Scope {
+  Scope { area: parse_area(area, known), languages: parse_languages(languages, known) }
 }
 
 fn parse_kind(word: Str) -> Kind {
@@ -112,9 +116,12 @@ fn parse_price(word: Str) -> Price {
 
 pub fn format_terms(given: Terms) -> Text {
   Rights { area, languages, term, .. } = given.rights
-  scope =
-    "{area.regions.map(region => format_region(region)).join(",")} {format_languages(languages)}"
+  scope = "{format_area(area)} {format_languages(languages)}"
   "{format_kind(given.kind)} {scope} {term.first} {term.last} {given.price}"
+}
+
+pub fn format_scope(scope: Scope, separator: Str) -> Text {
+  "{format_area(scope.area)}{separator}{format_languages(scope.languages)}"
 }
 
 pub fn format_period(period: Period) -> Text {
@@ -129,6 +136,8 @@ fn format_kind(kind: Kind) -> Text {
     :option(length) => "option:{format_period(length)}"
   }
 }
+
+fn format_area(area: Area) -> Text { area.regions.map(region => format_region(region)).join(",") }
 
 fn format_region(region: Region) -> Text {
   region.territory.name() + region.except.map(hole => "-{hole.name()}").join("")

@@ -1,9 +1,11 @@
-// The lines that describe an offer or a deal, in replies and in notices.
+// The lines that describe an offer, a deal or a holder, in replies and in notices.
 import time
 import ./deals { Deal, Standing }
 import ./names { Id, Party }
 import ./offers { Offer }
-import ./syntax { format_terms }
+import ./refusals { Holder }
+import ./rights { whole_title }
+import ./syntax { format_period, format_scope, format_terms }
 
 pub fn offer_status(id: Id, offer: Offer) -> Text { "offer {id} {offer.status.name}" }
 
@@ -28,4 +30,9 @@ fn format_standing(standing: Standing) -> Text {
   }
 
   "{stage.word()} {publisher} {until}"
+}
+
+pub fn holder_line(holder: Holder) -> Text {
+  scope = if holder.scope == whole_title { "" } else { ":{format_scope(holder.scope, ":")}" }
+  "{holder.name}:{format_period(holder.window)}{scope}"
 }
