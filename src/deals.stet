@@ -1,10 +1,10 @@
 // One agreed deal, and the stages that it goes through. Its id is that of the accepted offer.
 //
-// A deal is put to a line of publishers: the holders of first refusal, and behind them the buyer.
-// It stops at the first holder who matches it, or else reaches the buyer.
+// A deal is put to a line of publishers: the holders whose scopes it touches, and behind them the
+// buyer. It stops at the first holder who matches it, or else reaches the buyer.
 import server/store
 import ./names { Name, Party }
-import ./refusals { Holder }
+import ./refusals { Holder, Turn, line_up, turns_for }
 import ./rejection { Rejection }
 import ./terms { Terms }
 
@@ -51,7 +51,7 @@ pub type Deal {
   pub readonly title: Name,
   pub readonly buyer: Name,
   pub readonly terms: Terms,
-  pub readonly holders: List<Holder>,
+  pub readonly holders: List<Turn>,
   pub readonly turns_over: Size,  // How many holders have passed or run out of time.
   pub readonly stage: Stage,
   // It lay inside a live option of its buyer's when it was put to the holders, so none can match
@@ -78,9 +78,9 @@ pub fn Deal.new(title: Name, buyer: Name, agreed: Terms, ranking: [Holder], now:
   claim result.title == title and result.buyer == buyer and result.terms == agreed
   claim result.begins_round(ranking, now) and not result.is_under_option
 
-  ahead = ranking[..(ranking.find_where(holder => holder.name == buyer) else ranking.size)]
-  stage = stage_for(ahead.first(), agreed, now)
-  Deal { title, buyer, terms: agreed, holders: ahead, turns_over: 0, stage }
+  holders = turns_for(ranking, buyer, agreed.rights)
+  stage = stage_for(holders.first(), agreed, now)
+  Deal { title, buyer, terms: agreed, holders, turns_over: 0, stage }
 }
 
 pub fn Deal.under_option(take self) -> Deal { Deal { ..self, is_under_option: true } }
@@ -161,12 +161,10 @@ pub spec fn Deal.admits(self, newcomer: Deal) -> Bool {
     or (@terms.kind is :nonexclusive and newcomer.terms.kind is :nonexclusive)
 }
 
-// The line has every holder who outranks the buyer, in order, and the first one's turn starts now.
+// The line has every holder who is to be asked, in order, and the first one's turn starts now.
 pub spec fn Deal.begins_round(self, ranking: [Holder], now: Moment) -> Bool {
-  @holders.size <= ranking.size
-    and @holders == ranking[..@holders.size]
+  @holders == line_up(ranking, @buyer, @terms.rights)
     and (every holder in @holders { holder.name != @buyer })
-    and (@holders.size == ranking.size or ranking[@holders.size].name == @buyer)
     and @begins_turn(0, now)
 }
 
@@ -342,7 +340,7 @@ fn Deal.after_turn(take self, now: Moment) -> Deal {
 }
 
 // Asks the holder, or settles the deal if there's nobody to ask.
-fn stage_for(next: Holder?, agreed: Terms, now: Moment) -> Stage {
+fn stage_for(next: Turn?, agreed: Terms, now: Moment) -> Stage {
   if next is some(holder) { return :asking(now + holder.window) }
   if agreed.kind is :option(length) { :reserved(now + length) } else { :granted }
 }

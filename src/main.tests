@@ -346,6 +346,27 @@ test "an offer and an option whose time ran out during an outage end once it's o
   })
 }
 
+test "scopes survive a crash, and still decide who is asked" {
+  with_server(() => {
+    set_up([])
+    for line in ["LANGUAGE en", "LANGUAGE fr", "TERRITORY usa world"] {
+      expect send("agent", line) == "OK"
+    }
+
+    expect send("agent", "REFUSAL dune birch:2d:world:fr cedar:2d:world:all dell:2d") == "OK"
+    if each(true, false) { kill() } else { power_loss() }
+    start([])
+
+    expect visit("agent", "HOLDERS dune") == "OK 3\nbirch:2d:world:fr\ncedar:2d\ndell:2d\n"
+    offer = "OFFER dune ash 1d exclusive usa en 2028-01-01 2032-12-31 5"
+    expect outcome(visit("ash", offer)) == "OK 1"
+    expect outcome(visit("agent", "ACCEPT 1")) == "OK"
+    expect (heard("cedar"), heard("dell")) == (["asking"], [])
+    expect outcome(visit("cedar", "PASS 1")) == "OK"
+    expect (heard("birch"), heard("dell")) == ([], ["asking"])
+  })
+}
+
 test "an amendment that expires leaves the holders as they were" {
   with_server(() => {
     set_up([])

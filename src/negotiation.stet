@@ -6,6 +6,7 @@ import ./deals { Deal }
 import ./names { Id, Name, Party }
 import ./notices { Notices }
 import ./offers { Answer, Offer, Subject }
+import ./refusals { line_up }
 import ./rejection { Rejection }
 import ./state { State }
 import ./terms { Period, Terms }

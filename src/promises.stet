@@ -174,8 +174,8 @@ spec fn is_inside_option(
 }
 
 spec fn has_holder_to_ask(state: State, offer: Offer) -> Bool {
-  state.refusals.ranking(offer.subject.title).first() is some(holder)
-    and holder.name != offer.subject.publisher
+  Subject { title, publisher, .. } = offer.subject
+  line_up(state.refusals.ranking(title), publisher, offer.terms.rights).size > 0
 }
 
 // The buyer's option would keep a holder from a deal that it covers only part of, or from another

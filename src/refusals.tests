@@ -73,3 +73,91 @@ test "a scope that makes no sense is refused as a deal's is, and the holders sta
   expect desk.send("agent", "REFUSAL dune {holders}") == "ERR {expected}"
   expect desk.send("agent", "HOLDERS dune") == "OK 2\nbirch:2d:world:fr\ncedar:2d:uk:en"
 }
+
+// ## Who is asked
+
+const rest = "2028-01-01 2032-12-31 500"
+
+// Has Ash make an offer, which an agent accepts. Returns the reply to that.
+fn Desk.accept_from_ash(edit self, wanted: Str) -> Text {
+  offered = @send("ash", "OFFER dune ash 100d {wanted} {rest}")
+  @send("agent", "ACCEPT {offered.strip_prefix("OK ") else return offered}")
+}
+
+// Has each holder pass as it's asked, until Ash has the grant. Returns who they were, in order.
+fn Desk.pass_all(edit self, deal: Int) -> Text {
+  var asked = List<Text>()
+  while desk.publishers.first_where(name => @heard(name, deal) == ["asking"]) is some(holder) {
+    @must(holder, "PASS {deal}")
+    asked.push(holder)
+  }
+
+  expect @heard("ash", deal).last() == "granted"
+  asked.join(" ")
+}
+
+fn Desk.notice_count(self, who: Str) -> Int { @state.notices.count(desk.party(who)) }
+
+test "only the holders whose scopes a deal touches are asked, and to any other it's missing" {
+  var desk = desk_with_scopes()
+  desk.set_holders("{first_holders} dale:2d:europe:all-de")
+  expect desk.send("agent", "HOLDERS dune")
+    == "OK 3\nbirch:2d:world:fr\ncedar:2d:uk:en\ndale:2d:europe:all-de"
+  for wanted in ["usa en", "world de", "scotland en"] {
+    expect desk.accept_from_ash("exclusive {wanted}") == "OK"
+  }
+
+  for deal in 1..=2 { expect desk.heard("ash", deal) == ["granted"] }
+  expect (desk.heard("cedar", 3), desk.heard("dale", 3)) == (["asking"], [])
+  expect desk.send("birch", "MATCH 3") == "ERR missing there's no deal 3"
+  desk.must("cedar", "PASS 3")
+  desk.must("dale", "MATCH 3")
+  expect desk.send("dale", "DEALS")
+    == "OK 1\ndeal 3 granted dale - dune exclusive scotland en {rest}"
+
+  for verb in ["MATCH", "PASS", "RELEASE"] {
+    expect desk.send("birch", "{verb} 3") == "ERR missing there's no deal 3"
+  }
+
+  expect desk.notice_count("birch") == 0
+}
+
+test "a buyer's rank keeps out the holders behind it only for a deal inside its own scope" {
+  var desk = desk_with_scopes()
+  (holders, wanted, asked) = each(
+    ("ash:2d:france:fr {first_holders}", "france fr", ""),
+    ("ash:2d:france:fr {first_holders}", "uk en", "cedar"),
+    ("ash:2d:france:fr {first_holders}", "usa fr", "birch"),
+    ("birch:2d:world:fr ash:2d:france:fr", "europe fr", "birch"),
+    ("ash:2d:france:fr cedar:2d:uk:en", "europe fr", ""),
+    ("dale:2d ash:2d:france:fr birch:2d", "usa fr", "dale birch"),
+    ("dale:2d:world:all-de", "uk all-de-fr", "dale"),
+  )
+  desk.set_holders(holders)
+  expect desk.accept_from_ash("exclusive {wanted}") == "OK"
+  expect desk.pass_all(1) == asked
+}
+
+test "a scope covers the territories and languages that are defined after it" {
+  var desk = desk_with_scopes()
+  desk.set_holders("dale:2d:europe-uk:all-de")
+  for line in ["TERRITORY malta europe", "LANGUAGE mt"] { desk.must("agent", line) }
+  expect desk.accept_from_ash("nonexclusive malta mt") == "OK"
+  expect desk.pass_all(1) == "dale"
+}
+
+// Ash has an option on English everywhere, as deal 1, from before the holders were set.
+fn desk_with_option() -> Desk {
+  var desk = desk_with_scopes()
+  desk.set_holders("none")
+  expect desk.accept_from_ash("option:90d world en") == "OK"
+  desk.set_holders(first_holders)
+  desk
+}
+
+test "a deal may renew or reach beyond its buyer's option if it has no holder to ask" {
+  var desk = desk_with_option()
+  (wanted, status) = each(("option:1d usa en", "reserved"), ("exclusive usa de,en", "granted"))
+  expect desk.accept_from_ash(wanted) == "OK"
+  expect desk.heard("ash", 2) == [status]
+}

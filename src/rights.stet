@@ -120,3 +120,34 @@ pub fn Rights.are_inside(self, outer: Rights) -> Bool {
     and @languages.are_among(outer.languages)
     and @area.place_outside(outer.area) is none
 }
+
+// ## Scopes
+
+pub spec fn Scope.covers(self, use: Use) -> Bool {
+  @area.includes(use.place) and @languages.include(use.language)
+}
+
+pub spec fn Rights.touch(self, scope: Scope) -> Bool {
+  any use: Use { @cover(use) and scope.covers(use) }
+}
+
+// As in `lie_inside`, no list holds all languages, or all but some.
+pub spec fn Rights.lie_within(self, scope: Scope) -> Bool {
+  (every use: Use {
+    if @cover(use) { scope.covers(use) }
+  }) and (@languages is :only(_) or scope.languages is not :only(_))
+}
+
+// How much of some rights a scope covers.
+pub type Coverage = nothing | part | whole
+
+pub fn Scope.coverage(self, wanted: Rights) -> Coverage {
+  // **Touching.** It takes a territory and a language at once, and goes by what's covered.
+  claim (result is not :nothing) == wanted.touch(self)
+  claim (result is :whole) == (wanted.touch(self) and wanted.lie_within(self))
+
+  // A scope covers every day, so it's compared on the days that are wanted.
+  scoped = Rights { area: @area, languages: @languages, term: wanted.term }
+  if wanted.shared_use(scoped) is none { return :nothing }
+  if wanted.are_inside(scoped) { :whole } else { :part }
+}
