@@ -51,7 +51,7 @@ A request is one line of words. Its reply is `OK …` or `ERR word explanation`,
 | `HELLO token [last-notice]` | anyone | Has to come first. If it's refused, the connection is closed |
 | `TITLE name`, `LANGUAGE name` | agents | Defines one, for good |
 | `TERRITORY name parent` | agents | The same. Each lies inside one parent, and `world` is the top |
-| `REFUSAL title publisher:period …` | agents | Sets the holders in order of priority, and the time that each gets. `REFUSAL title none` clears them |
+| `REFUSAL title publisher:period …` | agents | Sets the holders in order of priority, and the time that each gets. A holder written `publisher:period:territories:languages` has just that scope. `REFUSAL title none` clears them |
 | `OFFER title publisher period TERMS` | either side | Makes an offer that's open for that period, and returns its id. A publisher gives its own name |
 | `COUNTER offer period TERMS` | its recipient | Closes the offer, and makes a new one |
 | `ACCEPT offer`, `DECLINE offer` | its recipient | An accepted offer becomes a deal with the same id |
@@ -61,7 +61,7 @@ A request is one line of words. Its reply is `OK …` or `ERR word explanation`,
 | `RELEASE deal` | an option's holder | Ends the option early |
 | `TITLES`, `LANGUAGES`, `TERRITORIES`, `OFFERS`, `DEALS` | anyone | Lists up to 100. For more, add the last name or id. A publisher gets only its own open offers and its own deals |
 | `SHOW offer` | either side | Lists one offer, open or not |
-| `HOLDERS title` | agents | Lists the holders |
+| `HOLDERS title` | agents | Lists the holders in the same form, leaving out `world:all` |
 
 TERMS is `kind territories languages first-day last-day price`.
 - The kind is `exclusive`, `nonexclusive` or `option:period`. An option's time starts when it goes to its holder, who then buys the rights by an ordinary offer.
@@ -70,6 +70,17 @@ TERMS is `kind territories languages first-day last-day price`.
 - Both days are included, and the price is a whole number in the agency's own unit.
 
 A name is 1 to 64 of `a-z`, `0-9` and `_`. A period is written like `90m`, `48h` or `30d`, and is from a second to 100 years. **`m` means minutes, and never months,** so `option:6m` lasts six minutes. Write months in days, as in `option:180d`.
+
+### Scopes
+    REFUSAL dune birch:2d:world:fr cedar:2d:europe-france,usa:en,de dale:2d
+
+A scope's territories and languages are written as a deal's are, with the same limits. It covers every day and every kind of deal, and a holder without one has the whole title. A deal touches a scope if they share a territory and a language at once. Only the holders whose scopes it touches are asked, in order, and to any other the deal is `missing`. The buyer is never asked, and its own rank keeps out the holders behind it only if the deal lies wholly inside its own scope.
+
+A match takes the whole deal at one price. So a deal can't lie partly inside the scope of a holder who would be asked, or partly inside its buyer's own if a holder behind the buyer would be asked. Unless there's another conflict to report, the offer stays open and `ACCEPT` gets the highest-ranked such scope:
+
+    ERR conflict the offer lies partly inside a first refusal on world fr; offer for that part separately
+
+Here the buyer could offer for `world fr`, and for `world all-fr`. A grant that's wholly inside one of its buyer's live options is never refused in this way, since nobody can match it.
 
 ### Notices
 Between replies, the server sends `* number …` when one of your offers or deals changes. Notices are saved, and numbered from 1 for each publisher and for the agency. HELLO sends all of those after `last-notice`, which is 0 by default. Notices and listings have these lines:
@@ -80,7 +91,7 @@ Between replies, the server sends `* number …` when one of your offers or deal
 The notice that an offer has closed stops after its status. A deal's status is `asking` (that holder is being asked), `granted`, `reserved` (a live option), `lapsed`, `released` or `replaced`. While someone else is being asked or has the deal, its buyer sees `waiting` or `lost`, and a holder whose turn is over sees `passed`. A field that doesn't apply is `-`.
 
 ### Rejections and limits
-The word after `ERR` is `unknown`, `malformed`, `denied`, `missing` (or not yours to see), `exists`, `forbidden`, `closed`, `turn`, `conflict`, `limit` or `down`, and then nothing has changed. `closed` is followed by the status that you're shown for that offer or deal. A conflict names the deal in the way, and a territory, a language and a day that both cover. After `ERR unsure`, or no reply, a write may have been saved, so read your notices or a listing before you repeat it.
+The word after `ERR` is `unknown`, `malformed`, `denied`, `missing` (or not yours to see), `exists`, `forbidden`, `closed`, `turn`, `conflict`, `limit` or `down`, and then nothing has changed. `closed` is followed by the status that you're shown for that offer or deal. A conflict with another deal names it, and a territory, a language and a day that both cover. After `ERR unsure`, or no reply, a write may have been saved, so read your notices or a listing before you repeat it.
 
 A deal that has a holder to ask, and overlaps a live option of its own buyer, has to lie wholly inside one of that buyer's live options. If it doesn't, and no other deal is in the way, the offer stays open and `ACCEPT` gets:
 
@@ -94,7 +105,7 @@ A grant that lies inside one when it's accepted can never be matched, even if th
 
     ERR conflict deal 2 was agreed under its buyer's option
 
-A line may have 4,096 bytes, a deal may name 256 territories, and territories nest 16 deep. A publisher may have 32 connections open, and a further `HELLO` gets `ERR limit`. The server sends `BYE …` and closes the connection if a line is too long or it's full.
+A line may have 4,096 bytes, a deal or a scope may name 256 territories, and territories nest 16 deep. A publisher may have 32 connections open, and a further `HELLO` gets `ERR limit`. The server sends `BYE …` and closes the connection if a line is too long or it's full.
 
 Nothing is ever deleted, and all of the data is held in memory as well as on disk. So each publisher has a quota, for good: 1,000 offers on each title, and 100 MB of offers in all, which is about 60,000 ordinary ones. Counteroffers and amendments count. Past its quota, a publisher can still accept the agency's offers, and match. A server with 512 MB of memory has room for any one publisher to use all of its quota. The agency has none. If memory does fill up, `MATCH`, `PASS` and `RELEASE` still work, and other writes get `ERR down`.
 

@@ -367,6 +367,24 @@ test "scopes survive a crash, and still decide who is asked" {
   })
 }
 
+test "when a scope narrows just as a deal is accepted, it's either put to the holder or left open" {
+  with_server(() => {
+    set_up_holders()
+    expect outcome(visit("agent", "TERRITORY uk world")) == "OK"
+    replies = simulate(
+      only: [],
+      () => tasks.all(
+        () => outcome(visit("ash", "ACCEPT 1")),
+        () => outcome(visit("agent", "REFUSAL dune birch:1h:uk:all")),
+      ),
+    )
+
+    is_open = visit("ash", "SHOW 1").contains("OK 1\noffer 1 open")
+    expect (replies, is_open, heard("birch")) is (("OK", "OK"), false, ["asking"])
+      | (("ERR conflict", "OK"), true, [])
+  })
+}
+
 test "an amendment that expires leaves the holders as they were" {
   with_server(() => {
     set_up([])

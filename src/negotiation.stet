@@ -6,7 +6,7 @@ import ./deals { Deal }
 import ./names { Id, Name, Party }
 import ./notices { Notices }
 import ./offers { Answer, Offer, Subject }
-import ./refusals { line_up }
+import ./refusals { crossed_scope, crosses_edge, is_first_crossed, line_up }
 import ./rejection { Rejection }
 import ./state { State }
 import ./terms { Period, Terms }
@@ -205,7 +205,8 @@ pub fn accept(edit state: State, by: Party, id: Id, now: Moment) {
   catch_up(edit state, title, now)
   if amends is some(amended) { replace_deal(edit state, by, amended) }
 
-  deal = Deal.new(title, publisher, offer.terms, state.refusals.holders(title), now)
+  ranking = state.refusals.holders(title)
+  deal = Deal.new(title, publisher, offer.terms, ranking, now)
 
   // The register is up to date, so what's true of it is what was true at this moment.
   prove if deal_in(state, id) is none {
@@ -216,7 +217,14 @@ pub fn accept(edit state: State, by: Party, id: Id, now: Moment) {
     == overlaps_option(old state, publisher, title, offer.terms, now)
   prove state.register.is_inside_own_option(deal)
     == is_inside_option(old state, publisher, title, offer.terms, now)
-  add_deal(edit state, id, deal)
+  added = add_deal(edit state, id, deal)
+
+  // This comes last, since any other conflict is reported first. A grant under an option may lie
+  // across an edge, as nobody can match it.
+  if not added.is_under_option
+      and crossed_scope(ranking, publisher, offer.terms.rights) is some(scope) {
+    fail Rejection.across_edge(scope)
+  }
 }
 
 fn replace_deal(edit state: State, by: Party, id: Id) {
@@ -241,12 +249,13 @@ fn replace_deal(edit state: State, by: Party, id: Id) {
   announce(edit state, id, before, after)
 }
 
-fn add_deal(edit state: State, id: Id, deal: Deal) {
+fn add_deal(edit state: State, id: Id, deal: Deal) -> Deal {
   require deal.is_binding()
   claim if succeeds { keeps_holders_told(state, old state) }
 
   added = state.register.add(id, deal)
   announce(edit state, id, none, added)
+  added
 }
 
 pub type Response = match_terms | pass | release

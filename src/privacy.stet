@@ -63,8 +63,9 @@ fn refusal(edit state: State, viewer: Name, command: Command, now: Moment) -> Re
 
 // **Refusals.** A command that's refused in one world is refused in the same words in the other.
 // - A conflict is left out. `commands.run` claims that it gives just a deal's id, its stage and a
-//   use that the caller asked for, or else the id of the buyer's own option. To the holder in turn,
-//   it may instead say that the deal was agreed under an option.
+//   use that the caller asked for, or else the id of the buyer's own option, or a scope that the
+//   offer lies partly inside. To the holder in turn, it may instead say that the deal was agreed
+//   under an option.
 // - So is the quota, whose count of the publisher's own offers is only tested.
 pub fn refusal_hides_rivals(
   edit a: State,
@@ -91,6 +92,7 @@ pub fn refusal_hides_rivals(
   proof_only(
     in_a == in_b
       or in_a is none
-        | some(:conflict(_, _, _) | :beyond_option(_) | :renewal(_) | :under_option(_) | :limit(_))
+        | some(:conflict(_, _, _) | :beyond_option(_) | :renewal(_) | :across_edge(_))
+        | some(:under_option(_) | :limit(_))
   )
 }

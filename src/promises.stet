@@ -188,6 +188,14 @@ spec fn shuts_out_holder(state: State, offer: Offer, now: Moment) -> Bool {
       or not is_inside_option(state, publisher, title, offer.terms, now))
 }
 
+// The offer lies across the edge of a scope, and no option of its buyer's keeps the holders from
+// it.
+spec fn has_to_be_split(state: State, offer: Offer, now: Moment) -> Bool {
+  Subject { title, publisher, .. } = offer.subject
+  crosses_edge(state.refusals.ranking(title), publisher, offer.terms.rights)
+    and not overlaps_option(state, publisher, title, offer.terms, now)
+}
+
 spec fn amends_in_time(state: State, by: Party, offer: Offer, now: Moment) -> Bool {
   amended = offer.subject.amends else return true
   caught_up(state, amended, offer.subject.title, now) is some(deal) and deal.may_be_amended_by(by)
@@ -199,6 +207,7 @@ pub spec fn may_accept(state: State, by: Party, id: Id, now: Moment) -> Bool {
     and amends_in_time(state, by, offer, now)
     and is_unopposed(state, offer, now)
     and not shuts_out_holder(state, offer, now)
+    and not has_to_be_split(state, offer, now)
 }
 
 // The offer is closed, and its id is a new deal for just its terms, whose round starts from the
@@ -386,6 +395,9 @@ pub spec fn explains_acceptance(
     :renewal(option) => deal_in(state, option) is some(saved)
       and is_live_option(saved, publisher, title, now)
       and offer.terms.rights.lie_inside(saved.terms.rights)
+    :across_edge(scope) => is_unopposed(state, offer, now)
+      and has_to_be_split(state, offer, now)
+      and is_first_crossed(state.refusals.ranking(title), scope, publisher, offer.terms.rights)
     else => explains_conflict(state, reason, title, offer.terms, now)
   }
 }

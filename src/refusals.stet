@@ -61,6 +61,24 @@ pub fn turns_for(ranking: [Holder], buyer: Name, wanted: Rights) -> List<Turn> {
   turns
 }
 
+// A match takes the whole deal at one price, so a deal can't lie across the edge of a scope that
+// decides who gets it. Returns the highest-ranked one that it does.
+pub fn crossed_scope(ranking: [Holder], buyer: Name, wanted: Rights) -> Scope? {
+  claim (result is not none) == crosses_edge(ranking, buyer, wanted)
+  claim if result is some(scope) { is_first_crossed(ranking, scope, buyer, wanted) }
+
+  for rank, holder in ranking {
+    coverage = holder.scope.coverage(wanted)
+    if holder.name == buyer and coverage is :whole { break }
+    if coverage is not :part { continue }
+    if holder.name != buyer or not turns_for(ranking[rank + 1..], buyer, wanted).is_empty() {
+      return holder.scope
+    }
+  }
+
+  none
+}
+
 // ## What the claims mean
 
 // The deal touches that holder's scope, and the buyer doesn't outrank it on all of the deal.
@@ -78,4 +96,29 @@ pub spec fn line_up(ranking: [Holder], buyer: Name, wanted: Rights) -> [Turn] {
   ahead = line_up(ranking[..ranking.size - 1], buyer, wanted)
   if not is_asked(ranking, ranking.size - 1, buyer, wanted) { return ahead }
   ahead + [Turn { name: last.name, window: last.window }]
+}
+
+// The deal is only partly in that scope. Its holder is asked, or is the buyer and outranks one who
+// is.
+spec fn is_crossed(ranking: [Holder], rank: Int, buyer: Name, wanted: Rights) -> Bool {
+  ranking.get(rank) is some(holder)
+    and wanted.touch(holder.scope)
+    and not wanted.lie_within(holder.scope)
+    and if holder.name == buyer {
+      any behind in rank + 1..ranking.size { is_asked(ranking, behind, buyer, wanted) }
+    } else {
+      is_asked(ranking, rank, buyer, wanted)
+    }
+}
+
+pub spec fn crosses_edge(ranking: [Holder], buyer: Name, wanted: Rights) -> Bool {
+  any rank in 0..ranking.size { is_crossed(ranking, rank, buyer, wanted) }
+}
+
+pub spec fn is_first_crossed(ranking: [Holder], scope: Scope, buyer: Name, wanted: Rights) -> Bool {
+  any rank in 0..ranking.size {
+    ranking[rank].scope == scope
+      and is_crossed(ranking, rank, buyer, wanted)
+      and every ahead in 0..rank { not is_crossed(ranking, ahead, buyer, wanted) }
+  }
 }

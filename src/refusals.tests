@@ -161,3 +161,91 @@ test "a deal may renew or reach beyond its buyer's option if it has no holder to
   expect desk.accept_from_ash(wanted) == "OK"
   expect desk.heard("ash", 2) == [status]
 }
+
+// ## Deals that lie across a scope's edge
+
+fn split_on(scope: Str) -> Text {
+  "ERR conflict the offer lies partly inside a first refusal on {scope}; "
+    + "offer for that part separately"
+}
+
+test "a world deal is refused and stays open, and its parts each ask their own holder" {
+  var desk = desk_with_scopes()
+  expect desk.accept_from_ash("exclusive world all") == split_on("world fr")
+  expect desk.send("ash", "SHOW 1").starts_with("OK 1\noffer 1 open")
+  expect desk.send("agent", "DEALS") == "OK 0"
+  for wanted in ["exclusive world all-fr", "nonexclusive europe en", "option:1d europe en"] {
+    expect desk.accept_from_ash(wanted) == split_on("uk en")
+  }
+
+  for holder in ["birch", "cedar"] { expect desk.notice_count(holder) == 0 }
+
+  for part in ["world all-en-fr", "world-uk en", "world fr", "uk en"] {
+    expect desk.accept_from_ash("exclusive {part}") == "OK"
+  }
+
+  expect desk.send("agent", "ACCEPT 1")
+    == "ERR conflict deal 5 is granted and covers world in all on 2028-01-01"
+  expect [5, 6, 7, 8].map(deal => desk.pass_all(deal)) == ["", "", "birch", "cedar"]
+}
+
+test "the reply gives the highest-ranked scope that counts, which may be the buyer's own" {
+  var desk = desk_with_scopes()
+  (holders, wanted, scope) = each(
+    ("ash:2d:france:fr {first_holders}", "europe fr", "france fr"),
+    ("ash:2d:france:fr cedar:2d:uk:fr", "europe fr", "france fr"),
+    ("cedar:2d:uk:fr ash:2d:france:fr birch:2d", "europe fr", "uk fr"),
+    ("birch:2d cedar:2d:europe-france,usa:en,de", "europe en", "europe-france,usa en,de"),
+    ("dale:2d:world:de,en,fr", "uk all-en", "world de,en,fr"),
+    ("dale:2d:world:all-de", "uk all-fr", "world all-de"),
+  )
+  desk.set_holders(holders)
+  expect desk.accept_from_ash("exclusive {wanted}") == split_on(scope)
+  expect desk.agree("ash", "exclusive {wanted} {rest}") == split_on(scope)
+}
+
+test "a deal may lie across the scope of a holder whom its buyer keeps out" {
+  var desk = desk_with_scopes()
+  desk.set_holders("ash:2d:europe:all {first_holders}")
+  expect desk.accept_from_ash("exclusive europe all") == "OK"
+  expect desk.pass_all(1) == ""
+}
+
+test "an amendment is judged by the scopes at its own acceptance, and then keeps its holders" {
+  var desk = desk_with_scopes()
+  expect desk.accept_from_ash("exclusive usa fr") == "OK"
+  desk.now += 1h
+  desk.must("ash", "AMEND 1 1h exclusive usa de,fr {rest}")
+  expect desk.send("agent", "ACCEPT 2") == split_on("world fr")
+  expect desk.send("birch", "DEALS")
+    == "OK 1\ndeal 1 asking birch 1970-01-03T00:00:00.000Z dune exclusive usa fr {rest}"
+
+  desk.must("ash", "AMEND 1 1h exclusive uk en {rest}")
+  desk.must("agent", "ACCEPT 3")
+  expect desk.heard("birch", 1) == ["asking", "replaced"]
+  expect desk.notice_count("birch") == 2
+  expect desk.heard("cedar", 3) == ["asking"]
+
+  desk.set_holders("cedar:2d:usa:en")
+  expect desk.send("cedar", "MATCH 3") == "OK"
+}
+
+test "a grant inside its buyer's option may lie across an edge, and its holders are still asked" {
+  var desk = desk_with_option()
+  expect desk.accept_from_ash("exclusive world en") == "OK"
+  expect desk.send("cedar", "MATCH 2") == "ERR conflict deal 2 was agreed under its buyer's option"
+  expect desk.pass_all(2) == "cedar"
+  expect desk.notice_count("birch") == 0
+}
+
+test "that grant has to be split once the option has ended" {
+  var desk = desk_with_option()
+  if each(true, false) { desk.must("ash", "RELEASE 1") } else { desk.now += 24h * 90 }
+  expect desk.accept_from_ash("exclusive world en") == split_on("uk en")
+}
+
+test "renewing an option, or reaching beyond it, is reported before an edge" {
+  var desk = desk_with_option()
+  expect desk.accept_from_ash("option:1d europe en").contains("the offer would renew it")
+  expect desk.accept_from_ash("exclusive europe de,en").contains("the offer reaches beyond it")
+}

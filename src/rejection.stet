@@ -1,6 +1,7 @@
 // Why a request was rejected. A rejected request changes nothing.
 import ./names { Id }
-import ./rights { Use }
+import ./rights { Scope, Use }
+import ./syntax { format_scope }
 
 pub type Rejection =
   | unknown  // There's no such command.
@@ -13,6 +14,7 @@ pub type Rejection =
   | conflict(deal: Id, stage: Text, shared: Use)
   | beyond_option(option: Id)  // The buyer's option would keep holders from more than it covers.
   | renewal(option: Id)  // It would keep holders from a new option, and so for longer.
+  | across_edge(scope: Scope)  // The offer is partly inside a first refusal, and partly outside.
   | under_option(deal: Id)  // It was agreed inside its buyer's live option, so it can't be matched.
   | limit(rule: Text)
 
@@ -41,6 +43,9 @@ pub fn Rejection.explain(self) -> Text {
         + "the buyer can offer for the rest separately or release the option"
     :renewal(id) => "conflict deal {id} is the buyer's option and the offer would renew it; "
       + "the buyer can release it first"
+    :across_edge(scope) =>
+      "conflict the offer lies partly inside a first refusal on {format_scope(scope, " ")}; "
+        + "offer for that part separately"
     :under_option(id) => "conflict deal {id} was agreed under its buyer's option"
     :limit(rule) => "limit {rule} at most"
   }
