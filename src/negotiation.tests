@@ -31,6 +31,9 @@ const window_hours = 4
 
 data Paper { words: Text, kind: Text, cells: Set<Text> }
 
+// `scope` is written as in a reply, and `cells` has it on every day that a paper may cover.
+data ModelHolder { name: Text, scope: Text, cells: Set<Text> }
+
 data ModelOffer {
   firm: Text,
   recipient: Text,
@@ -53,20 +56,14 @@ data ModelDeal {
 
 data Model {
   hour: Int = 0,
-  holders: List<Text> = [],
+  holders: List<ModelHolder> = [],
   offers: List<ModelOffer> = [],
   deals: Map<Int, ModelDeal> = Map(),
 }
 
 fn pick(edit rng: random.Rng, words: [Str]) -> Text { words[rng.below(words.size)] }
 
-fn random_paper(edit rng: random.Rng, of_kinds: [Str]) -> Paper {
-  kind = pick(edit rng, of_kinds)
-  (area, places) = areas[rng.below(areas.size)]
-  (languages, tongues) = language_sets[rng.below(language_sets.size)]
-  first = 1 + rng.below(4)
-  last = first + rng.below(2)
-
+fn cells_of(places: Str, tongues: Str, first: Int, last: Int) -> Set<Text> {
   var cells = Set<Text>()
   for place in places.words() {
     for tongue in tongues.words() {
@@ -74,7 +71,28 @@ fn random_paper(edit rng: random.Rng, of_kinds: [Str]) -> Paper {
     }
   }
 
+  cells
+}
+
+fn random_paper(edit rng: random.Rng, of_kinds: [Str]) -> Paper {
+  kind = pick(edit rng, of_kinds)
+  (area, places) = areas[rng.below(areas.size)]
+  (languages, tongues) = language_sets[rng.below(language_sets.size)]
+  first = 1 + rng.below(4)
+  last = first + rng.below(2)
+  cells = cells_of(places, tongues, first, last)
   Paper { words: "{kind} {area} {languages} 2027-01-0{first} 2027-01-0{last} 5", kind, cells }
+}
+
+// A third of them have the whole title.
+fn random_holder(edit rng: random.Rng, name: Str) -> ModelHolder {
+  var area = ("world", "world usa europe france spain italy"), languages = ("all", "en fr es later")
+  if rng.below(3) > 0 {
+    area = areas[rng.below(areas.size)]
+    languages = language_sets[rng.below(language_sets.size)]
+  }
+
+  ModelHolder { name, scope: "{area.0} {languages.0}", cells: cells_of(area.1, languages.1, 1, 5) }
 }
 
 fn ModelDeal.start_turn(edit self, hour: Int) {
@@ -118,6 +136,30 @@ fn Model.reaches_beyond_option(self, firm: Str, paper: Paper) -> Bool {
     and not @is_inside_option(firm, paper)
 }
 
+fn Model.to_ask(self, firm: Str, paper: Paper) -> List<Text> {
+  var names = List<Text>()
+  for holder in @holders {
+    if holder.name == firm and holder.cells.has_all(paper.cells) { break }
+    if holder.name != firm and holder.cells.has_any(paper.cells) { names.push(holder.name) }
+  }
+
+  names
+}
+
+// Returns the scope that the paper has to be split on, if there is one.
+fn Model.edge(self, firm: Str, paper: Paper) -> Text? {
+  asked = @to_ask(firm, paper)
+  for rank, holder in @holders {
+    is_ahead_of_one = @holders[rank + 1..].any(behind => asked.has(behind.name))
+    counts = asked.has(holder.name) or (holder.name == firm and is_ahead_of_one)
+    if counts and holder.cells.has_any(paper.cells) and not holder.cells.has_all(paper.cells) {
+      return holder.scope
+    }
+  }
+
+  none
+}
+
 fn Model.add_offer(edit self, who: Str, firm: Str, paper: Paper, amends: Int?) -> Bool {
   if who != "agent" and who != firm { return false }
   recipient = if who == "agent" { firm } else { "agent" }
@@ -144,10 +186,12 @@ fn Model.amend(edit self, who: Str, id: Int, paper: Paper) -> Bool {
 fn Model.accept(edit self, who: Str, id: Int) -> Bool {
   offer = @answerable(who, id) else return false
   if not @is_free(offer.firm, offer.paper, offer.amends) { return false }
-  has_holder_to_ask = @holders.first() is some(first) and first != offer.firm
+  asked = @to_ask(offer.firm, offer.paper)
+  has_holder_to_ask = not asked.is_empty()
   if has_holder_to_ask and @reaches_beyond_option(offer.firm, offer.paper) { return false }
   is_inside_option = @is_inside_option(offer.firm, offer.paper)
   if has_holder_to_ask and is_inside_option and offer.paper.kind == "option:1d" { return false }
+  if not is_inside_option and @edge(offer.firm, offer.paper) is not none { return false }
   if offer.amends is some(amended) {
     edit earlier = @deals.get(amended) else panic("no such deal")
     if earlier.status != "asking" { return false }
@@ -155,12 +199,7 @@ fn Model.accept(edit self, who: Str, id: Int) -> Bool {
   }
 
   can_be_matched = not is_inside_option
-  var deal = ModelDeal { buyer: offer.firm, paper: offer.paper, line: [], can_be_matched }
-  for holder in @holders {
-    if holder == offer.firm { break }
-    deal.line.push(holder)
-  }
-
+  var deal = ModelDeal { buyer: offer.firm, paper: offer.paper, line: asked, can_be_matched }
   deal.line.push(offer.firm)
   deal.start_turn(@hour)
   @deals[id] = deal
@@ -244,6 +283,8 @@ fn play_move(edit rng: random.Rng, edit model: Model, edit real: Desk) -> Text? 
 
   if is_allowed {
     verb
+  } else if reply.contains("partly inside") {
+    "{verb} split"
   } else if reply.starts_with("ERR conflict") {
     "{verb} conflict"
   } else {
@@ -252,10 +293,11 @@ fn play_move(edit rng: random.Rng, edit model: Model, edit real: Desk) -> Text? 
 }
 
 fn change_holders(edit rng: random.Rng, edit model: Model, edit real: Desk) {
-  model.holders = firms.map(firm => "{firm}")
+  model.holders = firms.map(firm => random_holder(edit rng, firm))
   rng.shuffle(edit model.holders)
   model.holders.truncate(1 + rng.below(3))
-  real.must("agent", "REFUSAL dune {model.holders.map(name => "{name}:{window_hours}h").join(" ")}")
+  written = model.holders.map(it => "{it.name}:{window_hours}h:{it.scope.replace(" ", ":")}")
+  real.must("agent", "REFUSAL dune {written.join(" ")}")
 }
 
 fn expect_same_deals(model: Model, edit real: Desk) {
@@ -304,8 +346,53 @@ test "random negotiations go as the model says" {
 
   // The games reached every move and every stage.
   expect seen.keys().sorted().join(",")
-    == "ACCEPT,ACCEPT conflict,AMEND,COUNTER,MATCH,MATCH conflict,OFFER,PASS,RELEASE,"
+    == "ACCEPT,ACCEPT conflict,ACCEPT split,AMEND,COUNTER,MATCH,MATCH conflict,OFFER,PASS,RELEASE,"
       + "asking,granted,lapsed,released,replaced,reserved"
+}
+
+// Has the holders pass on deal 1 as they're asked, and returns who they were.
+fn pass_in_turn(edit real: Desk) -> List<Text> {
+  var asked = List<Text>()
+  while firms.first_where(firm => real.heard(firm, 1) == ["asking"]) is some(holder) {
+    real.must(holder, "PASS 1")
+    asked.push(holder)
+  }
+
+  asked
+}
+
+// This goes by each right in a deal that Ash got, and not by the rule for who is asked.
+fn expect_nobody_wronged(holders: [ModelHolder], paper: Paper, asked: [Text]) {
+  for cell in paper.cells {
+    entitled = holders.filter(holder => holder.cells.has(cell)).map(holder => holder.name)
+    expect asked == entitled[..(entitled.find("ash") else entitled.size)]
+  }
+}
+
+test "whatever the scopes, a deal is split, or each right in it is put to just its own holders" {
+  set_time_limit(120s)
+  var rng = random.new(1), seen = Set<Text>()
+  for _ in 0..3000 {
+    var model = Model {}, real = Desk.new()
+    change_holders(edit rng, edit model, edit real)
+    paper = random_paper(edit rng, kinds)
+    drawn = (real.send("agent", "HOLDERS dune"), paper.words)
+    reply = real.agree("ash", paper.words)
+    asked = pass_in_turn(edit real)
+
+    if model.edge("ash", paper) is some(scope) {
+      expected = "ERR conflict the offer lies partly inside a first refusal on {scope}; "
+        + "offer for that part separately"
+      expect (drawn, reply, asked) == (drawn, expected, [])
+      seen.add("split")
+    } else {
+      expect (drawn, reply, asked) == (drawn, "OK", model.to_ask("ash", paper))
+      expect_nobody_wronged(model.holders, paper, asked)
+      seen.add("{asked.size}")
+    }
+  }
+
+  expect seen.keys().sorted().join(",") == "0,1,2,split"
 }
 
 // What becomes of the option: it ends before the deal is accepted, or after, or not at all.
