@@ -66,12 +66,18 @@ pub fn turns_for(ranking: [Holder], buyer: Name, wanted: Rights) -> List<Turn> {
 pub fn crossed_scope(ranking: [Holder], buyer: Name, wanted: Rights) -> Scope? {
   claim (result is not none) == crosses_edge(ranking, buyer, wanted)
   claim if result is some(scope) { is_first_crossed(ranking, scope, buyer, wanted) }
+  claim if result is not none { line_up(ranking, buyer, wanted).size > 0 }
 
   for rank, holder in ranking {
+    invariant every ahead in 0..rank { not is_crossed(ranking, ahead, buyer, wanted) }
+    invariant not keeps_out(ranking[..rank], buyer, wanted)
+
     coverage = holder.scope.coverage(wanted)
     if holder.name == buyer and coverage is :whole { break }
     if coverage is not :part { continue }
+    proof asks_from(ranking, rank + 1, buyer, wanted)
     if holder.name != buyer or not turns_for(ranking[rank + 1..], buyer, wanted).is_empty() {
+      prove is_crossed(ranking, rank, buyer, wanted)
       return holder.scope
     }
   }
@@ -81,17 +87,23 @@ pub fn crossed_scope(ranking: [Holder], buyer: Name, wanted: Rights) -> Scope? {
 
 // ## What the claims mean
 
-// The deal touches that holder's scope, and the buyer doesn't outrank it on all of the deal.
-pub spec fn is_asked(ranking: [Holder], rank: Int, buyer: Name, wanted: Rights) -> Bool {
+// The buyer is one of those holders, and has first refusal on all of the deal.
+spec fn keeps_out(ahead: [Holder], buyer: Name, wanted: Rights) -> Bool {
+  any holder in ahead {
+    holder.name == buyer and wanted.touch(holder.scope) and wanted.lie_within(holder.scope)
+  }
+}
+
+spec fn is_asked(ranking: [Holder], rank: Int, buyer: Name, wanted: Rights) -> Bool {
   ranking.get(rank) is some(holder)
     and holder.name != buyer
     and wanted.touch(holder.scope)
-    and every ahead in 0..rank {
-      not (ranking[ahead].name == buyer and wanted.lie_within(ranking[ahead].scope))
-    }
+    and not keeps_out(ranking[..rank], buyer, wanted)
 }
 
 pub spec fn line_up(ranking: [Holder], buyer: Name, wanted: Rights) -> [Turn] {
+  claim (result.size > 0) == any rank in 0..ranking.size { is_asked(ranking, rank, buyer, wanted) }
+
   last = ranking.last() else return []
   ahead = line_up(ranking[..ranking.size - 1], buyer, wanted)
   if not is_asked(ranking, ranking.size - 1, buyer, wanted) { return ahead }
@@ -112,13 +124,33 @@ spec fn is_crossed(ranking: [Holder], rank: Int, buyer: Name, wanted: Rights) ->
 }
 
 pub spec fn crosses_edge(ranking: [Holder], buyer: Name, wanted: Rights) -> Bool {
+  opaque
   any rank in 0..ranking.size { is_crossed(ranking, rank, buyer, wanted) }
 }
 
 pub spec fn is_first_crossed(ranking: [Holder], scope: Scope, buyer: Name, wanted: Rights) -> Bool {
+  opaque
   any rank in 0..ranking.size {
     ranking[rank].scope == scope
       and is_crossed(ranking, rank, buyer, wanted)
       and every ahead in 0..rank { not is_crossed(ranking, ahead, buyer, wanted) }
+  }
+}
+
+// If the buyer keeps nobody out before `start`, the rest of the ranking can be judged by itself.
+proof fn asks_from(ranking: [Holder], start: Int, buyer: Name, wanted: Rights) {
+  require 0 <= start <= ranking.size and not keeps_out(ranking[..start], buyer, wanted)
+
+  claim (line_up(ranking[start..], buyer, wanted).size > 0)
+    == any rank in start..ranking.size { is_asked(ranking, rank, buyer, wanted) }
+
+  prove every rank in start..ranking.size {
+    is_asked(ranking, rank, buyer, wanted)
+      == is_asked(ranking[start..], rank - start, buyer, wanted)
+  }
+
+  prove every rank in 0..ranking.size - start {
+    is_asked(ranking[start..], rank, buyer, wanted)
+      == is_asked(ranking, start + rank, buyer, wanted)
   }
 }

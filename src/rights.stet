@@ -128,11 +128,13 @@ pub spec fn Scope.covers(self, use: Use) -> Bool {
 }
 
 pub spec fn Rights.touch(self, scope: Scope) -> Bool {
+  opaque
   any use: Use { @cover(use) and scope.covers(use) }
 }
 
 // As in `lie_inside`, no list holds all languages, or all but some.
 pub spec fn Rights.lie_within(self, scope: Scope) -> Bool {
+  opaque
   (every use: Use {
     if @cover(use) { scope.covers(use) }
   }) and (@languages is :only(_) or scope.languages is not :only(_))
