@@ -226,6 +226,7 @@ pub spec fn has_accepted(state: State, was: State, by: Party, id: Id, now: Momen
     and deal.begins_round(was.refusals.ranking(title), now)
     and deal.is_under_option
       == (deal.stage is :asking(_) and overlaps_option(was, publisher, title, offer.terms, now))
+    and not has_to_be_split(was, offer, now)
     and amends_in_time(was, by, offer, now)
     and every other: Id {
       if amends == other {

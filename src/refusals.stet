@@ -2,7 +2,7 @@
 import server/store
 import ./names { Name }
 import ./rejection { Rejection }
-import ./rights { Rights, Scope, whole_title }
+import ./rights { Rights, Scope, Use, whole_title }
 import ./terms { Period }
 
 // `window` is how long the holder has to match a deal, from when it's asked.
@@ -152,5 +152,79 @@ proof fn asks_from(ranking: [Holder], start: Int, buyer: Name, wanted: Rights) {
   prove every rank in 0..ranking.size - start {
     is_asked(ranking[start..], rank, buyer, wanted)
       == is_asked(ranking, start + rank, buyer, wanted)
+  }
+}
+
+// ## What a holder can count on
+// These go by each right in a deal, and not by the rules above. State.rules proves that a new deal
+// gets `line_up`, and that it crosses no edge unless nobody can match it.
+
+// Who has first refusal on one use, in order, as far as the buyer if it's one of them.
+spec fn entitled_to(use: Use, ranking: [Holder], buyer: Name) -> [Turn] {
+  last = ranking.last() else return []
+  ahead = entitled_to(use, ranking[..ranking.size - 1], buyer)
+  if not last.scope.covers(use) or holds(ranking, buyer, use) { return ahead }
+  ahead + [Turn { name: last.name, window: last.window }]
+}
+
+spec fn holds(ranking: [Holder], name: Name, use: Use) -> Bool {
+  any holder in ranking { holder.name == name and holder.scope.covers(use) }
+}
+
+// **Bundling changes nothing.** Each right in a deal is put to just those who are entitled to it,
+// in their order.
+pub proof fn each_use_goes_to_its_holders(
+  ranking: [Holder],
+  buyer: Name,
+  wanted: Rights,
+  use: Use,
+) {
+  require wanted.cover(use) and not crosses_edge(ranking, buyer, wanted)
+
+  claim line_up(ranking, buyer, wanted) == entitled_to(use, ranking, buyer)
+  decreases ranking.size
+
+  if ranking.size > 0 {
+    ahead = ranking[..ranking.size - 1]
+    prove every rank in 0..ahead.size {
+      is_asked(ahead, rank, buyer, wanted) == is_asked(ranking, rank, buyer, wanted)
+    }
+
+    prove every rank in 0..ranking.size { not is_crossed(ranking, rank, buyer, wanted) }
+    prove every rank in 0..ahead.size { not is_crossed(ahead, rank, buyer, wanted) }
+    each_use_goes_to_its_holders(ahead, buyer, wanted, use)
+    prove is_asked(ranking, ahead.size, buyer, wanted)
+      == (ranking[ahead.size].scope.covers(use) and not holds(ranking, buyer, use))
+  }
+}
+
+// **Nobody is passed over,** even by a deal that crosses an edge under its buyer's option.
+pub proof fn asks_whoever_is_entitled(ranking: [Holder], buyer: Name, wanted: Rights, use: Use) {
+  require wanted.cover(use)
+
+  claim every turn in entitled_to(use, ranking, buyer) { line_up(ranking, buyer, wanted).has(turn) }
+}
+
+// **Only my scope.** A holder hears only of a deal that touches its scope, and one that it can
+// match has nothing outside it.
+pub proof fn asks_only_in_scope(ranking: [Holder], buyer: Name, wanted: Rights) {
+  claim every turn in line_up(ranking, buyer, wanted) {
+    any use: Use { wanted.cover(use) and holds(ranking, turn.name, use) }
+  }
+
+  claim every turn in line_up(ranking, buyer, wanted) {
+    crosses_edge(ranking, buyer, wanted) or every use: Use {
+      if wanted.cover(use) { holds(ranking, turn.name, use) }
+    }
+  }
+
+  each_turn_is_asked(ranking, buyer, wanted)
+}
+
+proof fn each_turn_is_asked(ranking: [Holder], buyer: Name, wanted: Rights) {
+  claim every turn in line_up(ranking, buyer, wanted) {
+    any rank in 0..ranking.size {
+      ranking[rank].name == turn.name and is_asked(ranking, rank, buyer, wanted)
+    }
   }
 }

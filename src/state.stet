@@ -5,7 +5,7 @@ import ./catalog { Catalog }
 import ./names { Id }
 import ./notices { Notices }
 import ./offers { Offer, Offers }
-import ./refusals { Refusals }
+import ./refusals { Refusals, crosses_edge }
 import ./register { Register }
 
 pub data State {
@@ -72,6 +72,14 @@ pub State is saved_state.Stored {
             and deal.buyer == offer.subject.publisher
             and deal.terms == offer.terms
             and deal.begins_round(before.refusals.ranking(deal.title), tx.now)
+        }
+      }
+
+      // **Scopes.** A new deal lies across no edge that counts, unless nobody can match it.
+      proved require every id: Id {
+        if before.register.rows.row(id) is none and after.register.rows.row(id) is some(deal) {
+          deal.is_under_option
+            or not crosses_edge(before.refusals.ranking(deal.title), deal.buyer, deal.terms.rights)
         }
       }
 
