@@ -75,9 +75,7 @@ pub fn crossed_scope(ranking: [Holder], buyer: Name, wanted: Rights) -> Scope? {
     coverage = holder.scope.coverage(wanted)
     if holder.name == buyer and coverage is :whole { break }
     if coverage is not :part { continue }
-    proof asks_from(ranking, rank + 1, buyer, wanted)
     if holder.name != buyer or not turns_for(ranking[rank + 1..], buyer, wanted).is_empty() {
-      prove is_crossed(ranking, rank, buyer, wanted)
       return holder.scope
     }
   }
@@ -137,24 +135,6 @@ pub spec fn is_first_crossed(ranking: [Holder], scope: Scope, buyer: Name, wante
   }
 }
 
-// If the buyer keeps nobody out before `start`, the rest of the ranking can be judged by itself.
-proof fn asks_from(ranking: [Holder], start: Int, buyer: Name, wanted: Rights) {
-  require 0 <= start <= ranking.size and not keeps_out(ranking[..start], buyer, wanted)
-
-  claim (line_up(ranking[start..], buyer, wanted).size > 0)
-    == any rank in start..ranking.size { is_asked(ranking, rank, buyer, wanted) }
-
-  prove every rank in start..ranking.size {
-    is_asked(ranking, rank, buyer, wanted)
-      == is_asked(ranking[start..], rank - start, buyer, wanted)
-  }
-
-  prove every rank in 0..ranking.size - start {
-    is_asked(ranking[start..], rank, buyer, wanted)
-      == is_asked(ranking, start + rank, buyer, wanted)
-  }
-}
-
 // ## What a holder can count on
 // These go by each right in a deal, and not by the rules above. State.rules proves that a new deal
 // gets `line_up`, and that it crosses no edge unless nobody can match it.
@@ -185,16 +165,7 @@ pub proof fn each_use_goes_to_its_holders(
   decreases ranking.size
 
   if ranking.size > 0 {
-    ahead = ranking[..ranking.size - 1]
-    prove every rank in 0..ahead.size {
-      is_asked(ahead, rank, buyer, wanted) == is_asked(ranking, rank, buyer, wanted)
-    }
-
-    prove every rank in 0..ranking.size { not is_crossed(ranking, rank, buyer, wanted) }
-    prove every rank in 0..ahead.size { not is_crossed(ahead, rank, buyer, wanted) }
-    each_use_goes_to_its_holders(ahead, buyer, wanted, use)
-    prove is_asked(ranking, ahead.size, buyer, wanted)
-      == (ranking[ahead.size].scope.covers(use) and not holds(ranking, buyer, use))
+    each_use_goes_to_its_holders(ranking[..ranking.size - 1], buyer, wanted, use)
   }
 }
 
