@@ -41,6 +41,7 @@ def repeat(name, count):
 LARGE_RIGHTS = [
     f"{repeat('uk', 256)} {repeat('en', 1000)}",
     f"world {repeat('en', 1300)}",
+    f"world all{'-en' * 1300}",
     f"{repeat('world', 256)} all",
     f"{repeat('t', 256)} all",
     f"world{'-t' * 255} all",
@@ -69,6 +70,19 @@ def fill_memory_with_offers():
             birch.must(f"OFFER t0 birch 1h {terms}")
             assert reply.startswith("ERR limit"), reply
             assert peak_megabytes(server) < 256, f"{rights[:20]} took {peak_megabytes(server)} MB"
+
+
+# A deal's share of the quota doesn't count its holders' scopes, so it mustn't keep them.
+def agree_deals_under_large_scopes():
+    holders = [f"p{n}" for n in range(7)]
+    with serve(PUBLISHERS + holders, memory="512M") as server:
+        agent, ash = Client("agent"), Client("ash")
+        agent.must("TITLE dune")
+        define_deep_territory(agent)
+        agent.must("REFUSAL dune " + " ".join(f"{p}:1h:{repeat('t', 256)}:all" for p in holders))
+        for _ in range(300):
+            agent.must("ACCEPT " + ash.must(f"OFFER dune ash 1h nonexclusive t all {YEAR} 1"))
+        assert peak_megabytes(server) < 256, f"it took {peak_megabytes(server)} MB"
 
 
 # The agency has no quota, and nor is there one for all of the publishers together.
@@ -114,6 +128,7 @@ def match_behind_overdue_options():
 for check in (
     take_every_connection,
     fill_memory_with_offers,
+    agree_deals_under_large_scopes,
     answer_when_memory_is_full,
     match_behind_overdue_options,
 ):

@@ -84,6 +84,29 @@ def compare_with_the_largest_options(agent):
     assert holder.ask(f"MATCH {deal}") == refusal
 
 
+# The scopes fill a line with those territories, and each deal asks every one of their holders.
+def ask_holders_with_the_largest_scopes(agent):
+    agent.must("TITLE scoped")
+    agent.must("LANGUAGE en")
+    buyer = Client("p5")
+
+    def area(holes):
+        return "-".join(["world"] + [f"t{n}" for n in range(holes)])
+
+    def agree(holes):
+        offer = agent.must(f"OFFER scoped p5 1h nonexclusive {area(holes)} all-en {YEAR} 1")
+        return buyer.ask(f"ACCEPT {offer}")
+
+    holders = [f"p{n}:1d:{area(holes)}:all-en" for n, holes in enumerate((120, 253, 254, 255))]
+    agent.must("REFUSAL scoped " + " ".join(holders))
+    assert [line.strip() for line in agent.listing("HOLDERS scoped")] == holders
+    for _ in range(100):
+        assert agree(255) == "OK"
+
+    # This crosses just the last scope, and only at its last hole.
+    assert f"partly inside a first refusal on {area(255)} all-en;" in agree(254)
+
+
 def replay_every_notice(agent):
     newcomer = Client("agent")
     for client in (agent, newcomer):
@@ -94,7 +117,8 @@ def replay_every_notice(agent):
 with serve(BUYERS):
     agent = Client("agent")
     for check in (race_for_one_title, ask_a_long_line_of_holders, crowd_a_title,
-                  use_the_largest_terms, compare_with_the_largest_options, replay_every_notice):
+                  use_the_largest_terms, compare_with_the_largest_options,
+                  ask_holders_with_the_largest_scopes, replay_every_notice):
         start = time.monotonic()
         check(agent)
         print(f"{check.__name__}: {time.monotonic() - start:.1f} s")
