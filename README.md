@@ -1,5 +1,5 @@
 # Territory option negotiation server
-A TCP server where publishers negotiate book rights with a literary agency. The two sides trade offers and counteroffers for grants and options. A deal that conflicts with another is refused, and holders of first refusal are asked in order before a deal goes through. NOTES.md has the rules, and the choices made where SPEC.md is silent.
+A TCP server where publishers negotiate book rights with a literary agency. The two sides trade offers and counteroffers for grants and options. A deal that conflicts with another is refused, and those who hold first refusal on its rights are asked in order before a deal goes through. NOTES.md has the rules, and the choices made where SPEC.md is silent.
 
 ## Running it
     stet build
@@ -113,39 +113,40 @@ Nothing is ever deleted, and all of the data is held in memory as well as on dis
 The proofs start from a request that has been parsed, or a timer that has fired, and end at the change that's handed to the store. They take the store's tables to work as documented, and cover data that was built up from empty by these rules. They say nothing of a request that panics, which saves nothing. The claims define for themselves what rights cover, who an offer is to and who has a deal, and don't call the code for those.
 
 **Rights**
-- After any change, no exclusive grant shares a title, a place, a language and a day with another grant, and no live option shares those with a rival's grant or live option. The search for an overlap is exact: it misses none, and invents none.
+- After any change, no exclusive grant shares a title, a place, a language and a day with another grant, and no live option shares those with a rival's grant or live option. That includes territories and languages that are defined later. The search for an overlap is exact: it misses none, and invents none.
 - A grant is never changed or removed. Until an option's time is up, only its holder can end it.
 - A conflict refuses `ACCEPT` of a grant inside its buyer's live option only if the buyer has already bought, or agreed to buy, some of the same rights.
 - No holder ever gets a deal that was accepted inside its buyer's live option, however long the holders take and whatever becomes of the option. An accepted amendment is a new deal. This leaves out a deal that an earlier release left waiting.
 
 **Offers**
-- `ACCEPT` succeeds exactly when the caller is the offer's recipient, the offer is open and in time, any deal that it amends is still being put to its holders, no other deal is in the way, and it doesn't reach beyond or renew its buyer's option with a holder to ask. That goes by the time of the request, even if a timer is late.
+- `ACCEPT` succeeds exactly when the caller is the offer's recipient, the offer is open and in time, any deal that it amends is still being put to its holders, no other deal is in the way, it doesn't reach beyond or renew its buyer's option with a holder to ask, and it doesn't have to be split at a scope's edge. A refusal for that gives the highest-ranked such scope, and comes only when no other deal is in the way. That goes by the time of the request, even if a timer is late.
 - Every deal comes from an offer that was accepted in time, and has just its terms.
 - `COUNTER` closes the offer that it answers, and opens one with the new terms in the other direction. `OFFER`, `AMEND`, `DECLINE` and `WITHDRAW` each do just what the table above says. Only a publisher's quota refuses a valid one. Counting toward the quota is only tested.
 - An offer's terms never change, and nor does anything about one that has closed.
 
 **First refusal**
 - Only an agent's `REFUSAL` changes a title's holders, and it changes just that title's. No timer or other request does, and only timers and requests change anything.
-- A new deal starts with all the holders who outrank its buyer, in order. Accepting an amendment does that too, and ends the old deal, which is always the same buyer's.
+- A new deal starts with the holders whose scopes it touches, in order, but for its buyer, and for those behind a buyer whose own scope has all of it. Accepting an amendment does that too, and ends the old deal, which is always the same buyer's.
+- Each place and language in a new deal is put to just the holders who have first refusal on it, in order, as far as the buyer if it's one of them. So a match gives a holder nothing that was outside its scope at acceptance. A grant under its buyer's option is put to all of those too, and may also be put to holders of its other parts, but nobody can match it.
 - `MATCH`, `PASS`, `RELEASE` and the timers each save the right step for their deal, and otherwise only meet deadlines that have passed. A pass or a timeout moves on by exactly one holder, who gets its whole time, and the buyer gets the deal only after the last.
 - Until a turn's time is up, only its holder or an accepted amendment can end it. A holder's notice is saved in the change that begins its turn, and it gets none about that deal before then.
 - A holder who matches in its turn gets the deal, unless it's a grant that lay wholly inside a live option of its buyer's when it was accepted. A deal that an earlier release left waiting can be matched whenever no live option of its buyer's overlaps it.
 
 **Privacy**
 - A connection acts for the party that its token was found to name, and reads only that party's notices. A notice is never changed or removed.
-- An offer is listed, shown or sent in a notice only to its two sides, and a deal only to the agency, its buyer and the holders whose turn has come. Only agents can list the holders.
+- An offer is listed, shown or sent in a notice only to its two sides, and a deal only to the agency, its buyer and the holders whose turn has come, which is never a holder whose scope it didn't touch. Only agents can list the holders.
 - What a publisher is shown of a deal depends only on its id, its title, its terms and that publisher's own part in it, and not on who else is behind it. A holder whose turn is over, or a buyer who lost, is shown nothing of what happens next.
-- A command's refusal depends on no more than that and the publisher's own offers, with two exceptions. One is the quota. The other is a conflict, which gives a deal's id, its status and a use that both cover, or the id of the buyer's own option. To the holder in turn, it may instead say that the deal was agreed under an option.
+- A command's refusal depends on no more than that and the publisher's own offers, with two exceptions. One is the quota. The other is a conflict, which gives a deal's id, its status and a use that both cover, the id of the buyer's own option, or a scope that the offer lies partly inside, without its holder. To the holder in turn, it may instead say that the deal was agreed under an option.
 - None of that covers how long a reply takes, or what gaps in the ids give away (NOTES.md).
 
 That a closed offer, a grant or a notice never changes is also checked on every change.
 
 ## What's only tested
-- Reading requests (except that only `REFUSAL` is read as setting the holders), looking up territories by name, how a line is worded, and checking tokens.
+- Reading requests, including scopes and `all-en-fr` (except that only `REFUSAL` is read as setting the holders), looking up territories by name, how a line is worded, and checking tokens.
 - That the agents' valid definitions and rankings are accepted, and that a listing leaves nothing out.
 - That the agency and a waiting or losing buyer get their notices of a deal, that both sides get those of an offer, and that saved notices are delivered.
 - That timers fire, and that a refused command's edits are discarded.
 - Simultaneous requests, and recovery from crashes and disk faults.
 - That one publisher can't use up the server's connections or its memory, and that a holder can answer when memory is full.
 
-Random negotiations are also compared with a plain model.
+Random negotiations and scopes are also compared with a plain model. Opening an earlier release's data has only been tried by hand.
