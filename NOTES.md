@@ -1,7 +1,7 @@
 # Notes
 
 ## Open questions about the spec
-None.
+- **Should an agent be able to extend an option that has a holder to ask?** The ticket for `EXTEND` doesn't mention first refusal. But if Birch passed on 30 days, `EXTEND 1 3650d` would tie its rights up for ten years unasked, against rules 3 and 4. So that's refused with `ERR conflict`, just where a renewal is. The alternatives are to put the extra time to the holders, or to make extensions an exception to those rules.
 
 ## Rules that must always hold
 1. What I bought exclusively isn't granted to anyone again: no other grant shares a territory, a language and a day with mine, even if two of us accept at once, and even in a language that's defined later.
@@ -15,6 +15,9 @@ None.
 9. No rival can keep me from offering or matching by using up the server's connections or its memory.
 10. Only an agent changes who holds first refusal.
 11. A match gives me only rights that were in my scope when the deal was agreed. I'm told nothing of a rival's deal that didn't touch my scope, except by a conflict.
+12. Once I'm told that my option was extended, it reserves my rights until the new deadline, even after a crash, unless I release it.
+13. Only an agent moves an option's deadline, and only to a later one.
+14. An option that has lapsed or been released never comes back.
 
 ## Other rules
 - A first refusal covers its scope's territories and languages, on every day and for every kind of deal. One with no scope, or from an earlier release, covers the whole title. It isn't used up by passing or matching.
@@ -25,6 +28,7 @@ None.
 - `HOLDERS` leaves out a scope only if it's written `world:all`. One such as `world,usa:all` is shown as written.
 - A holder's time runs while it's offline or the server is down, and the question waits in its notices. The next holder's time only starts when that one is asked.
 - A deal that has a holder to ask, and overlaps a live option of its own buyer, is accepted only if it's a grant that lies wholly inside one of the buyer's live options. This goes for amendments too.
+- An option can't be extended if a new deal for its rights, bought by the publisher who has it, would have a holder to ask. That goes by the holders and scopes at the time of the `EXTEND`, including one who passed on the option or was named since.
 - The moment of acceptance decides whether a deal can be matched, and an accepted amendment is judged at its own. So a grant stays its buyer's when the option around it ends, whether or not a smaller option is still live.
 - A deal that an earlier release left waiting in saved data keeps the earlier rule: it can be matched just when no live option of its buyer's overlaps it.
 - "Inside" goes by the territories, languages and days that are covered, however they're written. `all` is more than any list of languages, and two options don't add up to one.
