@@ -59,6 +59,7 @@ A request is one line of words. Its reply is `OK …` or `ERR word explanation`,
 | `MATCH deal`, `PASS deal` | the holder being asked | Takes the deal on its terms, or lets it go on |
 | `AMEND deal period TERMS` | agents or the buyer | Offers new terms while the holders are being asked. If those are accepted before the deal is settled, a new deal replaces it, and the asking starts again |
 | `RELEASE deal` | an option's holder | Ends the option early |
+| `EXTEND deal period` | agents | Adds the period to a live option's deadline |
 | `TITLES`, `LANGUAGES`, `TERRITORIES`, `OFFERS`, `DEALS` | anyone | Lists up to 100. For more, add the last name or id. A publisher gets only its own open offers and its own deals |
 | `SHOW offer` | either side | Lists one offer, open or not |
 | `HOLDERS title` | agents | Lists the holders in the same form, leaving out `world:all` |
@@ -81,6 +82,11 @@ A match takes the whole deal at one price. So a deal can't lie partly inside the
     ERR conflict the offer lies partly inside a first refusal on world fr; offer for that part separately
 
 Here the buyer could offer for `world fr`, and for `world all-fr`. A grant that's wholly inside one of its buyer's live options is never refused in this way, since nobody can match it.
+
+### Extending an option
+`EXTEND` counts from the option's deadline, and can be repeated. The deal keeps its id, its publisher and its terms as they were agreed, such as `option:30d`. The agency and that publisher each get one `deal` notice with the new deadline.
+
+It's refused, in this order, as `forbidden` for a publisher, `missing` if there's no such deal, `closed` if it isn't a live option at the time of the request, and `limit` if the new deadline would be over 100 years (36,500 days) from now.
 
 ### Notices
 Between replies, the server sends `* number …` when one of your offers or deals changes. Notices are saved, and numbered from 1 for each publisher and for the agency. HELLO sends all of those after `last-notice`, which is 0 by default. Notices and listings have these lines:

@@ -83,6 +83,7 @@ pub fn run(edit state: State, party: Party, command: Command, now: Moment) -> Te
     :decline(id) => _ = negotiation.answer_offer(edit state, party, id, :decline, now)
     :withdraw(id) => _ = negotiation.answer_offer(edit state, party, id, :withdraw, now)
     :respond(id, response) => negotiation.respond(edit state, party, id, response, now)
+    :extend(id, period) => negotiation.extend(edit state, id, period, now)
   }
 
   "OK"
@@ -125,6 +126,7 @@ spec fn has_carried_out(
       and negotiation.keeps_other_offers(state, was, id)
     :respond(id, response) =>
       keeps_offers and negotiation.has_responded(state, was, party, id, response, now)
+    :extend(_, _) => party is :agency and keeps_offers
   }
 }
 
@@ -152,7 +154,7 @@ spec fn is_valid(state: State, party: Party, command: Command, now: Moment) -> B
     :respond(id, response) =>
       deal_in(state, id) is some(saved) and negotiation.may_respond(party, response, saved, now)
     :add_title(_) | :add_language(_) | :add_territory(_, _) | :set_holders(_, _) => false
-    :counter(_, _) => false
+    :counter(_, _) | :extend(_, _) => false
   }
 }
 
@@ -177,5 +179,6 @@ pub spec fn explains(
     :amend(id, _) => negotiation.explains_amendment(state, reason, party, id, now)
     :accept(id) => negotiation.explains_acceptance(state, reason, party, id, now)
     :respond(id, response) => negotiation.explains_response(state, reason, party, id, response, now)
+    :extend(_, _) => party is :agency or reason is :forbidden
   }
 }

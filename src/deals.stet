@@ -6,7 +6,7 @@ import server/store
 import ./names { Name, Party }
 import ./refusals { Holder, Turn, line_up, turns_for }
 import ./rejection { Rejection }
-import ./terms { Terms }
+import ./terms { Period, Terms, max_period }
 
 // The passing of a deadline is saved as a new stage, so setting the clock back revives nothing.
 pub type Stage =
@@ -307,6 +307,13 @@ pub fn Deal.release(edit self, by: Party) {
   if @stage is not :reserved(_) { fail Rejection.closed(standing.word()) }
   if by != :publisher(@licensee()) { fail Rejection.forbidden }
   @stage = :released
+}
+
+pub fn Deal.extend(edit self, period: Period, now: Moment) {
+  :reserved(until) = @stage else fail Rejection.closed(@stage.word())
+  if until + period > now + max_period { fail Rejection.limit("an option ends 100 years from now") }
+
+  @stage = :reserved(until + period)
 }
 
 pub fn Deal.check_amendable(self, by: Party) {

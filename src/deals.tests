@@ -443,6 +443,135 @@ test "a grant stays its buyer's when the option around it ends before a smaller 
   expect desk.heard("ash", 3) == ["waiting", "granted"]
 }
 
+// ## Extending an option
+
+const uk = "uk en 2028-01-01 2032-12-31 900"
+const too_far = "ERR limit an option ends 100 years from now at most"
+
+fn desk_with_uk() -> Desk {
+  var desk = Desk.new()
+  desk.must("agent", "TERRITORY uk world")
+  desk
+}
+
+// Ash has an option on the UK, as deal 1, and nobody holds first refusal.
+fn desk_to_extend(period: Str) -> Desk {
+  var desk = desk_with_uk()
+  desk.must("ash", "OFFER dune ash 1h option:{period} {uk}")
+  desk.must("agent", "ACCEPT 1")
+  desk
+}
+
+// Lets time pass, and then runs the timer for deal 1.
+fn Desk.wait(edit self, length: Duration) {
+  @now += length
+  negotiation.meet_deadline(edit @state, Id(1), @now)
+}
+
+test "an extension counts from the deadline, changes nothing else, and is told to both sides" {
+  var desk = desk_to_extend("30d")
+  desk.wait(100h)
+  for (period, deadline) in [("14d", "1970-02-14T00:00"), ("90m", "1970-02-14T01:30")] {
+    expect desk.send("agent", "EXTEND 1 {period}") == "OK"
+    line = "deal 1 reserved ash {deadline}:00.000Z dune option:30d {uk}"
+    for who in ["agent", "ash"] {
+      expect desk.notices(who).last() == line
+      expect desk.send(who, "DEALS") == "OK 1\n{line}"
+    }
+  }
+
+  for who in ["agent", "ash"] {
+    expect desk.heard(who, 1) == ["reserved", "reserved", "reserved"]
+  }
+
+  expect desk.notices("birch") == []
+  expect desk.send("ash", "OFFER dune ash 1h exclusive {uk}") == "OK 2"
+}
+
+test "an extended option keeps a rival out until its new deadline, and then lapses" {
+  var desk = desk_to_extend("1h")
+  desk.must("birch", "OFFER dune birch 7d exclusive {uk}")
+  desk.must("agent", "EXTEND 1 1h")
+  for length in [1h, 1h - 1ms] {
+    desk.wait(length)
+    expect desk.heard("ash", 1) == ["reserved", "reserved"]
+    expect desk.send("agent", "ACCEPT 2")
+      == "ERR conflict deal 1 is reserved and covers uk in en on 2028-01-01"
+  }
+
+  desk.wait(1ms)
+  for who in ["agent", "ash"] {
+    expect desk.heard(who, 1) == ["reserved", "reserved", "lapsed"]
+  }
+
+  expect desk.send("agent", "EXTEND 1 1h") == "ERR closed lapsed"
+  expect desk.send("agent", "ACCEPT 2") == "OK"
+}
+
+test "in the extra time, an option's publisher can buy the rights and release it" {
+  var desk = desk_to_extend("1h")
+  desk.must("agent", "EXTEND 1 1d")
+  desk.wait(3h)
+  desk.must("ash", "OFFER dune ash 1h exclusive {uk}")
+  desk.must("agent", "ACCEPT 2")
+  expect desk.heard("ash", 2) == ["granted"]
+  expect desk.send("agent", "EXTEND 2 1d") == "ERR closed granted"
+
+  expect desk.send("ash", "RELEASE 1") == "OK"
+  expect desk.send("agent", "EXTEND 1 1d") == "ERR closed released"
+  desk.wait(22h)
+  for who in ["agent", "ash"] {
+    expect desk.heard(who, 1) == ["reserved", "reserved", "released"]
+  }
+}
+
+test "a refused extension says why, changes nothing and sends no notice" {
+  var desk = desk_to_extend("30d")
+  desk.must("ash", "OFFER dune ash 1h exclusive {uk}")
+  listed = desk.send("agent", "DEALS")
+  for who in ["ash", "birch"] {
+    for id in [1, 99] { expect desk.send(who, "EXTEND {id} 1d") == forbidden }
+  }
+
+  for id in [2, 99] {
+    expect desk.send("agent", "EXTEND {id} 1d") == "ERR missing there's no deal {id}"
+  }
+
+  for period in ["", "0s", "-1d", "36501d", "1d 1d"] {
+    expect desk.send("agent", "EXTEND 1 {period}").starts_with("ERR malformed ")
+  }
+
+  expect desk.send("agent", "EXTEND 1 36471d") == too_far
+  expect desk.send("agent", "DEALS") == listed
+  for who in ["agent", "ash"] { expect desk.heard(who, 1) == ["reserved"] }
+  expect desk.send("agent", "EXTEND 1 36470d") == "OK"
+}
+
+test "the limit on an option's deadline counts from the request" {
+  var desk = desk_to_extend("36500d")
+  desk.wait(999ms)
+  expect desk.send("agent", "EXTEND 1 1s") == too_far
+  desk.wait(1ms)
+  expect desk.send("agent", "EXTEND 1 1s") == "OK"
+}
+
+test "an option can be extended until its deadline, and not at it, even if the timer is late" {
+  var desk = desk_to_extend("1h")
+  desk.now += 1h - 1ms
+  expect desk.send("agent", "EXTEND 1 1s") == "OK"
+  desk.now += 1001ms
+  expect desk.send("agent", "EXTEND 1 {each("1s", "36500d")}") == "ERR closed lapsed"
+}
+
+test "an option can't be extended while its holders are asked, or once it's replaced" {
+  var desk = desk_with_holders()
+  expect desk.agree("ash", "option:1d {usa} 1") == "OK"
+  expect desk.send("agent", "EXTEND 1 36500d") == "ERR closed asking"
+  desk.must("ash", "AMEND 1 1h option:2d {usa} 1")
+  desk.must("agent", "ACCEPT 2")
+  expect desk.send("agent", "EXTEND 1 1d") == "ERR closed replaced"
+}
+
 // ## What a refusal gives away
 
 // Returns the refusal that a party gets for each thing that it could ask about deal 1.

@@ -54,11 +54,16 @@ pub fn Desk.agree(edit self, buyer: Str, terms: Str, title: Str = "dune") -> Tex
   @send(buyer, "ACCEPT {offered.strip_prefix("OK ") else return offered}")
 }
 
+pub fn Desk.notices(self, who: Str) -> List<Text> {
+  List.filled_by(@state.notices.count(party(who)), at => {
+    @state.notices.get(party(who), at + 1) else panic("a notice is missing")
+  })
+}
+
 // Returns the status in each notice that a party has had about a deal.
 pub fn Desk.heard(self, who: Str, deal: Int) -> List<Text> {
   var statuses = List<Text>()
-  for number in 1..=@state.notices.count(party(who)) {
-    line = @state.notices.get(party(who), number) else panic("a notice is missing")
+  for line in @notices(who) {
     if line.strip_prefix("deal {deal} ") is some(rest) { statuses.push(rest.cut(' ').0) }
   }
 

@@ -30,6 +30,7 @@ claim never uses Register.add except [commands.run]
 claim never uses Register.match_terms except [commands.run]
 claim never uses Register.pass except [commands.run]
 claim never uses Register.release except [commands.run]
+claim never uses Register.extend except [commands.run]
 claim never uses Register.mark_replaced except [commands.run]
 claim never uses Register.meet_deadline except [negotiation.meet_deadline]
 claim never uses Refusals.set except [commands.run]

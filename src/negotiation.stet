@@ -290,6 +290,13 @@ pub fn respond(edit state: State, by: Party, id: Id, response: Response, now: Mo
   announce(edit state, id, before, after)
 }
 
+// Adds time to a live option, for an agent.
+pub fn extend(edit state: State, id: Id, period: Period, now: Moment) {
+  before = up_to_date(edit state, :agency, id, now)
+  after = state.register.extend(id, period, now)
+  announce(edit state, id, before, after)
+}
+
 pub fn meet_deadline(edit state: State, id: Id, now: Moment) {
   // **Timers.** If that deal's deadline has passed, its next step is saved. No other deal changes.
   claim if deal_in(old state, id) is some(saved) {

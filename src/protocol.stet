@@ -6,6 +6,7 @@ import ./refusals { Holder }
 import ./rejection { Rejection }
 import ./rights { whole_title }
 import ./syntax { parse_id, parse_name, parse_period, parse_scope, parse_terms, terms_usage }
+import ./terms { Period }
 import ./territories { Territory }
 
 pub type Request = query(Query) | command(Command)
@@ -32,10 +33,12 @@ pub type Command =
   | withdraw(offer: Id)
   | amend(deal: Id, bid: Bid)
   | respond(deal: Id, response: Response)
+  | extend(deal: Id, period: Period)
 
 pub fn Command.is_for_agents(self) -> Bool {
   match self {
     :add_title(_) | :add_language(_) | :add_territory(_, _) | :set_holders(_, _) => true
+    :extend(_, _) => true
     :offer(_, _, _) | :counter(_, _) | :accept(_) | :decline(_) | :withdraw(_) => false
     :amend(_, _) | :respond(_, _) => false
   }
@@ -86,6 +89,7 @@ pub fn parse(line: Str, known: Catalog, publishers: [Text]) -> Request {
     ["MATCH", id] => :command(:respond(parse_id(id), :match_terms))
     ["PASS", id] => :command(:respond(parse_id(id), :pass))
     ["RELEASE", id] => :command(:respond(parse_id(id), :release))
+    ["EXTEND", id, period] => :command(:extend(parse_id(id), parse_period(period)))
     ["TITLES"] => :query(:titles(""))
     ["TITLES", after] => :query(:titles(after))
     ["LANGUAGES"] => :query(:languages(""))
@@ -112,6 +116,7 @@ fn usage(command: Str) -> Text? {
     "OFFER" => "title publisher open-for {terms_usage}"
     "COUNTER" | "AMEND" => "id open-for {terms_usage}"
     "ACCEPT" | "DECLINE" | "WITHDRAW" | "MATCH" | "PASS" | "RELEASE" | "SHOW" => "id"
+    "EXTEND" => "id period"
     "TITLES" | "LANGUAGES" | "TERRITORIES" | "OFFERS" | "DEALS" => "[after]"
     else => none
   }

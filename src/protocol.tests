@@ -9,6 +9,7 @@ const valid_lines: [Str] = [
   "AMEND 1 1h nonexclusive usa en 2027-01-01 2027-12-31 5",
   "ACCEPT 2",
   "MATCH 1",
+  "EXTEND 1 14d",
   "DEALS 0",
   "TITLES dune",
 ]

@@ -5,6 +5,7 @@ import ./deals { Deal }
 import ./names { Id, Name, Party }
 import ./rejection { Rejection }
 import ./rights { Use }
+import ./terms { Period }
 
 pub data DealIndexes {
   binding_on: store.Index<Text>,
@@ -367,6 +368,13 @@ pub fn Register.release(edit self, by: Party, id: Id) -> Deal {
 
   var deal = @seen_by(by, id)
   deal.release(by)
+  @rows.put(id, deal)
+  deal
+}
+
+pub fn Register.extend(edit self, id: Id, period: Period, now: Moment) -> Deal {
+  var deal = @seen_by(:agency, id)
+  deal.extend(period, now)
   @rows.put(id, deal)
   deal
 }

@@ -9,5 +9,8 @@ pub type Price = Int where it >= 0
 
 pub data Terms { kind: Kind, rights: Rights, price: Price }
 
-// How long something stays open. The limit, of 100 years, keeps every deadline printable.
-pub type Period = Duration where 1s <= it <= 876_000h
+// No deadline is set more than 100 years ahead, which keeps every one printable.
+pub const max_period = 876_000h
+
+// How long something stays open.
+pub type Period = Duration where 1s <= it <= max_period
