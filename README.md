@@ -88,6 +88,10 @@ Here the buyer could offer for `world fr`, and for `world all-fr`. A grant that'
 
 It's refused, in this order, as `forbidden` for a publisher, `missing` if there's no such deal, `closed` if it isn't a live option at the time of the request, and `limit` if the new deadline would be over 100 years (36,500 days) from now.
 
+After those, it's refused if a renewal of the option would have a holder to ask, going by the title's holders at that time. A holder who passed on an option gave up only the time that it was asked about:
+
+    ERR conflict deal 1 is subject to first refusal and an extension would skip a holder; its publisher can release it and offer again
+
 ### Notices
 Between replies, the server sends `* number …` when one of your offers or deals changes. Notices are saved, and numbered from 1 for each publisher and for the agency. HELLO sends all of those after `last-notice`, which is 0 by default. Notices and listings have these lines:
 

@@ -572,6 +572,56 @@ test "an option can't be extended while its holders are asked, or once it's repl
   expect desk.send("agent", "EXTEND 1 1d") == "ERR closed replaced"
 }
 
+const skips_holder = "ERR conflict deal 1 is subject to first refusal and an extension would "
+  + "skip a holder; its publisher can release it and offer again"
+
+test "an extension takes no more time from holders who passed or stayed silent" {
+  var desk = desk_with_holders()
+  expect desk.agree("ash", "option:1d {usa} 1") == "OK"
+  desk.must("birch", "PASS 1")
+  if each(true, false) { desk.must("cedar", "PASS 1") } else { desk.wait(2h) }
+  for period in ["1s", "3650d"] {
+    expect desk.send("agent", "EXTEND 1 {period}") == skips_holder
+  }
+
+  expect desk.send("agent", "EXTEND 1 36500d") == too_far
+
+  desk.wait(24h)
+  expect desk.heard("ash", 1) == ["waiting", "reserved", "lapsed"]
+  expect desk.send("agent", "EXTEND 1 1d") == "ERR closed lapsed"
+}
+
+test "an extension is refused just where a renewal is, by the holders of that day" {
+  var desk = desk_to_extend("30d")
+  (holders, has_holder_to_ask) = each(
+    ("birch:1h", true),
+    ("birch:1h:uk:en ash:1h", true),
+    ("ash:1h:usa:all birch:1h", true),
+    ("ash:1h birch:1h", false),
+    ("birch:1h:usa:all cedar:1h:world:all-en", false),
+    ("none", false),
+  )
+  desk.must("agent", "REFUSAL dune {holders}")
+  extended = desk.send("agent", "EXTEND 1 1d")
+  renewed = desk.agree("ash", "option:31d {uk}")
+  expect (extended, renewed)
+    == if has_holder_to_ask { (skips_holder, renewal(1)) } else { ("OK", "OK") }
+}
+
+test "a holder who matched an option can have it extended, unless another ranks ahead of it" {
+  var desk = desk_with_holders()
+  expect desk.agree("ash", "option:1d {usa} 1") == "OK"
+  desk.must("birch", "PASS 1")
+  desk.must("cedar", "MATCH 1")
+  expect desk.send("agent", "EXTEND 1 1d") == skips_holder
+
+  desk.must("agent", "REFUSAL dune cedar:1h birch:1h")
+  expect desk.send("agent", "EXTEND 1 1d") == "OK"
+  expect desk.heard("cedar", 1) == ["asking", "reserved", "reserved"]
+  expect desk.heard("birch", 1) == ["asking", "passed"]
+  expect desk.heard("ash", 1) == ["waiting", "lost"]
+}
+
 // ## What a refusal gives away
 
 // Returns the refusal that a party gets for each thing that it could ask about deal 1.

@@ -6,7 +6,7 @@ import ./deals { Deal }
 import ./names { Id, Name, Party }
 import ./notices { Notices }
 import ./offers { Answer, Offer, Subject }
-import ./refusals { crossed_scope, crosses_edge, is_first_crossed, line_up }
+import ./refusals { crossed_scope, crosses_edge, is_first_crossed, line_up, turns_for }
 import ./rejection { Rejection }
 import ./state { State }
 import ./terms { Period, Terms }
@@ -294,6 +294,14 @@ pub fn respond(edit state: State, by: Party, id: Id, response: Response, now: Mo
 pub fn extend(edit state: State, id: Id, period: Period, now: Moment) {
   before = up_to_date(edit state, :agency, id, now)
   after = state.register.extend(id, period, now)
+
+  // Like a renewal, this would take time from holders who never gave it up. It comes last, since
+  // any other refusal is reported first.
+  ranking = state.refusals.holders(after.title)
+  if not turns_for(ranking, after.licensee(), after.terms.rights).is_empty() {
+    fail Rejection.skips_holder(id)
+  }
+
   announce(edit state, id, before, after)
 }
 

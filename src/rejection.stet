@@ -14,6 +14,7 @@ pub type Rejection =
   | conflict(deal: Id, stage: Text, shared: Use)
   | beyond_option(option: Id)  // The buyer's option would keep holders from more than it covers.
   | renewal(option: Id)  // It would keep holders from a new option, and so for longer.
+  | skips_holder(option: Id)  // Extending it would do the same, and ask nobody.
   | across_edge(scope: Scope)  // The offer is partly inside a first refusal, and partly outside.
   | under_option(deal: Id)  // It was agreed inside its buyer's live option, so it can't be matched.
   | limit(rule: Text)
@@ -43,6 +44,8 @@ pub fn Rejection.explain(self) -> Text {
         + "the buyer can offer for the rest separately or release the option"
     :renewal(id) => "conflict deal {id} is the buyer's option and the offer would renew it; "
       + "the buyer can release it first"
+    :skips_holder(id) => "conflict deal {id} is subject to first refusal and an extension would "
+      + "skip a holder; its publisher can release it and offer again"
     :across_edge(scope) =>
       "conflict the offer lies partly inside a first refusal on {format_scope(scope, " ")}; "
         + "offer for that part separately"
