@@ -1,6 +1,7 @@
 // Plays random negotiations against a model that's written from the spec and NOTES.md. The model
 // lists every cell that a deal covers, and shares no code with the server.
 import random
+import time
 import ./desk { Desk }
 
 // "europe" and "world" in a list of places are what's left of them outside the smaller territories.
@@ -28,6 +29,7 @@ const firms: [Str] = ["ash", "birch", "cedar"]
 const option_hours = 24
 const offer_hours = 6
 const window_hours = 4
+const extra_hours = 5
 
 data Paper { words: Text, kind: Text, cells: Set<Text> }
 
@@ -224,6 +226,15 @@ fn Model.respond(edit self, verb: Str, who: Str, id: Int) -> Bool {
   true
 }
 
+fn Model.extend(edit self, who: Str, id: Int) -> Bool {
+  var deal = @deals.get(id) else return false
+  if who != "agent" or deal.status != "reserved" { return false }
+  if not @to_ask(deal.line[0], deal.paper).is_empty() { return false }
+  deal.ends += extra_hours
+  @deals[id] = deal
+  true
+}
+
 fn Model.wait(edit self, hours: Int) {
   @hour += hours
   for id in @deals.keys() {
@@ -238,7 +249,7 @@ fn Model.wait(edit self, hours: Int) {
 fn play_move(edit rng: random.Rng, edit model: Model, edit real: Desk) -> Text? {
   verb = pick(edit rng, [
     "OFFER", "OFFER", "COUNTER", "ACCEPT", "ACCEPT", "ACCEPT",
-    "AMEND", "MATCH", "PASS", "PASS", "RELEASE",
+    "AMEND", "MATCH", "PASS", "PASS", "RELEASE", "EXTEND",
   ])
   who = pick(edit rng, ["agent", "ash", "birch", "cedar"])
   firm = pick(edit rng, firms)
@@ -259,6 +270,7 @@ fn play_move(edit rng: random.Rng, edit model: Model, edit real: Desk) -> Text? 
     "COUNTER" => ("COUNTER {offer} {bid}", model.counter(who, offer, paper))
     "ACCEPT" => ("ACCEPT {offer}", model.accept(who, offer))
     "AMEND" => ("AMEND {deal} {bid}", model.amend(who, deal, paper))
+    "EXTEND" => ("EXTEND {deal} {extra_hours}h", model.extend(who, deal))
     else => ("{verb} {deal}", model.respond(verb, who, deal))
   }
 
@@ -305,7 +317,9 @@ fn expect_same_deals(model: Model, edit real: Desk) {
   expect listed.lines().size == 1 + model.deals.size
   for id, deal in model.deals {
     holder = if deal.status == "replaced" { "-" } else { deal.line[0] }
-    expect listed.contains("deal {id} {deal.status} {holder} ")
+    has_deadline = deal.status is "asking" | "reserved"
+    deadline = if has_deadline { time.format_ms(Moment.epoch() + 1h * deal.ends) } else { "-" }
+    expect listed.contains("deal {id} {deal.status} {holder} {deadline} ")
 
     // Whoever is being asked, or has got the deal, has been told so.
     if deal.status != "replaced" { expect real.heard(holder, id).last() == deal.status }
@@ -346,8 +360,8 @@ test "random negotiations go as the model says" {
 
   // The games reached every move and every stage.
   expect seen.keys().sorted().join(",")
-    == "ACCEPT,ACCEPT conflict,ACCEPT split,AMEND,COUNTER,MATCH,MATCH conflict,OFFER,PASS,RELEASE,"
-      + "asking,granted,lapsed,released,replaced,reserved"
+    == "ACCEPT,ACCEPT conflict,ACCEPT split,AMEND,COUNTER,EXTEND,EXTEND conflict,MATCH,"
+      + "MATCH conflict,OFFER,PASS,RELEASE,asking,granted,lapsed,released,replaced,reserved"
 }
 
 // Has the holders pass on deal 1 as they're asked, and returns who they were.
