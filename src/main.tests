@@ -1,6 +1,7 @@
 // These tests run the real main on a simulated network, disk and clock.
 import random
 import tasks
+import time
 import server/scenarios {
   checkpoint, close, kill, move_clock, power_loss, send_sigterm, set_disk_fault, start, wait,
   write_bytes, write_bytes_until,
@@ -195,6 +196,7 @@ test "an option lapses by itself, and setting the clock back doesn't revive it" 
     wait(2h)
     expect receive("ash").starts_with("* 4 deal 1 lapsed")
     move_clock(-2h)
+    expect visit("agent", "EXTEND 1 1d").ends_with("\nERR closed lapsed\n")
     expect outcome(send("birch", "ACCEPT 2")) == "OK"
   })
 }
@@ -452,6 +454,116 @@ test "when an option is released just as its grant is accepted, whichever came f
     before_release = visit("ash", "TITLES").cut_text("deal 1 released").0
     expected = if before_release.contains("deal 2 waiting") { under_option } else { "\nOK\n" }
     expect visit("birch", "MATCH 2").contains(expected)
+  })
+}
+
+// Ash has an option, as deal 1, and nobody holds first refusal. Returns its deadline.
+fn set_up_to_extend(period: Str) -> Moment {
+  set_up([])
+  offer = "OFFER dune ash 1d option:{period} world all 2028-01-01 2032-12-31 900"
+  expect outcome(visit("ash", offer)) == "OK 1"
+  expect outcome(visit("agent", "ACCEPT 1")) == "OK"
+  listed_deadline()
+}
+
+fn listed_deadline() -> Moment {
+  listed = visit("ash", "DEALS").cut_text("\ndeal 1 reserved ash ").1 else panic("it isn't live")
+  time.parse(listed.cut(' ').0) else panic("not a time")
+}
+
+// Deal 1 has been extended once. It lapses by itself at that deadline, and not before.
+fn expect_lapse_at(deadline: Moment) {
+  wait(deadline - Clock.now() - 1s)
+  for name in ["agent", "ash"] { expect heard(name) == ["reserved", "reserved"] }
+  wait(2s)
+  for name in ["agent", "ash"] { expect heard(name) == ["reserved", "reserved", "lapsed"] }
+}
+
+test "nothing happens at an extended option's old deadline, and it lapses by itself at the new one" {
+  with_server(() => {
+    deadline = set_up_to_extend("1h") + 1h
+    expect outcome(visit("agent", "EXTEND 1 1h")) == "OK"
+    expect_lapse_at(deadline)
+    expect receive("agent").count(" deal 1 lapsed ") == 1
+  })
+}
+
+test "an extension and its notice survive an outage that runs past the old deadline" {
+  with_server(() => {
+    deadline = set_up_to_extend("5s") + 10s
+    expect outcome(visit("agent", "EXTEND 1 10s")) == "OK"
+    if each(true, false) { kill() } else { power_loss() }
+    wait(6s)
+    start([])
+
+    expect listed_deadline() == deadline
+    expect visit("ash", "TITLES").contains("* 4 deal 1 reserved ash {time.format_ms(deadline)} ")
+    expect_lapse_at(deadline)
+  })
+}
+
+test "whatever fails, an extension is saved with its notices, and a confirmed one is kept" {
+  set_time_limit(120s)
+  with_server(() => {
+    first = set_up_to_extend("1d")
+    reply = simulate(() => outcome(visit("agent", "EXTEND 1 1d")))
+
+    added = listed_deadline() - first
+    expect added == 24h or (added == 0s and reply != "OK")
+    for name in ["agent", "ash"] {
+      expect heard(name).size == if added == 0s { 1 } else { 2 }
+    }
+  })
+}
+
+test "when two agents extend an option at once, both periods are added" {
+  with_server(() => {
+    first = set_up_to_extend("1d")
+    _ = receive("agent")
+    replies = simulate(only: [], () => {
+      tasks.all(
+        () => outcome(send("agent", "EXTEND 1 1h")),
+        () => outcome(visit("agent", "EXTEND 1 2h")),
+      )
+    })
+
+    expect (replies, listed_deadline()) == (("OK", "OK"), first + 3h)
+  })
+}
+
+test "an extension that races a release doesn't bring the option back" {
+  with_server(() => {
+    _ = set_up_to_extend("1d")
+    replies = simulate(only: [], () => {
+      tasks.all(
+        () => outcome(visit("agent", "EXTEND 1 1d")),
+        () => outcome(visit("ash", "RELEASE 1")),
+      )
+    })
+
+    expect (replies, heard("ash")) is (("OK", "OK"), ["reserved", "reserved", "released"])
+      | (("ERR closed", "OK"), ["reserved", "released"])
+  })
+}
+
+test "an extension that races the timer either keeps the option, or finds that it has lapsed" {
+  with_server(() => {
+    _ = set_up_to_extend("1h")
+    head_start = each(0ms, 1ms, 20ms)
+    (reply, _) = simulate(
+      only: [],
+      () => tasks.all(
+        () => outcome(visit("agent", "EXTEND 1 1d")),
+        () => {
+          _ = tasks.sleep(head_start)
+          move_clock(1h)
+        },
+      ),
+    )
+
+    wait(5s)
+    expect (reply, heard("ash")) is ("OK", ["reserved", "reserved"])
+      | ("ERR closed", ["reserved", "lapsed"])
   })
 }
 
