@@ -134,6 +134,12 @@ The proofs start from a request that has been parsed, or a timer that has fired,
 - `COUNTER` closes the offer that it answers, and opens one with the new terms in the other direction. `OFFER`, `AMEND`, `DECLINE` and `WITHDRAW` each do just what the table above says. Only a publisher's quota refuses a valid one. Counting toward the quota is only tested.
 - An offer's terms never change, and nor does anything about one that has closed.
 
+**Extensions**
+- `EXTEND` succeeds exactly when an agent sends it, the option is live at the time of the request, the new deadline is within 36,500 days, and a renewal would have no holder to ask. Its refusals come in the order given above.
+- It adds just that period to that deadline, and otherwise only meets deadlines that have passed. The notice to the option's publisher is saved in the same change.
+- Only an agent moves an option's deadline, and only to a later one. An option that has lapsed or been released never changes again.
+- No option is extended over a right on which someone else then has first refusal, unless the option's publisher has it too and ranks ahead.
+
 **First refusal**
 - Only an agent's `REFUSAL` changes a title's holders, and it changes just that title's. No timer or other request does, and only timers and requests change anything.
 - A new deal starts with the holders whose scopes it touches, in order, but for its buyer, and for those behind a buyer whose own scope has all of it. Accepting an amendment does that too, and ends the old deal, which is always the same buyer's.
@@ -155,7 +161,7 @@ That a closed offer, a grant or a notice never changes is also checked on every 
 - Reading requests, including scopes and `all-en-fr` (except that only `REFUSAL` is read as setting the holders), looking up territories by name, how a line is worded, and checking tokens.
 - That the agents' valid definitions and rankings are accepted, and that a listing leaves nothing out.
 - That the agency and a waiting or losing buyer get their notices of a deal, that both sides get those of an offer, and that saved notices are delivered.
-- That timers fire, and that a refused command's edits are discarded.
+- That timers fire, including at an extended option's new deadline, and that a refused command's edits are discarded.
 - Simultaneous requests, and recovery from crashes and disk faults.
 - That one publisher can't use up the server's connections or its memory, and that a holder can answer when memory is full.
 

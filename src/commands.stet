@@ -55,7 +55,7 @@ pub fn run(edit state: State, party: Party, command: Command, now: Moment) -> Te
   // **Holders are asked.** No turn begins without a notice, saved in the same change.
   claim if succeeds { keeps_holders_told(state, old state) }
 
-  // **An option lasts.** Until its time is up, only its holder can end it.
+  // **An option lasts.** Until its time is up, only its holder can end it. An agent can extend it.
   claim every id: Id, holder: Name {
     if succeeds
         and deal_in(old state, id) is some(option)
@@ -63,6 +63,20 @@ pub fn run(edit state: State, party: Party, command: Command, now: Moment) -> Te
         and not option.is_overdue(now)
         and party != :publisher(holder) {
       deal_in(state, id) == option
+        or (party is :agency
+          and command is :extend(extended, period)
+          and extended == id
+          and deal_in(state, id) == option.extended(period))
+    }
+  }
+
+  // **An option's deadline.** Only an agent moves it, only before it's up, and only to a later one.
+  claim every id: Id {
+    if succeeds
+        and deal_in(old state, id)?.stage is some(:reserved(until))
+        and deal_in(state, id)?.stage is some(:reserved(moved))
+        and moved != until {
+      party is :agency and now < until < moved
     }
   }
 
@@ -126,7 +140,8 @@ spec fn has_carried_out(
       and negotiation.keeps_other_offers(state, was, id)
     :respond(id, response) =>
       keeps_offers and negotiation.has_responded(state, was, party, id, response, now)
-    :extend(_, _) => party is :agency and keeps_offers
+    :extend(id, period) =>
+      party is :agency and keeps_offers and negotiation.has_extended(state, was, id, period, now)
   }
 }
 
@@ -141,8 +156,8 @@ pub spec fn keeps_other_holders(state: State, was: State, party: Party, command:
   }
 }
 
-// A command that has to go through. COUNTER has a claim of its own, and the agents' are only
-// tested.
+// A command that has to go through. COUNTER has a claim of its own, and definitions and rankings
+// are only tested.
 spec fn is_valid(state: State, party: Party, command: Command, now: Moment) -> Bool {
   match command {
     :offer(title, publisher, _) => negotiation.may_offer(state, party, Subject { title, publisher })
@@ -153,8 +168,9 @@ spec fn is_valid(state: State, party: Party, command: Command, now: Moment) -> B
     :respond(id, :match_terms) => negotiation.may_match(state, party, id, now)
     :respond(id, response) =>
       deal_in(state, id) is some(saved) and negotiation.may_respond(party, response, saved, now)
+    :extend(id, period) => party is :agency and negotiation.may_extend(state, id, period, now)
     :add_title(_) | :add_language(_) | :add_territory(_, _) | :set_holders(_, _) => false
-    :counter(_, _) | :extend(_, _) => false
+    :counter(_, _) => false
   }
 }
 
@@ -179,6 +195,10 @@ pub spec fn explains(
     :amend(id, _) => negotiation.explains_amendment(state, reason, party, id, now)
     :accept(id) => negotiation.explains_acceptance(state, reason, party, id, now)
     :respond(id, response) => negotiation.explains_response(state, reason, party, id, response, now)
-    :extend(_, _) => party is :agency or reason is :forbidden
+    :extend(id, period) => if party is :agency {
+      negotiation.explains_extension(state, reason, id, period, now)
+    } else {
+      reason is :forbidden
+    }
   }
 }

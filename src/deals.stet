@@ -209,6 +209,15 @@ pub spec fn Deal.matched(self, now: Moment) -> Deal { Deal { ..self, stage: @set
 pub spec fn Deal.released(self) -> Deal { Deal { ..self, stage: :released } }
 pub spec fn Deal.replaced(self) -> Deal { Deal { ..self, stage: :replaced } }
 
+pub spec fn Deal.extended(self, period: Period) -> Deal {
+  if @stage is :reserved(until) { Deal { ..self, stage: :reserved(until + period) } } else { self }
+}
+
+// It's a live option, and with that much more would end within 36,500 days.
+pub spec fn Deal.may_be_extended(self, period: Period, now: Moment) -> Bool {
+  @stage is :reserved(until) and until + period <= now + 876_000h
+}
+
 // The deal once its deadline has been met, if that has passed.
 pub spec fn Deal.as_of(self, now: Moment) -> Deal {
   match @stage {
@@ -225,7 +234,10 @@ pub spec fn Deal.follows(self, earlier: Deal, now: Moment) -> Bool {
     :asking(_) => self == current.passed_on(now)
       or (self == current.matched(now) and not current.is_under_option)
       or self == current.replaced()
-    :reserved(_) => self == current.released()
+    :reserved(until) => self == current.released()
+      or (@stage is :reserved(later)
+        and until < later
+        and self == Deal { ..current, stage: :reserved(later) })
     else => false
   }
 }
@@ -237,6 +249,13 @@ pub proof fn stays_its_buyers(earlier: Deal, later: Deal, now: Moment) {
 
   claim later.is_safe_from_holders()
   claim later.stage is :asking(_) | :replaced or later.is_with(earlier.buyer)
+}
+
+// **An option that's over stays over,** even if its lapse hasn't been saved yet.
+pub proof fn stays_over(earlier: Deal, later: Deal, now: Moment) {
+  require earlier.as_of(now).stage is :lapsed | :released and later.follows(earlier, now)
+
+  claim later == earlier or (earlier.stage is :reserved(_) and later.stage is :lapsed)
 }
 
 pub spec fn Deal.is_overdue(self, now: Moment) -> Bool {
@@ -310,6 +329,9 @@ pub fn Deal.release(edit self, by: Party) {
 }
 
 pub fn Deal.extend(edit self, period: Period, now: Moment) {
+  claim succeeds == (old self).may_be_extended(period, now)
+  claim if succeeds { self == (old self).extended(period) }
+
   :reserved(until) = @stage else fail Rejection.closed(@stage.word())
   if until + period > now + max_period { fail Rejection.limit("an option ends 100 years from now") }
 

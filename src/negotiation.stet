@@ -6,8 +6,9 @@ import ./deals { Deal }
 import ./names { Id, Name, Party }
 import ./notices { Notices }
 import ./offers { Answer, Offer, Subject }
-import ./refusals { crossed_scope, crosses_edge, is_first_crossed, line_up, turns_for }
+import ./refusals { Holder, crossed_scope, crosses_edge, is_first_crossed, line_up, turns_for }
 import ./rejection { Rejection }
+import ./rights { Use }
 import ./state { State }
 import ./terms { Period, Terms }
 import ./views
@@ -292,6 +293,21 @@ pub fn respond(edit state: State, by: Party, id: Id, response: Response, now: Mo
 
 // Adds time to a live option, for an agent.
 pub fn extend(edit state: State, id: Id, period: Period, now: Moment) {
+  // **Extensions.** A valid one goes through, and no other does. Just that deadline moves.
+  claim succeeds == may_extend(old state, id, period, now)
+  claim if succeeds { has_extended(state, old state, id, period, now) }
+
+  // **No way around first refusal.** Whoever has first refusal on any of an extended option is its
+  // publisher, or ranks behind its publisher for that very right.
+  claim every use: Use {
+    if succeeds and deal_in(state, id) is some(option) and option.terms.rights.cover(use) {
+      wrongs_no_holder(option, state.refusals.ranking(option.title), use)
+    }
+  }
+
+  claim if succeeds { keeps_holders_told(state, old state) }
+  claim if fails reason { explains_extension(old state, reason, id, period, now) }
+
   before = up_to_date(edit state, :agency, id, now)
   after = state.register.extend(id, period, now)
 

@@ -327,6 +327,36 @@ pub spec fn has_responded(
     }
 }
 
+// ## Extending
+
+pub spec fn may_extend(state: State, id: Id, period: Period, now: Moment) -> Bool {
+  saved = deal_in(state, id) else return false
+  option = saved.as_of(now)
+  option.may_be_extended(period, now) and every name: Name {
+    if option.is_with(name) {
+      line_up(state.refusals.ranking(saved.title), name, saved.terms.rights).size == 0
+    }
+  }
+}
+
+// The option was live and has the extra time, and other deals only met their deadlines.
+pub spec fn has_extended(state: State, was: State, id: Id, period: Period, now: Moment) -> Bool {
+  may_extend(was, id, period, now)
+    and deal_in(was, id) is some(saved)
+    and deal_in(state, id) == saved.as_of(now).extended(period)
+    and every other: Id {
+      other == id or deal_in(state, other) == caught_up(was, other, saved.title, now)
+    }
+}
+
+spec fn wrongs_no_holder(option: Deal, ranking: [Holder], use: Use) -> Bool {
+  every rank, holder in ranking {
+    if holder.scope.covers(use) {
+      any own in ranking[..rank + 1] { option.is_with(own.name) and own.scope.covers(use) }
+    }
+  }
+}
+
 // ## Notices
 
 // Whoever is being asked about a deal, or has it, has a notice of how it stands now.
@@ -442,4 +472,17 @@ pub spec fn explains_response(
   } else {
     reason is :out_of_turn
   }
+}
+
+pub spec fn explains_extension(
+  state: State,
+  reason: Rejection,
+  id: Id,
+  period: Period,
+  now: Moment,
+) -> Bool {
+  saved = deal_in(state, id) else return reason.is_missing("deal", id)
+  deal = saved.as_of(now)
+  if deal.stage is not :reserved(_) { return reason.is_closed(deal.stage.word()) }
+  if deal.may_be_extended(period, now) { reason == :skips_holder(id) } else { reason is :limit(_) }
 }

@@ -373,6 +373,14 @@ pub fn Register.release(edit self, by: Party, id: Id) -> Deal {
 }
 
 pub fn Register.extend(edit self, id: Id, period: Period, now: Moment) -> Deal {
+  claim if (old self).is_sound() { @is_sound() }
+  claim succeeds == ((old @rows).row(id) is some(option) and option.may_be_extended(period, now))
+  claim if succeeds {
+    (old @rows).row(id) is some(option)
+      and result == option.extended(period)
+      and @saves(old self, id, result)
+  }
+
   var deal = @seen_by(:agency, id)
   deal.extend(period, now)
   @rows.put(id, deal)
