@@ -107,6 +107,23 @@ def ask_holders_with_the_largest_scopes(agent):
     assert f"partly inside a first refusal on {area(255)} all-en;" in agree(254)
 
 
+# The option has as many territories as it may, and the scopes leave out every one of them.
+def extend_the_largest_option(agent):
+    names = [f"t{n}" for n in range(255)]
+    terms = f"option:1d {','.join(names + ['t0'])} all 2040-01-01 2040-12-31 1"
+    deal = Client("p6").must(f"OFFER large p6 1h {terms}")
+    agent.must(f"ACCEPT {deal}")
+
+    holders = " ".join(f"p{n}:1d:{'-'.join(['world'] + names)}:all" for n in range(3))
+    agent.must(f"REFUSAL large {holders} p3:1d:t254:all")
+    assert "would skip a holder" in agent.ask(f"EXTEND {deal} 1d")
+
+    agent.must(f"REFUSAL large {holders}")
+    for days in [365] * 99 + [364]:
+        agent.must(f"EXTEND {deal} {days}d")
+    assert agent.ask(f"EXTEND {deal} 1d").startswith("ERR limit")
+
+
 def replay_every_notice(agent):
     newcomer = Client("agent")
     for client in (agent, newcomer):
@@ -118,7 +135,8 @@ with serve(BUYERS):
     agent = Client("agent")
     for check in (race_for_one_title, ask_a_long_line_of_holders, crowd_a_title,
                   use_the_largest_terms, compare_with_the_largest_options,
-                  ask_holders_with_the_largest_scopes, replay_every_notice):
+                  ask_holders_with_the_largest_scopes, extend_the_largest_option,
+                  replay_every_notice):
         start = time.monotonic()
         check(agent)
         print(f"{check.__name__}: {time.monotonic() - start:.1f} s")
