@@ -120,31 +120,41 @@ A line may have 4,096 bytes, a deal or a scope may name 256 territories, and ter
 Nothing is ever deleted, and all of the data is held in memory as well as on disk. So each publisher has a quota, for good: 1,000 offers on each title, and 100 MB of offers in all, which is about 60,000 ordinary ones. Counteroffers and amendments count. Past its quota, a publisher can still accept the agency's offers, and match. A server with 512 MB of memory has room for any one publisher to use all of its quota. The agency has none. If memory does fill up, `MATCH`, `PASS` and `RELEASE` still work, and other writes get `ERR down`.
 
 ## What's proved
-The proofs start from a request that has been parsed, or a timer that has fired, and end at the change that's handed to the store. They take the store's tables to work as documented, and cover data that was built up from empty by these rules. They say nothing of a request that panics, which saves nothing. The claims define for themselves what rights cover, who an offer is to and who has a deal, and don't call the code for those.
+The proofs start from a request that has been parsed, or a timer that has fired, and end at the change that's handed to the store. So a request that "succeeds" below can still get `ERR down` if memory is full or the disk fails, and deadlines run on meanwhile. The proofs say who may be sent a notice or a listing's line, and what it can't give away. That it shows the right status, publisher, deadline and terms is only tested.
+
+They take the store's tables to work as documented, and cover data that was built up from empty by these rules. They say nothing of a request that panics, which saves nothing. The claims define for themselves what rights cover, who an offer is to and who has a deal, and don't call the code for those.
+
+Below, a holder is a publisher with first refusal. Each rule goes by the time of the request, even if a timer is late. So a request about a deal may also end any turns and options on its title whose time is up.
 
 **Rights**
 - After any change, no exclusive grant shares a title, a place, a language and a day with another grant, and no live option shares those with a rival's grant or live option. That includes territories and languages that are defined later. The search for an overlap is exact: it misses none, and invents none.
-- A grant is never changed or removed. Until an option's time is up, only its holder can end it.
-- A conflict refuses `ACCEPT` of a grant inside its buyer's live option only if the buyer has already bought, or agreed to buy, some of the same rights.
-- No holder ever gets a deal that was accepted inside its buyer's live option, however long the holders take and whatever becomes of the option. An accepted amendment is a new deal. This leaves out a deal that an earlier release left waiting.
+- A grant is never changed or removed. Until an option's time is up, only the publisher who has it can end it.
+- No rival's deal can block a grant that lies inside its buyer's live option. `ACCEPT` gets a conflict only if the buyer has already bought, or agreed to buy, some of the same rights.
+- No holder ever gets a deal that was accepted inside its buyer's live option, however long the holders take and whatever becomes of the option. An amendment is a new deal, so it's safe only if it too is accepted inside a live option. A deal that an earlier release left waiting has no such protection.
 
 **Offers**
-- `ACCEPT` succeeds exactly when the caller is the offer's recipient, the offer is open and in time, any deal that it amends is still being put to its holders, no other deal is in the way, it doesn't reach beyond or renew its buyer's option with a holder to ask, and it doesn't have to be split at a scope's edge. A refusal for that gives the highest-ranked such scope, and comes only when no other deal is in the way. That goes by the time of the request, even if a timer is late.
+- `ACCEPT` succeeds exactly when all of these hold:
+  - The caller is the offer's recipient, and the offer is open and in time.
+  - Any deal that it amends is still being put to its holders.
+  - It overlaps no grant, live option or other deal that's being put to its holders, unless both are non-exclusive or that's the buyer's own live option.
+  - If there's a holder to ask, it doesn't reach beyond or renew its buyer's option.
+  - It doesn't have to be split at a scope's edge (see Scopes).
+- A refusal at a scope's edge gives the highest-ranked such scope, and comes only when no other deal is in the way.
 - Every deal comes from an offer that was accepted in time, and has just its terms.
 - `COUNTER` closes the offer that it answers, and opens one with the new terms in the other direction. `OFFER`, `AMEND`, `DECLINE` and `WITHDRAW` each do just what the table above says. Only a publisher's quota refuses a valid one. Counting toward the quota is only tested.
 - An offer's terms never change, and nor does anything about one that has closed.
 
 **Extensions**
 - `EXTEND` succeeds exactly when an agent sends it, the option is live at the time of the request, the new deadline is within 36,500 days, and a renewal would have no holder to ask. Its refusals come in the order given above.
-- It adds just that period to that deadline, and otherwise only meets deadlines that have passed. The notice to the option's publisher is saved in the same change.
+- It adds just that period to that deadline. A notice to the option's publisher is saved in the same change.
 - Only an agent moves an option's deadline, and only to a later one. An option that has lapsed or been released never changes again.
 - No option is extended over a right on which someone else then has first refusal, unless the option's publisher has it too and ranks ahead.
 
 **First refusal**
 - Only an agent's `REFUSAL` changes a title's holders, and it changes just that title's. No timer or other request does, and only timers and requests change anything.
-- A new deal starts with the holders whose scopes it touches, in order, but for its buyer, and for those behind a buyer whose own scope has all of it. Accepting an amendment does that too, and ends the old deal, which is always the same buyer's.
-- Each place and language in a new deal is put to just the holders who have first refusal on it, in order, as far as the buyer if it's one of them. So a match gives a holder nothing that was outside its scope at acceptance. A grant under its buyer's option is put to all of those too, and may also be put to holders of its other parts, but nobody can match it.
-- `MATCH`, `PASS`, `RELEASE` and the timers each save the right step for their deal, and otherwise only meet deadlines that have passed. A pass or a timeout moves on by exactly one holder, who gets its whole time, and the buyer gets the deal only after the last.
+- A new deal is put to the holders whose scopes it touches, in order. Its buyer isn't asked, and nor is anyone behind a buyer whose own scope has all of it. Accepting an amendment starts the asking again, and ends the old deal, which is always the same buyer's.
+- Each place and language in a new deal is put to just the holders who have first refusal on it, in order, stopping at the buyer if it's one of them. So a match gives a holder nothing that was outside its scope at acceptance. A grant under its buyer's option is put to all of those too, and may also be put to holders of its other parts, but nobody can match it.
+- `MATCH`, `PASS`, `RELEASE` and the timers each move just their own deal on by one step. A pass or a timeout moves on by exactly one holder, who gets its whole time, and the buyer gets the deal only after the last.
 - Until a turn's time is up, only its holder or an accepted amendment can end it. A holder's notice is saved in the change that begins its turn, and it gets none about that deal before then.
 - A holder who matches in its turn gets the deal, unless it's a grant that lay wholly inside a live option of its buyer's when it was accepted. A deal that an earlier release left waiting can be matched whenever no live option of its buyer's overlaps it.
 
@@ -152,15 +162,20 @@ The proofs start from a request that has been parsed, or a timer that has fired,
 - A connection acts for the party that its token was found to name, and reads only that party's notices. A notice is never changed or removed.
 - An offer is listed, shown or sent in a notice only to its two sides, and a deal only to the agency, its buyer and the holders whose turn has come, which is never a holder whose scope it didn't touch. Only agents can list the holders.
 - What a publisher is shown of a deal depends only on its id, its title, its terms and that publisher's own part in it, and not on who else is behind it. A holder whose turn is over, or a buyer who lost, is shown nothing of what happens next.
-- A command's refusal depends on no more than that and the publisher's own offers, with two exceptions. One is the quota. The other is a conflict, which gives a deal's id, its status and a use that both cover, the id of the buyer's own option, or a scope that the offer lies partly inside, without its holder. To the holder in turn, it may instead say that the deal was agreed under an option.
+- A refusal tells a publisher no more than its own offers and those lines do, unless it's for the quota or a conflict. A conflict gives just one of these:
+  - Another deal's id and status, and a place, a language and a day that both cover. That may be a rival's deal, even one that the publisher passed on or lost.
+  - The id of the buyer's own option.
+  - A scope that the offer lies partly inside, without its holder.
+  - To the holder in turn, that the deal was agreed under an option.
 - None of that covers how long a reply takes, or what gaps in the ids give away (NOTES.md).
 
 That a closed offer, a grant or a notice never changes is also checked on every change.
 
 ## What's only tested
-- Reading requests, including scopes and `all-en-fr` (except that only `REFUSAL` is read as setting the holders), looking up territories by name, how a line is worded, and checking tokens.
+- Reading requests, including scopes and `all-en-fr` (except that only `REFUSAL` is read as setting the holders), looking up names, what a line shows, and checking tokens.
+- That a publisher can't find out its rivals' names by trying them in requests.
 - That the agents' valid definitions and rankings are accepted, and that a listing leaves nothing out.
-- That the agency and a waiting or losing buyer get their notices of a deal, that both sides get those of an offer, and that saved notices are delivered.
+- That the agency and a waiting or losing buyer get their notices of a deal, that both sides get those of an offer, that no notice is saved twice, and that saved notices are delivered.
 - That timers fire, including at an extended option's new deadline, and that a refused command's edits are discarded.
 - Simultaneous requests, and recovery from crashes and disk faults.
 - That one publisher can't use up the server's connections or its memory, and that a holder can answer when memory is full.
