@@ -48,6 +48,13 @@ fn carry_out(edit draft: State, caller: Party, line: Str, now: Moment) -> Text {
   }
 }
 
+// Defines that many territories inside `parent`, and returns their names.
+pub fn Desk.define_territories(edit self, count: Size, parent: Str) -> List<Text> {
+  defined = List.filled_by(count, n => "x{n}")
+  for name in defined { @must("agent", "TERRITORY {name} {parent}") }
+  defined
+}
+
 // Has an agent make an offer to the buyer, who accepts it. Returns the reply to that.
 pub fn Desk.agree(edit self, buyer: Str, terms: Str, title: Str = "dune") -> Text {
   offered = @send("agent", "OFFER {title} {buyer} 1h {terms}")

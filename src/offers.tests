@@ -84,10 +84,11 @@ test "a publisher's room is for all titles, and using it up stops only its own n
   desk.must("agent", "REFUSAL dune birch:1h")
   expect desk.agree("ash", "{usa} 1") == "OK"
   desk.must("agent", "TERRITORY t1 world")
-  for depth in 2..=16 { desk.must("agent", "TERRITORY t{depth} t{depth - 1}") }
+  for depth in 2..=15 { desk.must("agent", "TERRITORY t{depth} t{depth - 1}") }
+  deepest = desk.define_territories(256, "t15")
 
   // Each counts as 1,000 + 64 * 256 * 17 bytes, so the 358th is the one that reaches 100 MB.
-  largest = "exclusive t16{",t16".repeat(255)} all 2027-01-01 2027-12-31 1"
+  largest = "exclusive {deepest.join(",")} all 2027-01-01 2027-12-31 1"
   for _ in 0..358 { desk.must("ash", "OFFER emma ash 1h {largest}") }
   desk.must("ash", "WITHDRAW 2")
 
@@ -103,7 +104,7 @@ test "a publisher's room is for all titles, and using it up stops only its own n
 
 test "a language that's left out takes up as much of that room as one that's listed" {
   var desk = Desk.new()
-  languages = each("en,fr,en", "all-en-fr-en")
+  languages = each("en,fr,es", "all-en-fr-es")
   desk.must("ash", "OFFER dune ash 1h exclusive world {languages} 2027-01-01 2027-12-31 1")
   expect desk.state.offers.rows.sum_by(it => it.footprint_of, "ash") == 1_000 + 64 * (1 + 3)
 }

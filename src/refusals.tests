@@ -50,7 +50,7 @@ test "a scope is listed as it was written, unless it's world:all" {
     ("cedar:2d:europe-france,usa:en,de", "cedar:2d:europe-france,usa:en,de"),
     ("dale:2d:europe:all-de", "dale:2d:europe:all-de"),
     ("dale:2d:uk:all", "dale:2d:uk:all"),
-    ("dale:2d:world,uk:all", "dale:2d:world,uk:all"),
+    ("dale:2d:world-uk,uk:all", "dale:2d:world-uk,uk:all"),
     ("dale:2d:world:all", "dale:2d"),
   )
   desk.set_holders("birch:2d:world:fr {written}")

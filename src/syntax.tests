@@ -18,7 +18,7 @@ test "terms are written as they were read" {
   text = each(
     "exclusive europe-france-spain,usa en,fr 2027-01-01 2031-12-31 50000",
     "nonexclusive world all 2027-01-01 2027-01-01 0",
-    "exclusive usa all-fr-en-fr 2027-01-01 2027-12-31 7",
+    "exclusive usa all-fr-en-es 2027-01-01 2027-12-31 7",
     "option:30d usa en 2027-01-01 2027-12-31 7",
     "option:1h30m0s usa en 2027-01-01 2027-12-31 7",
   )
@@ -50,9 +50,11 @@ test "terms that make no sense are refused" {
 }
 
 test "a deal names only so many territories" {
-  expect complaint("exclusive usa{",usa".repeat(255)} en 2027-01-01 2027-12-31 1") == "none"
-  expect complaint("exclusive usa{",usa".repeat(256)} en 2027-01-01 2027-12-31 1")
-    == "limit a deal names 256 territories at most"
+  var desk = Desk.new()
+  most = desk.define_territories(256, "world").join(",")
+  expect desk.agree("ash", "exclusive {most} en 2027-01-01 2027-12-31 1") == "OK"
+  expect desk.agree("ash", "exclusive {most},usa en 2027-01-01 2027-12-31 1")
+    == "ERR limit a deal names 256 territories at most"
 }
 
 test "rights overlap only where territory, language and term all do" {

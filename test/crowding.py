@@ -1,6 +1,7 @@
 #!/usr/bin/env python3
 # Uses up all that it can of the built server, while a holder's time to match is running.
 import itertools, tempfile, time
+from string import ascii_lowercase, digits
 from harness import YEAR, Client, peak_megabytes, serve
 
 PUBLISHERS = ["ash", "birch"]
@@ -24,27 +25,31 @@ def take_every_connection():
         Client("birch").must(f"MATCH {deal}")
 
 
-# Defines `t` as deep as can be, under the longest names.
-def define_deep_territory(agent):
+# Names of two letters, so that a line can hold as many as possible.
+SHORT_NAMES = [a + b for a, b in itertools.product(ascii_lowercase + digits + "_", repeat=2)]
+DEEP, SHALLOW, LANGUAGES = SHORT_NAMES[:256], SHORT_NAMES[256:512], SHORT_NAMES[:1300]
+LARGEST_AREA = ",".join(DEEP)
+
+
+# Defines them as deep as can be, under the longest names.
+def define_deep_territories(agent):
     parent = "world"
-    for depth in range(16):
-        name = "t" if depth == 15 else str(depth).rjust(64, "x")
+    for depth in range(15):
+        name = str(depth).rjust(64, "x")
         agent.must(f"TERRITORY {name} {parent}")
         parent = name
-
-
-def repeat(name, count):
-    return ",".join([name] * count)
+    for name in DEEP:
+        agent.must(f"TERRITORY {name} {parent}")
 
 
 # Each way to make an offer take up more room, alone and together.
 LARGE_RIGHTS = [
-    f"{repeat('uk', 256)} {repeat('en', 1000)}",
-    f"world {repeat('en', 1300)}",
-    f"world all{'-en' * 1300}",
-    f"{repeat('world', 256)} all",
-    f"{repeat('t', 256)} all",
-    f"world{'-t' * 255} all",
+    f"{','.join(SHALLOW)} {','.join(LANGUAGES[:1000])}",
+    f"world {','.join(LANGUAGES)}",
+    f"world all-{'-'.join(LANGUAGES)}",
+    f"{','.join(SHALLOW)} all",
+    f"{LARGEST_AREA} all",
+    f"world-{'-'.join(DEEP[:255])} all",
 ]
 
 
@@ -53,9 +58,13 @@ def fill_memory_with_offers():
         with serve(PUBLISHERS, memory="512M") as server:
             agent, ash = Client("agent"), Client("ash")
             deal = ask_birch(agent, ash)
-            define_deep_territory(agent)
-            for line in ["LANGUAGE en", "TERRITORY uk world"] + [f"TITLE t{n}" for n in range(50)]:
-                agent.must(line)
+            define_deep_territories(agent)
+            for name in SHALLOW:
+                agent.must(f"TERRITORY {name} world")
+            for name in LANGUAGES:
+                agent.must(f"LANGUAGE {name}")
+            for n in range(50):
+                agent.must(f"TITLE t{n}")
             agent.close()
 
             terms = f"exclusive {rights} {YEAR} 1"
@@ -74,14 +83,15 @@ def fill_memory_with_offers():
 
 # A deal's share of the quota doesn't count its holders' scopes, so it mustn't keep them.
 def agree_deals_under_large_scopes():
-    holders = [f"p{n}" for n in range(7)]
+    holders = [f"p{n}" for n in range(5)]
     with serve(PUBLISHERS + holders, memory="512M") as server:
         agent, ash = Client("agent"), Client("ash")
         agent.must("TITLE dune")
-        define_deep_territory(agent)
-        agent.must("REFUSAL dune " + " ".join(f"{p}:1h:{repeat('t', 256)}:all" for p in holders))
+        define_deep_territories(agent)
+        agent.must("REFUSAL dune " + " ".join(f"{p}:1h:{LARGEST_AREA}:all" for p in holders))
         for _ in range(300):
-            agent.must("ACCEPT " + ash.must(f"OFFER dune ash 1h nonexclusive t all {YEAR} 1"))
+            offer = ash.must(f"OFFER dune ash 1h nonexclusive {DEEP[0]} all {YEAR} 1")
+            agent.must(f"ACCEPT {offer}")
         assert peak_megabytes(server) < 256, f"it took {peak_megabytes(server)} MB"
 
 
@@ -97,8 +107,8 @@ def answer_when_memory_is_full():
             deals.append(agent.must(f"OFFER dune ash 1h {terms}"))
             ash.must(f"ACCEPT {deals[-1]}")
 
-        define_deep_territory(agent)
-        for rights in (f"{repeat('t', 256)} all", "world all"):
+        define_deep_territories(agent)
+        for rights in (f"{LARGEST_AREA} all", "world all"):
             while (reply := agent.ask(f"OFFER dune ash 1h exclusive {rights} {YEAR} 1"))[:2] == "OK":
                 pass
             assert reply.startswith("ERR down"), reply
@@ -115,9 +125,9 @@ def match_behind_overdue_options():
         agent, ash = Client("agent"), Client("ash")
         deal = ask_birch(agent, ash)
         agent.must("REFUSAL dune none")
-        define_deep_territory(agent)
+        define_deep_territories(agent)
         for year in range(2030, 2130):
-            terms = f"option:4s {repeat('t', 256)} all {year}-01-01 {year}-12-31 1"
+            terms = f"option:4s {LARGEST_AREA} all {year}-01-01 {year}-12-31 1"
             agent.must(f"ACCEPT {ash.must(f'OFFER dune ash 1h {terms}')}")
 
     time.sleep(4)

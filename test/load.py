@@ -109,13 +109,15 @@ def ask_holders_with_the_largest_scopes(agent):
 
 # The option has as many territories as it may, and the scopes leave out every one of them.
 def extend_the_largest_option(agent):
-    names = [f"t{n}" for n in range(255)]
-    terms = f"option:1d {','.join(names + ['t0'])} all 2040-01-01 2040-12-31 1"
+    names = [f"t{n}" for n in range(254)]
+    for nesting in ("iberia world", "spain iberia", "portugal iberia"):
+        agent.must(f"TERRITORY {nesting}")
+    terms = f"option:1d {','.join(names)},spain,portugal all 2040-01-01 2040-12-31 1"
     deal = Client("p6").must(f"OFFER large p6 1h {terms}")
     agent.must(f"ACCEPT {deal}")
 
-    holders = " ".join(f"p{n}:1d:{'-'.join(['world'] + names)}:all" for n in range(3))
-    agent.must(f"REFUSAL large {holders} p3:1d:t254:all")
+    holders = " ".join(f"p{n}:1d:world-{'-'.join(names)}-iberia:all" for n in range(3))
+    agent.must(f"REFUSAL large {holders} p3:1d:portugal:all")
     assert "would skip a holder" in agent.ask(f"EXTEND {deal} 1d")
 
     agent.must(f"REFUSAL large {holders}")
