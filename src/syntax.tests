@@ -100,3 +100,72 @@ test "all languages but some lie inside a form that leaves out fewer, and never 
   (a, b) = (read("exclusive {in_usa(inner)} 0"), read("exclusive {in_usa(outer)} 0"))
   expect a.rights.are_inside(b.rights) == expected
 }
+
+// ## Each territory and language once
+
+const rest = "2028-01-01 2032-12-31 900"
+const repeated_language = "ERR malformed expected each language once"
+
+fn covered_twice(name: Str) -> Text {
+  "ERR malformed expected each territory once, but {name} is covered twice; - leaves one out"
+}
+
+fn desk_with_uk() -> Desk {
+  var desk = Desk.new()
+  for nesting in ["uk europe", "scotland uk"] { desk.must("agent", "TERRITORY {nesting}") }
+  desk
+}
+
+fn Desk.offer(edit self, wanted: Str) -> Text { @send("ash", "OFFER dune ash 1h {wanted} {rest}") }
+
+test "a list that covers a territory or names a language twice is refused, and sells nothing" {
+  var desk = desk_with_uk()
+  (wanted, expected) = each(
+    ("europe-france,spain en", covered_twice("spain")),
+    ("spain,europe-france en", covered_twice("spain")),
+    ("europe,spain en", covered_twice("spain")),
+    ("spain,spain en", covered_twice("spain")),
+    ("europe-france,europe-spain en", covered_twice("europe")),
+    ("world-usa,uk en", covered_twice("uk")),
+    ("world-europe,uk,scotland en", covered_twice("scotland")),
+    ("uk en,fr,en", repeated_language),
+    ("uk all-en-en", repeated_language),
+  )
+  expect desk.offer("exclusive {wanted}") == expected
+  for who in ["agent", "ash"] { expect desk.notices(who) == [] }
+
+  expect desk.agree("ash", "exclusive europe-france-spain en {rest}") == "OK"
+  expect desk.agree("birch", "exclusive spain en {rest}") == "OK"
+  expect (desk.heard("ash", 1), desk.heard("birch", 2)) == (["granted"], ["granted"])
+}
+
+test "parts that don't overlap are shown as written" {
+  var desk = desk_with_uk()
+  area = each(
+    "world-europe,france",
+    "europe-france,usa",
+    "europe-uk,scotland",
+    "europe-france,france",
+    "europe-uk-scotland",
+  )
+  expect desk.offer("exclusive {area} en") == "OK 1"
+  expect desk.send("ash", "SHOW 1").ends_with(" dune exclusive {area} en {rest}")
+}
+
+test "a scope, an amendment or a counteroffer that repeats one is refused, and nothing changes" {
+  var desk = desk_with_uk()
+  (area, languages, expected) =
+    each(("europe-france,spain", "en", covered_twice("spain")), ("uk", "en,en", repeated_language))
+  desk.must("agent", "REFUSAL dune birch:2d")
+  expect desk.send("agent", "REFUSAL dune cedar:2d:{area}:{languages}") == expected
+  expect desk.send("agent", "HOLDERS dune") == "OK 1\nbirch:2d"
+
+  expect desk.agree("ash", "exclusive uk en {rest}") == "OK"
+  expect desk.offer("exclusive usa en") == "OK 2"
+  for start in ["AMEND 1", "COUNTER 2"] {
+    expect desk.send("agent", "{start} 1h exclusive {area} {languages} {rest}") == expected
+  }
+
+  expect desk.heard("birch", 1) == ["asking"]
+  expect desk.send("ash", "OFFERS").starts_with("OK 1\noffer 2 open")
+}
