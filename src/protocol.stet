@@ -44,6 +44,18 @@ pub fn Command.is_for_agents(self) -> Bool {
   }
 }
 
+spec fn Command.has_each_once(self) -> Bool {
+  match self {
+    :offer(_, _, bid) | :counter(_, bid) | :amend(_, bid) =>
+      bid.terms.rights.area.has_each_once() and bid.terms.rights.languages.have_each_once()
+    :set_holders(_, holders) => every holder in holders {
+      holder.scope.area.has_each_once() and holder.scope.languages.have_each_once()
+    }
+    :add_title(_) | :add_language(_) | :add_territory(_, _) => true
+    :accept(_) | :decline(_) | :withdraw(_) | :respond(_, _) | :extend(_, _) => true
+  }
+}
+
 // A connection's first line. The client has already had its notices up to `last_notice`.
 pub data Hello { token: Text, last_notice: Int }
 
@@ -62,6 +74,9 @@ pub fn parse(line: Str, known: Catalog, publishers: [Text]) -> Request {
   claim if succeeds and result is :command(:set_holders(_, _)) {
     line.words().list().first() == "REFUSAL"
   }
+
+  // **Each once.** No offer or scope covers a territory or names a language twice.
+  claim if succeeds and result is :command(command) { command.has_each_once() }
 
   words = line.words().list()
   match words[..] {

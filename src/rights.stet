@@ -43,6 +43,14 @@ spec fn Languages.include(self, language: Name) -> Bool {
   }
 }
 
+pub spec fn Languages.have_each_once(self) -> Bool {
+  match self {
+    :all => true
+    :only(names) => names.all_distinct(name => name)
+    :all_but(names) => names.all_distinct(name => name)
+  }
+}
+
 pub spec fn Rights.overlap(self, other: Rights) -> Bool {
   any use: Use { @cover(use) and other.cover(use) }
 }

@@ -169,3 +169,70 @@ test "a scope, an amendment or a counteroffer that repeats one is refused, and n
   expect desk.heard("birch", 1) == ["asking"]
   expect desk.send("ash", "OFFERS").starts_with("OK 1\noffer 2 open")
 }
+
+// Each territory of a small world, and the places in it.
+const small_world: [(Str, Str)] = [
+  ("world", "world europe france uk scotland"),
+  ("europe", "europe france uk scotland"),
+  ("france", "france"),
+  ("uk", "uk scotland"),
+  ("scotland", "scotland"),
+]
+
+// `places` has a place once for each part that covers it.
+data Written { text: Text, places: List<Text> }
+
+// Returns each territory with each choice of what to leave out of it.
+fn every_part() -> List<Written> {
+  small_world.flat_map(((name, inside)) => {
+    var parts: List<Written> = [Written { text: name, places: inside.words().map(it => "{it}") }]
+    for (hole, left_out) in small_world {
+      if hole == name or not inside.words().has(hole) { continue }
+      parts += parts.map(part => Written {
+        text: "{part.text}-{hole}",
+        places: part.places.filter(place => not left_out.words().has(place)),
+      })
+    }
+
+    parts
+  })
+}
+
+// Three parts are enough to cover any choice of those places.
+fn every_list() -> List<Written> {
+  parts = every_part()
+  var lists = List<Written>()
+  for _ in 0..3 {
+    lists = parts + lists.flat_map(list => parts.map(part => {
+      Written { text: "{list.text},{part.text}", places: list.places + part.places }
+    }))
+  }
+
+  lists
+}
+
+fn name_count(area: Str) -> Int { 1 + area.count(",") + area.count("-") }
+
+test "a list is refused just if it covers a place twice, and one that's no longer can replace it" {
+  set_time_limit(120s)
+  known = desk_with_uk().state.catalog
+  lists = every_list()
+  var accepted = Map<List<Text>, List<Text>>()
+  for Written { text, places } in lists {
+    twice = places.filter(place => places.count(other => other == place) > 1)
+    _ = parse_area(text, known) catch reason {
+      expect (text, twice.any(place => "ERR {reason.explain()}" == covered_twice(place)))
+        == (text, true)
+      continue
+    }
+
+    expect (text, twice) == (text, [])
+    accepted.get_or_insert(places.sorted(), []).push(text)
+  }
+
+  expect accepted.size == 31
+  for Written { text, places } in lists {
+    same = accepted.get(Set.of(places).keys().sorted()) else panic("{text} can't be written")
+    expect same.any(other => other.size <= text.size and name_count(other) <= name_count(text))
+  }
+}

@@ -31,6 +31,15 @@ pub spec fn Area.includes(self, place: Territory) -> Bool {
   any region in @regions { region.includes(place) }
 }
 
+// This holds for what a request says, but not for all that earlier releases saved.
+pub spec fn Area.has_each_once(self) -> Bool {
+  every j in 0..@regions.size {
+    every i in 0..j {
+      every place: Territory { not (@regions[i].includes(place) and @regions[j].includes(place)) }
+    }
+  }
+}
+
 // ## Comparing them
 
 // A territory contains itself.
