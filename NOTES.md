@@ -18,6 +18,7 @@
 12. Once I'm told that my option was extended, it reserves my rights until the new deadline, even after a crash, unless I release it.
 13. Only an agent moves an option's deadline, and only to a later one.
 14. An option that has lapsed or been released never comes back.
+15. A new offer or scope never covers a territory or names a language twice, and any rights that an earlier release let me write can still be written, within the limits.
 
 ## Other rules
 - A first refusal covers its scope's territories and languages, on every day and for every kind of deal. One with no scope, or from an earlier release, covers the whole title. It isn't used up by passing or matching.
@@ -25,7 +26,9 @@
 - The buyer is never asked. Its own rank keeps out the holders behind it only if the deal lies wholly inside its own scope.
 - A deal is refused if it touches, without lying wholly inside, the scope of a holder who would be asked, or its buyer's own scope when a holder behind the buyer would be asked. Any other conflict is reported first, and a grant inside one of its buyer's live options is never refused for this.
 - A deal keeps the holders that it had when it was agreed. An amended deal gets the holders and scopes of that day.
-- `HOLDERS` leaves out a scope only if it's written `world:all`. One such as `world,usa:all` is shown as written.
+- `HOLDERS` leaves out a scope only if it's written `world:all`. One such as `world-usa,usa:all` is shown as written.
+- One part of a list may leave the same territory out twice, as `europe-uk-scotland` and `europe-uk-uk` do.
+- A saved offer, deal or scope keeps its meaning and is shown as before, even if it's written in a way that a request can't be. Such an offer can still be accepted.
 - A holder's time runs while it's offline or the server is down, and the question waits in its notices. The next holder's time only starts when that one is asked.
 - A deal that has a holder to ask, and overlaps a live option of its own buyer, is accepted only if it's a grant that lies wholly inside one of the buyer's live options. This goes for amendments too.
 - An option can't be extended if a new deal for its rights, bought by the publisher who has it, would have a holder to ask. That goes by the holders and scopes at the time of the `EXTEND`, including one who passed on the option or was named since.

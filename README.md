@@ -66,8 +66,8 @@ A request is one line of words. Its reply is `OK …` or `ERR word explanation`,
 
 TERMS is `kind territories languages first-day last-day price`.
 - The kind is `exclusive`, `nonexclusive` or `option:period`. An option's time starts when it goes to its holder, who then buys the rights by an ordinary offer.
-- In the territories, `-` leaves one out and `,` adds another, as in `europe-france-spain,usa` or `world-europe,france`.
-- The languages are a list such as `en,fr`, or `all`, or all but some, as in `all-en-fr`, which can't be mixed with commas. Both forms of `all` include the languages that are defined later, so any two of them overlap, and a conflict between them gives the language as `all`.
+- In the territories, `-` leaves one out and `,` adds another, as in `europe-france-spain,usa` or `world-europe,france`. No two comma-separated parts may overlap, so `europe-france,spain` is `malformed`, and the reply names a territory that's covered twice.
+- The languages are a list such as `en,fr`, or `all`, or all but some, as in `all-en-fr`, which can't be mixed with commas. Both forms of `all` include the languages that are defined later, so any two of them overlap, and a conflict between them gives the language as `all`. A language that's listed twice, or left out twice, is `malformed`.
 - Both days are included, and the price is a whole number in the agency's own unit.
 
 A name is 1 to 64 of `a-z`, `0-9` and `_`. A period is written like `90m`, `48h` or `30d`, and is from a second to 100 years. **`m` means minutes, and never months,** so `option:6m` lasts six minutes. Write months in days, as in `option:180d`.

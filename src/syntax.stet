@@ -5,7 +5,7 @@ import time { Date }
 import ./catalog { Catalog }
 import ./names { Id, Name }
 import ./rejection { Rejection }
-import ./rights { Languages, Rights, Scope, Term, all_languages_name }
+import ./rights { Language, Languages, Rights, Scope, Term, all_languages_name }
 import ./terms { Kind, Period, Price, Terms }
 import ./territories { Area, Region }
 
@@ -63,7 +63,16 @@ fn parse_area(word: Str, known: Catalog) -> Area {
     fail Rejection.limit("a deal names {max_area_names} territories")
   }
 
-  Area { regions: word.split(',').list().map(region => parse_region(region, known)) }
+  area = Area { regions: word.split(',').list().map(region => parse_region(region, known)) }
+
+  // `europe-france,spain` is likely meant to leave Spain out.
+  if area.place_covered_twice() is some(place) {
+    fail Rejection.malformed(
+      "each territory once, but {place.name()} is covered twice; - leaves one out"
+    )
+  }
+
+  area
 }
 
 fn parse_region(word: Str, known: Catalog) -> Region {
@@ -88,10 +97,16 @@ fn parse_languages(word: Str, known: Catalog) -> Languages {
       fail Rejection.malformed("all-language-language, with no commas")
     }
 
-    return :all_but(left_out.split('-').list().map(name => known.language(parse_name(name))))
+    return :all_but(parse_language_list(left_out.split('-').list(), known))
   }
 
-  :only(word.split(',').list().map(name => known.language(parse_name(name))))
+  :only(parse_language_list(word.split(',').list(), known))
+}
+
+fn parse_language_list(words: [Str], known: Catalog) -> List<Language> {
+  listed = words.map(word => known.language(parse_name(word)))
+  if Set.of(listed).size < listed.size { fail Rejection.malformed("each language once") }
+  listed
 }
 
 fn parse_term(first_word: Str, last_word: Str) -> Term {

@@ -35,7 +35,9 @@ pub spec fn Area.includes(self, place: Territory) -> Bool {
 pub spec fn Area.has_each_once(self) -> Bool {
   every j in 0..@regions.size {
     every i in 0..j {
-      every place: Territory { not (@regions[i].includes(place) and @regions[j].includes(place)) }
+      every place: Territory {
+        not (@regions[i].includes(place) and @regions[j].includes(place))
+      }
     }
   }
 }
@@ -92,6 +94,24 @@ pub fn Area.shared_place(self, other: Area) -> Territory? {
   for mine in @regions {
     for theirs in other.regions {
       if mine.shared_place(theirs) is some(place) { return place }
+    }
+  }
+
+  none
+}
+
+// Returns a place that two of its regions cover, if there is one.
+pub fn Area.place_covered_twice(self) -> Territory? {
+  claim (result is none) == @has_each_once()
+  claim if result is some(place) {
+    any j in 0..@regions.size {
+      any i in 0..j { @regions[i].includes(place) and @regions[j].includes(place) }
+    }
+  }
+
+  for j, later in @regions {
+    for i in 0..j {
+      if @regions[i].shared_place(later) is some(place) { return place }
     }
   }
 
