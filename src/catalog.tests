@@ -8,7 +8,7 @@ test "territories nest, and each name is defined once" {
 
   expect desk.send("agent", "TERRITORY peru america") == "ERR missing there's no territory america"
   for line in [
-    "TERRITORY france usa",
+    "TERRITORY france europe",
     "TERRITORY world usa",
     "LANGUAGE en",
     "LANGUAGE all",
@@ -16,6 +16,23 @@ test "territories nest, and each name is defined once" {
   ] {
     expect desk.send("agent", line) == "ERR exists that name is taken"
   }
+}
+
+fn stays(name: Str, parent: Str) -> Text {
+  "ERR exists {name} stays directly inside {parent} and can't be moved"
+}
+
+test "an agent who tries to put a region around a territory is told that it didn't move" {
+  var desk = Desk.new()
+  for nesting in ["uk europe", "scotland uk", "north_america world"] {
+    desk.must("agent", "TERRITORY {nesting}")
+  }
+
+  expect desk.send("agent", "TERRITORY usa north_america") == stays("usa", "world")
+  expect desk.send("agent", "TERRITORY scotland europe") == stays("scotland", "uk")
+  expect desk.send("agent", "TERRITORY usa mars") == "ERR missing there's no territory mars"
+  expect desk.send("ash", "TERRITORY usa north_america") == "ERR forbidden that isn't yours to do"
+  expect desk.send("agent", "TERRITORIES").lines().has("usa world")
 }
 
 test "only agents define things" {
