@@ -35,6 +35,24 @@ test "an agent who tries to put a region around a territory is told that it didn
   expect desk.send("agent", "TERRITORIES").lines().has("usa world")
 }
 
+test "whichever territory is defined again, nothing moves, and a wrong parent is corrected" {
+  var desk = Desk.new()
+  desk.must("agent", "TERRITORY corsica france")
+  listed = desk.send("agent", "TERRITORIES")
+  nestings = "{listed}\nworld".lines()[1..].map(line => "{line}")
+  (name, own_parent) = nestings[each(0..nestings.size)].cut(' ')
+  (given, _) = nestings[each(0..nestings.size)].cut(' ')
+
+  expected = if own_parent is some(parent) and parent != given {
+    stays(name, parent)
+  } else {
+    "ERR exists that name is taken"
+  }
+
+  expect desk.send("agent", "TERRITORY {name} {given}") == expected
+  expect desk.send("agent", "TERRITORIES") == listed
+}
+
 test "only agents define things" {
   var desk = Desk.new()
   line = each("TITLE kim", "LANGUAGE de", "TERRITORY peru world")
