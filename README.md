@@ -72,6 +72,11 @@ TERMS is `kind territories languages first-day last-day price`.
 
 A name is 1 to 64 of `a-z`, `0-9` and `_`. A period is written like `90m`, `48h` or `30d`, and is from a second to 100 years. **`m` means minutes, and never months,** so `option:6m` lasts six minutes. Write months in days, as in `option:180d`.
 
+### Defining territories
+**Define a region before what's inside it,** since a territory never moves. The server knows no geography, so a region that's defined later counts as separate land. If `usa` is already inside `world`, then a new `north_america` doesn't include it, and each can be sold exclusively to a different publisher. Write a later grouping as a list, such as `usa,canada`. `TERRITORY usa north_america` gets:
+
+    ERR exists usa stays directly inside world and can't be moved
+
 ### Scopes
     REFUSAL dune birch:2d:world:fr cedar:2d:europe-france,usa:en,de dale:2d
 

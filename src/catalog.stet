@@ -38,9 +38,15 @@ pub fn Catalog.add_territory(edit self, name: Name, parent: Territory) {
       and added.path == parent.path + [name]
   }
 
-  if name == world_name or @territories.has(name) { fail Rejection.exists }
+  if name == world_name { fail Rejection.exists }
+
+  wanted = Territory { path: parent.path + [name] }
+  if @territories.get(name) is some(existing) {
+    fail if existing == wanted { Rejection.exists } else { Rejection.unmovable(existing) }
+  }
+
   if parent.path.size >= max_depth { fail Rejection.limit("territories nest {max_depth} deep") }
-  @territories.insert(name, Territory { path: parent.path + [name] })
+  @territories.insert(name, wanted)
 }
 
 pub fn Catalog.title(self, name: Name) -> Name {

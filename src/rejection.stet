@@ -2,12 +2,14 @@
 import ./names { Id }
 import ./rights { Scope, Use }
 import ./syntax { format_scope }
+import ./territories { Territory }
 
 pub type Rejection =
   | unknown  // There's no such command.
   | malformed(expected: Text)
   | missing(what: Text)  // There's no such thing, or it's someone else's.
   | exists
+  | unmovable(Territory)  // It exists, under another parent than the one that was given.
   | forbidden
   | closed(status: Text)  // The offer or the deal is past that.
   | out_of_turn
@@ -34,6 +36,8 @@ pub fn Rejection.explain(self) -> Text {
     :malformed(expected) => "malformed expected {expected}"
     :missing(what) => "missing there's no {what}"
     :exists => "exists that name is taken"
+    :unmovable(place) =>
+      "exists {place.name()} stays directly inside {place.parent_name()} and can't be moved"
     :forbidden => "forbidden that isn't yours to do"
     :closed(status) => "closed {status}"
     :out_of_turn => "turn it isn't your turn"
