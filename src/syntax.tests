@@ -236,3 +236,40 @@ test "a list is refused just if it covers a place twice, and one that's no longe
     expect same.any(other => other.size <= text.size and name_count(other) <= name_count(text))
   }
 }
+
+// ## Periods
+
+const not_months = "ERR malformed expected months written in days, since m is minutes"
+
+test "wherever a period is read, one with years and minutes is refused, and nothing changes" {
+  var desk = desk_with_uk()
+  expect desk.agree("ash", "option:30d uk en {rest}") == "OK"
+  desk.must("agent", "REFUSAL dune birch:2d:usa:all")
+  expect desk.agree("ash", "exclusive usa en {rest}") == "OK"
+  expect desk.offer("exclusive spain en") == "OK 3"
+  told = desk.notices("agent")
+
+  period = each("1y6m", "1y2d6m")
+  start = each("OFFER dune ash", "AMEND 2", "COUNTER 3")
+  for line in [
+    "EXTEND 1 {period}",
+    "REFUSAL dune cedar:{period}",
+    "REFUSAL dune cedar:{period}:uk:en",
+    "{start} {period} exclusive usa en {rest}",
+    "{start} 1h option:{period} usa en {rest}",
+  ] {
+    expect desk.send("agent", line) == not_months
+  }
+
+  expect desk.notices("agent") == told
+  expect desk.send("ash", "DEALS").contains("deal 1 reserved ash 1970-01-31T00:00:00.000Z")
+  expect desk.send("agent", "HOLDERS dune") == "OK 1\nbirch:2d:usa:all"
+}
+
+test "a period may give years or minutes" {
+  var desk = desk_with_uk()
+  (written, shown) =
+    each(("1y180d", "545d"), ("1h30m", "1h30m0s"), ("6m", "6m0s"), ("8760h6m0s", "8760h6m0s"))
+  expect desk.offer("option:{written} uk en") == "OK 1"
+  expect desk.send("ash", "SHOW 1").ends_with(" dune option:{shown} uk en {rest}")
+}
