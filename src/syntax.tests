@@ -273,3 +273,23 @@ test "a period may give years or minutes" {
   expect desk.offer("option:{written} uk en") == "OK 1"
   expect desk.send("ash", "SHOW 1").ends_with(" dune option:{shown} uk en {rest}")
 }
+
+test "in any mix of units, years with minutes are refused, and any other period is their sum" {
+  parts: [(Str, Duration)] = [
+    each(("", 0s), ("1y", 8760h), ("0y", 0s), ("+1.5y", 13_140h), ("100y", 876_000h)),
+    each(("", 0s), ("1w2d", 216h), ("1day", 24h), ("2days3h", 51h)),
+    each(("", 0s), ("6m", 6m), ("0m", 0s), (".5m", 30s), ("6min", 6m), ("6minutes", 6m)),
+    each(("", 0s), ("30s", 30s), (".5s", 500ms), ("6ms", 6ms), ("6msec", 6ms)),
+  ]
+  word = parts.map(part => part.0).join("")
+  length = parts[0].1 + parts[1].1 + parts[2].1 + parts[3].1
+
+  if parts[0].0 != "" and parts[2].0 != "" {
+    expect parse_period(word) fails :malformed("months written in days, since m is minutes")
+  } else if 1s <= length <= 876_000h {
+    expect parse_period(word) == length
+    expect parse_period(format_period(length)) == length
+  } else {
+    expect parse_period(word) fails :malformed("a period such as 48h or 30d, from 1s to 100y")
+  }
+}
