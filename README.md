@@ -70,7 +70,7 @@ TERMS is `kind territories languages first-day last-day price`.
 - The languages are a list such as `en,fr`, or `all`, or all but some, as in `all-en-fr`, which can't be mixed with commas. Both forms of `all` include the languages that are defined later, so any two of them overlap, and a conflict between them gives the language as `all`. A language that's listed twice, or left out twice, is `malformed`.
 - Both days are included, and the price is a whole number in the agency's own unit.
 
-A name is 1 to 64 of `a-z`, `0-9` and `_`. A period is written like `90m`, `48h` or `30d`, and is from a second to 100 years. **`m` means minutes, and never months,** so `option:6m` lasts six minutes. Write months in days, as in `option:180d`.
+A name is 1 to 64 of `a-z`, `0-9` and `_`. A period is written like `90m`, `48h` or `30d`, and is from a second to 100 years. **`m` means minutes, and never months,** so `option:6m` lasts six minutes. Write months in days, as in `option:180d` or `option:1y180d`. A period that gives both years and minutes, such as `1y6m`, is `malformed`.
 
 ### Defining territories
 **Define a region before what's inside it,** since a territory never moves. The server knows no geography, so a region that's defined later counts as separate land. If `usa` is already inside `world`, then a new `north_america` doesn't include it, and each can be sold exclusively to a different publisher. Write a later grouping as a list, such as `usa,canada`. `TERRITORY usa north_america` gets:

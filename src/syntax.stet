@@ -14,6 +14,8 @@ pub const terms_usage = "kind territories languages first-day last-day price"
 // Comparing two areas takes time in proportion to the product of their sizes.
 const max_area_names = 256
 
+const number_chars = ascii_set("0123456789.")
+
 // ## Reading
 
 pub fn parse_name(word: Str) -> Name {
@@ -25,11 +27,20 @@ pub fn parse_id(word: Str) -> Id {
 }
 
 pub fn parse_period(word: Str) -> Period {
-  if time.parse_duration(word) is some(length) and Period.of(length) is some(period) {
-    return period
+  if time.parse_duration(word) is some(length) {
+    if gives_years_and_minutes(word) {
+      fail Rejection.malformed("months written in days, since m is minutes")
+    }
+
+    if Period.of(length) is some(period) { return period }
   }
 
   fail Rejection.malformed("a period such as 48h or 30d, from 1s to 100y")
+}
+
+fn gives_years_and_minutes(period: Str) -> Bool {
+  units = period.split_in(number_chars)
+  units.has("y") and units.any(unit => unit == "m" or unit.starts_with("min"))
 }
 
 pub fn parse_terms(words: [Str], known: Catalog) -> Terms {
