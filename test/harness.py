@@ -44,9 +44,10 @@ class Client:
         return [self.input.readline() for _ in range(int(self.must(line)))]
 
 
-# Runs a server, which has to shut down cleanly afterward. By default it starts with no data.
+# Runs a server, which has to shut down cleanly afterward, unless it ends by a kill. By default it
+# starts with no data.
 @contextlib.contextmanager
-def serve(publishers, max_files=None, memory=None, data=None):
+def serve(publishers, max_files=None, memory=None, data=None, ends_by_kill=False):
     def limit_files():
         if max_files:
             resource.setrlimit(resource.RLIMIT_NOFILE, (max_files, max_files))
@@ -65,10 +66,12 @@ def serve(publishers, max_files=None, memory=None, data=None):
     try:
         assert server.stdout.readline().startswith(b"listening")
         yield server
-        server.terminate()
-        assert server.wait(30) == 0
+        if not ends_by_kill:
+            server.terminate()
+            assert server.wait(30) == 0
     finally:
         server.kill()
+        server.wait()
 
 
 def peak_megabytes(server):
