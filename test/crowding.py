@@ -42,6 +42,16 @@ def define_deep_territories(agent):
         agent.must(f"TERRITORY {name} {parent}")
 
 
+def define_large_catalog(agent):
+    define_deep_territories(agent)
+    for name in SHALLOW:
+        agent.must(f"TERRITORY {name} world")
+    for name in LANGUAGES:
+        agent.must(f"LANGUAGE {name}")
+    for n in range(50):
+        agent.must(f"TITLE t{n}")
+
+
 # Each way to make an offer take up more room, alone and together.
 LARGE_RIGHTS = [
     f"{','.join(SHALLOW)} {','.join(LANGUAGES[:1000])}",
@@ -58,13 +68,7 @@ def fill_memory_with_offers():
         with serve(PUBLISHERS, memory="512M") as server:
             agent, ash = Client("agent"), Client("ash")
             deal = ask_birch(agent, ash)
-            define_deep_territories(agent)
-            for name in SHALLOW:
-                agent.must(f"TERRITORY {name} world")
-            for name in LANGUAGES:
-                agent.must(f"LANGUAGE {name}")
-            for n in range(50):
-                agent.must(f"TITLE t{n}")
+            define_large_catalog(agent)
             agent.close()
 
             terms = f"exclusive {rights} {YEAR} 1"
@@ -118,6 +122,28 @@ def answer_when_memory_is_full():
         ash.must(f"RELEASE {deals[1]}")
 
 
+def settle_large_deals_when_memory_is_full():
+    with serve(PUBLISHERS, memory="512M"):
+        agent, ash, birch = Client("agent"), Client("ash"), Client("birch")
+        define_large_catalog(agent)
+        options = []
+        for n, rights in enumerate(LARGE_RIGHTS):
+            agent.must(f"REFUSAL t{n} birch:1h")
+            options.append(agent.must(f"OFFER t{n} ash 1h option:1h {rights} {YEAR} 1"))
+            ash.must(f"ACCEPT {options[-1]}")
+
+        filler = f"OFFER t0 ash 1h exclusive {LARGEST_AREA} all {YEAR} 1"
+        while (reply := agent.ask(filler)).startswith("OK"):
+            pass
+        assert reply.startswith("ERR down"), reply
+
+        for n, (rights, option) in enumerate(zip(LARGE_RIGHTS, options)):
+            birch.must(f"MATCH {option}")
+            agent.must(f"EXTEND {option} 1d")
+            birch.must("ACCEPT " + agent.must(f"OFFER t{n} birch 1h exclusive {rights} {YEAR} 1"))
+            birch.must(f"RELEASE {option}")
+
+
 # The timers take a while to work through these, so the command has to end most of them itself.
 def match_behind_overdue_options():
     data = tempfile.mkdtemp(dir=".")
@@ -140,6 +166,7 @@ for check in (
     fill_memory_with_offers,
     agree_deals_under_large_scopes,
     answer_when_memory_is_full,
+    settle_large_deals_when_memory_is_full,
     match_behind_overdue_options,
 ):
     start = time.monotonic()
