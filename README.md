@@ -122,7 +122,12 @@ A grant that lies inside one when it's accepted can never be matched, even if th
 
 A line may have 4,096 bytes, a deal or a scope may name 256 territories, and territories nest 16 deep. A publisher may have 32 connections open, and a further `HELLO` gets `ERR limit`. The server sends `BYE …` and closes the connection if a line is too long or it's full.
 
-Nothing is ever deleted, and all of the data is held in memory as well as on disk. So each publisher has a quota, for good: 1,000 offers on each title, and 100 MB of offers in all, which is about 60,000 ordinary ones. Counteroffers and amendments count. Past its quota, a publisher can still accept the agency's offers, and match. A server with 512 MB of memory has room for any one publisher to use all of its quota. The agency has none. If memory does fill up, `MATCH`, `PASS` and `RELEASE` still work, and other writes get `ERR down`.
+Nothing is ever deleted, and all of the data is held in memory as well as on disk. So each publisher has a quota, for good: 1,000 offers on each title, and 100 MB of offers in all, which is about 60,000 ordinary ones. Counteroffers and amendments count. Past its quota, a publisher can still accept the agency's offers, and match. A server with 512 MB of memory has room for any one publisher to use all of its quota. The agency has none.
+
+Memory counts as full at 70% of its limit, which is STET_MEMORY or else the machine's. These then still work by their usual rules, and other writes get `ERR down`:
+- `MATCH`, `PASS`, `RELEASE` and `EXTEND`.
+- An agent's `OFFER` of a grant that lies wholly inside one of that publisher's live options.
+- Either side's `ACCEPT` of such a grant.
 
 ## What's proved
 The proofs start from a request that has been parsed, or a timer that has fired, and end at the change that's handed to the store. So a request that "succeeds" below can still get `ERR down` if memory is full or the disk fails, and deadlines run on meanwhile. The proofs say who may be sent a notice or a listing's line, and what it can't give away. That it shows the right status, publisher, deadline and terms is only tested.
@@ -183,6 +188,6 @@ That a closed offer, a grant or a notice never changes is also checked on every 
 - That the agency and a waiting or losing buyer get their notices of a deal, that both sides get those of an offer, that no notice is saved twice, and that saved notices are delivered.
 - That timers fire, including at an extended option's new deadline, and that a refused command's edits are discarded.
 - Simultaneous requests, and recovery from crashes and disk faults.
-- That one publisher can't use up the server's connections or its memory, and that a holder can answer when memory is full.
+- That one publisher can't use up the server's connections or its memory, and that with memory full, a holder can answer and an option can be used and extended.
 
 Random negotiations and scopes are also compared with a plain model. Opening an earlier release's data has only been tried by hand.

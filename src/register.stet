@@ -5,7 +5,7 @@ import ./deals { Deal }
 import ./names { Id, Name, Party }
 import ./rejection { Rejection }
 import ./rights { Use }
-import ./terms { Period }
+import ./terms { Period, Terms }
 
 pub data DealIndexes {
   binding_on: store.Index<Text>,
@@ -232,6 +232,29 @@ fn Register.find_overlapped_option(self, deal: Deal) -> Id? {
   }
 
   none
+}
+
+// Returns whether those terms are a grant inside one of the buyer's options. It goes by `now`, so
+// the register needn't be up to date.
+pub fn Register.is_use_of_option(
+  self,
+  title: Name,
+  buyer: Name,
+  wanted: Terms,
+  now: Moment,
+) -> Bool {
+  if wanted.kind is :option(_) { return false }
+  for row in @rows.all_with_key(it => it.binding_on, title) {
+    is_inside = row.read(option => {
+      option.is_reserved_for(buyer)
+        and not option.is_due(now)
+        and wanted.rights.are_inside(option.terms.rights)
+    })
+
+    if is_inside { return true }
+  }
+
+  false
 }
 
 // ## Changes

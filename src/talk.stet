@@ -2,6 +2,7 @@
 // what's on disk.
 import error
 import net
+import server/config
 import server/listener
 import server/rules
 import server/slots
@@ -125,12 +126,20 @@ fn save(party: Party, command: Command) -> Text {
         and any commands.run(left, _, _, _) returned _ { identical(state.refusals, left.refusals) })
   }
 
+  // Once the store itself is full, it takes only very small changes, even with `allow_when_full`.
+  // So other writes stop a little sooner, which leaves room for the largest deals.
+  is_full = not config.has_memory_for_growth()
   database.change(rules.no_caller(), (state, tx) => {
     claim commands.keeps_other_holders(state, old state, party, command)
 
-    // A holder's time runs on while the store is full, so it has to be able to answer.
-    if command is :respond(_, _) { tx.allow_when_full() }
-    commands.run(edit state, party, command, tx.now)
+    // A holder's time and an option's both run on while memory is full.
+    is_urgent = command is :respond(_, _)
+      or (is_full and commands.serves_option(state, party, command, tx.now))
+    if is_urgent { tx.allow_when_full() }
+
+    reply = commands.run(edit state, party, command, tx.now)
+    if is_full and not is_urgent { fail error.new(507, "memory is full") }
+    reply
   })
 }
 
