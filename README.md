@@ -124,10 +124,12 @@ A line may have 4,096 bytes, a deal or a scope may name 256 territories, and ter
 
 Nothing is ever deleted, and all of the data is held in memory as well as on disk. So each publisher has a quota, for good: 1,000 offers on each title, and 100 MB of offers in all, which is about 60,000 ordinary ones. Counteroffers and amendments count. Past its quota, a publisher can still accept the agency's offers, and match. A server with 512 MB of memory has room for any one publisher to use all of its quota. The agency has none.
 
-Memory counts as full at 70% of its limit, which is STET_MEMORY or else the machine's. These then still work by their usual rules, and other writes get `ERR down`:
+Memory counts as full at 70% of its limit (STET_MEMORY, or else the machine's), including the notices that open offers and running deals have yet to get. These then still work by their usual rules, and other writes get `ERR down`:
 - `MATCH`, `PASS`, `RELEASE` and `EXTEND`.
 - An agent's `OFFER` of a grant that lies wholly inside one of that publisher's live options.
 - Either side's `ACCEPT` of such a grant.
+
+Those have the next 5% of the limit, which a publisher can't use up without the agency. In 512 MB that's tens of thousands of ordinary ones, or about 70 of the largest. Beyond it only small ones work, such as for a few territories and languages, and at last none do. An earlier release may have left the data that full, so raise STET_MEMORY once writes get `ERR down`.
 
 ## What's proved
 The proofs start from a request that has been parsed, or a timer that has fired, and end at the change that's handed to the store. So a request that "succeeds" below can still get `ERR down` if memory is full or the disk fails, and deadlines run on meanwhile. The proofs say who may be sent a notice or a listing's line, and what it can't give away. That it shows the right status, publisher, deadline and terms is only tested.

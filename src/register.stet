@@ -6,20 +6,30 @@ import ./names { Id, Name, Party }
 import ./rejection { Rejection }
 import ./rights { Use }
 import ./terms { Period, Terms }
+import ./views
 
 pub data DealIndexes {
   binding_on: store.Index<Text>,
   listed_for: store.Index<Text>,
+  reserved_for: store.Index<(Text, Text)>,
+  bytes_owed: store.Index<Text>,
   deadline: store.Due,
 }
 
 pub DealIndexes is store.Indexes<Id, Deal> {
-  fn add_keys(edit self, _id: Id, deal: Deal) {
+  fn add_keys(edit self, id: Id, deal: Deal) {
     @deadline.add(deal.deadline())
     if deal.is_binding() { @binding_on.add(deal.title) }
     @listed_for.add(Party.agency.key())
     @listed_for.add(Party.publisher(deal.buyer).key())
     if deal.front() != deal.buyer { @listed_for.add(Party.publisher(deal.front()).key()) }
+    if deal.stage is :reserved(_) { @reserved_for.add((deal.licensee(), deal.title)) }
+
+    // A stored row takes up to twice the size of its text.
+    if deal.deadline() is not none {
+      notice_size = 2 * views.deal_line(id, deal, :agency).size + 200
+      @bytes_owed.add_amount(Party.agency.key(), deal.max_notices_to_come() * notice_size)
+    }
   }
 }
 
@@ -30,6 +40,9 @@ pub type Register {
 pub Register is store.Tables
 
 pub fn Register.new() -> Register { Register {} }
+
+// Roughly the bytes of the notices that its deals may yet get, as their turns and options end.
+pub fn Register.bytes_owed(self) -> Int { @rows.sum_by(it => it.bytes_owed, Party.agency.key()) }
 
 // Someone else's deal is reported just as one that doesn't exist.
 pub fn Register.seen_by(self, party: Party, id: Id) -> Deal {
@@ -244,14 +257,9 @@ pub fn Register.is_use_of_option(
   now: Moment,
 ) -> Bool {
   if wanted.kind is :option(_) { return false }
-  for row in @rows.all_with_key(it => it.binding_on, title) {
-    is_inside = row.read(option => {
-      option.is_reserved_for(buyer)
-        and not option.is_due(now)
-        and wanted.rights.are_inside(option.terms.rights)
-    })
-
-    if is_inside { return true }
+  for row in @rows.all_with_key(it => it.reserved_for, (buyer, title)) {
+    option = row.value()
+    if not option.is_due(now) and wanted.rights.are_inside(option.terms.rights) { return true }
   }
 
   false

@@ -18,6 +18,9 @@ import ./state { State, database }
 
 const max_line_size = 4_096
 
+// The store counts the program's code as memory in use, and `has_memory_for_growth` doesn't.
+const code_size = 6 << 20
+
 // Otherwise a buyer could fill the server, and keep a holder out until its turn was over.
 const publisher_connections = slots.Limit { name: "publisher connections", max_per_key: 32 }
 
@@ -128,13 +131,12 @@ fn save(party: Party, command: Command) -> Text {
 
   // Once the store itself is full, it takes only very small changes, even with `allow_when_full`.
   // So other writes stop a little sooner, which leaves room for the largest deals.
-  is_full = not config.has_memory_for_growth()
+  is_full = not config.has_memory_for_growth(code_size + database.state().bytes_owed())
   database.change(rules.no_caller(), (state, tx) => {
     claim commands.keeps_other_holders(state, old state, party, command)
 
     // A holder's time and an option's both run on while memory is full.
-    is_urgent = command is :respond(_, _)
-      or (is_full and commands.serves_option(state, party, command, tx.now))
+    is_urgent = command is :respond(_, _) or commands.serves_option(state, party, command, tx.now)
     if is_urgent { tx.allow_when_full() }
 
     reply = commands.run(edit state, party, command, tx.now)

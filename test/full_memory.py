@@ -39,7 +39,7 @@ def fill_memory(agent):
 
     # Just at its limit, the server keeps finding a little room. These notices take it well past.
     for option in options:
-        rivals["ash"].must(f"RELEASE {option}")
+        agent.must(f"EXTEND {option} 1d")
 
 
 def deadline(deal_line):
