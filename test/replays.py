@@ -3,6 +3,7 @@
 import contextlib, socket, time
 from collections import Counter
 from concurrent.futures import ThreadPoolExecutor
+from functools import partial
 from harness import PORT, YEAR, Client, serve, token
 
 TITLES = [f"t{n}" for n in range(50)]
@@ -44,11 +45,12 @@ def make_offers(name, count, rights):
 
 
 # Signs in and reads just that much. Returns whether the publisher had a connection to spare.
-def replay(name, expected):
+def replay(name, expected, pause=0):
     with sign_in(name) as received:
         greeting = received.readline()
         if greeting.startswith(b"ERR limit"):
             return False  # The server hasn't yet seen that the last ones were closed.
+        time.sleep(pause)
         assert greeting + received.read(len(expected) - len(greeting)) == expected, greeting
         return True
 
@@ -84,16 +86,36 @@ def match_after(seconds):
     Client("birch").must("MATCH 1")
 
 
-def replay_many_notices():
-    with serve(["ash", "birch", "cedar"]), ThreadPoolExecutor() as pool:
-        ask_birch()
-        notices = make_offers("ash", 50_000, "world all")
+def replay_many_notices(many):
+    with ThreadPoolExecutor() as pool:
         match = pool.submit(match_after, 10)
-        sign_in_during([lambda: replay("ash", notices)] * 31, 20)
+        sign_in_during([lambda: replay("ash", many)] * 31, 20)
         match.result()
 
 
-for check in (replay_many_notices,):
-    start = time.monotonic()
-    check()
-    print(f"{check.__name__}: {time.monotonic() - start:.1f} s")
+# Three rivals replay many notices, large ones and just a few. Each has connections that read them
+# all, that stop partway, and that keep the server waiting.
+def replay_in_every_way(many):
+    languages = [str(n).rjust(64, "x") for n in range(60)]
+    agent = Client("agent")
+    for language in languages:
+        agent.must(f"LANGUAGE {language}")
+    agent.close()
+
+    large = make_offers("dale", 2_000, f"world {','.join(languages)}")
+    few = make_offers("elm", 200, "world all")
+    floods = [
+        partial(replay, name, notices[:size], pause)
+        for name, notices in (("ash", many), ("dale", large), ("elm", few))
+        for size, pause in ((None, 0), (len(notices) // 2, 0), (100, 0), (None, 2))
+    ]
+    sign_in_during(floods * 7, 8)
+
+
+with serve(["ash", "birch", "cedar", "dale", "elm"]):
+    ask_birch()
+    many = make_offers("ash", 50_000, "world all")
+    for check in (replay_many_notices, replay_in_every_way):
+        start = time.monotonic()
+        check(many)
+        print(f"{check.__name__}: {time.monotonic() - start:.1f} s")
