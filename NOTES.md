@@ -20,6 +20,7 @@
 14. An option that has lapsed or been released never comes back.
 15. A new offer or scope never covers a territory or names a language twice, and any rights that an earlier release let me write can still be written, within the limits.
 16. While my option is live, the agency can sell me its rights or extend it by the usual rules, even if rivals have filled the server's memory.
+17. No rival can keep me from signing in and matching by replaying its notices.
 
 ## Other rules
 - A first refusal covers its scope's territories and languages, on every day and for every kind of deal. One with no scope, or from an earlier release, covers the whole title. It isn't used up by passing or matching.

@@ -122,6 +122,10 @@ A grant that lies inside one when it's accepted can never be matched, even if th
 
 A line may have 4,096 bytes, a deal or a scope may name 256 territories, and territories nest 16 deep. A publisher may have 32 connections open, and a further `HELLO` gets `ERR limit`. The server sends `BYE …` and closes the connection if a line is too long or it's full.
 
+Replays take turns with each other and with everyone's requests, so they get slower as more run at once, and don't keep a rival from signing in or matching. Two floods can still get in a holder's way:
+- **Connections.** Nothing limits how fast they're opened, with or without a token. If they come faster than the server can take them, a newcomer may wait or get `BYE the server is full`, so limit each address's rate in front of it.
+- **Costly requests.** Writes run one at a time, and a refused `ACCEPT` can be repeated. Beside 100 deals of 256 territories on its title, one takes 0.4 s, and 31 connections that repeat it delay a `MATCH` by 11 s. That grows with the number of such deals, so give holders hours and not seconds.
+
 Nothing is ever deleted, and all of the data is held in memory as well as on disk. So each publisher has a quota, for good: 1,000 offers on each title, and 100 MB of offers in all, which is about 60,000 ordinary ones. Counteroffers and amendments count. Past its quota, a publisher can still accept the agency's offers, and match. A server with 512 MB of memory has room for any one publisher to use all of its quota. The agency has none.
 
 Memory counts as full at 70% of its limit (STET_MEMORY, or else the machine's), including the notices that open offers and running deals have yet to get. These then still work by their usual rules, and other writes get `ERR down`:
@@ -190,6 +194,6 @@ That a closed offer, a grant or a notice never changes is also checked on every 
 - That the agency and a waiting or losing buyer get their notices of a deal, that both sides get those of an offer, that no notice is saved twice, and that saved notices are delivered.
 - That timers fire, including at an extended option's new deadline, and that a refused command's edits are discarded.
 - Simultaneous requests, and recovery from crashes and disk faults.
-- That one publisher can't use up the server's connections or its memory, and that with memory full, a holder can answer and an option can be used and extended.
+- That one publisher can't use up the server's connections or its memory, or keep a rival out by replaying its notices, and that with memory full, a holder can answer and an option can be used and extended.
 
 Random negotiations and scopes are also compared with a plain model. Opening an earlier release's data has only been tried by hand.

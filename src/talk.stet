@@ -2,6 +2,7 @@
 // what's on disk.
 import error
 import net
+import tasks
 import server/config
 import server/listener
 import server/rules
@@ -28,6 +29,7 @@ pub const options: listener.Options = listener.Options {
   request_read_timeout: 30s,
   shutdown_timeout: 4s,
   files_per_connection: 0,
+  queues_new_callers: false,  // Otherwise a publisher who keeps the core busy keeps its rivals out.
 }
 
 data Caller { party: Party, publishers: List<Text> }
@@ -82,6 +84,9 @@ fn serve_caller(edit connection: listener.Connection, caller: Caller, last_notic
     while database.state().notices.get(caller.party, next) is some(notice) {
       connection.send("* {next} {notice}\n")
       next += 1
+
+      // A send waits only for a slow client, so a long replay would hold up everyone else.
+      if not tasks.yield_now() { fail listener.EndReason.aborted }
     }
 
     news = database.watch(state => state.notices.get(caller.party, next) is not none) catch _ {
