@@ -3,12 +3,12 @@
 import error
 import net
 import tasks
-import server/config
 import server/listener
 import server/rules
 import server/slots
 import ./accounts { Accounts }
 import ./commands
+import ./memory
 import ./names { Party }
 import ./notices { Notices }
 import ./protocol { Command }
@@ -18,9 +18,6 @@ import ./rejection { Rejection }
 import ./state { State, database }
 
 const max_line_size = 4_096
-
-// The store counts the program's code as memory in use, and `has_memory_for_growth` doesn't.
-const code_size = 6 << 20
 
 // Otherwise a buyer could fill the server, and keep a holder out until its turn was over.
 const publisher_connections = slots.Limit { name: "publisher connections", max_per_key: 32 }
@@ -134,9 +131,7 @@ fn save(party: Party, command: Command) -> Text {
         and any commands.run(left, _, _, _) returned _ { identical(state.refusals, left.refusals) })
   }
 
-  // Once the store itself is full, it takes only very small changes, even with `allow_when_full`.
-  // So other writes stop a little sooner, which leaves room for the largest deals.
-  is_full = not config.has_memory_for_growth(code_size + database.state().bytes_owed())
+  is_full = memory.is_full(database.state())
   database.change(rules.no_caller(), (state, tx) => {
     claim commands.keeps_other_holders(state, old state, party, command)
 

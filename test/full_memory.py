@@ -24,11 +24,6 @@ def fill_memory(agent):
 
     rights = f"usa {','.join(languages)} {REST}"
     rivals = {name: Client(name) for name in RIVALS}
-    terms = f"option:1h usa {','.join(languages[:8])} {REST}"
-    options = [rivals["ash"].must(f"OFFER t{n % 50} ash 1h {terms}") for n in range(1500)]
-    for option in options:
-        agent.must(f"ACCEPT {option}")
-
     for n, name in enumerate(itertools.cycle(RIVALS)):
         reply = rivals[name].ask(f"OFFER t{n % 50} {name} 1h exclusive {rights}")
         if not reply.startswith("OK"):
@@ -36,10 +31,6 @@ def fill_memory(agent):
         if n % 100 == 0:
             agent.listing("TITLES")  # A client that doesn't read its notices is cut off.
     assert reply == DOWN, reply
-
-    # Just at its limit, the server keeps finding a little room. These notices take it well past.
-    for option in options:
-        agent.must(f"EXTEND {option} 1d")
 
 
 def deadline(deal_line):
@@ -62,6 +53,8 @@ def use_and_extend_an_option():
         assert agent.ask("ACCEPT 3") == DOWN
         offer = agent.must(f"OFFER dune dale 1h exclusive uk fr {REST}")
         Client("dale").must(f"ACCEPT {offer}")
+        time.sleep(3)  # The server frees its buffers.
+        assert agent.ask("ACCEPT 3") == DOWN
 
     with serve(PUBLISHERS, memory="512M", data=data):
         option, *grants = Client("dale").listing("DEALS")
