@@ -133,7 +133,7 @@ Memory counts as full at 70% of its limit (STET_MEMORY, or else the machine's), 
 - An agent's `OFFER` of a grant that lies wholly inside one of that publisher's live options.
 - Either side's `ACCEPT` of such a grant.
 
-Those have the next 5% of the limit, which a publisher can't use up without the agency. In 512 MB that's tens of thousands of ordinary ones, or about 70 of the largest. Beyond it only small ones work, such as for a few territories and languages, and at last none do. An earlier release may have left the data that full, so raise STET_MEMORY once writes get `ERR down`.
+Those have the next 5% of the limit, which a publisher can't use up without the agency. In 512 MB that's tens of thousands of ordinary ones, or about 80 of the largest. Beyond it only small ones work, such as for a few territories and languages, and at last none do. An earlier release may have left the data that full, so raise STET_MEMORY once writes get `ERR down`.
 
 ## What's proved
 The proofs start from a request that has been parsed, or a timer that has fired, and end at the change that's handed to the store. So a request that "succeeds" below can still get `ERR down` if memory is full or the disk fails, and deadlines run on meanwhile. The proofs say who may be sent a notice or a listing's line, and what it can't give away. That it shows the right status, publisher, deadline and terms is only tested.

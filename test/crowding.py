@@ -132,6 +132,9 @@ def settle_large_deals_when_memory_is_full():
             options.append(agent.must(f"OFFER t{n} ash 1h option:1h {rights} {YEAR} 1"))
             ash.must(f"ACCEPT {options[-1]}")
 
+        small = agent.must(f"OFFER t9 ash 1h option:1h world all {YEAR} 1")
+        ash.must(f"ACCEPT {small}")
+
         filler = f"OFFER t0 ash 1h exclusive {LARGEST_AREA} all {YEAR} 1"
         while (reply := agent.ask(filler)).startswith("OK"):
             pass
@@ -142,6 +145,13 @@ def settle_large_deals_when_memory_is_full():
             agent.must(f"EXTEND {option} 1d")
             birch.must("ACCEPT " + agent.must(f"OFFER t{n} birch 1h exclusive {rights} {YEAR} 1"))
             birch.must(f"RELEASE {option}")
+
+        # The agency uses up the room that's left, and then small deals still go through.
+        filler = f"OFFER t9 ash 1h exclusive {LARGEST_AREA} all {YEAR} 1"
+        made = next(n for n in itertools.count() if not agent.ask(filler).startswith("OK"))
+        assert made >= 50, made
+        agent.must(f"EXTEND {small} 1d")
+        ash.must("ACCEPT " + agent.must(f"OFFER t9 ash 1h exclusive world all {YEAR} 1"))
 
 
 # The timers take a while to work through these, so the command has to end most of them itself.
