@@ -1,7 +1,7 @@
 # Notes
 
 ## Open questions about the spec
-- **Should an agent be able to extend an option that has a holder to ask?** The ticket for `EXTEND` doesn't mention first refusal. But if Birch passed on 30 days, `EXTEND 1 3650d` would tie its rights up for ten years unasked, against rules 3 and 4. So that's refused with `ERR conflict`, just where a renewal is. The alternatives are to put the extra time to the holders, or to make extensions an exception to those rules.
+None.
 
 ## Rules that must always hold
 1. What I bought exclusively isn't granted to anyone again: no other grant shares a territory, a language and a day with mine, even if two of us accept at once, and even in a language that's defined later.
@@ -21,6 +21,7 @@
 15. A new offer or scope never covers a territory or names a language twice, and any rights that an earlier release let me write can still be written, within the limits.
 16. While my option is live, the agency can sell me its rights or extend it by the usual rules, even if rivals have filled the server's memory.
 17. No rival can keep me from signing in and matching by replaying its notices.
+18. If I hold first refusal, a rival's option never gets time that I didn't give up: `EXTEND` is refused where there's a holder to ask.
 
 ## Other rules
 - A first refusal covers its scope's territories and languages, on every day and for every kind of deal. One with no scope, or from an earlier release, covers the whole title. It isn't used up by passing or matching.
@@ -33,7 +34,7 @@
 - A saved offer, deal or scope keeps its meaning and is shown as before, even if it's written in a way that a request can't be. Such an offer can still be accepted.
 - A holder's time runs while it's offline or the server is down, and the question waits in its notices. The next holder's time only starts when that one is asked.
 - A deal that has a holder to ask, and overlaps a live option of its own buyer, is accepted only if it's a grant that lies wholly inside one of the buyer's live options. This goes for amendments too.
-- An option can't be extended if a new deal for its rights, bought by the publisher who has it, would have a holder to ask. That goes by the holders and scopes at the time of the `EXTEND`, including one who passed on the option or was named since.
+- An extension has a holder to ask if a new deal for the option's rights, bought by the publisher who has it, would have one. That goes by the holders and scopes at the time of the `EXTEND`, including one who passed on the option or was named since.
 - The moment of acceptance decides whether a deal can be matched, and an accepted amendment is judged at its own. So a grant stays its buyer's when the option around it ends, whether or not a smaller option is still live.
 - A deal that an earlier release left waiting in saved data keeps the earlier rule: it can be matched just when no live option of its buyer's overlaps it.
 - "Inside" goes by the territories, languages and days that are covered, however they're written. `all` is more than any list of languages, and two options don't add up to one.
@@ -49,5 +50,6 @@
 - Offers are numbered in one sequence, so a publisher can tell from the gaps how many other offers were made, though not by whom or for what.
 - A publisher has 32 connections, and 100 MB of offers for good, since offers are never deleted.
 - Toward the 100 MB of its sender's quota, an offer counts as 1,000 bytes, and 64 more for each language that it lists or leaves out, each territory that it names and each territory around that one. The offer that crosses the limit is still made.
+- With memory full, a write that would be refused anyway gets its usual refusal, and not `ERR down`. A publisher's own `OFFER` or any `COUNTER` gets `ERR down`, even for a grant inside its option.
 - A deadline is the first moment that's too late.
 - A term may lie in the past. A grant is never ended or changed.

@@ -128,7 +128,7 @@ Replays take turns with each other and with everyone's requests, so they get slo
 
 Nothing is ever deleted, and all of the data is held in memory as well as on disk. So each publisher has a quota, for good: 1,000 offers on each title, and 100 MB of offers in all, which is about 60,000 ordinary ones. Counteroffers and amendments count. Past its quota, a publisher can still accept the agency's offers, and match. A server with 512 MB of memory has room for any one publisher to use all of its quota. The agency has none.
 
-Memory counts as full at 70% of its limit (STET_MEMORY, or else the machine's), including the notices that open offers and running deals have yet to get. These then still work by their usual rules, and other writes get `ERR down`:
+Memory counts as full just under 70% of its limit (STET_MEMORY, or else the machine's), including the notices that open offers and running deals have yet to get. These then still work by their usual rules, and other writes get `ERR down`:
 - `MATCH`, `PASS`, `RELEASE` and `EXTEND`.
 - An agent's `OFFER` of a grant that lies wholly inside one of that publisher's live options.
 - Either side's `ACCEPT` of such a grant.
@@ -136,7 +136,7 @@ Memory counts as full at 70% of its limit (STET_MEMORY, or else the machine's), 
 Those have the next 5% of the limit, which a publisher can't use up without the agency. In 512 MB that's tens of thousands of ordinary ones, or about 80 of the largest. Beyond it only small ones work, such as for a few territories and languages, and at last none do. An earlier release may have left the data that full, so raise STET_MEMORY once writes get `ERR down`.
 
 ## What's proved
-The proofs start from a request that has been parsed, or a timer that has fired, and end at the change that's handed to the store. So a request that "succeeds" below can still get `ERR down` if memory is full or the disk fails, and deadlines run on meanwhile. The proofs say who may be sent a notice or a listing's line, and what it can't give away. That it shows the right status, publisher, deadline and terms is only tested.
+Apart from the one about repeats, the proofs start from a request that has been parsed, or a timer that has fired, and end at the change that's handed to the store. So a request that "succeeds" below can still get `ERR down` if memory is full or the disk fails, and deadlines run on meanwhile. The proofs say who may be sent a notice or a listing's line, and what it can't give away. That it shows the right status, publisher, deadline and terms is only tested.
 
 They take the store's tables to work as documented, and cover data that was built up from empty by these rules. They say nothing of a request that panics, which saves nothing. The claims define for themselves what rights cover, who an offer is to and who has a deal, and don't call the code for those.
 
@@ -144,6 +144,7 @@ Below, a holder is a publisher with first refusal. Each rule goes by the time of
 
 **Rights**
 - After any change, no exclusive grant shares a title, a place, a language and a day with another grant, and no live option shares those with a rival's grant or live option. That includes territories and languages that are defined later. The search for an overlap is exact: it misses none, and invents none.
+- No offer, counteroffer, amendment or scope that's read from a request covers a place twice, or lists or leaves out a language twice.
 - A grant is never changed or removed. Until an option's time is up, only the publisher who has it can end it.
 - No rival's deal can block a grant that lies inside its buyer's live option. `ACCEPT` gets a conflict only if the buyer has already bought, or agreed to buy, some of the same rights.
 - No holder ever gets a deal that was accepted inside its buyer's live option, however long the holders take and whatever becomes of the option. An amendment is a new deal, so it's safe only if it too is accepted inside a live option. A deal that an earlier release left waiting has no such protection.
@@ -188,9 +189,10 @@ Below, a holder is a publisher with first refusal. Each rule goes by the time of
 That a closed offer, a grant or a notice never changes is also checked on every change.
 
 ## What's only tested
-- Reading requests, including scopes and `all-en-fr` (except that only `REFUSAL` is read as setting the holders), looking up names, what a line shows, and checking tokens.
+- Reading requests, including scopes and `all-en-fr` (except for repeats, and that only `REFUSAL` is read as setting the holders), periods, looking up names, what a line shows, and checking tokens.
+- That a list with no repeats is accepted, that any rights can be written as one, and which territory a refusal names.
 - That a publisher can't find out its rivals' names by trying them in requests.
-- That the agents' valid definitions and rankings are accepted, and that a listing leaves nothing out.
+- That the agents' valid definitions and rankings are accepted, that an attempt to move a territory gets its real parent, and that a listing leaves nothing out.
 - That the agency and a waiting or losing buyer get their notices of a deal, that both sides get those of an offer, that no notice is saved twice, and that saved notices are delivered.
 - That timers fire, including at an extended option's new deadline, and that a refused command's edits are discarded.
 - Simultaneous requests, and recovery from crashes and disk faults.
