@@ -67,6 +67,24 @@ test "a deal holds its rights against everyone while the holders are asked" {
     == "ERR conflict deal 1 is asking and covers usa in en on 2027-01-01"
 }
 
+test "two non-exclusive deals on the same rights can wait at once, and each is settled by itself" {
+  var desk = Desk.new()
+  desk.must("agent", "TERRITORY uk europe")
+  desk.must("agent", "REFUSAL dune birch:2d")
+  wanted = "nonexclusive uk en {term} 900"
+  for id, buyer in ["ash", "cedar"] {
+    desk.must(buyer, "OFFER dune {buyer} 1h {wanted}")
+    expect desk.send("agent", "ACCEPT {id + 1}") == "OK"
+  }
+
+  asking = "asking birch 1970-01-03T00:00:00.000Z dune {wanted}"
+  expect desk.send("birch", "DEALS") == "OK 2\ndeal 1 {asking}\ndeal 2 {asking}"
+  for line in ["MATCH 1", "PASS 2"] { expect desk.send("birch", line) == "OK" }
+  expect desk.send("ash", "DEALS") == "OK 1\ndeal 1 lost - - dune {wanted}"
+  expect desk.send("birch", "DEALS") == "OK 1\ndeal 1 granted birch - dune {wanted}"
+  expect desk.send("cedar", "DEALS") == "OK 1\ndeal 2 granted cedar - dune {wanted}"
+}
+
 test "a deal keeps the holders that it was agreed with" {
   var desk = desk_with_holders()
   expect desk.agree("ash", "exclusive {usa} 1") == "OK"
@@ -97,6 +115,24 @@ test "a holder who matches an option has the option" {
   expect desk.send("ash", "RELEASE 1") == "ERR forbidden that isn't yours to do"
   expect desk.agree("ash", "exclusive {usa} 1").starts_with("ERR conflict deal 1 is reserved")
   expect desk.agree("birch", "exclusive {usa} 1") == "OK"
+}
+
+test "a holder who matches an option and releases it is asked about the next one too" {
+  var desk = Desk.new()
+  desk.must("agent", "TERRITORY uk europe")
+  desk.must("agent", "REFUSAL dune birch:2d")
+  wanted = "option:30d uk en {term} 900"
+  desk.must("ash", "OFFER dune ash 1h {wanted}")
+  expect desk.send("agent", "ACCEPT 1") == "OK"
+  for line in ["MATCH 1", "RELEASE 1"] { expect desk.send("birch", line) == "OK" }
+  desk.must("ash", "OFFER dune ash 1h {wanted}")
+  expect desk.send("agent", "ACCEPT 2") == "OK"
+
+  expect desk.send("ash", "DEALS")
+    == "OK 2\ndeal 1 lost - - dune {wanted}\ndeal 2 waiting - - dune {wanted}"
+  expect desk.send("birch", "DEALS")
+    == "OK 2\ndeal 1 released birch - dune {wanted}\n"
+      + "deal 2 asking birch 1970-01-03T00:00:00.000Z dune {wanted}"
 }
 
 test "changing a deal means asking every holder again, and the old terms can't be matched" {

@@ -43,6 +43,21 @@ fn set_up(names: [Str]) {
   expect send("agent", "TITLE dune") == "OK"
 }
 
+// Has the agent define the usual languages and territories.
+fn define_catalog() {
+  for language in ["en", "fr"] { expect send("agent", "LANGUAGE {language}") == "OK" }
+  for nesting in [
+    "europe world",
+    "usa world",
+    "france europe",
+    "spain europe",
+    "uk europe",
+    "scotland uk",
+  ] {
+    expect send("agent", "TERRITORY {nesting}") == "OK"
+  }
+}
+
 test "a token says who is calling" {
   with_server(() => {
     expect send("a", "HELLO {token("agent")}") == "OK agent"
@@ -85,6 +100,29 @@ test "a bad request is explained, and only one that's too long ends the connecti
     expect send("agent", "TITLE") == "ERR malformed expected TITLE name"
     expect send("agent", "TITLE Dune").starts_with("ERR malformed expected a name")
     expect send("agent", "x".repeat(5000)) == "BYE a line may have 4096 bytes"
+  })
+}
+
+test "an empty line, a command in lower case and a second HELLO are unknown, and change nothing" {
+  with_server(() => {
+    set_up(["ash"])
+    for line in ["", "titles", "HELLO {token("agent")}"] {
+      expect send("ash", line) == "ERR unknown there's no such command"
+    }
+
+    expect send("ash", "TITLE emma") == "ERR forbidden that isn't yours to do"
+  })
+}
+
+test "a line may have CR LF and extra blanks, and a listing may start after any word" {
+  with_server(() => {
+    set_up(["ash"])
+    define_catalog()
+    expect send("ash", "TITLES\r") == "OK 1\ndune"
+    expect send("ash", "TITLES dune") == "OK 0"
+    expect send("ash", " \tTERRITORIES \t scotland\t ")
+      == "OK 3\nspain europe\nuk europe\nusa world"
+    expect send("ash", "TERRITORIES t") == "OK 2\nuk europe\nusa world"
   })
 }
 
@@ -369,6 +407,26 @@ test "scopes survive a crash, and still decide who is asked" {
   })
 }
 
+test "a holder who's taken out of PUBLISHERS can't sign in or be named, but is still asked" {
+  with_server(() => {
+    set_up([])
+    define_catalog()
+    expect send("agent", "REFUSAL dune birch:2d cedar:2d") == "OK"
+    send_sigterm()
+    start(["PUBLISHERS=ash:{token("ash")},cedar:{token("cedar")}"])
+
+    expect send("birch", "HELLO {token("birch")}") == "ERR denied that token isn't accepted"
+    expect visit("agent", "HOLDERS dune") == "OK 2\nbirch:2d\ncedar:2d\n"
+    offer = "OFFER dune ash 1d exclusive uk en 2028-01-01 2032-12-31 900"
+    expect outcome(visit("ash", offer)) == "OK 1"
+    expect outcome(visit("agent", "ACCEPT 1")) == "OK"
+    expect visit("agent", "DEALS").contains("\nOK 1\ndeal 1 asking birch ")
+    expect visit("cedar", "MATCH 1") == "ERR missing there's no deal 1\n"
+    expect visit("agent", "REFUSAL dune birch:2d")
+      .ends_with("\nERR missing there's no publisher birch\n")
+  })
+}
+
 test "when a scope narrows just as a deal is accepted, it's either put to the holder or left open" {
   with_server(() => {
     set_up_holders()
@@ -573,6 +631,15 @@ test "it won't start if a token could stand for two parties" {
     since = checkpoint()
     other = each("agent", "ash")
     start(["PUBLISHERS=ash:{token("ash")},birch:{token(other)}"])
+    expect since.exit_codes() == [2]
+  })
+}
+
+test "it won't start if a publisher's name has a capital" {
+  with_server(() => {
+    send_sigterm()
+    since = checkpoint()
+    start(["PUBLISHERS=Ash:{token("ash")}"])
     expect since.exit_codes() == [2]
   })
 }

@@ -29,3 +29,17 @@ test "a request with any one word replaced gets a one-line rejection or goes thr
   reply = desk.send(each("agent", "ash"), words.join(" "))
   expect reply.starts_with("OK") or (reply.starts_with("ERR ") and not reply.contains("\n"))
 }
+
+test "a request of the wrong shape is told what was expected" {
+  var desk = Desk.new()
+  terms = "kind territories languages first-day last-day price"
+  (line, expected) = each(
+    ("OFFER dune ash", "OFFER title publisher open-for {terms}"),
+    ("OFFER dune ash 7d", terms),
+    ("AMEND 1", "AMEND id open-for {terms}"),
+    ("ACCEPT 1 2", "ACCEPT id"),
+    ("ACCEPT x", "an id in digits"),
+    ("DEALS 1 2", "DEALS [after]"),
+  )
+  expect desk.send("ash", line) == "ERR malformed expected {expected}"
+}

@@ -152,6 +152,14 @@ test "parts that don't overlap are shown as written" {
   expect desk.send("ash", "SHOW 1").ends_with(" dune exclusive {area} en {rest}")
 }
 
+test "a deal is shown as it was written, except that its numbers lose their leading zeros" {
+  var desk = desk_with_uk()
+  wanted = "exclusive europe-uk-uk fr,en 2000-02-29 2000-02-29"
+  expect desk.send("ash", "OFFER dune ash 48h {wanted} 007") == "OK 1"
+  expect desk.send("agent", "ACCEPT 001") == "OK"
+  expect desk.send("ash", "DEALS") == "OK 1\ndeal 1 granted ash - dune {wanted} 7"
+}
+
 test "a scope, an amendment or a counteroffer that repeats one is refused, and nothing changes" {
   var desk = desk_with_uk()
   (area, languages, expected) =

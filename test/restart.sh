@@ -1,6 +1,7 @@
 #!/bin/bash
-# Checks on real sockets and a real disk that what's confirmed survives a kill, and that SIGTERM
-# stops the server. The test runner sets PROGRAM and PORT.
+# Checks on real sockets and a real disk that what's confirmed survives a kill, that a second server
+# can't use the same data, and that SIGTERM stops the server.
+# The test runner sets PROGRAM and PORT.
 set -e
 trap 'kill "$pid" 2> /dev/null || true' EXIT
 export AGENTS=ann:agent-0123456789abcdef PUBLISHERS=ash:ash-0123456789abcdef DATA=data
@@ -32,6 +33,11 @@ kill -9 "$pid"
 wait "$pid" 2> /dev/null || true
 start_server
 expect_reply 'TITLE dune' 'ERR exists that name is taken'
+
+code=0
+timeout 60 "$PROGRAM" --listen "127.0.0.1:$((PORT + 1))" || code=$?
+[ "$code" = 3 ] || { echo "a second server on the same data exited with $code"; exit 1; }
+expect_reply 'TITLE emma' OK
 
 kill "$pid"
 wait "$pid" || { echo "it didn't exit cleanly on SIGTERM"; exit 1; }
