@@ -103,24 +103,6 @@ pub fn run(edit state: State, party: Party, command: Command, now: Moment) -> Te
   "OK"
 }
 
-// Returns whether the command extends an option, or is a step toward a grant inside a live one.
-pub fn serves_option(state: State, party: Party, command: Command, now: Moment) -> Bool {
-  match command {
-    :extend(_, _) => true
-    // If a publisher's own offers counted, it could use up the room that's kept for these.
-    :offer(title, publisher, bid) =>
-      party is :agency and state.register.is_use_of_option(title, publisher, bid.terms, now)
-    :accept(id) => {
-      offer = state.offers.rows.get(id) else return false
-      Subject { title, publisher, .. } = offer.subject
-      offer.recipient() == party
-        and state.register.is_use_of_option(title, publisher, offer.terms, now)
-    }
-    :add_title(_) | :add_language(_) | :add_territory(_, _) | :set_holders(_, _) => false
-    :counter(_, _) | :decline(_) | :withdraw(_) | :amend(_, _) | :respond(_, _) => false
-  }
-}
-
 // ## What the claims mean
 
 spec fn has_carried_out(

@@ -119,15 +119,6 @@ pub fn Deal.is_due(self, now: Moment) -> Bool { @deadline() is some(until) and u
 
 pub fn Deal.is_binding(self) -> Bool { @stage is :asking(_) | :granted | :reserved(_) }
 
-// The end of a turn is told to three parties at most, and the end of an option to two.
-pub fn Deal.max_notices_to_come(self) -> Int {
-  match @stage {
-    :asking(_) => 3 * (@holders.size - @turns_over) + 2
-    :reserved(_) => 2
-    :granted | :lapsed | :released | :replaced => 0
-  }
-}
-
 pub fn Deal.is_reserved_for(self, name: Name) -> Bool {
   @stage is :reserved(_) and @licensee() == name
 }

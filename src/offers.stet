@@ -142,10 +142,8 @@ pub Offers is store.Tables
 
 pub fn Offers.new() -> Offers { Offers {} }
 
-// Roughly the bytes of the notices to come. An open offer gets two short ones when it closes.
-pub fn Offers.bytes_owed(self) -> Int {
-  2 * 128 * @rows.count_by(it => it.open_for, Party.agency.key())
-}
+// The agency is one side of every offer.
+pub fn Offers.open_count(self) -> Int { @rows.count_by(it => it.open_for, Party.agency.key()) }
 
 // Someone else's offer is reported just as one that doesn't exist.
 pub fn Offers.seen_by(self, party: Party, id: Id) -> Offer {

@@ -2,11 +2,14 @@
 // conflicts with another.
 import server/store
 import ./deals { Deal }
+import ./memory
 import ./names { Id, Name, Party }
 import ./rejection { Rejection }
 import ./rights { Use }
 import ./terms { Period, Terms }
-import ./views
+
+// The only key in `bytes_owed`, which keeps one total.
+pub const all_deals = "all"
 
 pub data DealIndexes {
   binding_on: store.Index<Text>,
@@ -24,11 +27,8 @@ pub DealIndexes is store.Indexes<Id, Deal> {
     @listed_for.add(Party.publisher(deal.buyer).key())
     if deal.front() != deal.buyer { @listed_for.add(Party.publisher(deal.front()).key()) }
     if deal.stage is :reserved(_) { @reserved_for.add((deal.licensee(), deal.title)) }
-
-    // A stored row takes up to twice the size of its text.
     if deal.deadline() is not none {
-      notice_size = 2 * views.deal_line(id, deal, :agency).size + 200
-      @bytes_owed.add_amount(Party.agency.key(), deal.max_notices_to_come() * notice_size)
+      @bytes_owed.add_amount(all_deals, memory.bytes_owed_for(id, deal))
     }
   }
 }
@@ -40,9 +40,6 @@ pub type Register {
 pub Register is store.Tables
 
 pub fn Register.new() -> Register { Register {} }
-
-// Roughly the bytes of the notices that its deals may yet get, as their turns and options end.
-pub fn Register.bytes_owed(self) -> Int { @rows.sum_by(it => it.bytes_owed, Party.agency.key()) }
 
 // Someone else's deal is reported just as one that doesn't exist.
 pub fn Register.seen_by(self, party: Party, id: Id) -> Deal {

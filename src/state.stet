@@ -20,9 +20,6 @@ pub State is store.Tables
 
 pub const database = saved_state.Database<State>.new()
 
-// The room to keep for the notices of what's under way, which can't wait until there's memory.
-pub fn State.bytes_owed(self) -> Int { @offers.bytes_owed() + @register.bytes_owed() }
-
 // An amendment is on the title of the deal that it changes, and between the same parties.
 pub spec fn State.has_true_amendments(self) -> Bool {
   every id: Id {

@@ -135,12 +135,13 @@ fn save(party: Party, command: Command) -> Text {
   database.change(rules.no_caller(), (state, tx) => {
     claim commands.keeps_other_holders(state, old state, party, command)
 
-    // A holder's time and an option's both run on while memory is full.
-    is_urgent = command is :respond(_, _) or commands.serves_option(state, party, command, tx.now)
+    is_urgent = memory.is_urgent(state, party, command, tx.now)
     if is_urgent { tx.allow_when_full() }
 
+    // A command runs even if there's no room for it, so that one that would be rejected anyway gets
+    // its usual rejection. Failing afterward discards its edits.
     reply = commands.run(edit state, party, command, tx.now)
-    if is_full and not is_urgent { fail error.new(507, "memory is full") }
+    if is_full and not is_urgent { fail memory.no_room() }
     reply
   })
 }
