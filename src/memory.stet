@@ -5,11 +5,12 @@
 import error
 import server/config
 import ./deals { Deal }
-import ./names { Id, Party }
+import ./names { Id, Name, Party }
 import ./offers { Subject }
 import ./protocol { Command }
 import ./register { all_deals }
 import ./state { State }
+import ./terms { Terms }
 import ./views
 
 // ## Which writes still go through
@@ -21,16 +22,21 @@ pub fn is_urgent(state: State, party: Party, command: Command, now: Moment) -> B
     :respond(_, _) | :extend(_, _) => true
     // If a publisher's own offers counted, it could use up the room that's kept for these.
     :offer(title, publisher, bid) =>
-      party is :agency and state.register.is_use_of_option(title, publisher, bid.terms, now)
+      party is :agency and uses_option(state, title, publisher, bid.terms, now)
     :accept(id) => {
       offer = state.offers.rows.get(id) else return false
       Subject { title, publisher, .. } = offer.subject
-      offer.recipient() == party
-        and state.register.is_use_of_option(title, publisher, offer.terms, now)
+      offer.recipient() == party and uses_option(state, title, publisher, offer.terms, now)
     }
     :add_title(_) | :add_language(_) | :add_territory(_, _) | :set_holders(_, _) => false
     :counter(_, _) | :decline(_) | :withdraw(_) | :amend(_, _) => false
   }
+}
+
+// Returns whether those terms are a grant inside one of the buyer's live options.
+fn uses_option(state: State, title: Name, buyer: Name, wanted: Terms, now: Moment) -> Bool {
+  wanted.kind is not :option(_)
+    and state.register.option_around(buyer, title, wanted.rights, now) is not none
 }
 
 const insufficient_storage = 507

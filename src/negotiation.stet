@@ -218,7 +218,7 @@ pub fn accept(edit state: State, by: Party, id: Id, now: Moment) {
     == overlaps_option(old state, publisher, title, offer.terms, now)
   prove state.register.is_inside_own_option(deal)
     == is_inside_option(old state, publisher, title, offer.terms, now)
-  added = add_deal(edit state, id, deal)
+  added = add_deal(edit state, id, deal, now)
 
   // This comes last, since any other conflict is reported first. A grant under an option may lie
   // across an edge, as nobody can match it.
@@ -250,11 +250,12 @@ fn replace_deal(edit state: State, by: Party, id: Id) {
   announce(edit state, id, before, after)
 }
 
-fn add_deal(edit state: State, id: Id, deal: Deal) -> Deal {
+fn add_deal(edit state: State, id: Id, deal: Deal, now: Moment) -> Deal {
   require deal.is_binding()
+  proved require state.register.is_up_to_date(deal.title, now)
   claim if succeeds { keeps_holders_told(state, old state) }
 
-  added = state.register.add(id, deal)
+  added = state.register.add(id, deal, now)
   announce(edit state, id, none, added)
   added
 }

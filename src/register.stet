@@ -5,8 +5,8 @@ import ./deals { Deal }
 import ./memory
 import ./names { Id, Name, Party }
 import ./rejection { Rejection }
-import ./rights { Use }
-import ./terms { Period, Terms }
+import ./rights { Rights, Use }
+import ./terms { Kind, Period }
 
 // The only key in `bytes_owed`, which keeps one total.
 pub const all_deals = "all"
@@ -52,6 +52,10 @@ pub fn Register.seen_by(self, party: Party, id: Id) -> Deal {
 
 spec fn Register.is_overdue_on(self, id: Id, title: Name, now: Moment) -> Bool {
   @rows.row(id) is some(deal) and deal.title == title and deal.is_overdue(now)
+}
+
+pub spec fn Register.is_up_to_date(self, title: Name, now: Moment) -> Bool {
+  every id: Id { not @is_overdue_on(id, title, now) }
 }
 
 pub fn Register.due_on(self, title: Name, now: Moment) -> List<Id> {
@@ -141,6 +145,12 @@ fn Register.check_room_for(self, id: Id, newcomer: Deal) {
   claim if fails reason { @explains_conflict(reason, newcomer) }
 
   for row in @rows.all_with_key(it => it.binding_on, newcomer.title) {
+    invariant every other: Id {
+      if other != id and @rows.row(other) is some(seen) and not _rest.rows_left().has(other) {
+        not blocks(seen, newcomer)
+      }
+    }
+
     existing = row.value()
     if row.key() == id or existing.makes_room_for(newcomer) { continue }
     if existing.terms.rights.shared_use(newcomer.terms.rights) is some(use) {
@@ -196,70 +206,86 @@ spec fn Register.shuts_out_holders(self, deal: Deal) -> Bool {
   @overlaps_own_option(deal) and (deal.terms.kind is :option(_) or not @is_inside_own_option(deal))
 }
 
-// Returns whether the deal is a grant inside one of them.
-fn Register.check_own_options(self, deal: Deal) -> Bool {
-  claim fails == @shuts_out_holders(deal)
-  claim if succeeds { result == @overlaps_own_option(deal) }
-
-  overlapped = @find_overlapped_option(deal) else return false
-  for row in @rows.all_with_key(it => it.binding_on, deal.title) {
-    invariant every id: Id {
-      if @rows.row(id) is some(seen)
-          and is_own_option(seen, deal)
-          and not _rest.rows_left().has(id) {
-        not deal.terms.rights.lie_inside(seen.terms.rights)
-      }
-    }
-
-    option = row.value()
-    if not option.is_reserved_for(deal.buyer) { continue }
-    if not deal.terms.rights.are_inside(option.terms.rights) { continue }
-    if deal.terms.kind is :option(_) { fail Rejection.renewal(row.key()) }
-    return true
-  }
-
-  fail Rejection.beyond_option(overlapped)
+spec fn Register.live_option(self, id: Id, buyer: Name, title: Name, now: Moment) -> Rights? {
+  option = try @rows.row(id)
+  is_live = option.is_option_of(buyer) and not option.is_overdue(now)
+  if option.title == title and is_live { option.terms.rights } else { none }
 }
 
-fn Register.find_overlapped_option(self, deal: Deal) -> Id? {
-  claim (result is not none) == @overlaps_own_option(deal)
+// Returns the first of the buyer's live options on that title whose rights pass the test. It goes
+// by `now`, so the register needn't be up to date.
+fn Register.find_option(
+  self,
+  buyer: Name,
+  title: Name,
+  now: Moment,
+  passes: pure fn(Rights) -> Bool,
+) -> Id? {
   claim if result is some(id) {
-    @rows.row(id) is some(option) and is_own_option(option, deal)
+    @live_option(id, buyer, title, now) is some(reserved) and passes(reserved)
+  } else {
+    every id: Id {
+      if @live_option(id, buyer, title, now) is some(reserved) { not passes(reserved) }
+    }
   }
 
-  for row in @rows.all_with_key(it => it.binding_on, deal.title) {
+  for row in @rows.all_with_key(it => it.reserved_for, (buyer, title)) {
     invariant every id: Id {
-      if @rows.row(id) is some(seen)
-          and is_own_option(seen, deal)
-          and not _rest.rows_left().has(id) {
-        not seen.terms.rights.overlap(deal.terms.rights)
+      if @live_option(id, buyer, title, now) is some(reserved) and not _rest.rows_left().has(id) {
+        not passes(reserved)
       }
     }
 
     option = row.value()
-    if not option.is_reserved_for(deal.buyer) { continue }
-    if option.terms.rights.shared_use(deal.terms.rights) is not none { return row.key() }
+    if not option.is_due(now) and passes(option.terms.rights) { return row.key() }
   }
 
   none
 }
 
-// Returns whether those terms are a grant inside one of the buyer's options. It goes by `now`, so
-// the register needn't be up to date.
-pub fn Register.is_use_of_option(
-  self,
-  title: Name,
-  buyer: Name,
-  wanted: Terms,
-  now: Moment,
-) -> Bool {
-  if wanted.kind is :option(_) { return false }
-  for row in @rows.all_with_key(it => it.reserved_for, (buyer, title)) {
-    option = row.value()
-    if not option.is_due(now) and wanted.rights.are_inside(option.terms.rights) { return true }
+fn Register.option_overlapping(self, buyer: Name, title: Name, wanted: Rights, now: Moment) -> Id? {
+  @find_option(buyer, title, now, reserved => reserved.shared_use(wanted) is not none)
+}
+
+pub fn Register.option_around(self, buyer: Name, title: Name, wanted: Rights, now: Moment) -> Id? {
+  @find_option(buyer, title, now, reserved => wanted.are_inside(reserved))
+}
+
+// How a deal lies against its buyer's live options.
+type Fit =
+  | apart
+  | inside(option: Id)
+  | beyond(option: Id)  // It overlaps that one, and lies inside none.
+
+fn Register.fit_of(self, deal: Deal, now: Moment) -> Fit {
+  proved require @is_up_to_date(deal.title, now)
+
+  claim (result is not :apart) == @overlaps_own_option(deal)
+  claim if result is :inside(id) {
+    @rows.row(id) is some(option)
+      and is_own_option(option, deal)
+      and deal.terms.rights.lie_inside(option.terms.rights)
   }
 
-  false
+  claim if result is :beyond(id) {
+    @rows.row(id) is some(option)
+      and is_own_option(option, deal)
+      and not @is_inside_own_option(deal)
+  }
+
+  Deal { buyer, title, terms, .. } = deal
+  overlapped = @option_overlapping(buyer, title, terms.rights, now) else return :apart
+  around = @option_around(buyer, title, terms.rights, now) else return :beyond(overlapped)
+  :inside(around)
+}
+
+// Rejects a deal that would shut out its holders.
+fn check_fit(fit: Fit, kind: Kind) {
+  match fit {
+    :apart => {}
+    :inside(option) => if kind is :option(_) { fail Rejection.renewal(option) }
+    :beyond(option) => fail Rejection.beyond_option(option)
+  }
 }
 
 // ## Changes
@@ -271,8 +297,9 @@ pub spec fn Register.saves(self, was: Register, id: Id, deal: Deal) -> Bool {
 }
 
 // Returns the deal as it's saved.
-pub fn Register.add(edit self, id: Id, deal: Deal) -> Deal {
+pub fn Register.add(edit self, id: Id, deal: Deal, now: Moment) -> Deal {
   require deal.is_binding()
+  proved require @is_up_to_date(deal.title, now)
   claim if (old self).is_sound() { @is_sound() }
 
   claim if succeeds { (old @rows).row(id) is none and @saves(old self, id, result) }
@@ -311,8 +338,12 @@ pub fn Register.add(edit self, id: Id, deal: Deal) -> Deal {
   }
 
   @check_room_for(id, deal)
-  is_under_option = deal.stage is :asking(_) and @check_own_options(deal)
-  added = if is_under_option { deal.under_option() } else { deal }
+
+  // The buyer's options matter only if there's a holder for them to keep out.
+  fit = if deal.stage is :asking(_) { @fit_of(deal, now) } else { Fit.apart }
+  check_fit(fit, deal.terms.kind)
+
+  added = if fit is :inside(_) { deal.under_option() } else { deal }
   @rows.insert(id, added)
   added
 }
