@@ -127,79 +127,36 @@ fn announce_offer(edit state: State, id: Id, offer: Offer) {
 // ## Deals
 
 pub fn accept(edit state: State, by: Party, id: Id, now: Moment) {
-  // **Acceptance.** Only its recipient accepts an offer, while it's open and in time, and the deal
-  // is for just what was offered.
-  claim if succeeds {
-    (old state).offers.rows.row(id) is some(offer)
-      and offer.is_live(now)
-      and offer.is_to(by)
-      and state.register.rows.row(id) is some(deal)
-      and deal.title == offer.subject.title
-      and deal.buyer == offer.subject.publisher
-      and deal.terms == offer.terms
-      and deal.begins_round((old state).refusals.ranking(deal.title), now)
-  }
-
-  // **Amendments.** The deal that it changes is over, so nobody can match the old terms.
-  claim if succeeds and (old state).offers.rows.row(id)?.subject.amends is some(amended) {
-    state.register.rows.row(amended) is some(deal) and deal.stage is :replaced
-  }
-
-  claim if succeeds { has_accepted(state, old state, by, id, now) }
-
-  // **A valid acceptance goes through,** and no other does.
+  // **Acceptance.** A valid one goes through, and no other does. It makes just the offered deal.
   claim succeeds == may_accept(old state, by, id, now)
+  claim if succeeds { has_accepted(state, old state, by, id, now) }
+  claim if succeeds { keeps_holders_told(state, old state) }
+  claim if succeeds { keeps_deals_apart(state, old state) }
+  claim if fails reason { explains_acceptance(old state, reason, by, id, now) }
 
   // **An option reserves.** Nobody else gets a deal on any of it.
-  claim if succeeds and offer_in(old state, id) is some(offer) {
-    not overlaps_rival_option(
-      old state,
-      offer.subject.publisher,
-      offer.subject.title,
-      offer.terms,
-      now,
-    )
+  claim if succeeds and offer_in(old state, id) is some(Offer { subject, terms, .. }) {
+    not overlaps_rival_option(old state, subject.publisher, subject.title, terms, now)
   }
 
-  // **An option can be used.** No rival can keep its holder from a grant inside it, or from a
+  // **An option can be used.** No rival can keep its publisher from a grant inside it, or from a
   // renewal that has no holder to ask.
-  claim if (old state).register.is_sound()
-      and may_answer(old state, by, id, :accept, now)
-      and offer_in(old state, id) is some(offer)
-      and amends_in_time(old state, by, offer, now)
-      and not (offer.terms.kind is :option(_) and has_holder_to_ask(old state, offer))
-      and is_inside_option(
-        old state,
-        offer.subject.publisher,
-        offer.subject.title,
-        offer.terms,
-        now,
-      ) {
+  claim if uses_own_option(old state, by, id, now) and offer_in(old state, id) is some(offer) {
     succeeds or overlaps_own_purchase(old state, offer, now)
   } by {
     option_leaves_no_rival(old state, id, now)
   }
 
   // **An option used in time.** What's agreed inside a live option is safe from the holders.
-  claim if succeeds
-      and deal_in(state, id) is some(deal)
-      and overlaps_option(old state, deal.buyer, deal.title, deal.terms, now) {
-    deal.is_safe_from_holders()
+  claim if succeeds and deal_in(state, id) is some(deal) {
+    if overlaps_buyers_option(old state, deal, now) { deal.is_safe_from_holders() }
   }
 
-  // **No way around first refusal.** If the buyer's option will keep holders from the new deal,
-  // it's a grant, and all of it is reserved for the buyer already.
-  claim if succeeds
-      and deal_in(state, id) is some(deal)
-      and (deal.is_under_option
-        or (deal.stage is :asking(_)
-          and overlaps_option(old state, deal.buyer, deal.title, deal.terms, now))) {
-    deal.terms.kind is not :option(_)
-      and is_inside_option(old state, deal.buyer, deal.title, deal.terms, now)
+  // **Holders lose nothing more.** If the buyer's option will keep them from the new deal, it's a
+  // grant, and all of it is reserved for the buyer already.
+  claim if succeeds and deal_in(state, id) is some(deal) {
+    if is_kept_from_holders(old state, deal, now) { is_reserved_grant(old state, deal, now) }
   }
-
-  claim if succeeds { keeps_holders_told(state, old state) }
-  claim if fails reason { explains_acceptance(old state, reason, by, id, now) }
 
   offer = answer_offer(edit state, by, id, :accept, now)
   Subject { title, publisher, amends } = offer.subject
@@ -208,22 +165,14 @@ pub fn accept(edit state: State, by: Party, id: Id, now: Moment) {
 
   ranking = state.refusals.holders(title)
   deal = Deal.new(title, publisher, offer.terms, ranking, now)
-
-  // The register is up to date, so what's true of it is what was true at this moment.
-  prove if deal_in(state, id) is none {
-    state.register.has_room_for(id, deal) == is_unopposed(old state, offer, now)
-  }
-
-  prove state.register.overlaps_own_option(deal)
-    == overlaps_option(old state, publisher, title, offer.terms, now)
-  prove state.register.is_inside_own_option(deal)
-    == is_inside_option(old state, publisher, title, offer.terms, now)
   added = add_deal(edit state, id, deal, now)
+  check_scopes(added, ranking)  // This comes last, since any other conflict is reported first.
+}
 
-  // This comes last, since any other conflict is reported first. A grant under an option may lie
-  // across an edge, as nobody can match it.
-  if not added.is_under_option
-      and crossed_scope(ranking, publisher, offer.terms.rights) is some(scope) {
+// A grant under an option may lie across a scope's edge, as nobody can match it.
+fn check_scopes(deal: Deal, ranking: [Holder]) {
+  if deal.is_under_option { return }
+  if crossed_scope(ranking, deal.buyer, deal.terms.rights) is some(scope) {
     fail Rejection.across_edge(scope)
   }
 }
@@ -298,7 +247,7 @@ pub fn extend(edit state: State, id: Id, period: Period, now: Moment) {
   claim succeeds == may_extend(old state, id, period, now)
   claim if succeeds { has_extended(state, old state, id, period, now) }
 
-  // **No way around first refusal.** Whoever has first refusal on any of an extended option is its
+  // **An extension skips no holder.** Whoever has first refusal on any of an extended option is its
   // publisher, or ranks behind its publisher for that very right.
   claim every use: Use {
     if succeeds and deal_in(state, id) is some(option) and option.terms.rights.cover(use) {

@@ -238,7 +238,40 @@ pub spec fn has_accepted(state: State, was: State, by: Party, id: Id, now: Momen
     }
 }
 
+// For State.rules: no two deals have come to conflict, and no option to be in a holder's way.
+spec fn keeps_deals_apart(state: State, was: State) -> Bool {
+  if was.register.is_sound() {
+    state.register.is_sound() and every id: Id {
+      if state.register.is_held_back(id) { was.register.is_held_back(id) }
+    }
+  }
+}
+
 // ## Options
+
+// The party may accept the offer, which lies inside a live option of its buyer's. It's a grant, or
+// a renewal that has no holder to ask.
+spec fn uses_own_option(state: State, by: Party, id: Id, now: Moment) -> Bool {
+  state.register.is_sound()
+    and may_answer(state, by, id, :accept, now)
+    and offer_in(state, id) is some(offer)
+    and amends_in_time(state, by, offer, now)
+    and not (offer.terms.kind is :option(_) and has_holder_to_ask(state, offer))
+    and is_inside_option(state, offer.subject.publisher, offer.subject.title, offer.terms, now)
+}
+
+spec fn overlaps_buyers_option(state: State, deal: Deal, now: Moment) -> Bool {
+  overlaps_option(state, deal.buyer, deal.title, deal.terms, now)
+}
+
+spec fn is_kept_from_holders(state: State, deal: Deal, now: Moment) -> Bool {
+  deal.is_under_option or (deal.stage is :asking(_) and overlaps_buyers_option(state, deal, now))
+}
+
+spec fn is_reserved_grant(state: State, deal: Deal, now: Moment) -> Bool {
+  deal.terms.kind is not :option(_)
+    and is_inside_option(state, deal.buyer, deal.title, deal.terms, now)
+}
 
 spec fn overlaps_rival_option(
   state: State,

@@ -312,8 +312,8 @@ pub fn Register.add(edit self, id: Id, deal: Deal, now: Moment) -> Deal {
     == ((old self).has_room_for(id, deal)
       and not (deal.stage is :asking(_) and (old self).shuts_out_holders(deal)))
 
-  // **No way around first refusal.** If an option will keep a new deal's holders out, then it's a
-  // grant, and all of it is already reserved for its buyer.
+  // **Only a grant goes under an option.** If an option will keep a new deal's holders out, then
+  // it's a grant, and all of it is already reserved for its buyer.
   claim if succeeds and deal.stage is :asking(_) and (old self).overlaps_own_option(deal) {
     deal.terms.kind is not :option(_) and (old self).is_inside_own_option(deal)
   }

@@ -93,7 +93,7 @@ pub State is saved_state.Stored {
         }
       }
 
-      // **No way around first refusal.** No option comes to be in a holder's way.
+      // **A deal stays open to matching.** No option comes to be in a holder's way.
       proved require every id: Id {
         if before.register.is_sound() and after.register.is_held_back(id) {
           before.register.is_held_back(id)
