@@ -4,7 +4,8 @@ test "territories nest, and each name is defined once" {
   var desk = Desk.new()
   expect desk.send("agent", "TERRITORY corsica france") == "OK"
   expect desk.send("ash", "TERRITORIES")
-    == "OK 6\ncorsica france\neurope world\nfrance europe\nitaly europe\nspain europe\nusa world"
+    == "OK 8\ncorsica france\neurope world\nfrance europe\nitaly europe\nscotland uk\n"
+      + "spain europe\nuk europe\nusa world"
 
   expect desk.send("agent", "TERRITORY peru america") == "ERR missing there's no territory america"
   for line in [
@@ -24,10 +25,7 @@ fn stays(name: Str, parent: Str) -> Text {
 
 test "an agent who tries to put a region around a territory is told that it didn't move" {
   var desk = Desk.new()
-  for nesting in ["uk europe", "scotland uk", "north_america world"] {
-    desk.must("agent", "TERRITORY {nesting}")
-  }
-
+  desk.must("agent", "TERRITORY north_america world")
   expect desk.send("agent", "TERRITORY usa north_america") == stays("usa", "world")
   expect desk.send("agent", "TERRITORY scotland europe") == stays("scotland", "uk")
   expect desk.send("agent", "TERRITORY usa mars") == "ERR missing there's no territory mars"

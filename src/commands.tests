@@ -1,16 +1,14 @@
-import ./desk { Desk }
+import ./desk { Desk, term }
 import ./negotiation { Bid }
 import ./rights { Rights }
 import ./syntax
 import ./terms { Kind, Terms }
 import ./territories { Area }
 
-const rest = "2028-01-01 2032-12-31 900"
-
 // Saves Ash's offer as an earlier release did, which let its parts overlap.
 fn Desk.offer_with_repeats(edit self, kind: Kind, parts: [Str], languages: List<Name>) {
   each_part = parts.map(part => {
-    syntax.parse_terms("exclusive {part} all {rest}".words().list(), @state.catalog).rights
+    syntax.parse_terms("exclusive {part} all {term} 900".words().list(), @state.catalog).rights
   })
 
   area = Area { regions: each_part.flat_map(part => part.area.regions) }
@@ -26,9 +24,9 @@ test "what was saved in a form that's now refused keeps its meaning, and can sti
   desk.offer_with_repeats(:option(8760h + 6m), ["usa", "usa"], ["en"])
 
   expect desk.send("ash", "DEALS")
-    == "OK 1\ndeal 1 granted ash - dune exclusive europe-france,spain en,en {rest}"
-  expect desk.send("ash", "OFFERS").ends_with(" new dune option:8760h6m0s usa,usa en {rest}")
-  expect desk.agree("birch", "exclusive spain en {rest}")
+    == "OK 1\ndeal 1 granted ash - dune exclusive europe-france,spain en,en {term} 900"
+  expect desk.send("ash", "OFFERS").ends_with(" new dune option:8760h6m0s usa,usa en {term} 900")
+  expect desk.agree("birch", "exclusive spain en {term} 900")
     == "ERR conflict deal 1 is granted and covers spain in en on 2028-01-01"
   expect desk.send("agent", "ACCEPT 2") == "OK"
 }

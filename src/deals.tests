@@ -1,8 +1,7 @@
-import ./desk { Desk }
+import ./desk { Desk, term }
 import ./names { Id }
 import ./negotiation
 
-const usa = "usa en 2027-01-01 2027-12-31"
 const out_of_turn = "ERR turn it isn't your turn"
 
 fn desk_with_holders() -> Desk {
@@ -13,10 +12,10 @@ fn desk_with_holders() -> Desk {
 
 test "the holders are asked in order, and the buyer gets a deal that they all pass" {
   var desk = desk_with_holders()
-  expect desk.agree("ash", "exclusive {usa} 100") == "OK"
+  expect desk.agree("ash", "exclusive usa en {term} 100") == "OK"
   expect desk.send("birch", "DEALS")
-    == "OK 1\ndeal 1 asking birch 1970-01-01T01:00:00.000Z dune exclusive {usa} 100"
-  expect desk.send("ash", "DEALS") == "OK 1\ndeal 1 waiting - - dune exclusive {usa} 100"
+    == "OK 1\ndeal 1 asking birch 1970-01-01T01:00:00.000Z dune exclusive usa en {term} 100"
+  expect desk.send("ash", "DEALS") == "OK 1\ndeal 1 waiting - - dune exclusive usa en {term} 100"
   expect desk.send("cedar", "MATCH 1") == "ERR missing there's no deal 1"
   for who in ["ash", "agent"] { expect desk.send(who, "PASS 1") == out_of_turn }
   expect desk.heard("cedar", 1) == []
@@ -31,16 +30,17 @@ test "the holders are asked in order, and the buyer gets a deal that they all pa
 
 test "a holder who matches gets the deal, and those behind it are never asked" {
   var desk = desk_with_holders()
-  expect desk.agree("ash", "exclusive {usa} 100") == "OK"
+  expect desk.agree("ash", "exclusive usa en {term} 100") == "OK"
   desk.must("birch", "MATCH 1")
-  expect desk.send("birch", "DEALS") == "OK 1\ndeal 1 granted birch - dune exclusive {usa} 100"
+  expect desk.send("birch", "DEALS")
+    == "OK 1\ndeal 1 granted birch - dune exclusive usa en {term} 100"
   expect desk.heard("ash", 1) == ["waiting", "lost"]
   expect desk.heard("cedar", 1) == []
 }
 
 test "a turn ends at its deadline, and the next one is whole however late it starts" {
   var desk = desk_with_holders()
-  expect desk.agree("ash", "exclusive {usa} 100") == "OK"
+  expect desk.agree("ash", "exclusive usa en {term} 100") == "OK"
   desk.now += 1h
   expect desk.send("birch", "MATCH 1") == out_of_turn
 
@@ -52,24 +52,23 @@ test "a turn ends at its deadline, and the next one is whole however late it sta
 
 test "a buyer who holds first refusal waits only for the holders ahead of it" {
   var desk = desk_with_holders()
-  expect desk.agree("birch", "nonexclusive {usa} 1") == "OK"
+  expect desk.agree("birch", "nonexclusive usa en {term} 1") == "OK"
   expect desk.heard("birch", 1) == ["granted"]
 
-  expect desk.agree("cedar", "nonexclusive {usa} 1") == "OK"
+  expect desk.agree("cedar", "nonexclusive usa en {term} 1") == "OK"
   desk.must("birch", "PASS 2")
   expect desk.heard("cedar", 2) == ["waiting", "granted"]
 }
 
 test "a deal holds its rights against everyone while the holders are asked" {
   var desk = desk_with_holders()
-  expect desk.agree("ash", "{each("exclusive", "option:9d")} {usa} 1") == "OK"
-  expect desk.agree(each("ash", "birch", "dell"), "exclusive {usa} 2")
-    == "ERR conflict deal 1 is asking and covers usa in en on 2027-01-01"
+  expect desk.agree("ash", "{each("exclusive", "option:9d")} usa en {term} 1") == "OK"
+  expect desk.agree(each("ash", "birch", "dale"), "exclusive usa en {term} 2")
+    == "ERR conflict deal 1 is asking and covers usa in en on 2028-01-01"
 }
 
 test "two non-exclusive deals on the same rights can wait at once, and each is settled by itself" {
   var desk = Desk.new()
-  desk.must("agent", "TERRITORY uk europe")
   desk.must("agent", "REFUSAL dune birch:2d")
   wanted = "nonexclusive uk en {term} 900"
   for id, buyer in ["ash", "cedar"] {
@@ -87,20 +86,20 @@ test "two non-exclusive deals on the same rights can wait at once, and each is s
 
 test "a deal keeps the holders that it was agreed with" {
   var desk = desk_with_holders()
-  expect desk.agree("ash", "exclusive {usa} 1") == "OK"
-  desk.must("agent", "REFUSAL dune dell:1h")
+  expect desk.agree("ash", "exclusive usa en {term} 1") == "OK"
+  desk.must("agent", "REFUSAL dune dale:1h")
   desk.must("birch", "PASS 1")
   expect desk.heard("cedar", 1) == ["asking"]
-  expect desk.heard("dell", 1) == []
+  expect desk.heard("dale", 1) == []
 }
 
 test "the holders are asked about an option and again about its grant, but it keeps them out" {
   var desk = desk_with_holders()
-  expect desk.agree("ash", "option:30m {usa} 1") == "OK"
+  expect desk.agree("ash", "option:30m usa en {term} 1") == "OK"
   desk.now += 59m
   for holder in ["birch", "cedar"] { desk.must(holder, "PASS 1") }
 
-  expect desk.agree("ash", "exclusive {usa} 100") == "OK"
+  expect desk.agree("ash", "exclusive usa en {term} 100") == "OK"
   desk.now += 30m - 1ms
   expect desk.send("birch", "MATCH 2") == under_option(2)
   expect desk.send("ash", "DEALS").starts_with("OK 2\ndeal 1 reserved ash 1970-01-01T01:29:00.000Z")
@@ -110,16 +109,16 @@ test "the holders are asked about an option and again about its grant, but it ke
 
 test "a holder who matches an option has the option" {
   var desk = desk_with_holders()
-  expect desk.agree("ash", "option:9d {usa} 1") == "OK"
+  expect desk.agree("ash", "option:9d usa en {term} 1") == "OK"
   desk.must("birch", "MATCH 1")
   expect desk.send("ash", "RELEASE 1") == "ERR forbidden that isn't yours to do"
-  expect desk.agree("ash", "exclusive {usa} 1").starts_with("ERR conflict deal 1 is reserved")
-  expect desk.agree("birch", "exclusive {usa} 1") == "OK"
+  expect desk.agree("ash", "exclusive usa en {term} 1")
+    .starts_with("ERR conflict deal 1 is reserved")
+  expect desk.agree("birch", "exclusive usa en {term} 1") == "OK"
 }
 
 test "a holder who matches an option and releases it is asked about the next one too" {
   var desk = Desk.new()
-  desk.must("agent", "TERRITORY uk europe")
   desk.must("agent", "REFUSAL dune birch:2d")
   wanted = "option:30d uk en {term} 900"
   desk.must("ash", "OFFER dune ash 1h {wanted}")
@@ -137,48 +136,46 @@ test "a holder who matches an option and releases it is asked about the next one
 
 test "changing a deal means asking every holder again, and the old terms can't be matched" {
   var desk = desk_with_holders()
-  expect desk.agree("ash", "exclusive {usa} 100") == "OK"
+  expect desk.agree("ash", "exclusive usa en {term} 100") == "OK"
   desk.must("birch", "PASS 1")
-  expect desk.send("ash", "AMEND 1 1h exclusive {usa} 80") == "OK 2"
-  expect desk.send("agent", "COUNTER 2 1h exclusive {usa} 90") == "OK 3"
-  expect desk.send("ash", "OFFERS").ends_with(" amends:1 dune exclusive {usa} 90")
+  expect desk.send("ash", "AMEND 1 1h exclusive usa en {term} 80") == "OK 2"
+  expect desk.send("agent", "COUNTER 2 1h exclusive usa en {term} 90") == "OK 3"
+  expect desk.send("ash", "OFFERS").ends_with(" amends:1 dune exclusive usa en {term} 90")
   desk.must("ash", "ACCEPT 3")
 
   expect desk.heard("cedar", 1) == ["asking", "replaced"]
   expect desk.send("cedar", "MATCH 1") == out_of_turn
   expect desk.send("cedar", "MATCH 3") == "ERR missing there's no deal 3"
   desk.must("birch", "MATCH 3")
-  expect desk.send("birch", "DEALS") == "OK 1\ndeal 3 granted birch - dune exclusive {usa} 90"
+  expect desk.send("birch", "DEALS")
+    == "OK 1\ndeal 3 granted birch - dune exclusive usa en {term} 90"
 }
 
 test "one side can't stop a holder from matching by offering a change" {
   var desk = desk_with_holders()
-  expect desk.agree("ash", "exclusive {usa} 100") == "OK"
-  expect desk.send("birch", "AMEND 1 1h exclusive {usa} 1")
+  expect desk.agree("ash", "exclusive usa en {term} 100") == "OK"
+  expect desk.send("birch", "AMEND 1 1h exclusive usa en {term} 1")
     == "ERR forbidden that isn't yours to do"
-  desk.must("ash", "AMEND 1 1h exclusive {usa} 200")
+  desk.must("ash", "AMEND 1 1h exclusive usa en {term} 200")
   desk.must("birch", "MATCH 1")
   expect desk.send("agent", "ACCEPT 2") == "ERR closed granted"
-  expect desk.send("agent", "AMEND 1 1h exclusive {usa} 300") == "ERR closed granted"
+  expect desk.send("agent", "AMEND 1 1h exclusive usa en {term} 300") == "ERR closed granted"
 }
 
 test "a change that conflicts leaves the deal and its round as they were" {
   var desk = desk_with_holders()
-  expect desk.agree("birch", "exclusive france en 2027-01-01 2027-12-31 1") == "OK"
-  expect desk.agree("ash", "exclusive {usa} 100") == "OK"
-  desk.must("ash", "AMEND 2 1h exclusive world en 2027-01-01 2027-12-31 200")
+  expect desk.agree("birch", "exclusive france en {term} 1") == "OK"
+  expect desk.agree("ash", "exclusive usa en {term} 100") == "OK"
+  desk.must("ash", "AMEND 2 1h exclusive world en {term} 200")
   expect desk.send("agent", "ACCEPT 3").starts_with("ERR conflict deal 1 is granted")
   expect desk.send("birch", "MATCH 2") == "OK"
 }
 
 // ## Deals that overlap their buyer's option
 
-const term = "2028-01-01 2032-12-31"
-
 // Birch holds first refusal, and has passed on Ash's option on that area, which is deal 1.
 fn desk_with_option(area: Str = "uk") -> Desk {
   var desk = Desk.new()
-  for nesting in ["uk world", "scotland uk"] { desk.must("agent", "TERRITORY {nesting}") }
   desk.must("agent", "REFUSAL dune birch:48h")
   expect desk.accept_from_ash("option:90d {area} en {term}") == "OK"
   desk.must("birch", "PASS 1")
@@ -263,7 +260,7 @@ test "an option goes by what it covers, however it's written" {
     ("uk-scotland", "uk", beyond_option(1)),
     ("uk-scotland,scotland", "uk", "OK"),
     ("uk,usa", "world", beyond_option(1)),
-    ("uk,usa,europe", "world", beyond_option(1)),
+    ("uk,usa,europe-uk", "world", beyond_option(1)),
   )
   var desk = desk_with_option(reserved)
   expect desk.accept_from_ash("exclusive {wanted} en {term}") == expected
@@ -327,7 +324,6 @@ test "a deal need lie inside just one option, even if it reaches beyond an earli
 // Birch and then Cedar hold first refusal, and each has 48 hours.
 fn desk_with_two_holders() -> Desk {
   var desk = Desk.new()
-  for nesting in ["uk world", "scotland uk"] { desk.must("agent", "TERRITORY {nesting}") }
   desk.must("agent", "REFUSAL dune birch:48h cedar:48h")
   desk
 }
@@ -481,19 +477,12 @@ test "a grant stays its buyer's when the option around it ends before a smaller 
 
 // ## Extending an option
 
-const uk = "uk en 2028-01-01 2032-12-31 900"
 const too_far = "ERR limit an option ends 100 years from now at most"
-
-fn desk_with_uk() -> Desk {
-  var desk = Desk.new()
-  desk.must("agent", "TERRITORY uk world")
-  desk
-}
 
 // Ash has an option on the UK, as deal 1, and nobody holds first refusal.
 fn desk_to_extend(period: Str) -> Desk {
-  var desk = desk_with_uk()
-  desk.must("ash", "OFFER dune ash 1h option:{period} {uk}")
+  var desk = Desk.new()
+  desk.must("ash", "OFFER dune ash 1h option:{period} uk en {term} 900")
   desk.must("agent", "ACCEPT 1")
   desk
 }
@@ -509,7 +498,7 @@ test "an extension counts from the deadline, changes nothing else, and is told t
   desk.wait(100h)
   for (period, deadline) in [("14d", "1970-02-14T00:00"), ("90m", "1970-02-14T01:30")] {
     expect desk.send("agent", "EXTEND 1 {period}") == "OK"
-    line = "deal 1 reserved ash {deadline}:00.000Z dune option:30d {uk}"
+    line = "deal 1 reserved ash {deadline}:00.000Z dune option:30d uk en {term} 900"
     for who in ["agent", "ash"] {
       expect desk.notices(who).last() == line
       expect desk.send(who, "DEALS") == "OK 1\n{line}"
@@ -521,12 +510,12 @@ test "an extension counts from the deadline, changes nothing else, and is told t
   }
 
   expect desk.notices("birch") == []
-  expect desk.send("ash", "OFFER dune ash 1h exclusive {uk}") == "OK 2"
+  expect desk.send("ash", "OFFER dune ash 1h exclusive uk en {term} 900") == "OK 2"
 }
 
 test "an extended option keeps a rival out until its new deadline, and then lapses" {
   var desk = desk_to_extend("1h")
-  desk.must("birch", "OFFER dune birch 7d exclusive {uk}")
+  desk.must("birch", "OFFER dune birch 7d exclusive uk en {term} 900")
   desk.must("agent", "EXTEND 1 1h")
   for length in [1h, 1h - 1ms] {
     desk.wait(length)
@@ -548,7 +537,7 @@ test "in the extra time, an option's publisher can buy the rights and release it
   var desk = desk_to_extend("1h")
   desk.must("agent", "EXTEND 1 1d")
   desk.wait(3h)
-  desk.must("ash", "OFFER dune ash 1h exclusive {uk}")
+  desk.must("ash", "OFFER dune ash 1h exclusive uk en {term} 900")
   desk.must("agent", "ACCEPT 2")
   expect desk.heard("ash", 2) == ["granted"]
   expect desk.send("agent", "EXTEND 2 1d") == "ERR closed granted"
@@ -563,7 +552,7 @@ test "in the extra time, an option's publisher can buy the rights and release it
 
 test "a refused extension says why, changes nothing and sends no notice" {
   var desk = desk_to_extend("30d")
-  desk.must("ash", "OFFER dune ash 1h exclusive {uk}")
+  desk.must("ash", "OFFER dune ash 1h exclusive uk en {term} 900")
   listed = desk.send("agent", "DEALS")
   for who in ["ash", "birch"] {
     for id in [1, 99] { expect desk.send(who, "EXTEND {id} 1d") == forbidden }
@@ -601,9 +590,9 @@ test "an option can be extended until its deadline, and not at it, even if the t
 
 test "an option can't be extended while its holders are asked, or once it's replaced" {
   var desk = desk_with_holders()
-  expect desk.agree("ash", "option:1d {usa} 1") == "OK"
+  expect desk.agree("ash", "option:1d usa en {term} 1") == "OK"
   expect desk.send("agent", "EXTEND 1 36500d") == "ERR closed asking"
-  desk.must("ash", "AMEND 1 1h option:2d {usa} 1")
+  desk.must("ash", "AMEND 1 1h option:2d usa en {term} 1")
   desk.must("agent", "ACCEPT 2")
   expect desk.send("agent", "EXTEND 1 1d") == "ERR closed replaced"
 }
@@ -613,7 +602,7 @@ const skips_holder = "ERR conflict deal 1 is subject to first refusal and an ext
 
 test "an extension takes no more time from holders who passed or stayed silent" {
   var desk = desk_with_holders()
-  expect desk.agree("ash", "option:1d {usa} 1") == "OK"
+  expect desk.agree("ash", "option:1d usa en {term} 1") == "OK"
   desk.must("birch", "PASS 1")
   if each(true, false) { desk.must("cedar", "PASS 1") } else { desk.wait(2h) }
   for period in ["1s", "3650d"] {
@@ -639,14 +628,14 @@ test "an extension is refused just where a renewal is, by the holders of that da
   )
   desk.must("agent", "REFUSAL dune {holders}")
   extended = desk.send("agent", "EXTEND 1 1d")
-  renewed = desk.agree("ash", "option:31d {uk}")
+  renewed = desk.agree("ash", "option:31d uk en {term} 900")
   expect (extended, renewed)
     == if has_holder_to_ask { (skips_holder, renewal(1)) } else { ("OK", "OK") }
 }
 
 test "a holder who matched an option can have it extended, unless another ranks ahead of it" {
   var desk = desk_with_holders()
-  expect desk.agree("ash", "option:1d {usa} 1") == "OK"
+  expect desk.agree("ash", "option:1d usa en {term} 1") == "OK"
   desk.must("birch", "PASS 1")
   desk.must("cedar", "MATCH 1")
   expect desk.send("agent", "EXTEND 1 1d") == skips_holder
@@ -662,7 +651,7 @@ test "a holder who matched an option can have it extended, unless another ranks 
 
 // Returns the refusal that a party gets for each thing that it could ask about deal 1.
 fn Desk.probe(edit self, who: Str) -> List<Text> {
-  lines: [Str] = ["RELEASE 1", "AMEND 1 1h exclusive {usa} 1", "MATCH 1", "PASS 1"]
+  lines: [Str] = ["RELEASE 1", "AMEND 1 1h exclusive usa en {term} 1", "MATCH 1", "PASS 1"]
   var replies = List<Text>()
   for line in lines { replies.push(@send(who, line)) }
   replies
@@ -672,8 +661,8 @@ const forbidden = "ERR forbidden that isn't yours to do"
 
 test "a holder who has passed can't find out what became of the deal" {
   var desk = desk_with_holders()
-  expect desk.agree("ash", "{each("option:9d", "exclusive")} {usa} 1") == "OK"
-  desk.must("ash", "AMEND 1 1h exclusive {usa} 2")
+  expect desk.agree("ash", "{each("option:9d", "exclusive")} usa en {term} 1") == "OK"
+  desk.must("ash", "AMEND 1 1h exclusive usa en {term} 2")
   desk.must("birch", "PASS 1")
   expected: List<Text> = [forbidden, forbidden, out_of_turn, out_of_turn]
   expect desk.probe("birch") == expected
@@ -693,8 +682,8 @@ test "a holder who has passed can't find out what became of the deal" {
 
 test "a buyer who lost an option can't find out when it ends" {
   var desk = desk_with_holders()
-  expect desk.agree("ash", "option:30m {usa} 1") == "OK"
-  desk.must("agent", "AMEND 1 1h exclusive {usa} 2")
+  expect desk.agree("ash", "option:30m usa en {term} 1") == "OK"
+  desk.must("agent", "AMEND 1 1h exclusive usa en {term} 2")
   expect desk.send("ash", "RELEASE 1") == "ERR closed waiting"
   desk.must("birch", "MATCH 1")
   expected: List<Text> = [forbidden, "ERR closed lost", out_of_turn, out_of_turn]

@@ -5,17 +5,31 @@ import ./protocol
 import ./queries
 import ./state { State }
 
-pub const publishers: List<Text> = ["ash", "birch", "cedar", "dale", "dell"]
+pub const publishers: List<Text> = ["ash", "birch", "cedar", "dale"]
+
+// The first and last days of a deal, wherever a test isn't about them.
+pub const term = "2028-01-01 2032-12-31"
+
+// The languages and territories that the tests share.
+pub const definitions: [Str] = [
+  "LANGUAGE en",
+  "LANGUAGE fr",
+  "TERRITORY europe world",
+  "TERRITORY usa world",
+  "TERRITORY france europe",
+  "TERRITORY spain europe",
+  "TERRITORY uk europe",
+  "TERRITORY scotland uk",
+]
 
 pub data Desk { state: State = State {}, now: Moment = Moment.epoch() }
 
 // Returns a desk whose catalog has a little of everything.
 pub fn Desk.new() -> Desk {
   var desk = Desk {}
-  for title in ["dune", "emma"] { desk.must("agent", "TITLE {title}") }
-  for language in ["en", "fr", "es"] { desk.must("agent", "LANGUAGE {language}") }
-  for nesting in ["europe world", "usa world", "france europe", "spain europe", "italy europe"] {
-    desk.must("agent", "TERRITORY {nesting}")
+  for line in definitions { desk.must("agent", line) }
+  for line in ["TITLE dune", "TITLE emma", "LANGUAGE es", "TERRITORY italy europe"] {
+    desk.must("agent", line)
   }
 
   desk

@@ -6,10 +6,9 @@ import server/scenarios {
   checkpoint, close, kill, move_clock, power_loss, send_sigterm, set_disk_fault, start, wait,
   write_bytes, write_bytes_until,
 }
+import ./desk { definitions, publishers, term }
 
 with scenarios
-
-const publishers: [Str] = ["ash", "birch", "cedar", "dell"]
 
 fn token(name: Str) -> Text { "{name}-0123456789abcdef" }
 
@@ -34,7 +33,7 @@ fn receive(connection: Str) -> Text {
 // Opens a connection that's named after the party.
 fn sign_in(name: Str) { expect send(name, "HELLO {token(name)}").starts_with("OK") }
 
-const world = "exclusive world all 2027-01-01 2027-12-31"
+const world = "exclusive world all {term}"
 
 // Signs in an agent and these publishers, and adds a title.
 fn set_up(names: [Str]) {
@@ -43,19 +42,8 @@ fn set_up(names: [Str]) {
   expect send("agent", "TITLE dune") == "OK"
 }
 
-// Has the agent define the usual languages and territories.
 fn define_catalog() {
-  for language in ["en", "fr"] { expect send("agent", "LANGUAGE {language}") == "OK" }
-  for nesting in [
-    "europe world",
-    "usa world",
-    "france europe",
-    "spain europe",
-    "uk europe",
-    "scotland uk",
-  ] {
-    expect send("agent", "TERRITORY {nesting}") == "OK"
-  }
+  for line in definitions { expect send("agent", line) == "OK" }
 }
 
 test "a token says who is calling" {
@@ -225,7 +213,7 @@ test "when an offer is accepted and countered at once, just one of those happens
 test "an option lapses by itself, and setting the clock back doesn't revive it" {
   with_server(() => {
     set_up(["ash", "birch"])
-    _ = send("agent", "OFFER dune ash 1h option:2h world all 2027-01-01 2027-12-31 5")
+    _ = send("agent", "OFFER dune ash 1h option:2h world all {term} 5")
     _ = send("agent", "OFFER dune birch 1d {world} 5")
     for name in ["ash", "birch"] { _ = receive(name) }
     expect outcome(send("ash", "ACCEPT 1")) == "OK"
@@ -373,7 +361,7 @@ test "whatever fails as a turn times out, the next holder is asked once" {
 test "an offer and an option whose time ran out during an outage end once it's over" {
   with_server(() => {
     set_up([])
-    _ = send("agent", "OFFER dune ash 1h option:2h world all 2027-01-01 2027-12-31 5")
+    _ = send("agent", "OFFER dune ash 1h option:2h world all {term} 5")
     _ = send("agent", "OFFER dune birch 1h {world} 5")
     expect outcome(visit("ash", "ACCEPT 1")) == "OK"
     power_loss()
@@ -389,21 +377,18 @@ test "an offer and an option whose time ran out during an outage end once it's o
 test "scopes survive a crash, and still decide who is asked" {
   with_server(() => {
     set_up([])
-    for line in ["LANGUAGE en", "LANGUAGE fr", "TERRITORY usa world"] {
-      expect send("agent", line) == "OK"
-    }
-
-    expect send("agent", "REFUSAL dune birch:2d:world:fr cedar:2d:world:all dell:2d") == "OK"
+    define_catalog()
+    expect send("agent", "REFUSAL dune birch:2d:world:fr cedar:2d:world:all dale:2d") == "OK"
     if each(true, false) { kill() } else { power_loss() }
     start([])
 
-    expect visit("agent", "HOLDERS dune") == "OK 3\nbirch:2d:world:fr\ncedar:2d\ndell:2d\n"
-    offer = "OFFER dune ash 1d exclusive usa en 2028-01-01 2032-12-31 5"
+    expect visit("agent", "HOLDERS dune") == "OK 3\nbirch:2d:world:fr\ncedar:2d\ndale:2d\n"
+    offer = "OFFER dune ash 1d exclusive usa en {term} 5"
     expect outcome(visit("ash", offer)) == "OK 1"
     expect outcome(visit("agent", "ACCEPT 1")) == "OK"
-    expect (heard("cedar"), heard("dell")) == (["asking"], [])
+    expect (heard("cedar"), heard("dale")) == (["asking"], [])
     expect outcome(visit("cedar", "PASS 1")) == "OK"
-    expect (heard("birch"), heard("dell")) == ([], ["asking"])
+    expect (heard("birch"), heard("dale")) == ([], ["asking"])
   })
 }
 
@@ -417,7 +402,7 @@ test "a holder who's taken out of PUBLISHERS can't sign in or be named, but is s
 
     expect send("birch", "HELLO {token("birch")}") == "ERR denied that token isn't accepted"
     expect visit("agent", "HOLDERS dune") == "OK 2\nbirch:2d\ncedar:2d\n"
-    offer = "OFFER dune ash 1d exclusive uk en 2028-01-01 2032-12-31 900"
+    offer = "OFFER dune ash 1d exclusive uk en {term} 900"
     expect outcome(visit("ash", offer)) == "OK 1"
     expect outcome(visit("agent", "ACCEPT 1")) == "OK"
     expect visit("agent", "DEALS").contains("\nOK 1\ndeal 1 asking birch ")
@@ -430,12 +415,12 @@ test "a holder who's taken out of PUBLISHERS can't sign in or be named, but is s
 test "when a scope narrows just as a deal is accepted, it's either put to the holder or left open" {
   with_server(() => {
     set_up_holders()
-    expect outcome(visit("agent", "TERRITORY uk world")) == "OK"
+    expect outcome(visit("agent", "TERRITORY usa world")) == "OK"
     replies = simulate(
       only: [],
       () => tasks.all(
         () => outcome(visit("ash", "ACCEPT 1")),
-        () => outcome(visit("agent", "REFUSAL dune birch:1h:uk:all")),
+        () => outcome(visit("agent", "REFUSAL dune birch:1h:usa:all")),
       ),
     )
 
@@ -448,20 +433,16 @@ test "when a scope narrows just as a deal is accepted, it's either put to the ho
 test "an amendment that expires leaves the holders as they were" {
   with_server(() => {
     set_up([])
-    for line in ["LANGUAGE en", "TERRITORY uk world", "TERRITORY usa world"] {
-      expect send("agent", line) == "OK"
-    }
-
+    define_catalog()
     expect send("agent", "REFUSAL dune birch:48h cedar:48h") == "OK"
-    rest = "en 2028-01-01 2032-12-31 5"
-    expect outcome(visit("ash", "OFFER dune ash 1d exclusive usa {rest}")) == "OK 1"
+    expect outcome(visit("ash", "OFFER dune ash 1d exclusive usa en {term} 5")) == "OK 1"
     expect outcome(visit("agent", "ACCEPT 1")) == "OK"
-    expect outcome(visit("ash", "AMEND 1 1s exclusive usa {rest}0")) == "OK 2"
+    expect outcome(visit("ash", "AMEND 1 1s exclusive usa en {term} 50")) == "OK 2"
     wait(5s)
     expect receive("agent").ends_with(" offer 2 expired")
     expect send("agent", "HOLDERS dune") == "OK 2\nbirch:2d\ncedar:2d"
 
-    expect outcome(visit("ash", "OFFER dune ash 1d exclusive uk {rest}")) == "OK 3"
+    expect outcome(visit("ash", "OFFER dune ash 1d exclusive uk en {term} 5")) == "OK 3"
     expect outcome(visit("agent", "ACCEPT 3")) == "OK"
     expect visit("birch", "TITLES").contains(" deal 3 asking birch ")
   })
@@ -472,7 +453,7 @@ test "an amendment that expires leaves the holders as they were" {
 fn set_up_option() {
   set_up([])
   expect send("agent", "REFUSAL dune birch:48h cedar:48h") == "OK"
-  for terms in ["option:1h world all 2027-01-01 2027-12-31", world] {
+  for terms in ["option:1h world all {term}", world] {
     expect outcome(visit("ash", "OFFER dune ash 1d {terms} 5")).starts_with("OK")
   }
 
@@ -518,7 +499,7 @@ test "when an option is released just as its grant is accepted, whichever came f
 // Ash has an option, as deal 1, and nobody holds first refusal. Returns its deadline.
 fn set_up_to_extend(period: Str) -> Moment {
   set_up([])
-  offer = "OFFER dune ash 1d option:{period} world all 2028-01-01 2032-12-31 900"
+  offer = "OFFER dune ash 1d option:{period} world all {term} 900"
   expect outcome(visit("ash", offer)) == "OK 1"
   expect outcome(visit("agent", "ACCEPT 1")) == "OK"
   listed_deadline()

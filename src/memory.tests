@@ -1,10 +1,9 @@
-import ./desk { Desk }
+import ./desk { Desk, term }
 
 test "accepting a grant is urgent only until its option's deadline, even if the timer is late" {
   var desk = Desk.new()
-  usa = "usa en 2028-01-01 2032-12-31 900"
-  expect desk.agree("dale", "option:1h {usa}") == "OK"
-  desk.must("dale", "OFFER dune dale 1d exclusive {usa}")
+  expect desk.agree("dale", "option:1h usa en {term} 900") == "OK"
+  desk.must("dale", "OFFER dune dale 1d exclusive usa en {term} 900")
 
   deadline = desk.now + 1h
   expect is_urgent(desk.state, :agency, :accept(Id(2)), deadline - 1ms)
@@ -14,7 +13,7 @@ test "accepting a grant is urgent only until its option's deadline, even if the 
 test "room is owed for the notices of an open offer or a running deal, and for no others" {
   var desk = Desk.new()
   desk.must("agent", "REFUSAL dune birch:1h cedar:1h")
-  desk.must("ash", "OFFER dune ash 1h option:1d usa en 2028-01-01 2032-12-31 900")
+  desk.must("ash", "OFFER dune ash 1h option:1d usa en {term} 900")
   expect bytes_owed(desk.state) == 2 * 128
 
   for (who, line, notices_to_come) in [

@@ -1,4 +1,4 @@
-import ./desk { Desk }
+import ./desk { Desk, term }
 
 test "an agent ranks a title's holders, and replaces or clears the list" {
   var desk = Desk.new()
@@ -32,10 +32,7 @@ test "a publisher can't set or read the holders" {
 // Birch holds first refusal on French, and Cedar on English in the UK.
 fn desk_with_scopes() -> Desk {
   var desk = Desk.new()
-  for line in ["LANGUAGE de", "TERRITORY uk europe", "TERRITORY scotland uk"] {
-    desk.must("agent", line)
-  }
-
+  desk.must("agent", "LANGUAGE de")
   desk.set_holders(first_holders)
   desk
 }
@@ -76,11 +73,9 @@ test "a scope that makes no sense is refused as a deal's is, and the holders sta
 
 // ## Who is asked
 
-const rest = "2028-01-01 2032-12-31 500"
-
 // Has Ash make an offer, which an agent accepts. Returns the reply to that.
 fn Desk.accept_from_ash(edit self, wanted: Str) -> Text {
-  offered = @send("ash", "OFFER dune ash 100d {wanted} {rest}")
+  offered = @send("ash", "OFFER dune ash 100d {wanted} {term} 500")
   @send("agent", "ACCEPT {offered.strip_prefix("OK ") else return offered}")
 }
 
@@ -113,7 +108,7 @@ test "only the holders whose scopes a deal touches are asked, and to any other i
   desk.must("cedar", "PASS 3")
   desk.must("dale", "MATCH 3")
   expect desk.send("dale", "DEALS")
-    == "OK 1\ndeal 3 granted dale - dune exclusive scotland en {rest}"
+    == "OK 1\ndeal 3 granted dale - dune exclusive scotland en {term} 500"
 
   for verb in ["MATCH", "PASS", "RELEASE"] {
     expect desk.send("birch", "{verb} 3") == "ERR missing there's no deal 3"
@@ -201,7 +196,7 @@ test "the reply gives the highest-ranked scope that counts, which may be the buy
   )
   desk.set_holders(holders)
   expect desk.accept_from_ash("exclusive {wanted}") == split_on(scope)
-  expect desk.agree("ash", "exclusive {wanted} {rest}") == split_on(scope)
+  expect desk.agree("ash", "exclusive {wanted} {term} 500") == split_on(scope)
 }
 
 test "a deal may lie across the scope of a holder whom its buyer keeps out" {
@@ -215,12 +210,12 @@ test "an amendment is judged by the scopes at its own acceptance, and then keeps
   var desk = desk_with_scopes()
   expect desk.accept_from_ash("exclusive usa fr") == "OK"
   desk.now += 1h
-  desk.must("ash", "AMEND 1 1h exclusive usa de,fr {rest}")
+  desk.must("ash", "AMEND 1 1h exclusive usa de,fr {term} 500")
   expect desk.send("agent", "ACCEPT 2") == split_on("world fr")
   expect desk.send("birch", "DEALS")
-    == "OK 1\ndeal 1 asking birch 1970-01-03T00:00:00.000Z dune exclusive usa fr {rest}"
+    == "OK 1\ndeal 1 asking birch 1970-01-03T00:00:00.000Z dune exclusive usa fr {term} 500"
 
-  desk.must("ash", "AMEND 1 1h exclusive uk en {rest}")
+  desk.must("ash", "AMEND 1 1h exclusive uk en {term} 500")
   desk.must("agent", "ACCEPT 3")
   expect desk.heard("birch", 1) == ["asking", "replaced"]
   expect desk.notice_count("birch") == 2

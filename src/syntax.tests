@@ -1,4 +1,4 @@
-import ./desk { Desk }
+import ./desk { Desk, term }
 
 fn read(text: Str) -> Terms { parse_terms(text.words().list(), Desk.new().state.catalog) }
 
@@ -103,23 +103,18 @@ test "all languages but some lie inside a form that leaves out fewer, and never 
 
 // ## Each territory and language once
 
-const rest = "2028-01-01 2032-12-31 900"
 const repeated_language = "ERR malformed expected each language once"
 
 fn covered_twice(name: Str) -> Text {
   "ERR malformed expected each territory once, but {name} is covered twice; - leaves one out"
 }
 
-fn desk_with_uk() -> Desk {
-  var desk = Desk.new()
-  for nesting in ["uk europe", "scotland uk"] { desk.must("agent", "TERRITORY {nesting}") }
-  desk
+fn Desk.offer(edit self, wanted: Str) -> Text {
+  @send("ash", "OFFER dune ash 1h {wanted} {term} 900")
 }
 
-fn Desk.offer(edit self, wanted: Str) -> Text { @send("ash", "OFFER dune ash 1h {wanted} {rest}") }
-
 test "a list that covers a territory or names a language twice is refused, and sells nothing" {
-  var desk = desk_with_uk()
+  var desk = Desk.new()
   (wanted, expected) = each(
     ("europe-france,spain en", covered_twice("spain")),
     ("spain,europe-france en", covered_twice("spain")),
@@ -134,13 +129,13 @@ test "a list that covers a territory or names a language twice is refused, and s
   expect desk.offer("exclusive {wanted}") == expected
   for who in ["agent", "ash"] { expect desk.notices(who) == [] }
 
-  expect desk.agree("ash", "exclusive europe-france-spain en {rest}") == "OK"
-  expect desk.agree("birch", "exclusive spain en {rest}") == "OK"
+  expect desk.agree("ash", "exclusive europe-france-spain en {term} 900") == "OK"
+  expect desk.agree("birch", "exclusive spain en {term} 900") == "OK"
   expect (desk.heard("ash", 1), desk.heard("birch", 2)) == (["granted"], ["granted"])
 }
 
 test "parts that don't overlap are shown as written" {
-  var desk = desk_with_uk()
+  var desk = Desk.new()
   area = each(
     "world-europe,france",
     "europe-france,usa",
@@ -149,11 +144,11 @@ test "parts that don't overlap are shown as written" {
     "europe-uk-scotland",
   )
   expect desk.offer("exclusive {area} en") == "OK 1"
-  expect desk.send("ash", "SHOW 1").ends_with(" dune exclusive {area} en {rest}")
+  expect desk.send("ash", "SHOW 1").ends_with(" dune exclusive {area} en {term} 900")
 }
 
 test "a deal is shown as it was written, except that its numbers lose their leading zeros" {
-  var desk = desk_with_uk()
+  var desk = Desk.new()
   wanted = "exclusive europe-uk-uk fr,en 2000-02-29 2000-02-29"
   expect desk.send("ash", "OFFER dune ash 48h {wanted} 007") == "OK 1"
   expect desk.send("agent", "ACCEPT 001") == "OK"
@@ -161,17 +156,17 @@ test "a deal is shown as it was written, except that its numbers lose their lead
 }
 
 test "a scope, an amendment or a counteroffer that repeats one is refused, and nothing changes" {
-  var desk = desk_with_uk()
+  var desk = Desk.new()
   (area, languages, expected) =
     each(("europe-france,spain", "en", covered_twice("spain")), ("uk", "en,en", repeated_language))
   desk.must("agent", "REFUSAL dune birch:2d")
   expect desk.send("agent", "REFUSAL dune cedar:2d:{area}:{languages}") == expected
   expect desk.send("agent", "HOLDERS dune") == "OK 1\nbirch:2d"
 
-  expect desk.agree("ash", "exclusive uk en {rest}") == "OK"
+  expect desk.agree("ash", "exclusive uk en {term} 900") == "OK"
   expect desk.offer("exclusive usa en") == "OK 2"
   for start in ["AMEND 1", "COUNTER 2"] {
-    expect desk.send("agent", "{start} 1h exclusive {area} {languages} {rest}") == expected
+    expect desk.send("agent", "{start} 1h exclusive {area} {languages} {term} 900") == expected
   }
 
   expect desk.heard("birch", 1) == ["asking"]
@@ -223,7 +218,7 @@ fn name_count(area: Str) -> Int { 1 + area.count(",") + area.count("-") }
 
 test "a list is refused just if it covers a place twice, and one that's no longer can replace it" {
   set_time_limit(120s)
-  known = desk_with_uk().state.catalog
+  known = Desk.new().state.catalog
   lists = every_list()
   var accepted = Map<List<Text>, List<Text>>()
   for Written { text, places } in lists {
@@ -250,10 +245,10 @@ test "a list is refused just if it covers a place twice, and one that's no longe
 const not_months = "ERR malformed expected months written in days, since m is minutes"
 
 test "wherever a period is read, one with years and minutes is refused, and nothing changes" {
-  var desk = desk_with_uk()
-  expect desk.agree("ash", "option:30d uk en {rest}") == "OK"
+  var desk = Desk.new()
+  expect desk.agree("ash", "option:30d uk en {term} 900") == "OK"
   desk.must("agent", "REFUSAL dune birch:2d:usa:all")
-  expect desk.agree("ash", "exclusive usa en {rest}") == "OK"
+  expect desk.agree("ash", "exclusive usa en {term} 900") == "OK"
   expect desk.offer("exclusive spain en") == "OK 3"
   told = desk.notices("agent")
 
@@ -263,8 +258,8 @@ test "wherever a period is read, one with years and minutes is refused, and noth
     "EXTEND 1 {period}",
     "REFUSAL dune cedar:{period}",
     "REFUSAL dune cedar:{period}:uk:en",
-    "{start} {period} exclusive usa en {rest}",
-    "{start} 1h option:{period} usa en {rest}",
+    "{start} {period} exclusive usa en {term} 900",
+    "{start} 1h option:{period} usa en {term} 900",
   ] {
     expect desk.send("agent", line) == not_months
   }
@@ -275,11 +270,11 @@ test "wherever a period is read, one with years and minutes is refused, and noth
 }
 
 test "a period may give years or minutes" {
-  var desk = desk_with_uk()
+  var desk = Desk.new()
   (written, shown) =
     each(("1y180d", "545d"), ("1h30m", "1h30m0s"), ("6m", "6m0s"), ("8760h6m0s", "8760h6m0s"))
   expect desk.offer("option:{written} uk en") == "OK 1"
-  expect desk.send("ash", "SHOW 1").ends_with(" dune option:{shown} uk en {rest}")
+  expect desk.send("ash", "SHOW 1").ends_with(" dune option:{shown} uk en {term} 900")
 }
 
 test "in any mix of units, years with minutes are refused, and any other period is their sum" {
