@@ -4,14 +4,8 @@ import ./negotiation
 
 const out_of_turn = "ERR turn it isn't your turn"
 
-fn desk_with_holders() -> Desk {
-  var desk = Desk.new()
-  desk.must("agent", "REFUSAL dune birch:1h cedar:2h")
-  desk
-}
-
 test "the holders are asked in order, and the buyer gets a deal that they all pass" {
-  var desk = desk_with_holders()
+  var desk = Desk.with_holders()
   expect desk.agree("ash", "exclusive usa en {term} 100") == "OK"
   expect desk.send("birch", "DEALS")
     == "OK 1\ndeal 1 asking birch 1970-01-01T01:00:00.000Z dune exclusive usa en {term} 100"
@@ -29,7 +23,7 @@ test "the holders are asked in order, and the buyer gets a deal that they all pa
 }
 
 test "a holder who matches gets the deal, and those behind it are never asked" {
-  var desk = desk_with_holders()
+  var desk = Desk.with_holders()
   expect desk.agree("ash", "exclusive usa en {term} 100") == "OK"
   desk.must("birch", "MATCH 1")
   expect desk.send("birch", "DEALS")
@@ -39,7 +33,7 @@ test "a holder who matches gets the deal, and those behind it are never asked" {
 }
 
 test "a turn ends at its deadline, and the next one is whole however late it starts" {
-  var desk = desk_with_holders()
+  var desk = Desk.with_holders()
   expect desk.agree("ash", "exclusive usa en {term} 100") == "OK"
   desk.now += 1h
   expect desk.send("birch", "MATCH 1") == out_of_turn
@@ -51,7 +45,7 @@ test "a turn ends at its deadline, and the next one is whole however late it sta
 }
 
 test "a buyer who holds first refusal waits only for the holders ahead of it" {
-  var desk = desk_with_holders()
+  var desk = Desk.with_holders()
   expect desk.agree("birch", "nonexclusive usa en {term} 1") == "OK"
   expect desk.heard("birch", 1) == ["granted"]
 
@@ -61,20 +55,16 @@ test "a buyer who holds first refusal waits only for the holders ahead of it" {
 }
 
 test "a deal holds its rights against everyone while the holders are asked" {
-  var desk = desk_with_holders()
+  var desk = Desk.with_holders()
   expect desk.agree("ash", "{each("exclusive", "option:9d")} usa en {term} 1") == "OK"
   expect desk.agree(each("ash", "birch", "dale"), "exclusive usa en {term} 2")
     == "ERR conflict deal 1 is asking and covers usa in en on 2028-01-01"
 }
 
 test "two non-exclusive deals on the same rights can wait at once, and each is settled by itself" {
-  var desk = Desk.new()
-  desk.must("agent", "REFUSAL dune birch:2d")
+  var desk = Desk.with_holders("birch:2d")
   wanted = "nonexclusive uk en {term} 900"
-  for id, buyer in ["ash", "cedar"] {
-    desk.must(buyer, "OFFER dune {buyer} 1h {wanted}")
-    expect desk.send("agent", "ACCEPT {id + 1}") == "OK"
-  }
+  for buyer in ["ash", "cedar"] { expect desk.accept_from(buyer, wanted) == "OK" }
 
   asking = "asking birch 1970-01-03T00:00:00.000Z dune {wanted}"
   expect desk.send("birch", "DEALS") == "OK 2\ndeal 1 {asking}\ndeal 2 {asking}"
@@ -85,16 +75,16 @@ test "two non-exclusive deals on the same rights can wait at once, and each is s
 }
 
 test "a deal keeps the holders that it was agreed with" {
-  var desk = desk_with_holders()
+  var desk = Desk.with_holders()
   expect desk.agree("ash", "exclusive usa en {term} 1") == "OK"
-  desk.must("agent", "REFUSAL dune dale:1h")
+  desk.set_holders("dale:1h")
   desk.must("birch", "PASS 1")
   expect desk.heard("cedar", 1) == ["asking"]
   expect desk.heard("dale", 1) == []
 }
 
 test "the holders are asked about an option and again about its grant, but it keeps them out" {
-  var desk = desk_with_holders()
+  var desk = Desk.with_holders()
   expect desk.agree("ash", "option:30m usa en {term} 1") == "OK"
   desk.now += 59m
   for holder in ["birch", "cedar"] { desk.must(holder, "PASS 1") }
@@ -108,7 +98,7 @@ test "the holders are asked about an option and again about its grant, but it ke
 }
 
 test "a holder who matches an option has the option" {
-  var desk = desk_with_holders()
+  var desk = Desk.with_holders()
   expect desk.agree("ash", "option:9d usa en {term} 1") == "OK"
   desk.must("birch", "MATCH 1")
   expect desk.send("ash", "RELEASE 1") == "ERR forbidden that isn't yours to do"
@@ -118,14 +108,11 @@ test "a holder who matches an option has the option" {
 }
 
 test "a holder who matches an option and releases it is asked about the next one too" {
-  var desk = Desk.new()
-  desk.must("agent", "REFUSAL dune birch:2d")
+  var desk = Desk.with_holders("birch:2d")
   wanted = "option:30d uk en {term} 900"
-  desk.must("ash", "OFFER dune ash 1h {wanted}")
-  expect desk.send("agent", "ACCEPT 1") == "OK"
+  expect desk.accept_from("ash", wanted) == "OK"
   for line in ["MATCH 1", "RELEASE 1"] { expect desk.send("birch", line) == "OK" }
-  desk.must("ash", "OFFER dune ash 1h {wanted}")
-  expect desk.send("agent", "ACCEPT 2") == "OK"
+  expect desk.accept_from("ash", wanted) == "OK"
 
   expect desk.send("ash", "DEALS")
     == "OK 2\ndeal 1 lost - - dune {wanted}\ndeal 2 waiting - - dune {wanted}"
@@ -135,7 +122,7 @@ test "a holder who matches an option and releases it is asked about the next one
 }
 
 test "changing a deal means asking every holder again, and the old terms can't be matched" {
-  var desk = desk_with_holders()
+  var desk = Desk.with_holders()
   expect desk.agree("ash", "exclusive usa en {term} 100") == "OK"
   desk.must("birch", "PASS 1")
   expect desk.send("ash", "AMEND 1 1h exclusive usa en {term} 80") == "OK 2"
@@ -152,7 +139,7 @@ test "changing a deal means asking every holder again, and the old terms can't b
 }
 
 test "one side can't stop a holder from matching by offering a change" {
-  var desk = desk_with_holders()
+  var desk = Desk.with_holders()
   expect desk.agree("ash", "exclusive usa en {term} 100") == "OK"
   expect desk.send("birch", "AMEND 1 1h exclusive usa en {term} 1")
     == "ERR forbidden that isn't yours to do"
@@ -163,7 +150,7 @@ test "one side can't stop a holder from matching by offering a change" {
 }
 
 test "a change that conflicts leaves the deal and its round as they were" {
-  var desk = desk_with_holders()
+  var desk = Desk.with_holders()
   expect desk.agree("birch", "exclusive france en {term} 1") == "OK"
   expect desk.agree("ash", "exclusive usa en {term} 100") == "OK"
   desk.must("ash", "AMEND 2 1h exclusive world en {term} 200")
@@ -173,20 +160,8 @@ test "a change that conflicts leaves the deal and its round as they were" {
 
 // ## Deals that overlap their buyer's option
 
-// Birch holds first refusal, and has passed on Ash's option on that area, which is deal 1.
-fn desk_with_option(area: Str = "uk") -> Desk {
-  var desk = Desk.new()
-  desk.must("agent", "REFUSAL dune birch:48h")
-  expect desk.accept_from_ash("option:90d {area} en {term}") == "OK"
-  desk.must("birch", "PASS 1")
-  desk
-}
-
-// Has Ash make an offer, which an agent accepts. Returns the reply to that.
-fn Desk.accept_from_ash(edit self, wanted: Str) -> Text {
-  offered = @send("ash", "OFFER dune ash 100d {wanted} 500")
-  @send("agent", "ACCEPT {offered.strip_prefix("OK ") else return offered}")
-}
+const one_holder = "birch:48h"
+const two_holders = "birch:48h cedar:48h"
 
 fn beyond_option(id: Int) -> Text {
   "ERR conflict deal {id} is the buyer's option and the offer reaches beyond it; "
@@ -194,8 +169,8 @@ fn beyond_option(id: Int) -> Text {
 }
 
 test "an offer that reaches beyond its buyer's option stays open until the option ends" {
-  var desk = desk_with_option()
-  expect desk.accept_from_ash("exclusive world en {term}") == beyond_option(1)
+  var desk = Desk.with_option(one_holder)
+  expect desk.accept_from("ash", "exclusive world en {term} 500") == beyond_option(1)
   expect desk.send("ash", "SHOW 2").starts_with("OK 1\noffer 2 open")
   expect desk.heard("birch", 2) == []
 
@@ -209,8 +184,8 @@ test "an offer that reaches beyond its buyer's option stays open until the optio
 }
 
 test "a change that reaches beyond the buyer's option leaves the deal and its round as they were" {
-  var desk = desk_with_option()
-  expect desk.accept_from_ash("exclusive usa en {term}") == "OK"
+  var desk = Desk.with_option(one_holder)
+  expect desk.accept_from("ash", "exclusive usa en {term} 500") == "OK"
   desk.now += 1h
   desk.must("ash", "AMEND 2 1h exclusive usa,uk en {term} 500")
   expect desk.send("agent", "ACCEPT 3") == beyond_option(1)
@@ -220,9 +195,9 @@ test "a change that reaches beyond the buyer's option leaves the deal and its ro
 }
 
 test "a buyer can offer for its option and for the rest separately" {
-  var desk = desk_with_option()
+  var desk = Desk.with_option(one_holder)
   for area in ["uk", "world-uk"] {
-    expect desk.accept_from_ash("exclusive {area} en {term}") == "OK"
+    expect desk.accept_from("ash", "exclusive {area} en {term} 500") == "OK"
   }
 
   expect desk.send("birch", "MATCH 2") == under_option(2)
@@ -232,7 +207,7 @@ test "a buyer can offer for its option and for the rest separately" {
 }
 
 test "no kind of deal may reach beyond the option, in territory, language or term" {
-  var desk = desk_with_option()
+  var desk = Desk.with_option(one_holder)
   wanted = each(
     "exclusive uk en,fr {term}",
     "exclusive uk all {term}",
@@ -241,17 +216,17 @@ test "no kind of deal may reach beyond the option, in territory, language or ter
     "nonexclusive uk,usa en {term}",
     "option:30d world en {term}",
   )
-  expect desk.accept_from_ash(wanted) == beyond_option(1)
+  expect desk.accept_from("ash", "{wanted} 500") == beyond_option(1)
 }
 
 test "a grant inside the option is accepted, and the holder is asked" {
-  var desk = desk_with_option()
+  var desk = Desk.with_option(one_holder)
   wanted = each(
     "exclusive uk-scotland,scotland en {term}",
     "exclusive scotland en 2029-01-01 2029-12-31",
     "nonexclusive uk en {term}",
   )
-  expect desk.accept_from_ash(wanted) == "OK"
+  expect desk.accept_from("ash", "{wanted} 500") == "OK"
   expect desk.heard("birch", 2) == ["asking"]
 }
 
@@ -262,43 +237,43 @@ test "an option goes by what it covers, however it's written" {
     ("uk,usa", "world", beyond_option(1)),
     ("uk,usa,europe-uk", "world", beyond_option(1)),
   )
-  var desk = desk_with_option(reserved)
-  expect desk.accept_from_ash("exclusive {wanted} en {term}") == expected
+  var desk = Desk.with_option(one_holder, rights: "{reserved} en")
+  expect desk.accept_from("ash", "exclusive {wanted} en {term} 500") == expected
 }
 
 test "all languages are more than a list of every one that's defined" {
-  var desk = desk_with_option()
-  expect desk.accept_from_ash("option:90d usa en,es,fr {term}") == "OK"
+  var desk = Desk.with_option(one_holder)
+  expect desk.accept_from("ash", "option:90d usa en,es,fr {term} 500") == "OK"
   desk.must("birch", "PASS 2")
-  expect desk.accept_from_ash("exclusive usa all {term}") == beyond_option(2)
+  expect desk.accept_from("ash", "exclusive usa all {term} 500") == beyond_option(2)
 }
 
 test "a deal with no holder to ask may reach beyond its buyer's option" {
-  var desk = desk_with_option()
-  desk.must("agent", "REFUSAL dune {each("none", "ash:48h birch:48h")}")
-  expect desk.accept_from_ash("exclusive world en {term}") == "OK"
+  var desk = Desk.with_option(one_holder)
+  desk.set_holders(each("none", "ash:48h birch:48h"))
+  expect desk.accept_from("ash", "exclusive world en {term} 500") == "OK"
   expect desk.heard("ash", 2) == ["granted"]
 }
 
 test "two options don't add up to one" {
-  var desk = desk_with_option()
-  expect desk.accept_from_ash("option:90d usa en {term}") == "OK"
+  var desk = Desk.with_option(one_holder)
+  expect desk.accept_from("ash", "option:90d usa en {term} 500") == "OK"
   desk.must("birch", "PASS 2")
-  expect desk.accept_from_ash("exclusive uk,usa en {term}") == beyond_option(1)
+  expect desk.accept_from("ash", "exclusive uk,usa en {term} 500") == beyond_option(1)
   for area in ["uk", "usa"] {
-    expect desk.accept_from_ash("exclusive {area} en {term}") == "OK"
+    expect desk.accept_from("ash", "exclusive {area} en {term} 500") == "OK"
   }
 }
 
 test "a conflict with another deal is reported before the buyer's option" {
-  var desk = desk_with_option()
+  var desk = Desk.with_option(one_holder)
   expect desk.agree("birch", "exclusive usa en {term} 1") == "OK"
-  expect desk.accept_from_ash("exclusive world en {term}")
+  expect desk.accept_from("ash", "exclusive world en {term} 500")
     == "ERR conflict deal 2 is granted and covers usa in en on 2028-01-01"
 }
 
 test "an option that was won by matching limits its holder too, on that title alone" {
-  var desk = desk_with_holders()
+  var desk = Desk.with_holders()
   expect desk.agree("ash", "option:9d usa en {term} 1") == "OK"
   desk.must("birch", "PASS 1")
   desk.must("cedar", "MATCH 1")
@@ -309,11 +284,11 @@ test "an option that was won by matching limits its holder too, on that title al
 }
 
 test "a deal need lie inside just one option, even if it reaches beyond an earlier one" {
-  var desk = desk_with_option()
-  desk.must("agent", "REFUSAL dune none")
-  expect desk.accept_from_ash("option:90d world en {term}") == "OK"
-  desk.must("agent", "REFUSAL dune birch:48h")
-  expect desk.accept_from_ash("exclusive world en {term}") == "OK"
+  var desk = Desk.with_option(one_holder)
+  desk.set_holders("none")
+  expect desk.accept_from("ash", "option:90d world en {term} 500") == "OK"
+  desk.set_holders("birch:48h")
+  expect desk.accept_from("ash", "exclusive world en {term} 500") == "OK"
 
   desk.must("ash", "RELEASE 2")
   expect desk.send("birch", "MATCH 3") == under_option(3)
@@ -321,29 +296,14 @@ test "a deal need lie inside just one option, even if it reaches beyond an earli
 
 // ## Renewing an option
 
-// Birch and then Cedar hold first refusal, and each has 48 hours.
-fn desk_with_two_holders() -> Desk {
-  var desk = Desk.new()
-  desk.must("agent", "REFUSAL dune birch:48h cedar:48h")
-  desk
-}
-
-// They've both passed on Ash's option for English in the UK, which is deal 1.
-fn desk_with_option_for(period: Str) -> Desk {
-  var desk = desk_with_two_holders()
-  expect desk.accept_from_ash("option:{period} uk en {term}") == "OK"
-  for holder in ["birch", "cedar"] { desk.must(holder, "PASS 1") }
-  desk
-}
-
 fn renewal(id: Int) -> Text {
   "ERR conflict deal {id} is the buyer's option and the offer would renew it; "
     + "the buyer can release it first"
 }
 
 test "an offer to renew an option stays open until the option ends, and can then be matched" {
-  var desk = desk_with_option_for("90d")
-  expect desk.accept_from_ash("option:3650d uk en {term}") == renewal(1)
+  var desk = Desk.with_option(two_holders)
+  expect desk.accept_from("ash", "option:3650d uk en {term} 500") == renewal(1)
   expect desk.send("ash", "SHOW 2").starts_with("OK 1\noffer 2 open")
   expect desk.heard("birch", 2) == []
 
@@ -357,35 +317,35 @@ test "an offer to renew an option stays open until the option ends, and can then
 }
 
 test "any option inside a live one renews it, however short, and whichever side accepts" {
-  var desk = desk_with_option_for("90d")
-  expect desk.accept_from_ash("option:1d scotland en {term}") == renewal(1)
+  var desk = Desk.with_option(two_holders)
+  expect desk.accept_from("ash", "option:1d scotland en {term} 500") == renewal(1)
   expect desk.agree("ash", "option:1d scotland en {term} 1") == renewal(1)
-  expect desk.accept_from_ash("option:30d world en {term}") == beyond_option(1)
+  expect desk.accept_from("ash", "option:30d world en {term} 500") == beyond_option(1)
 }
 
 test "an option with no holder to ask may be renewed" {
-  var desk = desk_with_option_for("90d")
-  desk.must("agent", "REFUSAL dune {each("none", "ash:48h birch:48h")}")
-  expect desk.accept_from_ash("option:3650d uk en {term}") == "OK"
+  var desk = Desk.with_option(two_holders)
+  desk.set_holders(each("none", "ash:48h birch:48h"))
+  expect desk.accept_from("ash", "option:3650d uk en {term} 500") == "OK"
   expect desk.heard("ash", 2) == ["reserved"]
 }
 
 test "a change that would renew an option leaves the deal and its round as they were" {
-  var desk = desk_with_option_for("90d")
-  expect desk.accept_from_ash("exclusive usa en {term}") == "OK"
+  var desk = Desk.with_option(two_holders)
+  expect desk.accept_from("ash", "exclusive usa en {term} 500") == "OK"
   desk.must("ash", "AMEND 2 1h option:30d uk en {term} 500")
   expect desk.send("agent", "ACCEPT 3") == renewal(1)
   expect desk.send("birch", "MATCH 2") == "OK"
 }
 
 test "a renewal names the option that it lies inside, unless another deal is in the way" {
-  var desk = desk_with_option_for("90d")
-  desk.must("agent", "REFUSAL dune none")
-  expect desk.accept_from_ash("option:90d world en {term}") == "OK"
-  expect desk.accept_from_ash("exclusive france en {term}") == "OK"
-  desk.must("agent", "REFUSAL dune birch:48h")
-  expect desk.accept_from_ash("option:90d uk,usa en {term}") == renewal(2)
-  expect desk.accept_from_ash("option:90d world en {term}")
+  var desk = Desk.with_option(two_holders)
+  desk.set_holders("none")
+  expect desk.accept_from("ash", "option:90d world en {term} 500") == "OK"
+  expect desk.accept_from("ash", "exclusive france en {term} 500") == "OK"
+  desk.set_holders("birch:48h")
+  expect desk.accept_from("ash", "option:90d uk,usa en {term} 500") == renewal(2)
+  expect desk.accept_from("ash", "option:90d world en {term} 500")
     == "ERR conflict deal 3 is granted and covers france in en on 2028-01-01"
 }
 
@@ -394,10 +354,10 @@ test "a renewal names the option that it lies inside, unless another deal is in 
 fn under_option(id: Int) -> Text { "ERR conflict deal {id} was agreed under its buyer's option" }
 
 test "a grant that was agreed inside a live option goes to its buyer, however the option ends" {
-  var desk = desk_with_option_for("3s")
+  var desk = Desk.with_option(two_holders, "3s")
   wanted = each("exclusive uk en", "nonexclusive scotland en")
   desk.now += 3s - 1ms
-  expect desk.accept_from_ash("{wanted} {term}") == "OK"
+  expect desk.accept_from("ash", "{wanted} {term} 500") == "OK"
   asked = "OK 1\ndeal 2 asking birch 1970-01-03T00:00:02.999Z dune {wanted} {term} 500"
   expect desk.send("birch", "MATCH 2") == under_option(2)
 
@@ -417,7 +377,7 @@ test "a grant that was agreed inside a live option goes to its buyer, however th
 }
 
 test "an offer that's made while the option is live, but accepted after it, can be matched" {
-  var desk = desk_with_option_for("3s")
+  var desk = Desk.with_option(two_holders, "3s")
   desk.must("ash", "OFFER dune ash 1h exclusive uk en {term} 500")
   desk.now += 3s
   desk.must("agent", "ACCEPT 2")
@@ -427,8 +387,8 @@ test "an offer that's made while the option is live, but accepted after it, can 
 
 // Ash has agreed a grant inside its option as deal 2, and offer 3 would change the price.
 fn desk_with_amendment() -> Desk {
-  var desk = desk_with_option_for("3s")
-  expect desk.accept_from_ash("exclusive uk en {term}") == "OK"
+  var desk = Desk.with_option(two_holders, "3s")
+  expect desk.accept_from("ash", "exclusive uk en {term} 500") == "OK"
   desk.must("ash", "AMEND 2 1h exclusive uk en {term} 400")
   desk
 }
@@ -457,15 +417,14 @@ test "a change that's declined after the option has lapsed leaves the deal its b
 }
 
 test "a grant stays its buyer's when the option around it ends before a smaller one" {
-  var desk = desk_with_two_holders()
-  desk.must("agent", "REFUSAL dune none")
+  var desk = Desk.new()
   for area in ["world", "uk"] {
-    expect desk.accept_from_ash("option:90d {area} en {term}") == "OK"
+    expect desk.accept_from("ash", "option:90d {area} en {term} 500") == "OK"
   }
 
   for option in 1..=2 { expect desk.heard("ash", option) == ["reserved"] }
-  desk.must("agent", "REFUSAL dune birch:48h cedar:48h")
-  expect desk.accept_from_ash("exclusive world en {term}") == "OK"
+  desk.set_holders("birch:48h cedar:48h")
+  expect desk.accept_from("ash", "exclusive world en {term} 500") == "OK"
   for option in 1..=2 {
     desk.must("ash", "RELEASE {option}")
     expect desk.send("birch", "MATCH 3") == under_option(3)
@@ -479,14 +438,6 @@ test "a grant stays its buyer's when the option around it ends before a smaller 
 
 const too_far = "ERR limit an option ends 100 years from now at most"
 
-// Ash has an option on the UK, as deal 1, and nobody holds first refusal.
-fn desk_to_extend(period: Str) -> Desk {
-  var desk = Desk.new()
-  desk.must("ash", "OFFER dune ash 1h option:{period} uk en {term} 900")
-  desk.must("agent", "ACCEPT 1")
-  desk
-}
-
 // Lets time pass, and then runs the timer for deal 1.
 fn Desk.wait(edit self, length: Duration) {
   @now += length
@@ -494,7 +445,7 @@ fn Desk.wait(edit self, length: Duration) {
 }
 
 test "an extension counts from the deadline, changes nothing else, and is told to both sides" {
-  var desk = desk_to_extend("30d")
+  var desk = Desk.with_option("none", "30d")
   desk.wait(100h)
   for (period, deadline) in [("14d", "1970-02-14T00:00"), ("90m", "1970-02-14T01:30")] {
     expect desk.send("agent", "EXTEND 1 {period}") == "OK"
@@ -514,7 +465,7 @@ test "an extension counts from the deadline, changes nothing else, and is told t
 }
 
 test "an extended option keeps a rival out until its new deadline, and then lapses" {
-  var desk = desk_to_extend("1h")
+  var desk = Desk.with_option("none", "1h")
   desk.must("birch", "OFFER dune birch 7d exclusive uk en {term} 900")
   desk.must("agent", "EXTEND 1 1h")
   for length in [1h, 1h - 1ms] {
@@ -534,7 +485,7 @@ test "an extended option keeps a rival out until its new deadline, and then laps
 }
 
 test "in the extra time, an option's publisher can buy the rights and release it" {
-  var desk = desk_to_extend("1h")
+  var desk = Desk.with_option("none", "1h")
   desk.must("agent", "EXTEND 1 1d")
   desk.wait(3h)
   desk.must("ash", "OFFER dune ash 1h exclusive uk en {term} 900")
@@ -551,7 +502,7 @@ test "in the extra time, an option's publisher can buy the rights and release it
 }
 
 test "a refused extension says why, changes nothing and sends no notice" {
-  var desk = desk_to_extend("30d")
+  var desk = Desk.with_option("none", "30d")
   desk.must("ash", "OFFER dune ash 1h exclusive uk en {term} 900")
   listed = desk.send("agent", "DEALS")
   for who in ["ash", "birch"] {
@@ -573,7 +524,7 @@ test "a refused extension says why, changes nothing and sends no notice" {
 }
 
 test "the limit on an option's deadline counts from the request" {
-  var desk = desk_to_extend("36500d")
+  var desk = Desk.with_option("none", "36500d")
   desk.wait(999ms)
   expect desk.send("agent", "EXTEND 1 1s") == too_far
   desk.wait(1ms)
@@ -581,7 +532,7 @@ test "the limit on an option's deadline counts from the request" {
 }
 
 test "an option can be extended until its deadline, and not at it, even if the timer is late" {
-  var desk = desk_to_extend("1h")
+  var desk = Desk.with_option("none", "1h")
   desk.now += 1h - 1ms
   expect desk.send("agent", "EXTEND 1 1s") == "OK"
   desk.now += 1001ms
@@ -589,7 +540,7 @@ test "an option can be extended until its deadline, and not at it, even if the t
 }
 
 test "an option can't be extended while its holders are asked, or once it's replaced" {
-  var desk = desk_with_holders()
+  var desk = Desk.with_holders()
   expect desk.agree("ash", "option:1d usa en {term} 1") == "OK"
   expect desk.send("agent", "EXTEND 1 36500d") == "ERR closed asking"
   desk.must("ash", "AMEND 1 1h option:2d usa en {term} 1")
@@ -601,7 +552,7 @@ const skips_holder = "ERR conflict deal 1 is subject to first refusal and an ext
   + "skip a holder; its publisher can release it and offer again"
 
 test "an extension takes no more time from holders who passed or stayed silent" {
-  var desk = desk_with_holders()
+  var desk = Desk.with_holders()
   expect desk.agree("ash", "option:1d usa en {term} 1") == "OK"
   desk.must("birch", "PASS 1")
   if each(true, false) { desk.must("cedar", "PASS 1") } else { desk.wait(2h) }
@@ -617,7 +568,7 @@ test "an extension takes no more time from holders who passed or stayed silent" 
 }
 
 test "an extension is refused just where a renewal is, by the holders of that day" {
-  var desk = desk_to_extend("30d")
+  var desk = Desk.with_option("none", "30d")
   (holders, has_holder_to_ask) = each(
     ("birch:1h", true),
     ("birch:1h:uk:en ash:1h", true),
@@ -626,7 +577,7 @@ test "an extension is refused just where a renewal is, by the holders of that da
     ("birch:1h:usa:all cedar:1h:world:all-en", false),
     ("none", false),
   )
-  desk.must("agent", "REFUSAL dune {holders}")
+  desk.set_holders(holders)
   extended = desk.send("agent", "EXTEND 1 1d")
   renewed = desk.agree("ash", "option:31d uk en {term} 900")
   expect (extended, renewed)
@@ -634,13 +585,13 @@ test "an extension is refused just where a renewal is, by the holders of that da
 }
 
 test "a holder who matched an option can have it extended, unless another ranks ahead of it" {
-  var desk = desk_with_holders()
+  var desk = Desk.with_holders()
   expect desk.agree("ash", "option:1d usa en {term} 1") == "OK"
   desk.must("birch", "PASS 1")
   desk.must("cedar", "MATCH 1")
   expect desk.send("agent", "EXTEND 1 1d") == skips_holder
 
-  desk.must("agent", "REFUSAL dune cedar:1h birch:1h")
+  desk.set_holders("cedar:1h birch:1h")
   expect desk.send("agent", "EXTEND 1 1d") == "OK"
   expect desk.heard("cedar", 1) == ["asking", "reserved", "reserved"]
   expect desk.heard("birch", 1) == ["asking", "passed"]
@@ -660,7 +611,7 @@ fn Desk.probe(edit self, who: Str) -> List<Text> {
 const forbidden = "ERR forbidden that isn't yours to do"
 
 test "a holder who has passed can't find out what became of the deal" {
-  var desk = desk_with_holders()
+  var desk = Desk.with_holders()
   expect desk.agree("ash", "{each("option:9d", "exclusive")} usa en {term} 1") == "OK"
   desk.must("ash", "AMEND 1 1h exclusive usa en {term} 2")
   desk.must("birch", "PASS 1")
@@ -681,7 +632,7 @@ test "a holder who has passed can't find out what became of the deal" {
 }
 
 test "a buyer who lost an option can't find out when it ends" {
-  var desk = desk_with_holders()
+  var desk = Desk.with_holders()
   expect desk.agree("ash", "option:30m usa en {term} 1") == "OK"
   desk.must("agent", "AMEND 1 1h exclusive usa en {term} 2")
   expect desk.send("ash", "RELEASE 1") == "ERR closed waiting"

@@ -35,6 +35,22 @@ pub fn Desk.new() -> Desk {
   desk
 }
 
+// Returns a desk where those publishers hold first refusal on dune.
+pub fn Desk.with_holders(holders: Str = "birch:1h cedar:2h") -> Desk {
+  var desk = Desk.new()
+  desk.set_holders(holders)
+  desk
+}
+
+// Returns a desk where Ash has a live option on dune, as deal 1. Each of the holders has passed.
+pub fn Desk.with_option(holders: Str, period: Str = "90d", rights: Str = "uk en") -> Desk {
+  var desk = Desk.with_holders(holders)
+  expect desk.accept_from("ash", "option:{period} {rights} {term} 900") == "OK"
+  if holders == "none" { return desk }
+  for holder in holders.words() { desk.must(holder.cut(':').0, "PASS 1") }
+  desk
+}
+
 pub fn party(who: Str) -> Party {
   if who == "agent" { :agency } else { :publisher(Name.of(who) else panic("not a name")) }
 }
@@ -69,10 +85,32 @@ pub fn Desk.define_territories(edit self, count: Size, parent: Str) -> List<Text
   defined
 }
 
+pub fn Desk.set_holders(edit self, holders: Str) { @must("agent", "REFUSAL dune {holders}") }
+
 // Has an agent make an offer to the buyer, who accepts it. Returns the reply to that.
 pub fn Desk.agree(edit self, buyer: Str, terms: Str, title: Str = "dune") -> Text {
-  offered = @send("agent", "OFFER {title} {buyer} 1h {terms}")
-  @send(buyer, "ACCEPT {offered.strip_prefix("OK ") else return offered}")
+  @offer_and_accept("agent", buyer, "OFFER {title} {buyer} 100d {terms}")
+}
+
+// The same, but the buyer makes the offer and an agent accepts it.
+pub fn Desk.accept_from(edit self, buyer: Str, terms: Str) -> Text {
+  @offer_and_accept(buyer, "agent", "OFFER dune {buyer} 100d {terms}")
+}
+
+fn Desk.offer_and_accept(edit self, sender: Str, recipient: Str, offer: Str) -> Text {
+  offered = @send(sender, offer)
+  @send(recipient, "ACCEPT {offered.strip_prefix("OK ") else return offered}")
+}
+
+// Has each holder pass on a deal as it's asked, and returns who they were, in order.
+pub fn Desk.pass_in_turn(edit self, deal: Int) -> List<Text> {
+  var asked = List<Text>()
+  while publishers.first_where(name => @heard(name, deal) == ["asking"]) is some(holder) {
+    @must(holder, "PASS {deal}")
+    asked.push(holder)
+  }
+
+  asked
 }
 
 pub fn Desk.notices(self, who: Str) -> List<Text> {

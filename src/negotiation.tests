@@ -364,17 +364,6 @@ test "random negotiations go as the model says" {
       + "MATCH conflict,OFFER,PASS,RELEASE,asking,granted,lapsed,released,replaced,reserved"
 }
 
-// Has the holders pass on deal 1 as they're asked, and returns who they were.
-fn pass_in_turn(edit real: Desk) -> List<Text> {
-  var asked = List<Text>()
-  while firms.first_where(firm => real.heard(firm, 1) == ["asking"]) is some(holder) {
-    real.must(holder, "PASS 1")
-    asked.push(holder)
-  }
-
-  asked
-}
-
 // This goes by each right in a deal that Ash got, and not by the rule for who is asked.
 fn expect_nobody_wronged(holders: [ModelHolder], paper: Paper, asked: [Text]) {
   for cell in paper.cells {
@@ -392,7 +381,7 @@ test "whatever the scopes, a deal is split, or each right in it is put to just i
     paper = random_paper(edit rng, kinds)
     drawn = (real.send("agent", "HOLDERS dune"), paper.words)
     reply = real.agree("ash", paper.words)
-    asked = pass_in_turn(edit real)
+    asked = real.pass_in_turn(1)
 
     if model.edge("ash", paper) is some(scope) {
       expected = "ERR conflict the offer lies partly inside a first refusal on {scope}; "

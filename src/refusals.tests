@@ -39,8 +39,6 @@ fn desk_with_scopes() -> Desk {
 
 const first_holders = "birch:2d:world:fr cedar:2d:uk:en"
 
-fn Desk.set_holders(edit self, holders: Str) { @must("agent", "REFUSAL dune {holders}") }
-
 test "a scope is listed as it was written, unless it's world:all" {
   var desk = desk_with_scopes()
   (written, listed) = each(
@@ -73,25 +71,12 @@ test "a scope that makes no sense is refused as a deal's is, and the holders sta
 
 // ## Who is asked
 
-// Has Ash make an offer, which an agent accepts. Returns the reply to that.
-fn Desk.accept_from_ash(edit self, wanted: Str) -> Text {
-  offered = @send("ash", "OFFER dune ash 100d {wanted} {term} 500")
-  @send("agent", "ACCEPT {offered.strip_prefix("OK ") else return offered}")
-}
-
-// Has each holder pass as it's asked, until Ash has the grant. Returns who they were, in order.
+// Has the holders pass until Ash has the grant. Returns who they were, in order.
 fn Desk.pass_all(edit self, deal: Int) -> Text {
-  var asked = List<Text>()
-  while desk.publishers.first_where(name => @heard(name, deal) == ["asking"]) is some(holder) {
-    @must(holder, "PASS {deal}")
-    asked.push(holder)
-  }
-
+  asked = @pass_in_turn(deal)
   expect @heard("ash", deal).last() == "granted"
   asked.join(" ")
 }
-
-fn Desk.notice_count(self, who: Str) -> Int { @state.notices.count(desk.party(who)) }
 
 test "only the holders whose scopes a deal touches are asked, and to any other it's missing" {
   var desk = desk_with_scopes()
@@ -99,7 +84,7 @@ test "only the holders whose scopes a deal touches are asked, and to any other i
   expect desk.send("agent", "HOLDERS dune")
     == "OK 3\nbirch:2d:world:fr\ncedar:2d:uk:en\ndale:2d:europe:all-de"
   for wanted in ["usa en", "world de", "scotland en"] {
-    expect desk.accept_from_ash("exclusive {wanted}") == "OK"
+    expect desk.accept_from("ash", "exclusive {wanted} {term} 500") == "OK"
   }
 
   for deal in 1..=2 { expect desk.heard("ash", deal) == ["granted"] }
@@ -114,7 +99,7 @@ test "only the holders whose scopes a deal touches are asked, and to any other i
     expect desk.send("birch", "{verb} 3") == "ERR missing there's no deal 3"
   }
 
-  expect desk.notice_count("birch") == 0
+  expect desk.notices("birch") == []
 }
 
 test "a buyer's rank keeps out the holders behind it only for a deal inside its own scope" {
@@ -129,7 +114,7 @@ test "a buyer's rank keeps out the holders behind it only for a deal inside its 
     ("dale:2d:world:all-de", "uk all-de-fr", "dale"),
   )
   desk.set_holders(holders)
-  expect desk.accept_from_ash("exclusive {wanted}") == "OK"
+  expect desk.accept_from("ash", "exclusive {wanted} {term} 500") == "OK"
   expect desk.pass_all(1) == asked
 }
 
@@ -137,23 +122,22 @@ test "a scope covers the territories and languages that are defined after it" {
   var desk = desk_with_scopes()
   desk.set_holders("dale:2d:europe-uk:all-de")
   for line in ["TERRITORY malta europe", "LANGUAGE mt"] { desk.must("agent", line) }
-  expect desk.accept_from_ash("nonexclusive malta mt") == "OK"
+  expect desk.accept_from("ash", "nonexclusive malta mt {term} 500") == "OK"
   expect desk.pass_all(1) == "dale"
 }
 
 // Ash has an option on English everywhere, as deal 1, from before the holders were set.
-fn desk_with_option() -> Desk {
-  var desk = desk_with_scopes()
-  desk.set_holders("none")
-  expect desk.accept_from_ash("option:90d world en") == "OK"
+fn desk_with_option_before_scopes() -> Desk {
+  var desk = Desk.with_option("none", rights: "world en")
+  desk.must("agent", "LANGUAGE de")
   desk.set_holders(first_holders)
   desk
 }
 
 test "a deal may renew or reach beyond its buyer's option if it has no holder to ask" {
-  var desk = desk_with_option()
+  var desk = desk_with_option_before_scopes()
   (wanted, status) = each(("option:1d usa en", "reserved"), ("exclusive usa de,en", "granted"))
-  expect desk.accept_from_ash(wanted) == "OK"
+  expect desk.accept_from("ash", "{wanted} {term} 500") == "OK"
   expect desk.heard("ash", 2) == [status]
 }
 
@@ -166,17 +150,17 @@ fn split_on(scope: Str) -> Text {
 
 test "a world deal is refused and stays open, and its parts each ask their own holder" {
   var desk = desk_with_scopes()
-  expect desk.accept_from_ash("exclusive world all") == split_on("world fr")
+  expect desk.accept_from("ash", "exclusive world all {term} 500") == split_on("world fr")
   expect desk.send("ash", "SHOW 1").starts_with("OK 1\noffer 1 open")
   expect desk.send("agent", "DEALS") == "OK 0"
   for wanted in ["exclusive world all-fr", "nonexclusive europe en", "option:1d europe en"] {
-    expect desk.accept_from_ash(wanted) == split_on("uk en")
+    expect desk.accept_from("ash", "{wanted} {term} 500") == split_on("uk en")
   }
 
-  for holder in ["birch", "cedar"] { expect desk.notice_count(holder) == 0 }
+  for holder in ["birch", "cedar"] { expect desk.notices(holder) == [] }
 
   for part in ["world all-en-fr", "world-uk en", "world fr", "uk en"] {
-    expect desk.accept_from_ash("exclusive {part}") == "OK"
+    expect desk.accept_from("ash", "exclusive {part} {term} 500") == "OK"
   }
 
   expect desk.send("agent", "ACCEPT 1")
@@ -195,20 +179,20 @@ test "the reply gives the highest-ranked scope that counts, which may be the buy
     ("dale:2d:world:all-de", "uk all-fr", "world all-de"),
   )
   desk.set_holders(holders)
-  expect desk.accept_from_ash("exclusive {wanted}") == split_on(scope)
+  expect desk.accept_from("ash", "exclusive {wanted} {term} 500") == split_on(scope)
   expect desk.agree("ash", "exclusive {wanted} {term} 500") == split_on(scope)
 }
 
 test "a deal may lie across the scope of a holder whom its buyer keeps out" {
   var desk = desk_with_scopes()
   desk.set_holders("ash:2d:europe:all {first_holders}")
-  expect desk.accept_from_ash("exclusive europe all") == "OK"
+  expect desk.accept_from("ash", "exclusive europe all {term} 500") == "OK"
   expect desk.pass_all(1) == ""
 }
 
 test "an amendment is judged by the scopes at its own acceptance, and then keeps its holders" {
   var desk = desk_with_scopes()
-  expect desk.accept_from_ash("exclusive usa fr") == "OK"
+  expect desk.accept_from("ash", "exclusive usa fr {term} 500") == "OK"
   desk.now += 1h
   desk.must("ash", "AMEND 1 1h exclusive usa de,fr {term} 500")
   expect desk.send("agent", "ACCEPT 2") == split_on("world fr")
@@ -218,7 +202,7 @@ test "an amendment is judged by the scopes at its own acceptance, and then keeps
   desk.must("ash", "AMEND 1 1h exclusive uk en {term} 500")
   desk.must("agent", "ACCEPT 3")
   expect desk.heard("birch", 1) == ["asking", "replaced"]
-  expect desk.notice_count("birch") == 2
+  expect desk.notices("birch").size == 2
   expect desk.heard("cedar", 3) == ["asking"]
 
   desk.set_holders("cedar:2d:usa:en")
@@ -226,21 +210,23 @@ test "an amendment is judged by the scopes at its own acceptance, and then keeps
 }
 
 test "a grant inside its buyer's option may lie across an edge, and its holders are still asked" {
-  var desk = desk_with_option()
-  expect desk.accept_from_ash("exclusive world en") == "OK"
+  var desk = desk_with_option_before_scopes()
+  expect desk.accept_from("ash", "exclusive world en {term} 500") == "OK"
   expect desk.send("cedar", "MATCH 2") == "ERR conflict deal 2 was agreed under its buyer's option"
   expect desk.pass_all(2) == "cedar"
-  expect desk.notice_count("birch") == 0
+  expect desk.notices("birch") == []
 }
 
 test "that grant has to be split once the option has ended" {
-  var desk = desk_with_option()
+  var desk = desk_with_option_before_scopes()
   if each(true, false) { desk.must("ash", "RELEASE 1") } else { desk.now += 24h * 90 }
-  expect desk.accept_from_ash("exclusive world en") == split_on("uk en")
+  expect desk.accept_from("ash", "exclusive world en {term} 500") == split_on("uk en")
 }
 
 test "renewing an option, or reaching beyond it, is reported before an edge" {
-  var desk = desk_with_option()
-  expect desk.accept_from_ash("option:1d europe en").contains("the offer would renew it")
-  expect desk.accept_from_ash("exclusive europe de,en").contains("the offer reaches beyond it")
+  var desk = desk_with_option_before_scopes()
+  expect desk.accept_from("ash", "option:1d europe en {term} 500")
+    .contains("the offer would renew it")
+  expect desk.accept_from("ash", "exclusive europe de,en {term} 500")
+    .contains("the offer reaches beyond it")
 }
