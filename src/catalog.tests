@@ -1,4 +1,5 @@
 import ./desk { Desk }
+import ./replies { forbidden }
 
 test "territories nest, and each name is defined once" {
   var desk = Desk.new()
@@ -29,7 +30,7 @@ test "an agent who tries to put a region around a territory is told that it didn
   expect desk.send("agent", "TERRITORY usa north_america") == stays("usa", "world")
   expect desk.send("agent", "TERRITORY scotland europe") == stays("scotland", "uk")
   expect desk.send("agent", "TERRITORY usa mars") == "ERR missing there's no territory mars"
-  expect desk.send("ash", "TERRITORY usa north_america") == "ERR forbidden that isn't yours to do"
+  expect desk.send("ash", "TERRITORY usa north_america") == forbidden
   expect desk.send("agent", "TERRITORIES").lines().has("usa world")
 }
 
@@ -54,7 +55,7 @@ test "whichever territory is defined again, nothing moves, and a wrong parent is
 test "only agents define things" {
   var desk = Desk.new()
   line = each("TITLE kim", "LANGUAGE de", "TERRITORY peru world")
-  expect desk.send("ash", line) == "ERR forbidden that isn't yours to do"
+  expect desk.send("ash", line) == forbidden
 }
 
 test "territories nest only so deep" {

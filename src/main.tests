@@ -7,6 +7,7 @@ import server/scenarios {
   write_bytes, write_bytes_until,
 }
 import ./desk { definitions, publishers, term }
+import ./replies { forbidden, under_option }
 
 with scenarios
 
@@ -50,7 +51,7 @@ test "a token says who is calling" {
   with_server(() => {
     expect send("a", "HELLO {token("agent")}") == "OK agent"
     expect send("b", "HELLO {token("ash")}") == "OK publisher ash"
-    expect send("b", "TITLE dune") == "ERR forbidden that isn't yours to do"
+    expect send("b", "TITLE dune") == forbidden
     expect send("a", "TITLE dune") == "OK"
     expect send("b", "TITLES") == "OK 1\ndune"
   })
@@ -98,7 +99,7 @@ test "an empty line, a command in lower case and a second HELLO are unknown, and
       expect send("ash", line) == "ERR unknown there's no such command"
     }
 
-    expect send("ash", "TITLE emma") == "ERR forbidden that isn't yours to do"
+    expect send("ash", "TITLE emma") == forbidden
   })
 }
 
@@ -461,8 +462,6 @@ fn set_up_option() {
   for holder in ["birch", "cedar"] { expect outcome(visit(holder, "PASS 1")) == "OK" }
 }
 
-const under_option = "ERR conflict deal 2 was agreed under its buyer's option\n"
-
 test "a grant that was agreed under an option is still its buyer's after a crash" {
   with_server(() => {
     set_up_option()
@@ -474,7 +473,7 @@ test "a grant that was agreed under an option is still its buyer's after a crash
     wait(5s)
     expect heard("ash") == ["waiting", "reserved", "lapsed"]
     for holder in ["birch", "cedar"] {
-      expect visit(holder, "MATCH 2").contains(under_option)
+      expect visit(holder, "MATCH 2").contains("{under_option(2)}\n")
       expect outcome(visit(holder, "PASS 2")) == "OK"
     }
 
@@ -491,8 +490,8 @@ test "when an option is released just as its grant is accepted, whichever came f
 
     expect replies == ("OK", "OK")
     before_release = visit("ash", "TITLES").cut_text("deal 1 released").0
-    expected = if before_release.contains("deal 2 waiting") { under_option } else { "\nOK\n" }
-    expect visit("birch", "MATCH 2").contains(expected)
+    expected = if before_release.contains("deal 2 waiting") { under_option(2) } else { "\nOK" }
+    expect visit("birch", "MATCH 2").contains("{expected}\n")
   })
 }
 

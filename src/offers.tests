@@ -1,4 +1,5 @@
 import ./desk { Desk, term }
+import ./replies { forbidden }
 
 const grant = "exclusive usa en {term}"
 
@@ -17,7 +18,6 @@ test "a counteroffer closes the offer, and goes the other way" {
 test "only the recipient answers an offer, and only the sender withdraws it" {
   var desk = Desk.new()
   desk.must("agent", "OFFER dune ash 1h {grant} 100")
-  forbidden = "ERR forbidden that isn't yours to do"
   expect desk.send("agent", "ACCEPT 1") == forbidden
   expect desk.send("agent", "DECLINE 1") == forbidden
   expect desk.send("agent", "COUNTER 1 1h {grant} 90") == forbidden

@@ -1,4 +1,5 @@
 import ./desk { Desk, term }
+import ./replies { forbidden, under_option }
 
 test "an agent ranks a title's holders, and replaces or clears the list" {
   var desk = Desk.new()
@@ -24,7 +25,7 @@ test "a list of holders has to make sense" {
 test "a publisher can't set or read the holders" {
   var desk = Desk.new()
   line = each("REFUSAL dune ash:1h", "HOLDERS dune")
-  expect desk.send("ash", line) == "ERR forbidden that isn't yours to do"
+  expect desk.send("ash", line) == forbidden
 }
 
 // ## Scopes
@@ -212,7 +213,7 @@ test "an amendment is judged by the scopes at its own acceptance, and then keeps
 test "a grant inside its buyer's option may lie across an edge, and its holders are still asked" {
   var desk = desk_with_option_before_scopes()
   expect desk.accept_from("ash", "exclusive world en {term} 500") == "OK"
-  expect desk.send("cedar", "MATCH 2") == "ERR conflict deal 2 was agreed under its buyer's option"
+  expect desk.send("cedar", "MATCH 2") == under_option(2)
   expect desk.pass_all(2) == "cedar"
   expect desk.notices("birch") == []
 }

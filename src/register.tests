@@ -1,4 +1,5 @@
 import ./desk { Desk, term }
+import ./replies { forbidden }
 
 test "an accepted offer is a grant, which only its parties see" {
   var desk = Desk.new()
@@ -93,7 +94,7 @@ test "an option's holder can buy the rights or extend it, but nobody can reserve
 test "only its holder can release an option, and a grant can't be released" {
   var desk = Desk.new()
   expect desk.agree("ash", "option:30d usa en {term} 1") == "OK"
-  expect desk.send("agent", "RELEASE 1") == "ERR forbidden that isn't yours to do"
+  expect desk.send("agent", "RELEASE 1") == forbidden
   expect desk.send("birch", "RELEASE 1") == "ERR missing there's no deal 1"
   expect desk.send("ash", "RELEASE 1") == "OK"
 
