@@ -1,19 +1,12 @@
 #!/usr/bin/env python3
-# Uses up all that it can of the built server, while a holder's time to match is running.
+# Has one publisher use up all that it can of the built server, while a holder's time is running.
 import itertools, tempfile, time
-from string import ascii_lowercase, digits
-from harness import YEAR, Client, peak_megabytes, serve
+from harness import YEAR, Client, peak_megabytes, run_checks, serve
+from setups import (
+    DEEP, LARGE_RIGHTS, LARGEST_AREA, ask_birch, define_deep_territories, define_large_catalog,
+)
 
 PUBLISHERS = ["ash", "birch"]
-
-
-# Has Ash agree a deal that's put to Birch, and returns its id.
-def ask_birch(agent, ash):
-    agent.must("TITLE dune")
-    agent.must("REFUSAL dune birch:1h")
-    deal = agent.must(f"OFFER dune ash 1h exclusive world all {YEAR} 1")
-    ash.must(f"ACCEPT {deal}")
-    return deal
 
 
 def take_every_connection():
@@ -25,45 +18,7 @@ def take_every_connection():
         Client("birch").must(f"MATCH {deal}")
 
 
-# Names of two letters, so that a line can hold as many as possible.
-SHORT_NAMES = [a + b for a, b in itertools.product(ascii_lowercase + digits + "_", repeat=2)]
-DEEP, SHALLOW, LANGUAGES = SHORT_NAMES[:256], SHORT_NAMES[256:512], SHORT_NAMES[:1300]
-LARGEST_AREA = ",".join(DEEP)
-
-
-# Defines them as deep as can be, under the longest names.
-def define_deep_territories(agent):
-    parent = "world"
-    for depth in range(15):
-        name = str(depth).rjust(64, "x")
-        agent.must(f"TERRITORY {name} {parent}")
-        parent = name
-    for name in DEEP:
-        agent.must(f"TERRITORY {name} {parent}")
-
-
-def define_large_catalog(agent):
-    define_deep_territories(agent)
-    for name in SHALLOW:
-        agent.must(f"TERRITORY {name} world")
-    for name in LANGUAGES:
-        agent.must(f"LANGUAGE {name}")
-    for n in range(50):
-        agent.must(f"TITLE t{n}")
-
-
-# Each way to make an offer take up more room, alone and together.
-LARGE_RIGHTS = [
-    f"{','.join(SHALLOW)} {','.join(LANGUAGES[:1000])}",
-    f"world {','.join(LANGUAGES)}",
-    f"world all-{'-'.join(LANGUAGES)}",
-    f"{','.join(SHALLOW)} all",
-    f"{LARGEST_AREA} all",
-    f"world-{'-'.join(DEEP[:255])} all",
-]
-
-
-def fill_memory_with_offers():
+def use_up_a_quota():
     for rights in LARGE_RIGHTS:
         with serve(PUBLISHERS, memory="512M") as server:
             agent, ash = Client("agent"), Client("ash")
@@ -99,61 +54,6 @@ def agree_deals_under_large_scopes():
         assert peak_megabytes(server) < 256, f"it took {peak_megabytes(server)} MB"
 
 
-# The agency has no quota, and nor is there one for all of the publishers together.
-def answer_when_memory_is_full():
-    with serve(PUBLISHERS, memory="256M"):
-        agent, ash, birch = Client("agent"), Client("ash"), Client("birch")
-        agent.must("TITLE dune")
-        agent.must("REFUSAL dune birch:1h")
-        deals = []
-        for year in (2030, 2031):
-            terms = f"option:1h world all {year}-01-01 {year}-12-31 1"
-            deals.append(agent.must(f"OFFER dune ash 1h {terms}"))
-            ash.must(f"ACCEPT {deals[-1]}")
-
-        define_deep_territories(agent)
-        for rights in (f"{LARGEST_AREA} all", "world all"):
-            while (reply := agent.ask(f"OFFER dune ash 1h exclusive {rights} {YEAR} 1"))[:2] == "OK":
-                pass
-            assert reply.startswith("ERR down"), reply
-
-        birch.must(f"MATCH {deals[0]}")
-        birch.must(f"PASS {deals[1]}")
-        ash.must(f"RELEASE {deals[1]}")
-
-
-def settle_large_deals_when_memory_is_full():
-    with serve(PUBLISHERS, memory="512M"):
-        agent, ash, birch = Client("agent"), Client("ash"), Client("birch")
-        define_large_catalog(agent)
-        options = []
-        for n, rights in enumerate(LARGE_RIGHTS):
-            agent.must(f"REFUSAL t{n} birch:1h")
-            options.append(agent.must(f"OFFER t{n} ash 1h option:1h {rights} {YEAR} 1"))
-            ash.must(f"ACCEPT {options[-1]}")
-
-        small = agent.must(f"OFFER t9 ash 1h option:1h world all {YEAR} 1")
-        ash.must(f"ACCEPT {small}")
-
-        filler = f"OFFER t0 ash 1h exclusive {LARGEST_AREA} all {YEAR} 1"
-        while (reply := agent.ask(filler)).startswith("OK"):
-            pass
-        assert reply.startswith("ERR down"), reply
-
-        for n, (rights, option) in enumerate(zip(LARGE_RIGHTS, options)):
-            birch.must(f"MATCH {option}")
-            agent.must(f"EXTEND {option} 1d")
-            birch.must("ACCEPT " + agent.must(f"OFFER t{n} birch 1h exclusive {rights} {YEAR} 1"))
-            birch.must(f"RELEASE {option}")
-
-        # The agency uses up the room that's left, and then small deals still go through.
-        filler = f"OFFER t9 ash 1h exclusive {LARGEST_AREA} all {YEAR} 1"
-        made = next(n for n in itertools.count() if not agent.ask(filler).startswith("OK"))
-        assert made >= 50, made
-        agent.must(f"EXTEND {small} 1d")
-        ash.must("ACCEPT " + agent.must(f"OFFER t9 ash 1h exclusive world all {YEAR} 1"))
-
-
 # The timers take a while to work through these, so the command has to end most of them itself.
 def match_behind_overdue_options():
     data = tempfile.mkdtemp(dir=".")
@@ -171,14 +71,9 @@ def match_behind_overdue_options():
         Client("birch").must(f"MATCH {deal}")
 
 
-for check in (
+run_checks([
     take_every_connection,
-    fill_memory_with_offers,
+    use_up_a_quota,
     agree_deals_under_large_scopes,
-    answer_when_memory_is_full,
-    settle_large_deals_when_memory_is_full,
     match_behind_overdue_options,
-):
-    start = time.monotonic()
-    check()
-    print(f"{check.__name__}: {time.monotonic() - start:.1f} s")
+])

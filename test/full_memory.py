@@ -1,36 +1,89 @@
 #!/usr/bin/env python3
-# Has rivals fill the built server's memory, while an option's time is running.
+# Fills the built server's memory, while a holder's time or an option's is running.
 import itertools, tempfile, time
 from datetime import datetime, timedelta
-from harness import Client, serve
+from harness import YEAR, Client, run_checks, serve
+from setups import (
+    DOWN, LARGE_RIGHTS, LARGEST_AREA, LONG_LANGUAGES, TITLES, define, define_deep_territories,
+    define_large_catalog, fill_memory,
+)
 
 RIVALS = ["ash", "birch", "cedar"]
 PUBLISHERS = RIVALS + ["dale", "elm"]
 REST = "2028-01-01 2032-12-31 900"
-DOWN = "ERR down nothing was saved, so try again later"
 
 
 def define_catalog(agent):
-    for line in ["TITLE dune", "LANGUAGE en", "LANGUAGE fr"]:
-        agent.must(line)
-    for nesting in ["europe world", "usa world", "uk europe", "scotland uk"]:
-        agent.must(f"TERRITORY {nesting}")
+    agent.must("TITLE dune")
+    define(agent, "LANGUAGE", ["en", "fr"])
+    define(agent, "TERRITORY", ["europe world", "usa world", "uk europe", "scotland uk"])
 
 
-def fill_memory(agent):
-    languages = [str(n).rjust(64, "x") for n in range(60)]
-    for line in [f"LANGUAGE {name}" for name in languages] + [f"TITLE t{n}" for n in range(50)]:
-        agent.must(line)
+# No one publisher's quota is enough, so they take turns.
+def have_rivals_fill_memory(agent):
+    define(agent, "LANGUAGE", LONG_LANGUAGES)
+    define(agent, "TITLE", TITLES)
+    rivals = [Client(name) for name in RIVALS]
+    terms = f"exclusive usa {','.join(LONG_LANGUAGES)} {REST}"
 
-    rights = f"usa {','.join(languages)} {REST}"
-    rivals = {name: Client(name) for name in RIVALS}
-    for n, name in enumerate(itertools.cycle(RIVALS)):
-        reply = rivals[name].ask(f"OFFER t{n % 50} {name} 1h exclusive {rights}")
-        if not reply.startswith("OK"):
-            break
-        if n % 100 == 0:
-            agent.listing("TITLES")  # A client that doesn't read its notices is cut off.
-    assert reply == DOWN, reply
+    def offer(n):
+        rival = rivals[n % len(rivals)]
+        return [rival.ask(f"OFFER t{n % 50} {rival.name} 1h {terms}")]
+
+    fill_memory(agent, offer)
+
+
+# The agency has no quota. Returns how many offers it made.
+def have_agency_fill_memory(agent, title, rights):
+    offer = f"OFFER {title} ash 1h exclusive {rights} {YEAR} 1"
+    return fill_memory(agent, lambda _: [agent.ask(offer)])
+
+
+def answer_as_a_holder():
+    with serve(PUBLISHERS, memory="256M"):
+        agent, ash, birch = Client("agent"), Client("ash"), Client("birch")
+        agent.must("TITLE dune")
+        agent.must("REFUSAL dune birch:1h")
+        deals = []
+        for year in (2030, 2031):
+            terms = f"option:1h world all {year}-01-01 {year}-12-31 1"
+            deals.append(agent.must(f"OFFER dune ash 1h {terms}"))
+            ash.must(f"ACCEPT {deals[-1]}")
+
+        define_deep_territories(agent)
+        for rights in (f"{LARGEST_AREA} all", "world all"):
+            have_agency_fill_memory(agent, "dune", rights)
+
+        birch.must(f"MATCH {deals[0]}")
+        birch.must(f"PASS {deals[1]}")
+        ash.must(f"RELEASE {deals[1]}")
+
+
+def settle_large_deals():
+    with serve(PUBLISHERS, memory="512M"):
+        agent, ash, birch = Client("agent"), Client("ash"), Client("birch")
+        define_large_catalog(agent)
+        options = []
+        for n, rights in enumerate(LARGE_RIGHTS):
+            agent.must(f"REFUSAL t{n} birch:1h")
+            options.append(agent.must(f"OFFER t{n} ash 1h option:1h {rights} {YEAR} 1"))
+            ash.must(f"ACCEPT {options[-1]}")
+
+        small = agent.must(f"OFFER t9 ash 1h option:1h world all {YEAR} 1")
+        ash.must(f"ACCEPT {small}")
+
+        have_agency_fill_memory(agent, "t0", f"{LARGEST_AREA} all")
+        for n, (rights, option) in enumerate(zip(LARGE_RIGHTS, options)):
+            birch.must(f"MATCH {option}")
+            agent.must(f"EXTEND {option} 1d")
+            birch.must("ACCEPT " + agent.must(f"OFFER t{n} birch 1h exclusive {rights} {YEAR} 1"))
+            birch.must(f"RELEASE {option}")
+
+        # The agency uses up the room that's left, and then small deals still go through.
+        made = have_agency_fill_memory(agent, "t9", f"{LARGEST_AREA} all")
+        assert made >= 50, made
+        agent.must(f"EXTEND {small} 1d")
+        ash.must("ACCEPT " + agent.must(f"OFFER t9 ash 1h exclusive world all {YEAR} 1"))
 
 
 def deadline(deal_line):
@@ -47,7 +100,7 @@ def use_and_extend_an_option():
         agent.must("ACCEPT 1")
         first_deadline = deadline(dale.listing("DEALS")[0])
 
-        fill_memory(agent)
+        have_rivals_fill_memory(agent)
         agent.must("EXTEND 1 7d")
         agent.must("ACCEPT 2")
         assert agent.ask("ACCEPT 3") == DOWN
@@ -135,7 +188,7 @@ def try_writes(is_full):
         writes = prepare_writes(clients)
         time.sleep(1)  # The shortest options lapse.
         if is_full:
-            fill_memory(clients["agent"])
+            have_rivals_fill_memory(clients["agent"])
 
         # A new offer's id is left out, since it depends on how many others were saved.
         replies = [clients[name].ask(line) for name, line, _ in writes]
@@ -154,7 +207,9 @@ def compare_with_a_server_that_has_room():
             assert reply.startswith("ERR"), (name, line, reply)
 
 
-for check in (use_and_extend_an_option, compare_with_a_server_that_has_room):
-    start = time.monotonic()
-    check()
-    print(f"{check.__name__}: {time.monotonic() - start:.1f} s")
+run_checks([
+    answer_as_a_holder,
+    settle_large_deals,
+    use_and_extend_an_option,
+    compare_with_a_server_that_has_room,
+])

@@ -1,6 +1,6 @@
 # Starts the built server, and talks to it, for the scripts beside this file.
 # The test runner sets PROGRAM and PORT.
-import contextlib, os, resource, socket, subprocess, tempfile
+import contextlib, os, resource, socket, subprocess, tempfile, time
 
 PORT = int(os.environ["PORT"])
 YEAR = "2027-01-01 2027-12-31"
@@ -12,6 +12,7 @@ def token(name):
 
 class Client:
     def __init__(self, name, may_be_refused=False):
+        self.name = name
         self.socket = socket.create_connection(("127.0.0.1", PORT), timeout=60)
         self.input = self.socket.makefile()
         self.notices = 0
@@ -77,3 +78,11 @@ def serve(publishers, max_files=None, memory=None, data=None, ends_by_kill=False
 def peak_megabytes(server):
     with open(f"/proc/{server.pid}/status") as status:
         return next(int(line.split()[1]) for line in status if line.startswith("VmHWM")) >> 10
+
+
+# Calls each check with those arguments, and prints how long it took.
+def run_checks(checks, *arguments):
+    for check in checks:
+        start = time.monotonic()
+        check(*arguments)
+        print(f"{check.__name__}: {time.monotonic() - start:.1f} s")

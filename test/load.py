@@ -1,9 +1,17 @@
 #!/usr/bin/env python3
 # Runs the built server with many buyers at once, a crowded title, and the largest requests.
-import time
-from harness import YEAR, Client, serve
+from harness import YEAR, Client, run_checks, serve
+from setups import define, define_deep_territories
 
 BUYERS = [f"p{n}" for n in range(200)]
+
+# These are defined before any check, at the greatest depth and under the longest names.
+PLACES = [f"t{n}" for n in range(512)]
+WEST, EAST = ",".join(PLACES[:256]), ",".join(PLACES[256:])
+
+
+def world_without(holes):
+    return "-".join(["world"] + PLACES[:holes])
 
 
 def race_for_one_title(agent):
@@ -37,36 +45,32 @@ def crowd_a_title(agent):
     assert buyer.ask(f"OFFER crowded p1 1h exclusive world all {YEAR} 1").startswith("ERR limit")
 
 
-# Each offer names the most territories, at the greatest depth, under the longest names.
+# Returns the ids of a page of offers that each name the most territories.
+def make_the_largest_offers(buyer, title):
+    offer = f"OFFER {title} {buyer.name} 1h nonexclusive {WEST} all {YEAR} 1"
+    return [buyer.must(offer) for _ in range(100)]
+
+
 def use_the_largest_terms(agent):
     agent.must("TITLE large")
-    parent = "world"
-    for depth in range(15):
-        agent.must(f"TERRITORY {str(depth).rjust(64, 'x')} {parent}")
-        parent = str(depth).rjust(64, "x")
-    for n in range(512):
-        agent.must(f"TERRITORY t{n} {parent}")
-    west, east = (",".join(f"t{n}" for n in range(start, start + 256)) for start in (0, 256))
-
     buyer = Client("p2")
-    offers = [buyer.must(f"OFFER large p2 1h nonexclusive {west} all {YEAR} 1") for _ in range(100)]
+    offers = make_the_largest_offers(buyer, "large")
     assert len(agent.listing(f"OFFERS {int(offers[0]) - 1}")) == 100
     for offer in offers:
         agent.must(f"ACCEPT {offer}")
     assert len(agent.listing(f"DEALS {int(offers[0]) - 1}")) == 100
 
     # This misses every one of those, so all of their territories have to be compared.
-    agent.must("ACCEPT " + buyer.must(f"OFFER large p2 1h exclusive {east} all {YEAR} 1"))
+    agent.must("ACCEPT " + buyer.must(f"OFFER large p2 1h exclusive {EAST} all {YEAR} 1"))
 
 
-# One buyer has many options on those territories, each with as many holes as it may have.
+# One buyer has many options, each with as many holes as it may have.
 def compare_with_the_largest_options(agent):
     agent.must("TITLE optioned")
     buyer = Client("p3")
 
     def agree(kind, holes):
-        area = "-".join(["world"] + [f"t{n}" for n in range(holes)])
-        offer = agent.must(f"OFFER optioned p3 1h {kind} {area} all {YEAR} 1")
+        offer = agent.must(f"OFFER optioned p3 1h {kind} {world_without(holes)} all {YEAR} 1")
         return buyer.ask(f"ACCEPT {offer}")
 
     for _ in range(100):
@@ -80,52 +84,56 @@ def compare_with_the_largest_options(agent):
 
     holder = Client("p4")
     deal = holder.listing("DEALS")[-1].split()[1]
-    refusal = f"ERR conflict deal {deal} was agreed under its buyer's option"
-    assert holder.ask(f"MATCH {deal}") == refusal
+    rejection = f"ERR conflict deal {deal} was agreed under its buyer's option"
+    assert holder.ask(f"MATCH {deal}") == rejection
 
 
-# The scopes fill a line with those territories, and each deal asks every one of their holders.
+# The scopes fill a line with territories, and each deal asks every one of their holders.
 def ask_holders_with_the_largest_scopes(agent):
     agent.must("TITLE scoped")
     agent.must("LANGUAGE en")
     buyer = Client("p5")
 
-    def area(holes):
-        return "-".join(["world"] + [f"t{n}" for n in range(holes)])
-
     def agree(holes):
-        offer = agent.must(f"OFFER scoped p5 1h nonexclusive {area(holes)} all-en {YEAR} 1")
+        terms = f"nonexclusive {world_without(holes)} all-en {YEAR} 1"
+        offer = agent.must(f"OFFER scoped p5 1h {terms}")
         return buyer.ask(f"ACCEPT {offer}")
 
-    holders = [f"p{n}:1d:{area(holes)}:all-en" for n, holes in enumerate((120, 253, 254, 255))]
+    areas = [world_without(holes) for holes in (120, 253, 254, 255)]
+    holders = [f"p{n}:1d:{area}:all-en" for n, area in enumerate(areas)]
     agent.must("REFUSAL scoped " + " ".join(holders))
     assert [line.strip() for line in agent.listing("HOLDERS scoped")] == holders
     for _ in range(100):
         assert agree(255) == "OK"
 
     # This crosses just the last scope, and only at its last hole.
-    assert f"partly inside a first refusal on {area(255)} all-en;" in agree(254)
+    assert f"partly inside a first refusal on {areas[-1]} all-en;" in agree(254)
 
 
-# The option has as many territories as it may, and the scopes leave out every one of them.
+# The option has as many territories as it may, and the scopes leave out every one of them. Its
+# title is crowded with the largest deals too.
 def extend_the_largest_option(agent):
-    names = [f"t{n}" for n in range(254)]
-    for nesting in ("iberia world", "spain iberia", "portugal iberia"):
-        agent.must(f"TERRITORY {nesting}")
-    terms = f"option:1d {','.join(names)},spain,portugal all 2040-01-01 2040-12-31 1"
-    deal = Client("p6").must(f"OFFER large p6 1h {terms}")
+    agent.must("TITLE extended")
+    buyer = Client("p6")
+    for offer in make_the_largest_offers(buyer, "extended"):
+        agent.must(f"ACCEPT {offer}")
+
+    define(agent, "TERRITORY", ["iberia world", "spain iberia", "portugal iberia"])
+    terms = f"option:1d {','.join(PLACES[:254])},spain,portugal all 2040-01-01 2040-12-31 1"
+    deal = buyer.must(f"OFFER extended p6 1h {terms}")
     agent.must(f"ACCEPT {deal}")
 
-    holders = " ".join(f"p{n}:1d:world-{'-'.join(names)}-iberia:all" for n in range(3))
-    agent.must(f"REFUSAL large {holders} p3:1d:portugal:all")
+    holders = " ".join(f"p{n}:1d:{world_without(254)}-iberia:all" for n in range(3))
+    agent.must(f"REFUSAL extended {holders} p3:1d:portugal:all")
     assert "would skip a holder" in agent.ask(f"EXTEND {deal} 1d")
 
-    agent.must(f"REFUSAL large {holders}")
+    agent.must(f"REFUSAL extended {holders}")
     for days in [365] * 99 + [364]:
         agent.must(f"EXTEND {deal} {days}d")
     assert agent.ask(f"EXTEND {deal} 1d").startswith("ERR limit")
 
 
+# This comes last, to replay the notices of all the other checks.
 def replay_every_notice(agent):
     newcomer = Client("agent")
     for client in (agent, newcomer):
@@ -135,10 +143,14 @@ def replay_every_notice(agent):
 
 with serve(BUYERS):
     agent = Client("agent")
-    for check in (race_for_one_title, ask_a_long_line_of_holders, crowd_a_title,
-                  use_the_largest_terms, compare_with_the_largest_options,
-                  ask_holders_with_the_largest_scopes, extend_the_largest_option,
-                  replay_every_notice):
-        start = time.monotonic()
-        check(agent)
-        print(f"{check.__name__}: {time.monotonic() - start:.1f} s")
+    define_deep_territories(agent, PLACES)
+    run_checks([
+        race_for_one_title,
+        ask_a_long_line_of_holders,
+        crowd_a_title,
+        use_the_largest_terms,
+        compare_with_the_largest_options,
+        ask_holders_with_the_largest_scopes,
+        extend_the_largest_option,
+        replay_every_notice,
+    ], agent)

@@ -4,19 +4,8 @@ import contextlib, socket, time
 from collections import Counter
 from concurrent.futures import ThreadPoolExecutor
 from functools import partial
-from harness import PORT, YEAR, Client, serve, token
-
-TITLES = [f"t{n}" for n in range(50)]
-
-
-# Has Cedar agree deal 1, which is put to Birch.
-def ask_birch():
-    agent = Client("agent")
-    for title in ["dune"] + TITLES:
-        agent.must(f"TITLE {title}")
-    agent.must("REFUSAL dune birch:1h")
-    agent.must("ACCEPT " + Client("cedar").must(f"OFFER dune cedar 1h exclusive world all {YEAR} 1"))
-    agent.close()
+from harness import PORT, YEAR, Client, run_checks, serve, token
+from setups import LONG_LANGUAGES, TITLES, ask_birch, define
 
 
 @contextlib.contextmanager
@@ -96,13 +85,7 @@ def replay_many_notices(many):
 # Three rivals replay many notices, large ones and just a few. Each has connections that read them
 # all, that stop partway, and that keep the server waiting.
 def replay_in_every_way(many):
-    languages = [str(n).rjust(64, "x") for n in range(60)]
-    agent = Client("agent")
-    for language in languages:
-        agent.must(f"LANGUAGE {language}")
-    agent.close()
-
-    large = make_offers("dale", 2_000, f"world {','.join(languages)}")
+    large = make_offers("dale", 2_000, f"world {','.join(LONG_LANGUAGES)}")
     few = make_offers("elm", 200, "world all")
     floods = [
         partial(replay, name, notices[:size], pause)
@@ -113,9 +96,12 @@ def replay_in_every_way(many):
 
 
 with serve(["ash", "birch", "cedar", "dale", "elm"]):
-    ask_birch()
+    agent, cedar = Client("agent"), Client("cedar")
+    define(agent, "TITLE", TITLES)
+    define(agent, "LANGUAGE", LONG_LANGUAGES)
+    ask_birch(agent, cedar)
+    agent.close()
+    cedar.close()
+
     many = make_offers("ash", 50_000, "world all")
-    for check in (replay_many_notices, replay_in_every_way):
-        start = time.monotonic()
-        check(many)
-        print(f"{check.__name__}: {time.monotonic() - start:.1f} s")
+    run_checks([replay_many_notices, replay_in_every_way], many)
