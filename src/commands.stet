@@ -55,13 +55,13 @@ pub fn run(edit state: State, party: Party, command: Command, now: Moment) -> Te
   // **Holders are asked.** No turn begins without a notice, saved in the same change.
   claim if succeeds { keeps_holders_told(state, old state) }
 
-  // **An option lasts.** Until its time is up, only its holder can end it. An agent can extend it.
-  claim every id: Id, holder: Name {
+  // **An option lasts.** Until its time is up, only its publisher can end it. Agents can extend it.
+  claim every id: Id, name: Name {
     if succeeds
         and deal_in(old state, id) is some(option)
-        and option.is_option_of(holder)
+        and option.is_option_of(name)
         and not option.is_overdue(now)
-        and party != :publisher(holder) {
+        and party != :publisher(name) {
       deal_in(state, id) == option
         or (party is :agency
           and command is :extend(extended, period)

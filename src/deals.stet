@@ -28,8 +28,8 @@ pub fn Stage.word(self) -> Str {
   }
 }
 
-// All that one party may know of how a deal stands. Notices, listings and refusals are made from
-// this, and not from the deal's stage.
+// All that one party may know of how a deal stands. Notices, listings and rejections are made
+// from this, and not from the deal's stage.
 pub type Standing =
   | shown(stage: Stage, publisher: Name)  // For the agency, and whoever is asked or has the deal.
   | replaced

@@ -54,7 +54,7 @@ test "a buyer who holds first refusal waits only for the holders ahead of it" {
   expect desk.heard("cedar", 2) == ["waiting", "granted"]
 }
 
-test "a deal holds its rights against everyone while the holders are asked" {
+test "a waiting deal keeps out an exclusive one on the same rights, even its own buyer's" {
   var desk = Desk.with_holders()
   expect desk.agree("ash", "{each("exclusive", "option:9d")} usa en {term} 1") == "OK"
   expect desk.agree(each("ash", "birch", "dale"), "exclusive usa en {term} 2")

@@ -212,8 +212,8 @@ fn add_deal(edit state: State, id: Id, deal: Deal, now: Moment) -> Deal {
 pub type Response = match_terms | pass | release
 
 pub fn respond(edit state: State, by: Party, id: Id, response: Response, now: Moment) {
-  // **Responses.** Only the holder in turn matches or passes, and only an option's holder releases
-  // it. Just that step is saved, and a pass or a release is never refused.
+  // **Responses.** Only the holder in turn matches or passes, and only an option's publisher
+  // releases it. Just that step is saved, and a pass or a release is never refused.
   claim if succeeds { has_responded(state, old state, by, id, response, now) }
   claim if response is not :match_terms and deal_in(old state, id) is some(saved) {
     succeeds == may_respond(by, response, saved, now)
@@ -262,7 +262,7 @@ pub fn extend(edit state: State, id: Id, period: Period, now: Moment) {
   after = state.register.extend(id, period, now)
 
   // Like a renewal, this would take time from holders who never gave it up. It comes last, since
-  // any other refusal is reported first.
+  // any other rejection is reported first.
   ranking = state.refusals.holders(after.title)
   if not turns_for(ranking, after.licensee(), after.terms.rights).is_empty() {
     fail Rejection.skips_holder(id)

@@ -1,5 +1,5 @@
-// Plays random negotiations against a model that's written from the spec and NOTES.md. The model
-// lists every cell that a deal covers, and shares no code with the server.
+// Plays random negotiations against a model that's written from SPEC.md, README.md and NOTES.md.
+// The model lists every cell that a deal covers, and shares no code with the server.
 import random
 import time
 import ./desk { Desk }
@@ -279,7 +279,7 @@ fn play_move(edit rng: random.Rng, edit model: Model, edit real: Desk) -> Text? 
   if who != "agent" and not is_allowed {
     expect firms.all(rival => not reply.contains(rival))
 
-    // A deal's status in a refusal is the one in the last notice about it.
+    // A deal's status in a rejection is the one in the last notice about it.
     about = if verb == "ACCEPT" {
       model.answerable(who, offer)?.amends
     } else if verb is "AMEND" | "RELEASE" {
@@ -316,13 +316,13 @@ fn expect_same_deals(model: Model, edit real: Desk) {
   listed = real.send("agent", "DEALS")
   expect listed.lines().size == 1 + model.deals.size
   for id, deal in model.deals {
-    holder = if deal.status == "replaced" { "-" } else { deal.line[0] }
+    firm = if deal.status == "replaced" { "-" } else { deal.line[0] }
     has_deadline = deal.status is "asking" | "reserved"
     deadline = if has_deadline { time.format_ms(Moment.epoch() + 1h * deal.ends) } else { "-" }
-    expect listed.contains("deal {id} {deal.status} {holder} {deadline} ")
+    expect listed.contains("deal {id} {deal.status} {firm} {deadline} ")
 
     // Whoever is being asked, or has got the deal, has been told so.
-    if deal.status != "replaced" { expect real.heard(holder, id).last() == deal.status }
+    if deal.status != "replaced" { expect real.heard(firm, id).last() == deal.status }
   }
 }
 

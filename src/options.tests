@@ -156,7 +156,7 @@ test "a conflict with another deal is reported before the buyer's option" {
     == "ERR conflict deal 2 is granted and covers usa in en on 2028-01-01"
 }
 
-test "an option that was won by matching limits its holder too, on that title alone" {
+test "an option that was won by matching limits its publisher too, on that title alone" {
   var desk = Desk.with_holders()
   expect desk.agree("ash", "option:9d usa en {term} 1") == "OK"
   desk.must("birch", "PASS 1")

@@ -54,20 +54,20 @@ spec fn own_offer(state: State, id: Id, party: Party) -> Offer? {
   if offer_in(state, id) is some(offer) and offer.is_known_to(party) { offer } else { none }
 }
 
-// ## Refusals
+// ## Rejections
 
-fn refusal(edit state: State, viewer: Name, command: Command, now: Moment) -> Rejection? {
+fn rejection(edit state: State, viewer: Name, command: Command, now: Moment) -> Rejection? {
   _ = commands.run(edit state, :publisher(viewer), command, now) catch reason { return reason }
   none
 }
 
-// **Refusals.** A command that's refused in one world is refused in the same words in the other.
+// **Rejections.** A command that's refused in one world is refused in the same words in the other.
 // - A conflict is left out. `commands.run` claims that it gives just a deal's id, its stage and a
 //   use that the caller asked for, or else the id of the buyer's own option, or a scope that the
 //   offer lies partly inside. To the holder in turn, it may instead say that the deal was agreed
 //   under an option.
 // - So is the quota, whose count of the publisher's own offers is only tested.
-pub fn refusal_hides_rivals(
+pub fn rejection_hides_rivals(
   edit a: State,
   edit b: State,
   viewer: Name,
@@ -79,8 +79,8 @@ pub fn refusal_hides_rivals(
     and b.has_true_amendments()
   claim result
 
-  in_a = refusal(edit a, viewer, command, now)
-  in_b = refusal(edit b, viewer, command, now)
+  in_a = rejection(edit a, viewer, command, now)
+  in_b = rejection(edit b, viewer, command, now)
   prove if in_a is some(reason) {
     commands.explains(old a, reason, :publisher(viewer), command, now)
   }

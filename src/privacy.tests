@@ -2,7 +2,7 @@
 import ./desk { Desk, term }
 import ./replies { forbidden, out_of_turn }
 
-// Returns the refusal that a party gets for each thing that it could ask about deal 1.
+// Returns the rejection that a party gets for each thing that it could ask about deal 1.
 fn Desk.probe(edit self, who: Str) -> List<Text> {
   lines: [Str] = ["RELEASE 1", "AMEND 1 1h exclusive usa en {term} 1", "MATCH 1", "PASS 1"]
   var replies = List<Text>()

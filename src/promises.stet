@@ -1,5 +1,5 @@
 // The terms in which negotiation.stet and commands.stet say what each command does. None of this
-// runs. It calls the code only to name the words in a notice or a refusal.
+// runs. It calls the code only to name the words in a notice or a rejection.
 //
 // The timers may be behind, so what a command may do goes by each deal as it stands at that moment,
 // and not as it was last saved.
@@ -141,34 +141,34 @@ spec fn is_unopposed(state: State, offer: Offer, now: Moment) -> Bool {
   }
 }
 
-spec fn is_live_option(saved: Deal, holder: Name, title: Name, now: Moment) -> Bool {
-  saved.title == title and saved.as_of(now).is_option_of(holder)
+spec fn is_live_option(saved: Deal, publisher: Name, title: Name, now: Moment) -> Bool {
+  saved.title == title and saved.as_of(now).is_option_of(publisher)
 }
 
 spec fn overlaps_option(
   state: State,
-  holder: Name,
+  publisher: Name,
   title: Name,
   wanted: Terms,
   now: Moment,
 ) -> Bool {
   any id: Id {
     deal_in(state, id) is some(option)
-      and is_live_option(option, holder, title, now)
+      and is_live_option(option, publisher, title, now)
       and option.terms.rights.overlap(wanted.rights)
   }
 }
 
 spec fn is_inside_option(
   state: State,
-  holder: Name,
+  publisher: Name,
   title: Name,
   wanted: Terms,
   now: Moment,
 ) -> Bool {
   any id: Id {
     deal_in(state, id) is some(option)
-      and is_live_option(option, holder, title, now)
+      and is_live_option(option, publisher, title, now)
       and wanted.rights.lie_inside(option.terms.rights)
   }
 }
@@ -408,8 +408,8 @@ pub spec fn keeps_holders_told(state: State, was: State) -> Bool {
 
 pub proof fn starts_with_nobody_to_tell() { claim has_told_holders(State {}) }
 
-// ## Refusals
-// These say what each refusal is made from. privacy.stet goes on to prove that it hides rivals.
+// ## Rejections
+// These say what each rejection is made from. privacy.stet goes on to prove that it hides rivals.
 
 pub spec fn known_deal(state: State, party: Party, id: Id) -> Deal? {
   if deal_in(state, id) is some(deal) and deal.is_known_to(party) { deal } else { none }

@@ -1,4 +1,5 @@
-// Who holds first refusal on each title, and which of them are asked about a deal.
+// Who holds first refusal on each title, and which of them are asked about a deal. "Refusal" means
+// only that. A request that's turned down gets a Rejection.
 import server/store
 import ./names { Name }
 import ./rejection { Rejection }

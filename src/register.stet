@@ -109,12 +109,12 @@ pub proof fn nothing_is_sold_twice(register: Register, a: Id, b: Id, use: Use) {
 }
 
 // **Options reserve.** No rival has a grant or an option on anything that a live option covers.
-pub proof fn options_keep_rivals_out(register: Register, a: Id, b: Id, holder: Name, use: Use) {
+pub proof fn options_keep_rivals_out(register: Register, a: Id, b: Id, name: Name, use: Use) {
   require register.is_sound()
 
   claim if register.rows.row(a) is some(mine) and register.rows.row(b) is some(other) {
-    if mine.is_option_of(holder) and other.stage is :granted | :reserved(_) {
-      other.is_with(holder) or not both_cover(mine, other, use)
+    if mine.is_option_of(name) and other.stage is :granted | :reserved(_) {
+      other.is_with(name) or not both_cover(mine, other, use)
     }
   }
 }

@@ -81,7 +81,7 @@ test "`m` in a period is minutes" {
   expect desk.send("ash", "DEALS").starts_with("OK 1\ndeal 1 reserved ash 1970-01-01T00:06:00.000Z")
 }
 
-test "an option's holder can buy the rights or extend it, but nobody can reserve what's granted" {
+test "an option's publisher can renew it or buy the rights, but nobody can reserve what's granted" {
   var desk = Desk.new()
   expect desk.agree("ash", "option:30d europe en {term} 1") == "OK"
   expect desk.agree("ash", "option:60d europe en {term} 1") == "OK"
@@ -91,7 +91,7 @@ test "an option's holder can buy the rights or extend it, but nobody can reserve
   expect desk.agree("birch", "option:1d france en {term} 1").starts_with("ERR conflict deal 3")
 }
 
-test "only its holder can release an option, and a grant can't be released" {
+test "only its publisher can release an option, and a grant can't be released" {
   var desk = Desk.new()
   expect desk.agree("ash", "option:30d usa en {term} 1") == "OK"
   expect desk.send("agent", "RELEASE 1") == forbidden

@@ -64,8 +64,8 @@ pub fn handle_connection(edit connection: listener.Connection, accounts: Account
   })
 
   if served is none {
-    refusal = Rejection.limit("a publisher has {publisher_connections.max_per_key} connections")
-    connection.send("ERR {refusal.explain()}\n")
+    reason = Rejection.limit("a publisher has {publisher_connections.max_per_key} connections")
+    connection.send("ERR {reason.explain()}\n")
   }
 }
 
