@@ -1,201 +1,144 @@
 # Territory option negotiation server
-A TCP server where publishers negotiate book rights with a literary agency. The two sides trade offers and counteroffers for grants and options. A deal that conflicts with another is refused, and those who hold first refusal on its rights are asked in order before a deal goes through. NOTES.md has the rules, and the choices made where SPEC.md is silent.
+A literary agency runs this TCP server to license its books. Agents and publishers trade offers and counteroffers for the rights to a title in some territories and languages, between two dates. An accepted offer becomes a *deal*, and the publisher who agreed it is its *buyer*.
+
+- A **grant** is a deal that licenses the rights, and it's never changed or ended. An exclusive grant can't overlap any other grant.
+- An **option** is a deal that reserves the rights for one publisher until a deadline. While it's *live*, that publisher can agree a grant of them, and no rival can.
+- **First refusal** is a publisher's right to be asked before a deal goes to someone else. Such a publisher is a *holder*. The holders are asked one at a time, and each has a limited time to *match* the deal, which takes it on the same terms, or to *pass*. If nobody matches, the buyer gets it.
 
 ## Running it
+Build the server and start it on an empty folder.
+
     stet build
-    AGENTS=ann:agent-0123456789abcdef \
-    PUBLISHERS=ash:ash-0123456789abcdef,birch:birch-0123456789abcdef \
-    DATA=data tmp/main --listen 127.0.0.1:9000
+    export AGENTS=ann:agent-0123456789abcdef
+    export PUBLISHERS=ash:ash-0123456789abcdef,birch:birch-0123456789abcdef
+    DATA=$(mktemp -d) tmp/main --listen 127.0.0.1:9000
 
-AGENTS and PUBLISHERS list `name:token` pairs, and are read at startup. Use random tokens of 16 bytes or more. All agents act for the agency. There's no TLS, so put a TLS proxy in front of the server on a network that you don't trust.
+AGENTS and PUBLISHERS list `name:token` pairs, and are read at startup. All agents act for the agency. For real use, choose random tokens of 16 bytes or more and a lasting folder for DATA. There's no TLS, so put a TLS proxy in front of the server on a network that you don't trust.
 
-Connect with any line-based client. Here Ash agrees a deal, and Birch, who holds first refusal, takes it. Notices are left out, except the one that asks Birch.
+The protocol is lines of text, so bash can be the client. Paste this into bash in a second terminal. Ash agrees a deal, Birch holds first refusal and takes it, and Ash then can't get an option on the same rights. Each comment gives the reply.
 
-    agent> HELLO agent-0123456789abcdef
-           OK agent
-    agent> TITLE dune
-           OK
-    agent> LANGUAGE en
-           OK
-    agent> TERRITORY europe world
-           OK
-    agent> TERRITORY france europe
-           OK
-    agent> TERRITORY spain europe
-           OK
-    agent> REFUSAL dune birch:48h
-           OK
-    ash>   HELLO ash-0123456789abcdef
-           OK publisher ash
-    ash>   OFFER dune ash 7d exclusive europe-france-spain en 2027-06-01 2032-05-31 40000
-           OK 1
-    agent> COUNTER 1 7d exclusive europe-france-spain en 2027-06-01 2032-05-31 50000
-           OK 2
-    ash>   ACCEPT 2
-           OK
-    birch> HELLO birch-0123456789abcdef
-           OK publisher birch
-           * 1 deal 2 asking birch 2027-01-08T09:00:00.000Z dune exclusive europe-france-spain en 2027-06-01 2032-05-31 50000
-    birch> MATCH 2
-           OK
-    ash>   OFFER dune ash 7d option:30d world all 2030-01-01 2039-12-31 900
-           OK 3
-    agent> ACCEPT 3
-           ERR conflict deal 2 is granted and covers europe in en on 2030-01-01
+    # Signs in, sends one request, and prints the first line of the reply.
+    ask() (
+      exec 3<> /dev/tcp/127.0.0.1/9000
+      printf 'HELLO %s-0123456789abcdef\n%s\n' "$1" "${*:2}" >&3
+      grep -v -m 2 '^\* ' <&3 | tail -n 1
+    )
+    ask agent TITLE dune               # OK
+    ask agent LANGUAGE en              # OK
+    ask agent TERRITORY europe world   # OK
+    ask agent TERRITORY france europe  # OK
+    ask agent REFUSAL dune birch:48h   # OK
+    ask ash OFFER dune ash 7d exclusive europe-france en 2028-01-01 2032-12-31 40000  # OK 1
+    ask agent COUNTER 1 7d exclusive europe-france en 2028-01-01 2032-12-31 50000     # OK 2
+    ask ash ACCEPT 2                   # OK
+    ask birch MATCH 2                  # OK
+    ask ash OFFER dune ash 7d option:30d world all 2030-01-01 2039-12-31 900          # OK 3
+    ask agent ACCEPT 3  # ERR conflict deal 2 is granted and covers europe in en on 2030-01-01
+
+A real client stays connected and reads the notices that `ask` skips. That's how Birch learns that it's being asked.
 
 ## The protocol
-A request is one line of words. Its reply is `OK …` or `ERR word explanation`, and a listing is `OK n` followed by n lines. A write is confirmed only once it's on disk.
+A request is one line of words. Its reply is `OK …` or `ERR word explanation`, and a listing is `OK n` followed by n lines. A write is confirmed only once it's on disk. NOTES.md has the finer rules.
 
 | Request | Who | What it does |
 |-|-|-|
-| `HELLO token [last-notice]` | anyone | Has to come first. If it's refused, the connection is closed |
+| `HELLO token [last-notice]` | anyone | Has to come first. If it's rejected, the connection is closed |
 | `TITLE name`, `LANGUAGE name` | agents | Defines one, for good |
 | `TERRITORY name parent` | agents | The same. Each lies inside one parent, and `world` is the top |
-| `REFUSAL title publisher:period …` | agents | Sets the holders in order of priority, and the time that each gets. A holder written `publisher:period:territories:languages` has just that scope. `REFUSAL title none` clears them |
+| `REFUSAL title publisher:period …` | agents | Sets the holders in order of priority, and the time that each gets. `REFUSAL title none` clears them |
 | `OFFER title publisher period TERMS` | either side | Makes an offer that's open for that period, and returns its id. A publisher gives its own name |
 | `COUNTER offer period TERMS` | its recipient | Closes the offer, and makes a new one |
 | `ACCEPT offer`, `DECLINE offer` | its recipient | An accepted offer becomes a deal with the same id |
 | `WITHDRAW offer` | its sender | Closes it |
 | `MATCH deal`, `PASS deal` | the holder being asked | Takes the deal on its terms, or lets it go on |
-| `AMEND deal period TERMS` | agents or the buyer | Offers new terms while the holders are being asked. If those are accepted before the deal is settled, a new deal replaces it, and the asking starts again |
-| `RELEASE deal` | an option's holder | Ends the option early |
+| `AMEND deal period TERMS` | agents or the buyer | Offers new terms while the holders are being asked. If those are accepted in that time, a new deal replaces it, and the asking starts again |
+| `RELEASE deal` | an option's publisher | Ends the option early |
 | `EXTEND deal period` | agents | Adds the period to a live option's deadline |
 | `TITLES`, `LANGUAGES`, `TERRITORIES`, `OFFERS`, `DEALS` | anyone | Lists up to 100. For more, add the last name or id. A publisher gets only its own open offers and its own deals |
 | `SHOW offer` | either side | Lists one offer, open or not |
-| `HOLDERS title` | agents | Lists the holders in the same form, leaving out `world:all` |
+| `HOLDERS title` | agents | Lists the holders as `REFUSAL` takes them, leaving out `world:all` |
 
+### Terms
 TERMS is `kind territories languages first-day last-day price`.
-- The kind is `exclusive`, `nonexclusive` or `option:period`. An option's time starts when it goes to its holder, who then buys the rights by an ordinary offer.
-- In the territories, `-` leaves one out and `,` adds another, as in `europe-france-spain,usa` or `world-europe,france`. No two comma-separated parts may overlap, so `europe-france,spain` is `malformed`, and the reply names a territory that's covered twice.
-- The languages are a list such as `en,fr`, or `all`, or all but some, as in `all-en-fr`, which can't be mixed with commas. Both forms of `all` include the languages that are defined later, so any two of them overlap, and a conflict between them gives the language as `all`. A language that's listed twice, or left out twice, is `malformed`.
+- The kind is `exclusive`, `nonexclusive` or `option:period`. An option's time starts when it goes to its publisher.
+- In the territories, `-` leaves one out and `,` adds another, as in `europe-france-spain,usa`. Parts can't overlap, so `europe-france,spain` is `malformed`, and the reply names a territory that's covered twice.
+- The languages are a list such as `en,fr`, or `all`, or all but some, as in `all-en-fr`, which takes no commas. None may be named twice. Both forms of `all` include languages that are defined later, so any two of them overlap, and their conflict gives the language as `all`.
 - Both days are included, and the price is a whole number in the agency's own unit.
 
-A name is 1 to 64 of `a-z`, `0-9` and `_`. A period is written like `90m`, `48h` or `30d`, and is from a second to 100 years. **`m` means minutes, and never months,** so `option:6m` lasts six minutes. Write months in days, as in `option:180d` or `option:1y180d`. A period that gives both years and minutes, such as `1y6m`, is `malformed`.
+A name is 1 to 64 of `a-z`, `0-9` and `_`. A period is written like `90m`, `48h` or `1y180d`, and is from a second to 100 years. **`m` means minutes, and never months,** and a period with both years and minutes is `malformed`.
 
-### Defining territories
-**Define a region before what's inside it,** since a territory never moves. The server knows no geography, so a region that's defined later counts as separate land. If `usa` is already inside `world`, then a new `north_america` doesn't include it, and each can be sold exclusively to a different publisher. Write a later grouping as a list, such as `usa,canada`. `TERRITORY usa north_america` gets:
+**Define a region before what's inside it.** A territory never moves, and trying to move one gets `ERR exists` with its real parent. If `usa` is already inside `world`, a new `north_america` is separate land that can be sold to someone else, so write such a grouping as a list, like `usa,canada`.
 
-    ERR exists usa stays directly inside world and can't be moved
+### Conflicts
+Two deals overlap if they share a title, a territory, a language and a day. `ACCEPT` gets `ERR conflict` if the offer overlaps a grant, a live option or a deal whose holders are being asked, unless both are non-exclusive or that's the buyer's own live option. The reply names that deal, and a territory, a language and a day that both cover. After any conflict, the offer stays open.
 
-### Scopes
+### First refusal
+A holder has the whole title, unless it's written `publisher:period:territories:languages` to give it a *scope*, which covers every day and every kind of deal. **A holder is listed once, and so has one scope on a title.**
+
     REFUSAL dune birch:2d:world:fr cedar:2d:europe-france,usa:en,de dale:2d
 
-A scope's territories and languages are written as a deal's are, with the same limits. It covers every day and every kind of deal, and a holder without one has the whole title. A deal touches a scope if they share a territory and a language at once. Only the holders whose scopes it touches are asked, in order, and to any other the deal is `missing`. The buyer is never asked, and its own rank keeps out the holders behind it only if the deal lies wholly inside its own scope.
+A deal is put to the holders whose scopes share a territory and a language with it at once, and to any other it's `missing`. The buyer is never asked, and it keeps out the holders ranked behind it only if the deal lies wholly inside its own scope. **A holder who's taken out of PUBLISHERS is still asked,** though it can't sign in, so the deal waits for its whole period.
 
-A match takes the whole deal at one price. So a deal can't lie partly inside the scope of a holder who would be asked, or partly inside its buyer's own if a holder behind the buyer would be asked. Unless there's another conflict to report, the offer stays open and `ACCEPT` gets the highest-ranked such scope:
+A match takes the whole deal at one price. So a deal can't lie partly inside the scope of a holder who would be asked, or partly inside its buyer's own if a holder behind the buyer would be asked. If there's no other conflict, `ACCEPT` gets one that gives the highest-ranked such scope, and the buyer can offer for that part separately.
 
-    ERR conflict the offer lies partly inside a first refusal on world fr; offer for that part separately
+### Options
+An option's publisher buys the rights by an ordinary offer. If a deal or an amendment overlaps a live option of its buyer's and has a holder to ask, it has to be a grant that lies wholly inside one such option. Otherwise, if no other deal is in the way, `ACCEPT` gets a conflict that names the option, and says that the offer would renew it or reaches beyond it.
 
-Here the buyer could offer for `world fr`, and for `world all-fr`. A grant that's wholly inside one of its buyer's live options is never refused in this way, since nobody can match it.
+A grant that's inside its buyer's live option when it's accepted can never be matched, even once the option has ended, and so it may lie partly inside a scope. Its holders are still asked in order, each with its full time, but `MATCH` gets a conflict. An amendment is judged afresh when it's accepted.
 
-### Extending an option
-`EXTEND` counts from the option's deadline, and can be repeated. The deal keeps its id, its publisher and its terms as they were agreed, such as `option:30d`. The agency and that publisher each get one `deal` notice with the new deadline.
-
-It's refused, in this order, as `forbidden` for a publisher, `missing` if there's no such deal, `closed` if it isn't a live option at the time of the request, and `limit` if the new deadline would be over 100 years (36,500 days) from now.
-
-After those, it's refused if a renewal of the option would have a holder to ask, going by the title's holders at that time. A holder who passed on an option gave up only the time that it was asked about:
-
-    ERR conflict deal 1 is subject to first refusal and an extension would skip a holder; its publisher can release it and offer again
+`EXTEND` counts from the option's deadline, and can be repeated. The deal keeps its id and its terms, and the agency and its publisher each get one notice. It's rejected, in this order, as:
+1. `forbidden` for a publisher, or `missing` if there's no such deal.
+2. `closed` if the deal isn't a live option at the time of the request.
+3. `limit` if the new deadline would be over 100 years (36,500 days) from now.
+4. `conflict` if a new deal for the same rights and publisher would have a holder to ask. That goes by the holders of that moment, including any who passed on the option.
 
 ### Notices
-Between replies, the server sends `* number …` when one of your offers or deals changes. Notices are saved, and numbered from 1 for each publisher and for the agency. HELLO sends all of those after `last-notice`, which is 0 by default. Notices and listings have these lines:
+Between replies, the server sends `* number …` when one of your offers or deals changes. Notices are saved, and numbered from 1 for each publisher and for the agency. `HELLO` replays those after `last-notice`, which is 0 by default. Notices and listings have these lines, with `-` for a field that doesn't apply:
 
     offer id open|countered|accepted|declined|withdrawn|expired to|from publisher deadline new|amends:deal title TERMS
     deal id status publisher deadline title TERMS
 
-The notice that an offer has closed stops after its status. A deal's status is `asking` (that holder is being asked), `granted`, `reserved` (a live option), `lapsed`, `released` or `replaced`. While someone else is being asked or has the deal, its buyer sees `waiting` or `lost`, and a holder whose turn is over sees `passed`. A field that doesn't apply is `-`.
+The notice that an offer has closed stops after its status. A deal's status is `asking` (that holder is being asked), `granted`, `reserved` (a live option), `lapsed`, `released` or `replaced`. While someone else is being asked or has the deal, its buyer sees `waiting` or `lost`, and a holder whose turn is over sees `passed`.
 
-### Rejections and limits
-The word after `ERR` is `unknown`, `malformed`, `denied`, `missing` (or not yours to see), `exists`, `forbidden`, `closed`, `turn`, `conflict`, `limit` or `down`, and then nothing has changed. `closed` is followed by the status that you're shown for that offer or deal. A conflict with another deal names it, and a territory, a language and a day that both cover. After `ERR unsure`, or no reply, a write may have been saved, so read your notices or a listing before you repeat it.
+### Rejections
+The word after `ERR` is `unknown`, `malformed`, `denied`, `missing` (or not yours to see), `exists`, `forbidden`, `closed`, `turn`, `conflict`, `limit` or `down`, and then nothing has changed. `closed` is followed by the status that you're shown. After `ERR unsure`, or no reply, a write may have been saved, so read your notices or a listing before you repeat it. The conflicts are worded like this:
 
-A deal that has a holder to ask, and overlaps a live option of its own buyer, has to lie wholly inside one of that buyer's live options. If it doesn't, and no other deal is in the way, the offer stays open and `ACCEPT` gets:
-
+    ERR conflict deal 2 is granted and covers europe in en on 2030-01-01
+    ERR conflict the offer lies partly inside a first refusal on world fr; offer for that part separately
     ERR conflict deal 1 is the buyer's option and the offer reaches beyond it; the buyer can offer for the rest separately or release the option
-
-It also has to be a grant. An option that lies inside the buyer's live one would renew it, whatever its period, and is refused in the same way:
-
     ERR conflict deal 1 is the buyer's option and the offer would renew it; the buyer can release it first
-
-A grant that lies inside one when it's accepted can never be matched, even if the option then lapses or is released. Its holders are still asked in order, each with its full time, and can pass. `MATCH` from the holder being asked changes nothing, and gets:
-
     ERR conflict deal 2 was agreed under its buyer's option
+    ERR conflict deal 1 is subject to first refusal and an extension would skip a holder; its publisher can release it and offer again
 
-A line may have 4,096 bytes, a deal or a scope may name 256 territories, and territories nest 16 deep. A publisher may have 32 connections open, and a further `HELLO` gets `ERR limit`. The server sends `BYE …` and closes the connection if a line is too long or it's full.
+## Limits
+**Sizes.** A line may have 4,096 bytes, a deal or a scope may name 256 territories, and territories nest 16 deep. A publisher may have 32 connections, and a further `HELLO` gets `ERR limit`. The server sends `BYE …` and hangs up if a line is too long or it's full.
 
-Replays take turns with each other and with everyone's requests, so they get slower as more run at once, and don't keep a rival from signing in or matching. Two floods can still get in a holder's way:
-- **Connections.** Nothing limits how fast they're opened, with or without a token. If they come faster than the server can take them, a newcomer may wait or get `BYE the server is full`, so limit each address's rate in front of it.
-- **Costly requests.** Writes run one at a time, and a refused `ACCEPT` can be repeated. Beside 100 deals of 256 territories on its title, one takes 0.4 s, and 31 connections that repeat it delay a `MATCH` by 11 s. That grows with the number of such deals, so give holders hours and not seconds.
+**Quotas.** Nothing is deleted, and all of the data is held in memory. So each publisher may only ever make 1,000 offers on a title, and 100 MB of them in all, which is about 60,000 ordinary ones. Counteroffers and amendments count. Past its quota, a publisher can still accept and match. One publisher's quota fits in 512 MB, and the agency has none.
 
-Nothing is ever deleted, and all of the data is held in memory as well as on disk. So each publisher has a quota, for good: 1,000 offers on each title, and 100 MB of offers in all, which is about 60,000 ordinary ones. Counteroffers and amendments count. Past its quota, a publisher can still accept the agency's offers, and match. A server with 512 MB of memory has room for any one publisher to use all of its quota. The agency has none.
-
-Memory counts as full just under 70% of its limit (STET_MEMORY, or else the machine's), including the notices that open offers and running deals have yet to get. These then still work by their usual rules, and other writes get `ERR down`:
+**Memory** counts as full just under 70% of its limit (STET_MEMORY, or else the machine's), including room for the notices still to come. Writes then get `ERR down`, except for these:
 - `MATCH`, `PASS`, `RELEASE` and `EXTEND`.
-- An agent's `OFFER` of a grant that lies wholly inside one of that publisher's live options.
-- Either side's `ACCEPT` of such a grant.
+- An agent's `OFFER`, or either side's `ACCEPT`, of a grant that lies wholly inside one of its buyer's live options.
 
-Those have the next 5% of the limit, which a publisher can't use up without the agency. In 512 MB that's tens of thousands of ordinary ones, or about 80 of the largest. Beyond it only small ones work, such as for a few territories and languages, and at last none do. An earlier release may have left the data that full, so raise STET_MEMORY once writes get `ERR down`.
+Those have the next 5%, which a publisher can't use up without the agency. In 512 MB that's tens of thousands of ordinary ones, or about 80 of the largest. After that only small ones work, and at last none do, so raise STET_MEMORY once writes get `ERR down`.
+
+**Floods.** Replays take turns with other work, but two floods can delay a holder. Nothing limits how fast connections are opened, so limit each address's rate in front of the server. And writes run one at a time: beside 100 of the largest deals on a title, 31 connections that repeat a rejected `ACCEPT` delay a `MATCH` by 11 s, and by more with more deals. So give holders hours and not seconds.
+
+**Backups.** After a restore from a backup, an id or a notice's number can be used again for something else. Have clients replay their notices from the start before they act on an id.
 
 ## What's proved
-Apart from the one about repeats, the proofs start from a request that has been parsed, or a timer that has fired, and end at the change that's handed to the store. So a request that "succeeds" below can still get `ERR down` if memory is full or the disk fails, and deadlines run on meanwhile. The proofs say who may be sent a notice or a listing's line, and what it can't give away. That it shows the right status, publisher, deadline and terms is only tested.
+Apart from the one about repeats, the proofs run from a parsed request, or a timer that has fired, to the change that's handed to the store, so a valid request can still get `ERR down`. They trust the store's tables, cover data that these rules built up from empty, and say nothing of a request that panics, which saves nothing. Each goes by the time of the request, even if a timer is late.
 
-They take the store's tables to work as documented, and cover data that was built up from empty by these rules. They say nothing of a request that panics, which saves nothing. The claims define for themselves what rights cover, who an offer is to and who has a deal, and don't call the code for those.
-
-Below, a holder is a publisher with first refusal. Each rule goes by the time of the request, even if a timer is late. So a request about a deal may also end any turns and options on its title whose time is up.
-
-**Rights**
-- After any change, no exclusive grant shares a title, a place, a language and a day with another grant, and no live option shares those with a rival's grant or live option. That includes territories and languages that are defined later. The search for an overlap is exact: it misses none, and invents none.
-- No offer, counteroffer, amendment or scope that's read from a request covers a place twice, or lists or leaves out a language twice.
-- A grant is never changed or removed. Until an option's time is up, only the publisher who has it can end it.
-- No rival's deal can block a grant that lies inside its buyer's live option. `ACCEPT` gets a conflict only if the buyer has already bought, or agreed to buy, some of the same rights.
-- No holder ever gets a deal that was accepted inside its buyer's live option, however long the holders take and whatever becomes of the option. An amendment is a new deal, so it's safe only if it too is accepted inside a live option. A deal that an earlier release left waiting has no such protection.
-
-**Offers**
-- `ACCEPT` succeeds exactly when all of these hold:
-  - The caller is the offer's recipient, and the offer is open and in time.
-  - Any deal that it amends is still being put to its holders.
-  - It overlaps no grant, live option or other deal that's being put to its holders, unless both are non-exclusive or that's the buyer's own live option.
-  - If there's a holder to ask, it doesn't reach beyond or renew its buyer's option.
-  - It doesn't have to be split at a scope's edge (see Scopes).
-- A refusal at a scope's edge gives the highest-ranked such scope, and comes only when no other deal is in the way.
-- Every deal comes from an offer that was accepted in time, and has just its terms.
-- `COUNTER` closes the offer that it answers, and opens one with the new terms in the other direction. `OFFER`, `AMEND`, `DECLINE` and `WITHDRAW` each do just what the table above says. Only a publisher's quota refuses a valid one. Counting toward the quota is only tested.
-- An offer's terms never change, and nor does anything about one that has closed.
-
-**Extensions**
-- `EXTEND` succeeds exactly when an agent sends it, the option is live at the time of the request, the new deadline is within 36,500 days, and a renewal would have no holder to ask. Its refusals come in the order given above.
-- It adds just that period to that deadline. A notice to the option's publisher is saved in the same change.
-- Only an agent moves an option's deadline, and only to a later one. An option that has lapsed or been released never changes again.
-- No option is extended over a right on which someone else then has first refusal, unless the option's publisher has it too and ranks ahead.
-
-**First refusal**
-- Only an agent's `REFUSAL` changes a title's holders, and it changes just that title's. No timer or other request does, and only timers and requests change anything.
-- A new deal is put to the holders whose scopes it touches, in order. Its buyer isn't asked, and nor is anyone behind a buyer whose own scope has all of it. Accepting an amendment starts the asking again, and ends the old deal, which is always the same buyer's.
-- Each place and language in a new deal is put to just the holders who have first refusal on it, in order, stopping at the buyer if it's one of them. So a match gives a holder nothing that was outside its scope at acceptance. A grant under its buyer's option is put to all of those too, and may also be put to holders of its other parts, but nobody can match it.
-- `MATCH`, `PASS`, `RELEASE` and the timers each move just their own deal on by one step. A pass or a timeout moves on by exactly one holder, who gets its whole time, and the buyer gets the deal only after the last.
-- Until a turn's time is up, only its holder or an accepted amendment can end it. A holder's notice is saved in the change that begins its turn, and it gets none about that deal before then.
-- A holder who matches in its turn gets the deal, unless it's a grant that lay wholly inside a live option of its buyer's when it was accepted. A deal that an earlier release left waiting can be matched whenever no live option of its buyer's overlaps it.
-
-**Privacy**
-- A connection acts for the party that its token was found to name, and reads only that party's notices. A notice is never changed or removed.
-- An offer is listed, shown or sent in a notice only to its two sides, and a deal only to the agency, its buyer and the holders whose turn has come, which is never a holder whose scope it didn't touch. Only agents can list the holders.
-- What a publisher is shown of a deal depends only on its id, its title, its terms and that publisher's own part in it, and not on who else is behind it. A holder whose turn is over, or a buyer who lost, is shown nothing of what happens next.
-- A refusal tells a publisher no more than its own offers and those lines do, unless it's for the quota or a conflict. A conflict gives just one of these:
-  - Another deal's id and status, and a place, a language and a day that both cover. That may be a rival's deal, even one that the publisher passed on or lost.
-  - The id of the buyer's own option.
-  - A scope that the offer lies partly inside, without its holder.
-  - To the holder in turn, that the deal was agreed under an option.
-- None of that covers how long a reply takes, or what gaps in the ids give away (NOTES.md).
-
-That a closed offer, a grant or a notice never changes is also checked on every change.
+- **Rights.** No exclusive grant overlaps another grant, and no live option overlaps a rival's grant or live option, even in territories and languages that are defined later. A grant never changes. No offer or scope that's read from a request covers a place twice or names a language twice.
+- **Offers.** `ACCEPT` succeeds exactly when its recipient sends it in time, the offer is open, any deal that it amends is still being put to its holders, and none of the conflicts above applies. Every deal has just the terms of such an offer. `OFFER`, `COUNTER`, `AMEND`, `DECLINE` and `WITHDRAW` do what the table says, and only a quota stops a valid one. An offer's terms never change.
+- **Options.** Until its deadline, only its publisher can end an option, and no rival's deal can block a grant inside it. No holder gets a deal that was accepted inside it, unless an earlier release saved that deal. `EXTEND` succeeds exactly when none of its rejections applies, nothing else moves the deadline, and an option that has ended stays ended.
+- **First refusal.** Only an agent's `REFUSAL` changes the holders. Each right in a deal is put to those who hold it ahead of the buyer, in order, until one matches. A turn begins with a saved notice, and only its holder or an accepted amendment, which starts the asking again, can end it early. A match gives nothing that was outside the holder's scope at acceptance, and a holder who matches in its turn gets the deal. The exceptions are a grant that was agreed inside its buyer's live option, and the older saved deals in NOTES.md.
+- **Privacy.** A connection acts only for the party that its token was found to name, and reads only that party's notices, which never change. An offer is shown only to its two sides, and a deal only to the agency, its buyer and the holders whose turn has come. What a publisher is shown of a deal doesn't depend on who else is behind it. A rejection tells it no more than that, unless it's for the quota or a conflict, which gives just what its line above shows, though that may be of a rival's deal or scope. This doesn't cover how long a reply takes, or gaps in the ids.
 
 ## What's only tested
-- Reading requests, including scopes and `all-en-fr` (except for repeats, and that only `REFUSAL` is read as setting the holders), periods, looking up names, what a line shows, and checking tokens.
-- That a list with no repeats is accepted, that any rights can be written as one, and which territory a refusal names.
-- That a publisher can't find out its rivals' names by trying them in requests.
-- That the agents' valid definitions and rankings are accepted, that an attempt to move a territory gets its real parent, and that a listing leaves nothing out.
-- That the agency and a waiting or losing buyer get their notices of a deal, that both sides get those of an offer, that no notice is saved twice, and that saved notices are delivered.
-- That timers fire, including at an extended option's new deadline, and that a refused command's edits are discarded.
-- Simultaneous requests, and recovery from crashes and disk faults.
-- That one publisher can't use up the server's connections or its memory, or keep a rival out by replaying its notices, and that with memory full, a holder can answer and an option can be used and extended.
+- Reading requests and checking tokens are only tested, apart from the rule on repeats. So is that a publisher can't find its rivals' names by trying them.
+- Tests check that valid definitions and rankings are accepted, that a line shows the right status, publisher, deadline and terms, that a listing leaves nothing out, and how the quota is counted.
+- They check that the agency, buyers and both sides of an offer get their notices, that each is saved once and delivered, and that timers fire.
+- They check that a rejected request's edits are discarded, and try simultaneous requests, crashes and disk faults.
+- Scripts check that one publisher can't use up the connections or the memory, or keep a rival out with replays, and what still works with memory full. One runs the example above.
 
-Random negotiations and scopes are also compared with a plain model. Opening an earlier release's data has only been tried by hand.
+Random negotiations are also compared with a plain model. Opening an earlier release's data has only been tried by hand.
